@@ -1,0 +1,74 @@
+// What the manager supplies: the week's shifts, the rules that protect them, and the budget.
+
+pub const minutes_per_day = 24 * 60
+
+// A week, with room for a shift that begins on its last day, and for a change of the clocks.
+pub const horizon = 9 * minutes_per_day
+
+// A time, counted in minutes from the start of the week.
+pub type Minute = Int where 0 <= it <= horizon
+
+// An amount of time within one week.
+pub type Minutes = Int where 0 <= it <= horizon
+
+pub type Length = Minutes where it > 0
+
+pub type Money = Decimal(2)
+
+// Pay for an hour. The upper limit is only there to keep the arithmetic from overflowing.
+pub type Rate = Money where 0 < it <= 10_000_000
+
+pub type Budget = Money where it >= 0
+
+pub type Percent = Int where 0 <= it <= 100
+
+// The minutes from `start` up to, but not including, `end`.
+pub data Shift { start: Minute, end: Minute, is_on_register: Bool = true } where start < end
+
+pub fn Shift.minutes(self) -> Length { @end - @start }
+
+// One person's shifts are in order and don't overlap, so nobody counts twice toward cover.
+pub type Shifts = List<Shift> where every i in 1..it.size { it[i - 1].end <= it[i].start }
+
+// The minutes that someone was first rostered for in recent weeks, and how many of them were cut.
+pub data History { rostered: u32 = 0, lost: u32 = 0 } where lost <= rostered
+
+pub data Person {
+  name: Text,
+  rate: Rate,
+  shifts: Shifts,
+  guaranteed: Minutes = 0,
+  benefit_thresholds: List<Minutes> = [],
+  offered: Minutes = 0,  // The most time off that they've volunteered for.
+  recent: History = History {},
+}
+
+pub fn Person.rostered(self) -> Int { @shifts.sum(shift => Int(shift.minutes())) }
+
+// The registers need this many people throughout a period. Where periods overlap, the largest
+// number applies.
+pub data Cover { start: Minute, end: Minute, people: Size } where start < end
+
+// When the staff are told of the cuts, and what they're owed if that's late.
+pub data Notice {
+  given_at: Int,  // Minutes from the start of the week, so it's negative if they're told before.
+  owed: u32 = 0,  // Minutes of notice.
+  late_pay: Percent = 0,  // The part of their rate that's still paid for a minute removed late.
+}
+
+pub data Roster {
+  staff: List<Person>,
+  cover: List<Cover>,
+  budget: Budget,
+  minimum_shift: Length,
+  step: Length = 15,  // Shifts are shaved by multiples of this.
+  notice: Notice = Notice { given_at: 0 },
+}
+
+// What's left of each of one person's shifts, in the same order. It's none for one that's removed.
+pub type Kept = List<Shift?>
+
+// Returns how long what's left of a shift is.
+pub fn minutes_in(kept: Shift?) -> Minutes {
+  if kept is some(shift) { shift.minutes() } else { 0 }
+}
