@@ -1,0 +1,62 @@
+import ./roster { Notice }
+import ./samples { cashier, cover, hours, shift, store }
+
+const ann = cashier("Ann", [shift(8, 16)])
+const ben = cashier("Ben", [shift(12, 20)])
+
+// Changes a person's first shift.
+fn keep(person: Size, kept: Shift?) -> Change { Change { slot: Slot { person, shift: 0 }, kept } }
+
+test "a shift may be shaved to the minimum or removed, but not lengthened or moved" {
+  draft = Draft(store([ann]))
+  expect draft.allows(keep(0, each(shift(8, 11), shift(13, 16), shift(10, 13))))
+  expect draft.allows(keep(0, none))
+  expect not draft.allows(keep(0, Shift { start: hours(8), end: hours(11) - 1 }))
+  expect not draft.allows(keep(0, each(shift(7, 16), shift(8, 17), shift(14, 18))))
+}
+
+test "a shift that's already below the minimum is kept whole or removed" {
+  draft = Draft(store([cashier("Cy", [shift(8, 10)])]))
+  expect draft.allows(keep(0, shift(8, 10))) and draft.allows(keep(0, none))
+  expect not draft.allows(keep(0, shift(8, 9)))
+}
+
+test "a shift that has begun is left alone" {
+  draft = Draft(Roster { ..store([ann, ben]), notice: Notice { given_at: hours(12) } })
+  expect not draft.allows(keep(0, shift(8, 15))) and not draft.allows(keep(0, none))
+  expect draft.allows(keep(1, none))
+}
+
+test "only one of two people can leave an overlap, until the time is given back" {
+  var draft = Draft(store([ann, ben], [cover(8, 20, 1)]))
+  expect not draft.apply(keep(0, Shift { start: hours(8), end: hours(12) - 1 }))
+  expect draft.apply(keep(0, shift(8, 12)))
+  expect not draft.apply(keep(1, shift(13, 20)))
+  expect draft.apply(keep(0, shift(8, 13))) and draft.apply(keep(1, shift(13, 20)))
+  expect draft.kept == [[shift(8, 13)], [shift(13, 20)]]
+}
+
+test "registers that are already short lose nobody, but other times can be cut" {
+  draft = Draft(store([ann], [cover(8, 12, 1), cover(11, 13, 2)]))
+  expect draft.allows(keep(0, shift(8, 13)))
+  expect not draft.allows(keep(0, shift(8, 12)))
+}
+
+test "work away from the registers isn't cover" {
+  stocker = cashier("Sam", [Shift { ..shift(8, 16), is_on_register: false }])
+  draft = Draft(store([ann, stocker], [cover(8, 16, 1)]))
+  expect not draft.allows(keep(0, shift(8, 15)))
+  expect draft.allows(keep(1, none))
+}
+
+test "a guarantee and the thresholds that were reached set a floor" {
+  expect floor(ann) == 0
+  expect floor(Person { ..ann, guaranteed: hours(5) }) == hours(5)
+  expect floor(Person { ..ann, guaranteed: hours(9) }) == hours(8)
+  expect floor(Person { ..ann, benefit_thresholds: [hours(9), hours(6), hours(4)] }) == hours(6)
+  expect floor(Person { ..ann, benefit_thresholds: [hours(8)] }) == hours(8)
+
+  draft = Draft(store([Person { ..ann, guaranteed: hours(5) }]))
+  expect draft.allows(keep(0, shift(8, 13)))
+  expect not draft.allows(keep(0, shift(8, 12))) and not draft.allows(keep(0, none))
+}

@@ -1,0 +1,60 @@
+// The rules that no cut may break, as the claims use them. None of this runs, and it shares no
+// helper with the code that it judges.
+import ./roster { Cover, Kept, Person, Roster, Shift }
+
+// `kept` has what's left of each person's shifts, in the order of the staff.
+pub spec fn keeps_rules(roster: Roster, kept: [Kept]) -> Bool {
+  kept.size == roster.staff.size
+    and every p, person in roster.staff { keeps_rights(roster, person, kept[p]) }
+    and every cover in roster.cover { keeps_cover(roster, cover, kept) }
+}
+
+// The registers have the people that they need in every minute. If they were already short, they
+// lose nobody.
+pub spec fn keeps_cover(roster: Roster, cover: Cover, kept: [Kept]) -> Bool {
+  every minute in cover.start..cover.end {
+    on_duty(kept, minute) >= min(cover.people, rostered_on(roster.staff, minute))
+  }
+}
+
+pub spec fn keeps_rights(roster: Roster, person: Person, kept: Kept) -> Bool {
+  kept.size == person.shifts.size
+    and every i, shift in person.shifts { is_fair_revision(roster, shift, kept[i]) }
+    and keeps_hours(person, kept.sum(rest => length_of(rest)))
+}
+
+// Someone who was rostered for less than their guarantee loses nothing.
+pub spec fn keeps_hours(person: Person, minutes: Int) -> Bool {
+  rostered = person.shifts.sum(shift => shift.end - shift.start)
+  minutes >= min(person.guaranteed, rostered) and every threshold in person.benefit_thresholds {
+    if rostered >= threshold { minutes >= threshold }
+  }
+}
+
+// A shift that has begun is left as it is. Any other may be removed, or shaved to one piece of
+// itself that's at least the minimum length.
+pub spec fn is_fair_revision(roster: Roster, shift: Shift, kept: Shift?) -> Bool {
+  if kept == shift { return true }
+  if shift.start < roster.notice.given_at { return false }
+  rest = kept else return true
+  shift.start <= rest.start
+    and rest.end <= shift.end
+    and rest.end - rest.start >= roster.minimum_shift
+    and rest.is_on_register == shift.is_on_register
+}
+
+pub spec fn rostered_on(staff: [Person], minute: Int) -> Int {
+  staff.sum(person => person.shifts.count(shift => covers(shift, minute)))
+}
+
+pub spec fn on_duty(kept: [Kept], minute: Int) -> Int {
+  kept.sum(own => own.count(rest => rest is some(shift) and covers(shift, minute)))
+}
+
+pub spec fn covers(shift: Shift, minute: Int) -> Bool {
+  shift.is_on_register and shift.start <= minute < shift.end
+}
+
+pub spec fn length_of(kept: Shift?) -> Int {
+  if kept is some(shift) { shift.end - shift.start } else { 0 }
+}
