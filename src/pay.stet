@@ -11,6 +11,8 @@ pub fn is_late(shift: Shift, notice: Notice) -> Bool { shift.start - notice.owed
 
 // Returns the cost of the roster before any cut.
 pub fn cost(roster: Roster) -> Money {
+  claim result.units == cents_rostered(roster.staff)
+
   roster.staff.sum(person => pay_for(person.rostered(), person.rate, 100))
 }
 
@@ -50,6 +52,13 @@ pub spec fn is_priced(loss: Loss, person: Person, kept: Kept, notice: Notice) ->
   loss.minutes == shifts.sum(i => removed_from(person, kept, i))
     and is_nearest_cent(loss.wages, loss.minutes, person.rate, 100)
     and is_nearest_cent(loss.late_pay, late_minutes, person.rate, notice.late_pay)
+}
+
+pub spec fn cents_rostered(staff: [Person]) -> Int {
+  staff.sum(person => {
+    minutes = person.shifts.sum(shift => shift.end - shift.start)
+    (minutes * person.rate.units + 30).floor_div(60)
+  })
 }
 
 // The amount is a percentage of the pay for these minutes. Both sides are in 6,000ths of a cent.

@@ -1,0 +1,45 @@
+// The library's entry point: `trim` takes a roster, and returns a plan.
+import ./draft
+import ./pay { Loss }
+import ./roster { Kept, Money, Roster }
+import ./rules
+import ./search
+
+// Both lists are in the order of the staff.
+pub data Plan {
+  kept: List<Kept>,
+  losses: List<Loss>,
+  cost: Money,  // Before the cuts.
+  saving: Money,
+  shortfall: Money,  // How far the revised roster is still over the budget.
+}
+
+// Cuts a roster to its budget, or as near to it as the search can get. The same roster always
+// gives the same plan.
+pub fn trim(roster: Roster) -> Plan {
+  // No cut breaks cover, a guarantee, a benefit threshold or the minimum length. No shift is
+  // lengthened, moved or split, and none that has begun is changed.
+  claim rules.keeps_rules(roster, result.kept)
+
+  // The saving is the removed minutes at each person's rate, less late change pay.
+  claim result.losses.size == roster.staff.size
+  claim every p, person in roster.staff {
+    pay.is_priced(result.losses[p], person, result.kept[p], roster.notice)
+  }
+
+  claim result.saving == result.losses.sum(loss => loss.wages - loss.late_pay)
+
+  // Whatever is still over the budget is reported.
+  claim result.cost.units == pay.cents_rostered(roster.staff)
+  claim result.shortfall == max(result.cost - result.saving - roster.budget, 0)
+
+  cost = pay.cost(roster)
+  target = cost - roster.budget
+  cuts = search.find_cuts(roster, target)
+  proof draft.keeps_rules(cuts)
+
+  losses =
+    List.filled_by(roster.staff.size, p => pay.loss(roster.staff[p], cuts.kept[p], roster.notice))
+  saving = losses.sum(loss => loss.saving())
+  Plan { kept: cuts.kept, losses, cost, saving, shortfall: max(target - saving, 0) }
+}

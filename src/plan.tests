@@ -1,0 +1,64 @@
+import ./roster { History, Notice, Person, Shift }
+import ./samples { cashier, cover, hours, shift, store }
+
+const ann = cashier("Ann", [shift(8, 16), shift(32, 40)])
+const ben = cashier("Ben", [shift(12, 20)])
+
+fn minutes_lost(roster: Roster) -> List<Int> { trim(roster).losses.map(loss => loss.minutes) }
+
+test "a roster that's within its budget is left alone" {
+  plan = trim(store([ann, ben], budget: each(240, 1000)))
+  expect plan.kept == [[shift(8, 16), shift(32, 40)], [shift(12, 20)]]
+  expect (plan.cost, plan.saving, plan.shortfall) == (240, 0, 0)
+}
+
+test "a store with no staff or no shifts has nothing to cut" {
+  expect trim(store([])) == Plan { kept: [], losses: [], cost: 0, saving: 0, shortfall: 0 }
+  expect minutes_lost(store([cashier("Cy", []), ben], budget: 70)) == [0, 60]
+}
+
+test "everyone loses the same percentage" {
+  expect minutes_lost(store([ann, ben], budget: 210)) == [120, 60]
+}
+
+test "someone who lost hours in recent weeks is spared until the others catch up" {
+  veteran = Person { ..ann, recent: History { rostered: 1440, lost: 0 } }
+  newcomer = Person { ..ben, recent: History { rostered: 720, lost: 120 } }
+  expect minutes_lost(store([veteran, newcomer], budget: 200)) == [240, 0]
+  expect minutes_lost(store([veteran, newcomer], budget: 170)) == [360, 60]
+}
+
+test "what one person's guarantee or threshold protects falls on the others" {
+  protected =
+    each(Person { ..ann, guaranteed: hours(15) }, Person { ..ann, benefit_thresholds: [hours(15)] })
+  expect minutes_lost(store([protected, ben], budget: 210)) == [60, 120]
+}
+
+test "the saving that cover rules out is reported" {
+  plan = trim(store([ann, ben], [cover(8, 20, 1), cover(32, 40, 1)], budget: 150))
+  expect (plan.saving, plan.shortfall) == (40, 50)
+}
+
+test "a whole shift is removed when shaving isn't enough, and what it overshoots is given back" {
+  cy = cashier("Cy", [shift(8, 11)])
+  plan = trim(store([cy, Person { ..ben, guaranteed: hours(7) }], budget: 80))
+  expect plan.kept == [[none], [shift(12, 20)]]
+}
+
+test "a shift that costs late pay is cut last, and saves less" {
+  notice = Notice { given_at: 0, owed: 1440, late_pay: 50 }
+  expect trim(Roster { ..store([ann], budget: 140), notice }).losses
+    == [Loss { minutes: 120, wages: 20, late_pay: 0 }]
+  expect trim(Roster { ..store([ben], budget: 70), notice }).losses
+    == [Loss { minutes: 120, wages: 20, late_pay: 10 }]
+}
+
+test "nobody loses time that would be paid in full anyway" {
+  notice = Notice { given_at: 0, owed: 1440, late_pay: 100 }
+  expect minutes_lost(Roster { ..store([ann, ben]), notice }) == [480, 0]
+}
+
+test "shifts are shaved in whole steps" {
+  odd = cashier("Cy", [Shift { start: 487, end: 960 }])
+  expect minutes_lost(Roster { ..store([odd], budget: 78), step: 30 }) == [30]
+}
