@@ -62,3 +62,33 @@ test "shifts are shaved in whole steps" {
   odd = cashier("Cy", [Shift { start: 487, end: 960 }])
   expect minutes_lost(Roster { ..store([odd], budget: 78), step: 30 }) == [30]
 }
+
+test "a volunteer goes first, whatever they've lost before" {
+  volunteer = Person { ..ben, offered: hours(4), recent: History { rostered: 600, lost: 300 } }
+  expect minutes_lost(store([ann, volunteer], budget: 210)) == [0, 180]
+}
+
+test "what's needed beyond an offer falls on the others until they catch up" {
+  volunteer = Person { ..ben, offered: hours(2) }
+  expect minutes_lost(store([ann, volunteer], budget: 190)) == [180, 120]
+  expect minutes_lost(store([ann, volunteer], budget: 150)) == [360, 180]
+}
+
+test "volunteers who offer more than is needed share it evenly" {
+  staff = [Person { ..ann, offered: hours(8) }, Person { ..ben, offered: hours(8) }]
+  expect minutes_lost(store(staff, budget: 210)) == [120, 60]
+}
+
+test "an offer doesn't set aside a guarantee or a threshold" {
+  volunteer = Person { ..ben, offered: hours(8) }
+  protected = each(
+    Person { ..volunteer, guaranteed: hours(7) },
+    Person { ..volunteer, benefit_thresholds: [hours(7)] },
+  )
+  expect minutes_lost(store([ann, protected], budget: 220)) == [60, 60]
+}
+
+test "offering an hour doesn't cost a volunteer a whole shift" {
+  cy = Person { ..cashier("Cy", [shift(8, 11)]), offered: hours(1) }
+  expect minutes_lost(store([cy, ben], budget: 100)) == [0, 60]
+}

@@ -9,8 +9,8 @@ pub fn find_cuts(roster: Roster, target: Money) -> Draft {
   claim result.roster.value == roster
 
   var search = Search(roster, target)
-  search.cut_evenly()
-  search.give_back()
+  search.settle(:offered)
+  if search.is_short() { search.settle(:imposed) }
   search.draft
 }
 
@@ -28,6 +28,10 @@ type Search {
   saving: Money = 0,
 }
 
+// A loss is offered while it's within the time that its person volunteered, and imposed beyond
+// that.
+type Consent = offered | imposed
+
 // A cut, and the share that it would leave its person with.
 data Candidate { change: Change, share: Int }
 
@@ -44,6 +48,18 @@ fn Search.person(self, p: Size) -> read Person { @draft.roster.staff[p] }
 
 fn Search.share(self, p: Size) -> Int { share_lost(@person(p), @losses[p].minutes) }
 
+fn Search.consent(self, p: Size, lost: Int) -> Consent {
+  if lost <= @person(p).offered { :offered } else { :imposed }
+}
+
+fn Search.is_imposed_on(self, p: Size) -> Bool { @consent(p, @losses[p].minutes) == :imposed }
+
+fn Search.is_imposing(self) -> Bool {
+  any p in 0..@losses.size { @is_imposed_on(p) }
+}
+
+fn Search.is_short(self) -> Bool { @saving < @target }
+
 // Makes the change if the draft allows it, and says whether it did.
 fn Search.apply(edit self, change: Change) -> Bool {
   claim @draft.roster == old @draft.roster
@@ -56,24 +72,39 @@ fn Search.apply(edit self, change: Change) -> Bool {
   true
 }
 
-// Until the target is met, takes a little from whoever would then have lost the smallest share.
-fn Search.cut_evenly(edit self) {
+// Cuts until the target is met, and returns what isn't needed. With `:offered`, it only cuts the
+// volunteers. Afterward, nobody has an imposed loss while an offer could still be taken.
+fn Search.settle(edit self, allowed: Consent) {
   claim @draft.roster == old @draft.roster
 
+  @cut_evenly(:offered)
+  if allowed == :imposed { @cut_evenly(:imposed) }
+
+  // Time that's given back is cover for a volunteer, whose saving may let more be given back.
+  while @give_back(:imposed) { @cut_evenly(:offered) }
+  if not @is_imposing() { _ = @give_back(:offered) }
+}
+
+// Takes a little at a time from whoever would then have lost the smallest share.
+fn Search.cut_evenly(edit self, allowed: Consent) {
+  claim @draft.roster == old @draft.roster
+
+  takes_all = allowed == :offered and @is_imposing()
   var queue = Heap<Candidate>()
   for p in 0..@losses.size {
-    if @next_cut(p) is some(cut) { queue.push(cut, Candidate.goes_before) }
+    if @next_cut(p, allowed) is some(cut) { queue.push(cut, Candidate.goes_before) }
   }
 
-  while @saving < @target and queue.pop(Candidate.goes_before) is some(cut) {
+  while (takes_all or @is_short()) and queue.pop(Candidate.goes_before) is some(cut) {
     // This is refused if someone else has taken the spare cover since it was queued.
     _ = @apply(cut.change)
-    if @next_cut(cut.change.slot.person) is some(next) { queue.push(next, Candidate.goes_before) }
+    next = @next_cut(cut.change.slot.person, allowed) else continue
+    queue.push(next, Candidate.goes_before)
   }
 }
 
 // Returns the gentlest cut that this person can take.
-fn Search.next_cut(self, p: Size) -> Candidate? {
+fn Search.next_cut(self, p: Size, allowed: Consent) -> Candidate? {
   notice = @draft.roster.notice
   var best: Change? = none, best_order = (0, false, 0)
   for i, shift in @person(p).shifts {
@@ -82,30 +113,37 @@ fn Search.next_cut(self, p: Size) -> Candidate? {
     if is_late and notice.late_pay == 100 { continue }  // It would save nothing.
 
     for kept in moves.cuts(rest, @draft.roster.step) {
+      lost = @losses[p].minutes + rest.minutes() - minutes_in(kept)
+      if allowed == :offered and @consent(p, lost) == :imposed { continue }
+
       change = Change { slot: Slot { person: p, shift: i }, kept }
       new_changes = moves.change_count(shift, kept) - moves.change_count(shift, rest)
-      order = (rest.minutes() - minutes_in(kept), is_late, new_changes)
+      order = (lost, is_late, new_changes)
       if (best is none or order < best_order) and @draft.allows(change) {
         (best, best_order) = (change, order)
       }
     }
   }
 
-  Candidate { change: try best, share: share_lost(@person(p), @losses[p].minutes + best_order.0) }
+  Candidate { change: try best, share: share_lost(@person(p), best_order.0) }
 }
 
-// Removing a whole shift can overshoot the target. This returns the time that isn't needed, first
-// to whoever has lost the largest share.
-fn Search.give_back(edit self) {
+// Removing a whole shift can overshoot the target. This returns the time that isn't needed to the
+// people with one kind of loss, the largest share first, and says whether there was any.
+fn Search.give_back(edit self, kind: Consent) -> Bool {
   claim @draft.roster == old @draft.roster
 
-  var queue = Heap<(Int, Size)>()
+  var queue = Heap<(Int, Size)>(), has_given = false
   for p in 0..@losses.size { queue.push((@share(p), p), (a, b) => a > b) }
   while queue.pop((a, b) => a > b) is some((_, p)) {
+    if @consent(p, @losses[p].minutes) != kind { continue }
     change = @next_return(p) else continue
     if not @apply(change) { panic("giving time back breaks no rule") }
     queue.push((@share(p), p), (a, b) => a > b)
+    has_given = true
   }
+
+  has_given
 }
 
 // Returns a way to give this person some time back that still meets the target.
