@@ -1,11 +1,9 @@
 // What a roster costs, and what a cut saves. Each person's amounts are rounded to the nearest cent
 // once for the whole week, with halves going up.
-import ./roster { Kept, Money, Notice, Percent, Person, Rate, Roster, Shift, minutes_in }
+import ./roster { Kept, Money, Notice, Person, Rate, Roster, Shift, minutes_in }
 
-// What one person loses, and what that saves the store.
-pub data Loss { minutes: Int, wages: Money, late_pay: Money }
-
-pub fn Loss.saving(self) -> Money { @wages - @late_pay }
+// What one person loses, and what that saves the store once their late pay is taken off.
+pub data Loss { minutes: Int, late_pay: Money, saving: Money }
 
 pub fn is_late(shift: Shift, notice: Notice) -> Bool { shift.start - notice.owed < notice.given_at }
 
@@ -13,7 +11,7 @@ pub fn is_late(shift: Shift, notice: Notice) -> Bool { shift.start - notice.owed
 pub fn cost(roster: Roster) -> Money {
   claim result.units == cents_rostered(roster.staff)
 
-  roster.staff.sum(person => pay_for(person.rostered(), person.rate, 100))
+  roster.staff.sum(person => pay_for(person.rostered() * 100, person.rate))
 }
 
 // Returns what a person loses if they keep only this much of their shifts.
@@ -31,27 +29,32 @@ pub fn loss(person: Person, kept: Kept, notice: Notice) -> Loss {
     if is_late(shift, notice) { late_minutes += removed }
   }
 
+  // The subtraction comes before the rounding, or a larger cut could seem to save a cent less.
+  still_paid = late_minutes * notice.late_pay
   Loss {
     minutes,
-    wages: pay_for(minutes, person.rate, 100),
-    late_pay: pay_for(late_minutes, person.rate, notice.late_pay),
+    late_pay: pay_for(still_paid, person.rate),
+    saving: pay_for(minutes * 100 - still_paid, person.rate),
   }
 }
 
-fn pay_for(minutes: Int, rate: Rate, percent: Percent) -> Money {
-  claim is_nearest_cent(result, minutes, rate, percent)
+// The time is in hundredths of a minute, so that a percentage of it is exact.
+fn pay_for(time: Int, rate: Rate) -> Money {
+  claim is_nearest_cent(result, time * rate.units)
 
-  Money.units((minutes * rate.units * percent + 3000).floor_div(6000))
+  Money.units((time * rate.units + 3000).floor_div(6000))
 }
 
-// A loss is the removed minutes at the person's rate, with late pay on those that were removed
+// The saving is the removed minutes at the person's rate, less late pay on those that were removed
 // without enough notice.
 pub spec fn is_priced(loss: Loss, person: Person, kept: Kept, notice: Notice) -> Bool {
   shifts = range_list(0, person.shifts.size)
   late_minutes = shifts.sum(i => removed_late(person, kept, i, notice))
+  wages = loss.minutes * 100 * person.rate.units
+  late_pay = late_minutes * notice.late_pay * person.rate.units
   loss.minutes == shifts.sum(i => removed_from(person, kept, i))
-    and is_nearest_cent(loss.wages, loss.minutes, person.rate, 100)
-    and is_nearest_cent(loss.late_pay, late_minutes, person.rate, notice.late_pay)
+    and is_nearest_cent(loss.saving, wages - late_pay)
+    and is_nearest_cent(loss.late_pay, late_pay)
 }
 
 pub spec fn cents_rostered(staff: [Person]) -> Int {
@@ -61,9 +64,9 @@ pub spec fn cents_rostered(staff: [Person]) -> Int {
   })
 }
 
-// The amount is a percentage of the pay for these minutes. Both sides are in 6,000ths of a cent.
-pub spec fn is_nearest_cent(amount: Money, minutes: Int, rate: Rate, percent: Int) -> Bool {
-  -3000 < amount.units * 6000 - minutes * rate.units * percent <= 3000
+// `exact` is in 6,000ths of a cent, as minutes times a percentage times cents an hour is.
+pub spec fn is_nearest_cent(amount: Money, exact: Int) -> Bool {
+  -3000 < amount.units * 6000 - exact <= 3000
 }
 
 spec fn removed_from(person: Person, kept: Kept, i: Int) -> Int {

@@ -27,7 +27,7 @@ pub fn trim(roster: Roster) -> Plan {
     pay.is_priced(result.losses[p], person, result.kept[p], roster.notice)
   }
 
-  claim result.saving == result.losses.sum(loss => loss.wages - loss.late_pay)
+  claim result.saving == result.losses.sum(loss => loss.saving)
 
   // Whatever is still over the budget is reported.
   claim result.cost.units == pay.cents_rostered(roster.staff)
@@ -40,6 +40,6 @@ pub fn trim(roster: Roster) -> Plan {
 
   losses =
     List.filled_by(roster.staff.size, p => pay.loss(roster.staff[p], cuts.kept[p], roster.notice))
-  saving = losses.sum(loss => loss.saving())
+  saving = losses.sum(loss => loss.saving)
   Plan { kept: cuts.kept, losses, cost, saving, shortfall: max(target - saving, 0) }
 }

@@ -1,5 +1,6 @@
+import ./model
 import ./roster { History, Notice, Person, Shift }
-import ./samples { cashier, cover, hours, shift, store }
+import ./samples { cashier, cover, hours, random_store, shift, store }
 
 const ann = cashier("Ann", [shift(8, 16), shift(32, 40)])
 const ben = cashier("Ben", [shift(12, 20)])
@@ -48,9 +49,9 @@ test "a whole shift is removed when shaving isn't enough, and what it overshoots
 test "a shift that costs late pay is cut last, and saves less" {
   notice = Notice { given_at: 0, owed: 1440, late_pay: 50 }
   expect trim(Roster { ..store([ann], budget: 140), notice }).losses
-    == [Loss { minutes: 120, wages: 20, late_pay: 0 }]
+    == [Loss { minutes: 120, late_pay: 0, saving: 20 }]
   expect trim(Roster { ..store([ben], budget: 70), notice }).losses
-    == [Loss { minutes: 120, wages: 20, late_pay: 10 }]
+    == [Loss { minutes: 120, late_pay: 10, saving: 10 }]
 }
 
 test "nobody loses time that would be paid in full anyway" {
@@ -91,4 +92,60 @@ test "an offer doesn't set aside a guarantee or a threshold" {
 test "offering an hour doesn't cost a volunteer a whole shift" {
   cy = Person { ..cashier("Cy", [shift(8, 11)]), offered: hours(1) }
   expect minutes_lost(store([cy, ben], budget: 100)) == [0, 60]
+}
+
+type Few = Int where 1 <= it <= 4
+
+// Says whether `outer` has all the minutes of `inner`.
+fn contains(outer: Shift?, inner: Shift?) -> Bool {
+  part = inner else return true
+  outer is some(whole) and whole.start <= part.start and part.end <= whole.end
+}
+
+test "no other revision of any one shift would do better" (
+  seed: Int,
+  people: Few,
+  days: Few,
+  is_ragged: Bool,
+) {
+  roster = Roster { ..random_store(seed, people, days, if is_ragged { 1 } else { 30 }), step: 30 }
+  plan = trim(roster)
+  expect model.keeps_hours(roster, plan.kept) and model.keeps_cover(roster, plan.kept)
+  expect plan.shortfall.units == model.cents_short(roster, plan.kept)
+
+  is_imposing = model.is_imposing(roster, plan.kept)
+  for p, person in roster.staff {
+    for i, rostered in person.shifts {
+      (left, revisions) = (plan.kept[p][i], model.revisions(roster, rostered))
+      expect revisions.has(left)
+
+      for revision in revisions.filter(revision => revision != left) {
+        var other = copy plan.kept
+        other[p][i] = revision
+        if contains(left, revision) {
+          check_further_cut(roster, plan, other, p, i)
+        } else if contains(revision, left) {
+          // Time is only kept from someone if the budget needs it, or if they offered it and it
+          // spares someone else.
+          is_sparing = is_imposing and plan.losses[p].minutes <= person.offered
+          expect is_sparing or model.cents_short(roster, other) > plan.shortfall.units
+        }
+      }
+    }
+  }
+}
+
+// `other` is the plan with more cut from one shift.
+fn check_further_cut(roster: Roster, plan: Plan, other: [Kept], p: Size, i: Size) {
+  if not (model.keeps_hours(roster, other) and model.keeps_cover(roster, other)) { return }
+
+  // No saving is reported as missed if it could have been made.
+  expect model.cents_short(roster, other) == plan.shortfall.units
+
+  // No offer is passed over while someone loses time against their will, unless it saves nothing.
+  (person, notice) = (roster.staff[p], roster.notice)
+  is_paid_anyway = notice.late_pay == 100 and person.shifts[i].start < notice.given_at + notice.owed
+  if model.is_imposing(roster, plan.kept) and not is_paid_anyway {
+    expect model.minutes_lost(person, other[p]) > person.offered
+  }
 }

@@ -1,5 +1,6 @@
 // Short ways for tests to write a roster, in hours from the start of the week.
-import ./roster { Budget, Cover, Minute, Person, Roster, Shift }
+import random
+import ./roster { Budget, Cover, History, Minute, Money, Notice, Person, Roster, Shift }
 
 pub fn hours(count: Int) -> Minute { count * 60 }
 
@@ -17,4 +18,49 @@ pub fn cashier(name: Str, shifts: [Shift]) -> Person {
 // Its shifts have to be at least three hours long.
 pub fn store(staff: [Person], needs: [Cover] = [], budget: Budget = 0) -> Roster {
   Roster { staff: copy staff, cover: copy needs, budget, minimum_shift: hours(3) }
+}
+
+// Makes up a roster whose shifts overlap a lot, and whose times are multiples of `grain` minutes.
+pub fn random_store(seed: Int, people: Int, days: Int, grain: Int) -> Roster {
+  var rng = random.new(seed), needs = List<Cover>()
+  staff = List.filled_by(people, p => random_person(edit rng, "P{p}", days, grain))
+  for day in 0..days {
+    needs.push(cover(day * 24 + 8, day * 24 + 18, rng.below(2)))
+    start = hours(day * 24 + 8) + some_time(edit rng, 8, grain)
+    needs.push(Cover { start, end: start + hours(2), people: rng.below(3) })
+  }
+
+  cents = staff.sum(person => person.rostered() * person.rate.units / 60)
+  notice = Notice {
+    given_at: if rng.chance(0.2) { hours(10) } else { 0 },
+    owed: u32(hours(rng.below(3) * 12)),
+    late_pay: [0, 33, 50, 100][rng.below(4)],
+  }
+
+  Roster { ..store(staff, needs, Money.units(cents * rng.between(55, 100) / 100)), notice }
+}
+
+fn random_person(edit rng: random.Rng, name: Str, days: Int, grain: Int) -> Person {
+  var shifts = List<Shift>()
+  for day in 0..days {
+    if rng.chance(0.2) { continue }
+    start = hours(day * 24 + 8) + some_time(edit rng, 5, grain)
+    end = start + hours(2) + some_time(edit rng, 4, grain)
+    shifts.push(Shift { start, end, is_on_register: rng.chance(0.9) })
+  }
+
+  rostered = rng.below(hours(days * 10))
+  Person {
+    name,
+    rate: Money.units(rng.between(1200, 2200)),
+    shifts,
+    guaranteed: if rng.chance(0.3) { some_time(edit rng, days * 4, grain) } else { 0 },
+    benefit_thresholds: if rng.chance(0.3) { [some_time(edit rng, days * 5, grain)] } else { [] },
+    offered: if rng.chance(0.3) { some_time(edit rng, days * 3, grain) } else { 0 },
+    recent: History { rostered: u32(rostered), lost: u32(rng.below(rostered / 4 + 1)) },
+  }
+}
+
+fn some_time(edit rng: random.Rng, most_hours: Int, grain: Int) -> Int {
+  rng.below(hours(most_hours) / grain + 1) * grain
 }

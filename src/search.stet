@@ -40,7 +40,7 @@ fn Candidate.goes_before(self, other: Candidate) -> Bool {
 }
 
 fn Search.new(roster: Roster, target: Money) -> Search {
-  losses = List.filled(roster.staff.size, Loss { minutes: 0, wages: 0, late_pay: 0 })
+  losses = List.filled(roster.staff.size, Loss { minutes: 0, late_pay: 0, saving: 0 })
   Search { draft: Draft(roster), target, losses }
 }
 
@@ -67,7 +67,7 @@ fn Search.apply(edit self, change: Change) -> Bool {
   if not @draft.apply(change) { return false }
   p = change.slot.person
   loss = pay.loss(@person(p), @draft.kept[p], @draft.roster.notice)
-  @saving += loss.saving() - @losses[p].saving()
+  @saving += loss.saving - @losses[p].saving
   @losses[p] = loss
   true
 }
@@ -153,7 +153,7 @@ fn Search.next_return(self, p: Size) -> Change? {
       var kept = copy @draft.kept[p]
       kept[i] = longer
       loss = pay.loss(@person(p), kept, @draft.roster.notice)
-      if @saving + loss.saving() - @losses[p].saving() >= @target {
+      if @saving + loss.saving - @losses[p].saving >= @target {
         return Change { slot: Slot { person: p, shift: i }, kept: longer }
       }
     }

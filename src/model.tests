@@ -1,0 +1,96 @@
+// A slow and obvious reading of the spec, which calls none of the library's code.
+import ./roster { Kept, Person, Roster, Shift }
+
+pub fn length(kept: Shift?) -> Int {
+  if kept is some(shift) { shift.end - shift.start } else { 0 }
+}
+
+pub fn uncut(roster: Roster) -> List<Kept> {
+  roster.staff.map(person => person.shifts.map(shift => some(shift)))
+}
+
+pub fn minutes_lost(person: Person, kept: Kept) -> Int {
+  person.shifts.sum(shift => length(shift)) - kept.sum(rest => length(rest))
+}
+
+pub fn is_imposing(roster: Roster, kept: [Kept]) -> Bool {
+  any p, person in roster.staff { minutes_lost(person, kept[p]) > person.offered }
+}
+
+// Lists all that may be left of a shift, if it's shaved in whole steps.
+pub fn revisions(roster: Roster, shift: Shift) -> List<Shift?> {
+  var all: List<Shift?> = [shift]
+  if shift.start < roster.notice.given_at { return all }
+  all.push(none)
+  steps = length(shift) / roster.step
+  for front in 0..=steps {
+    for back in 0..=steps {
+      (start, end) = (shift.start + front * roster.step, shift.end - back * roster.step)
+      if front + back > 0 and end - start >= roster.minimum_shift {
+        all.push(Shift { ..shift, start, end })
+      }
+    }
+  }
+
+  all
+}
+
+pub fn keeps_hours(roster: Roster, kept: [Kept]) -> Bool {
+  for p, person in roster.staff {
+    before = person.shifts.sum(shift => length(shift))
+    after = kept[p].sum(rest => length(rest))
+    if after < before and after < person.guaranteed { return false }
+    if person.benefit_thresholds.any(threshold => after < threshold <= before) { return false }
+  }
+
+  true
+}
+
+pub fn keeps_cover(roster: Roster, kept: [Kept]) -> Bool {
+  // The numbers of people who are needed and present only change at these times.
+  var times = roster.cover.map(cover => cover.start)
+  before = uncut(roster)
+  for own in before + kept {
+    for shift in own.filter_map(rest => rest) { times.extend([shift.start, shift.end]) }
+  }
+
+  for cover in roster.cover {
+    for time in times {
+      if not (cover.start <= time < cover.end) { continue }
+      present = on_registers(kept, time)
+      if present < cover.people and present < on_registers(before, time) { return false }
+    }
+  }
+
+  true
+}
+
+// Returns the cents by which the revised roster is over the budget, or else 0.
+pub fn cents_short(roster: Roster, kept: [Kept]) -> Int {
+  var total = 0
+  for p, person in roster.staff {
+    rostered = person.shifts.sum(shift => length(shift))
+    var late = 0
+    for i, shift in person.shifts {
+      if shift.start - roster.notice.given_at < roster.notice.owed {
+        late += length(shift) - length(kept[p][i])
+      }
+    }
+
+    on_time = minutes_lost(person, kept[p]) - late
+    unpaid = on_time * 100 + late * (100 - roster.notice.late_pay)
+    total += cents(person, rostered * 100) - cents(person, unpaid)
+  }
+
+  max(total - roster.budget.units, 0)
+}
+
+fn cents(person: Person, minute_percents: Int) -> Int {
+  person.rate.units.mul_div(minute_percents, 60 * 100, :half_up) else panic("the pay is small")
+}
+
+fn on_registers(kept: [Kept], time: Int) -> Int {
+  kept.count(own => own.any(rest => {
+    rest is some(shift) and shift.is_on_register and shift.start <= time < shift.end
+  }))
+}
