@@ -94,3 +94,37 @@ fn on_registers(kept: [Kept], time: Int) -> Int {
     rest is some(shift) and shift.is_on_register and shift.start <= time < shift.end
   }))
 }
+
+// Lists every revised roster that keeps the rules.
+pub fn all_plans(roster: Roster) -> List<List<Kept>> {
+  var plans: List<List<Kept>> = [uncut(roster)]
+  for p, person in roster.staff {
+    for i, shift in person.shifts {
+      var longer = List<List<Kept>>()
+      for plan in plans {
+        for revision in revisions(roster, shift) {
+          var next = copy plan
+          next[p][i] = revision
+          if keeps_hours(roster, next) and keeps_cover(roster, next) { longer.push(next) }
+        }
+      }
+
+      plans = longer
+    }
+  }
+
+  plans
+}
+
+// Lower is better: first the cents over the budget, and then the shares lost in millionths, from
+// the largest down.
+pub fn score(roster: Roster, kept: [Kept]) -> (Int, List<Int>) {
+  var shares = List<Int>()
+  for p, person in roster.staff {
+    rostered = person.shifts.sum(shift => length(shift)) + person.recent.rostered
+    lost = minutes_lost(person, kept[p]) + person.recent.lost
+    if rostered > 0 { shares.push(lost * 1_000_000 / rostered) }
+  }
+
+  (cents_short(roster, kept), shares.sorted().reversed())
+}

@@ -1,4 +1,5 @@
-// The smallest changes that can be made to one shift. It's for the draft to say which are allowed.
+// The changes that can be made to one shift. It's for the draft to say which are allowed.
+import random
 import ./roster { Length, Roster, Shift }
 
 // Returns what's left of a shift after a step is shaved from either end, or it's removed.
@@ -19,15 +20,26 @@ pub fn restored(shift: Shift, kept: Shift?, roster: Roster) -> List<Shift> {
   longer
 }
 
-// Returns how many steps can be shaved from a shift before it's too short.
-pub fn spare_steps(shift: Shift, roster: Roster) -> Int {
-  max(shift.minutes() - roster.minimum_shift, 0) / roster.step
+// Removes a shift, or shaves any number of steps from it, usually at just one end.
+pub fn random_revision(shift: Shift, roster: Roster, edit rng: random.Rng) -> Shift? {
+  if rng.chance(0.3) { return none }
+  steps = rng.between(0, spare_steps(shift, roster))
+  front = if rng.chance(0.2) { rng.between(0, steps) } else { steps * rng.below(2) }
+  back = steps - front
+  Shift { ..shift, start: shift.start + front * roster.step, end: shift.end - back * roster.step }
 }
+
+pub fn overlap(a: Shift, b: Shift) -> Bool { a.start < b.end and b.start < a.end }
 
 // Counts the ends of a shift that have moved. A removal is one change too.
 pub fn change_count(shift: Shift, kept: Shift?) -> Int {
   rest = kept else return 1
   [rest.start != shift.start, rest.end != shift.end].count(has_moved => has_moved)
+}
+
+// Returns how many steps can be shaved from a shift before it's too short.
+fn spare_steps(shift: Shift, roster: Roster) -> Int {
+  max(shift.minutes() - roster.minimum_shift, 0) / roster.step
 }
 
 fn shortest_pieces(shift: Shift, roster: Roster) -> List<Shift> {

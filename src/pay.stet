@@ -7,6 +7,11 @@ pub data Loss { minutes: Int, late_pay: Money, saving: Money }
 
 pub fn is_late(shift: Shift, notice: Notice) -> Bool { shift.start - notice.owed < notice.given_at }
 
+// Says whether cutting this shift would save nothing.
+pub fn is_paid_anyway(shift: Shift, notice: Notice) -> Bool {
+  notice.late_pay == 100 and is_late(shift, notice)
+}
+
 // Returns the cost of the roster before any cut.
 pub fn cost(roster: Roster) -> Money {
   claim result.units == cents_rostered(roster.staff)

@@ -149,3 +149,49 @@ fn check_further_cut(roster: Roster, plan: Plan, other: [Kept], p: Size, i: Size
     expect model.minutes_lost(person, other[p]) > person.offered
   }
 }
+
+test "a shave doesn't use up the cover that removing a whole shift needs" {
+  staff = [cashier("Cy", [shift(8, 12)]), cashier("Di", [shift(8, 12)])]
+  plan = trim(store(staff, [cover(8, 12, 1)], budget: 40))
+  expect plan.shortfall == 0 and plan.kept.count(own => own == [none]) == 1
+}
+
+test "spare cover goes to the person who has no other way to take their share" {
+  staff = [cashier("Cy", [shift(8, 16), shift(32, 40)]), cashier("Di", [shift(15, 23)])]
+  expect trim(store(staff, [cover(8, 23, 1)], budget: 210)).kept[1] == [shift(16, 23)]
+}
+
+test "a volunteer isn't passed over for someone who's paid more" {
+  staff = [Person { ..ann, rate: 20 }, Person { ..ben, offered: hours(4) }]
+  expect minutes_lost(store(staff, [cover(8, 20, 1), cover(32, 40, 1)])) == [0, 240]
+}
+
+test "no more shifts are changed than need to be" {
+  kept = trim(store([ann], budget: 130)).kept[0]
+  expect kept.count(rest => ann.shifts.any(whole => rest == whole)) == 1
+}
+
+// The search isn't sure to find the best plan, so this tries the same stores in every run. Of the
+// first 10,000, it misses only on 6247. Store 2384 needs three cuts to be moved at once.
+test "in small stores, the plan is the best of all that keep the rules" {
+  set_time_limit(120s)
+  check_is_best(2384)
+  for seed in 0..150 { check_is_best(seed) }
+}
+
+fn check_is_best(seed: Int) {
+  (people, days) = if seed % 2 == 0 { (3, 2) } else { (5, 1) }
+  var roster = Roster { ..random_store(seed, people, days, 60), step: 60 }
+  plans = model.all_plans(roster)
+
+  // If the volunteers can meet the budget by themselves, they do.
+  offered = plans.filter(kept => not model.is_imposing(roster, kept))
+  if offered.map(kept => model.score(roster, kept)).min() is some(best) and best.0 == 0 {
+    kept = trim(roster).kept
+    expect model.score(roster, kept) == best and not model.is_imposing(roster, kept)
+  }
+
+  for edit person in roster.staff { person.offered = 0 }
+  expect model.score(roster, trim(roster).kept)
+    == plans.map(kept => model.score(roster, kept)).min()
+}

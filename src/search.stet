@@ -1,4 +1,7 @@
 // Chooses the cuts. It only proposes changes to a draft, which keeps the rules.
+part improve
+
+import random
 import ./draft { Change, Draft, Slot }
 import ./moves
 import ./pay { Loss }
@@ -9,8 +12,16 @@ pub fn find_cuts(roster: Roster, target: Money) -> Draft {
   claim result.roster.value == roster
 
   var search = Search(roster, target)
+  if target <= 0 { return search.draft }
+
   search.settle(:offered)
-  if search.is_short() { search.settle(:imposed) }
+  search.improve(:offered)
+  if search.is_short() {
+    search.granted = search.losses.map(loss => loss.minutes)
+    search.settle(:imposed)
+    search.improve(:imposed)
+  }
+
   search.draft
 }
 
@@ -26,6 +37,7 @@ type Search {
   target: Money,
   losses: List<Loss>,  // These two are kept up to date by `apply`.
   saving: Money = 0,
+  granted: List<Int> = [],  // The minutes that each volunteer got before anyone else was cut.
 }
 
 // A loss is offered while it's within the time that its person volunteered, and imposed beyond
@@ -52,6 +64,10 @@ fn Search.consent(self, p: Size, lost: Int) -> Consent {
   if lost <= @person(p).offered { :offered } else { :imposed }
 }
 
+fn Search.is_within(self, allowed: Consent, p: Size, lost: Int) -> Bool {
+  allowed == :imposed or @consent(p, lost) == :offered
+}
+
 fn Search.is_imposed_on(self, p: Size) -> Bool { @consent(p, @losses[p].minutes) == :imposed }
 
 fn Search.is_imposing(self) -> Bool {
@@ -70,6 +86,12 @@ fn Search.apply(edit self, change: Change) -> Bool {
   @saving += loss.saving - @losses[p].saving
   @losses[p] = loss
   true
+}
+
+fn Search.give(edit self, change: Change) {
+  claim @draft.roster == old @draft.roster
+
+  if not @apply(change) { panic("giving time back breaks no rule") }
 }
 
 // Cuts until the target is met, and returns what isn't needed. With `:offered`, it only cuts the
@@ -109,12 +131,12 @@ fn Search.next_cut(self, p: Size, allowed: Consent) -> Candidate? {
   var best: Change? = none, best_order = (0, false, 0)
   for i, shift in @person(p).shifts {
     rest = @draft.kept[p][i] else continue
-    is_late = notice.late_pay > 0 and pay.is_late(shift, notice)
-    if is_late and notice.late_pay == 100 { continue }  // It would save nothing.
+    if pay.is_paid_anyway(shift, notice) { continue }
 
+    is_late = notice.late_pay > 0 and pay.is_late(shift, notice)
     for kept in moves.cuts(rest, @draft.roster.step) {
       lost = @losses[p].minutes + rest.minutes() - minutes_in(kept)
-      if allowed == :offered and @consent(p, lost) == :imposed { continue }
+      if not @is_within(allowed, p, lost) { continue }
 
       change = Change { slot: Slot { person: p, shift: i }, kept }
       new_changes = moves.change_count(shift, kept) - moves.change_count(shift, rest)
@@ -137,8 +159,7 @@ fn Search.give_back(edit self, kind: Consent) -> Bool {
   for p in 0..@losses.size { queue.push((@share(p), p), (a, b) => a > b) }
   while queue.pop((a, b) => a > b) is some((_, p)) {
     if @consent(p, @losses[p].minutes) != kind { continue }
-    change = @next_return(p) else continue
-    if not @apply(change) { panic("giving time back breaks no rule") }
+    @give(@next_return(p) else continue)
     queue.push((@share(p), p), (a, b) => a > b)
     has_given = true
   }

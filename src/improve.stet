@@ -1,0 +1,95 @@
+// Cutting a step at a time can use up the cover that a better cut needed, such as the removal of a
+// whole shift. So this undoes a few related cuts, tries another, lets the rest settle again, and
+// keeps the result unless it's worse.
+part of search
+
+const rounds_per_shift = 400
+const max_rounds = 30_000  // This bounds the time that a large roster takes.
+
+// A lower rank is a better draft. The fields are compared in this order.
+data Rank {
+  minutes_taken_back: Int,  // From the time off that volunteers had been granted.
+  shortfall: Money,
+  shares: List<Int>,  // The largest is first, so the worst off count before anyone else.
+  changes: Int,
+}
+
+Rank is Ordered
+
+fn Search.improve(edit self, allowed: Consent) {
+  claim @draft.roster == old @draft.roster
+
+  slots = @open_slots(allowed)
+  var rng = random.new(0), best = @rank()
+  for _ in 0..min(slots.size * rounds_per_shift, max_rounds) {
+    invariant @draft.roster == old @draft.roster
+
+    var trial = copy self
+    trial.shake(slots, allowed, edit rng)
+    trial.settle(allowed)
+    rank = trial.rank()
+    if rank <= best { (self, best) = (trial, rank) }
+  }
+}
+
+fn Search.rank(self) -> Rank {
+  var changes = 0, minutes_taken_back = 0
+  for p, person in @draft.roster.staff {
+    for i, shift in person.shifts { changes += moves.change_count(shift, @draft.kept[p][i]) }
+  }
+
+  if @is_short() or @is_imposing() {
+    for p, granted in @granted { minutes_taken_back += max(granted - @losses[p].minutes, 0) }
+  }
+
+  shares = List.filled_by(@losses.size, p => @share(p)).sorted_by(share => -share)
+  Rank { minutes_taken_back, shortfall: max(@target - @saving, 0), shares, changes }
+}
+
+// Lists the shifts that are worth trying to cut.
+fn Search.open_slots(self, allowed: Consent) -> List<Slot> {
+  var slots = List<Slot>()
+  for p, person in @draft.roster.staff {
+    if allowed == :offered and person.offered == 0 { continue }
+    for i, shift in person.shifts {
+      if not pay.is_paid_anyway(shift, @draft.roster.notice) {
+        slots.push(Slot { person: p, shift: i })
+      }
+    }
+  }
+
+  slots
+}
+
+// Restores one shift, and some of those that compete with it for cover or for its person's hours.
+// Then it tries a random cut on that shift, and perhaps on some of the others.
+fn Search.shake(edit self, slots: [Slot], allowed: Consent, edit rng: random.Rng) {
+  claim @draft.roster == old @draft.roster
+
+  chosen = slots[rng.below(slots.size)]
+  shift = @draft.rostered(chosen)
+  rivals = slots.filter(slot => {
+    slot.person == chosen.person or moves.overlap(@draft.rostered(slot), shift)
+  })
+
+  @restore(chosen)
+  for _ in 0..rng.below(6) { @restore(rivals[rng.below(rivals.size)]) }
+  for _ in 0..rng.below(3) { @restore(slots[rng.below(slots.size)]) }
+
+  @try_cut(chosen, allowed, edit rng)
+  while rng.chance(0.5) { @try_cut(rivals[rng.below(rivals.size)], allowed, edit rng) }
+}
+
+fn Search.try_cut(edit self, slot: Slot, allowed: Consent, edit rng: random.Rng) {
+  claim @draft.roster == old @draft.roster
+
+  kept = moves.random_revision(@draft.rostered(slot), @draft.roster.value, edit rng)
+  lost = @losses[slot.person].minutes + minutes_in(@draft.left(slot)) - minutes_in(kept)
+  if @is_within(allowed, slot.person, lost) { _ = @apply(Change { slot, kept }) }
+}
+
+fn Search.restore(edit self, slot: Slot) {
+  claim @draft.roster == old @draft.roster
+
+  @give(Change { slot, kept: @draft.rostered(slot) })
+}
