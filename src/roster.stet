@@ -27,8 +27,9 @@ pub data Shift { start: Minute, end: Minute, is_on_register: Bool = true } where
 
 pub fn Shift.minutes(self) -> Length { @end - @start }
 
-// One person's shifts are in order and don't overlap, so nobody counts twice toward cover.
-pub type Shifts = List<Shift> where every i in 1..it.size { it[i - 1].end <= it[i].start }
+// One person's shifts are in order, with time between them. If two overlapped, the person would
+// count twice toward cover. If two touched, a shave where they meet would split a day's work.
+pub type Shifts = List<Shift> where every i in 1..it.size { it[i - 1].end < it[i].start }
 
 // The minutes that someone was first rostered for in recent weeks, and how many of them were cut.
 pub data History { rostered: u32 = 0, lost: u32 = 0 } where lost <= rostered
@@ -71,4 +72,11 @@ pub type Kept = List<Shift?>
 // Returns how long what's left of a shift is.
 pub fn minutes_in(kept: Shift?) -> Minutes {
   if kept is some(shift) { shift.minutes() } else { 0 }
+}
+
+test "one person's shifts can't touch, overlap or be out of order" {
+  first = Shift { start: 600, end: 900 }
+  expect Shifts.of([first, Shift { start: 901, end: 1200 }]) is not none
+  expect Shifts.of([first, Shift { start: each(900, 899), end: 1200 }]) is none
+  expect Shifts.of([first, Shift { start: 0, end: 300 }]) is none
 }
