@@ -81,7 +81,10 @@ fn Week.date(self, day: Int) -> time.Date {
   @first_day.plus_days(day) else panic("a week is far from the ends of the calendar")
 }
 
-fn clock_text(minutes: Int) -> Text { "{(minutes / 60).zero_pad(2)}:{(minutes % 60).zero_pad(2)}" }
+// Returns a text such as 7:05.
+pub fn hours_text(minutes: Int) -> Text { "{minutes / 60}:{(minutes % 60).zero_pad(2)}" }
+
+fn clock_text(minutes: Int) -> Text { hours_text(minutes).pad_start(5, '0') }
 
 // Reads a time from 0:00 to 24:00.
 fn read_clock(text: Str) -> ClockTime? {

@@ -1,0 +1,163 @@
+// Reads the manager's file, whose format README.md describes.
+import json { Json }
+import tzdata
+import unicode
+import zone
+import ./roster {
+  Budget, Cover, History, Length, Notice, Percent, Person, Rate, Roster, Shift, Shifts, horizon,
+}
+import ./week { FirstDay, Period, Week, Weekday, hours_text, read_hours_and_minutes }
+
+pub data Input { roster: Roster, week: Week }
+
+pub data Invalid { message: Text }
+
+pub fn parse(source: [u8]) -> Input {
+  file = json.decode_strict<RosterFile>(source) catch e { fail Invalid { message: "{e}" } }
+  clocks = tzdata.load(file.time_zone)
+    else fail Invalid { message: "there's no time zone called {file.time_zone}" }
+  week = Week(file.week_starts, clocks)
+
+  var staff = List<Person>(), names = Set<Text>()
+  for entry in file.staff {
+    if not names.add(unicode.name_key(entry.name)) { fail entry.invalid("is listed twice") }
+    staff.push(entry.to_person(week))
+  }
+
+  roster = Roster {
+    staff,
+    cover: file.cover.flat_map(entry => entry.to_cover(week)),
+    budget: file.budget,
+    minimum_shift: file.minimum_shift_hours.minutes,
+    step: file.step_minutes,
+    notice: file.notice.map(entry => entry.to_notice(week)) else Notice { given_at: 0 },
+  }
+
+  Input { roster, week }
+}
+
+data RosterFile is Json {
+  week_starts: FirstDay,
+  time_zone: Text = "UTC",
+  budget: Budget,
+  minimum_shift_hours: ShiftHours,
+  step_minutes: Length = 15,
+  notice: NoticeEntry?,
+  cover: List<CoverEntry>,
+  staff: List<PersonEntry>,
+}
+
+data NoticeEntry { given: zone.LocalTime, owed_hours: Hours, late_pay_percent: Percent }
+
+data CoverEntry { days: Days?, time: Period, people: Size }
+
+data PersonEntry {
+  name: Name,
+  rate: Rate,
+  shifts: List<ShiftEntry> = [],
+  off_register_shifts: List<ShiftEntry> = [],
+  guaranteed_hours: WeekHours = Hours { minutes: 0 },
+  benefit_thresholds: List<WeekHours> = [],
+  volunteer_hours: WeekHours = Hours { minutes: 0 },
+  recent_weeks: List<PastWeek> = [],
+}
+
+data PastWeek { rostered: WeekHours, lost: WeekHours = Hours { minutes: 0 } }
+  where lost.minutes <= rostered.minutes, "can't have lost more hours than were rostered"
+
+type Name = Text where not it.is_blank(), "can't be blank"
+type Days = List<Weekday> where not it.is_empty(), "needs a day, or leave it out for every day"
+type WeekHours = Hours where it.minutes <= 168 * 60, "can't be more than the 168 hours of a week"
+type ShiftHours = WeekHours where it.minutes > 0, "must be more than 0"
+
+// Written as 7.5 or "7:30".
+data Hours { minutes: u32 }
+
+type DecimalHours = Decimal(2)
+
+Hours is Shown {
+  fn text(self) -> Text { hours_text(@minutes) }
+}
+
+Hours is FromText {
+  is_number = true
+  misfit = "must be hours that come to whole minutes, such as 7.5 or \"7:20\""
+
+  fn read(text: Str) -> Hours? {
+    if text.has(':') { return Hours { minutes: try read_hours_and_minutes(text) } }
+    hundredths = try u32.of((try DecimalHours.read(text)).units)
+    if hundredths % 5 != 0 { return none }
+    Hours { minutes: hundredths / 5 * 3 }
+  }
+}
+
+// Written as "mon 06:00-14:00".
+data ShiftEntry { day: Weekday, period: Period }
+
+ShiftEntry is Shown {
+  fn text(self) -> Text { "{@day.name} {@period}" }
+}
+
+ShiftEntry is FromText {
+  misfit = "must be a day and two different times, such as \"mon 06:00-14:00\""
+
+  fn read(text: Str) -> ShiftEntry? {
+    (day, period) = text.cut(' ')
+    ShiftEntry {
+      day: try Weekday.from_name(day.lower_ascii()),
+      period: try Period.read(try period),
+    }
+  }
+}
+
+fn NoticeEntry.to_notice(self, week: Week) -> Notice {
+  Notice {
+    given_at: week.minute_at(@given),
+    owed: @owed_hours.minutes,
+    late_pay: @late_pay_percent,
+  }
+}
+
+// Cover repeats every week. The days on either side of this one count too, or the end of the last
+// night's shift could be cut while the store is open.
+fn CoverEntry.to_cover(self, week: Week) -> List<Cover> {
+  var periods = List<Cover>()
+  for day in -1..=7 {
+    if @days is some(days) and not days.has(week.weekday(day)) { continue }
+    start = max(week.minute_on(day, @time.start), 0)
+    end = min(week.minute_on(day, @time.end), horizon)
+    if start < end { periods.push(Cover { start, end, people: @people }) }
+  }
+
+  periods
+}
+
+fn PersonEntry.to_person(self, week: Week) -> Person {
+  all = @shifts.map(entry => @to_shift(entry, week, is_on_register: true))
+    + @off_register_shifts.map(entry => @to_shift(entry, week, is_on_register: false))
+  shifts = Shifts.of(all.sorted_by(shift => shift.start))
+    else fail @invalid("has two shifts that overlap, or have no time between them")
+
+  rostered = u32.of(@recent_weeks.sum(past => past.rostered.minutes))
+    else fail @invalid("has too many recent weeks to add up")
+  lost = u32(@recent_weeks.sum(past => past.lost.minutes))
+
+  Person {
+    name: @name,
+    rate: @rate,
+    shifts,
+    guaranteed: @guaranteed_hours.minutes,
+    benefit_thresholds: @benefit_thresholds.map(threshold => threshold.minutes),
+    offered: @volunteer_hours.minutes,
+    recent: History { rostered, lost },
+  }
+}
+
+fn PersonEntry.to_shift(self, entry: ShiftEntry, week: Week, is_on_register: Bool) -> Shift {
+  day = week.day_of(entry.day)
+  (start, end) = (week.minute_on(day, entry.period.start), week.minute_on(day, entry.period.end))
+  if start == end { fail @invalid("has a shift that the clocks skip: {entry}") }
+  Shift { start, end, is_on_register }
+}
+
+fn PersonEntry.invalid(self, problem: Str) -> Invalid { Invalid { message: "{@name} {problem}" } }

@@ -1,0 +1,106 @@
+const sample = """
+  \{
+    "week_starts": "2027-01-11",
+    "budget": 100.50,
+    "minimum_shift_hours": 3,
+    "notice": \{"given": "2027-01-10T09:00", "owed_hours": 72, "late_pay_percent": 50},
+    "cover": [\{"days": ["mon"], "time": "00:00-06:00", "people": 2}],
+    "staff": [\{
+      "name": "Ann",
+      "rate": 15.25,
+      "shifts": ["Sun 22:00-06:00", "mon 06:00-14:00"],
+      "off_register_shifts": ["tue 09:00-12:00"],
+      "guaranteed_hours": 7.5,
+      "benefit_thresholds": [20, "12:20"],
+      "volunteer_hours": 2,
+      "recent_weeks": [\{"rostered": 20, "lost": 1.25}, \{"rostered": 10}]
+    }]
+  }
+  """
+
+// Returns what's wrong with the sample once a part of it is replaced.
+fn problem(part: Str, replacement: Str) -> Text {
+  expect sample.contains(part)
+  _ = parse(sample.replace(part, replacement)) catch e { return e.message }
+  "nothing"
+}
+
+test "every field reaches the roster" {
+  ann = Person {
+    name: "Ann",
+    rate: 15.25,
+    shifts: [
+      Shift { start: 360, end: 840 },
+      Shift { start: 1980, end: 2160, is_on_register: false },
+      Shift { start: 9960, end: 10_440 },
+    ],
+    guaranteed: 450,
+    benefit_thresholds: [1200, 740],
+    offered: 120,
+    recent: History { rostered: 1800, lost: 75 },
+  }
+
+  expect parse(sample).roster == Roster {
+    staff: [ann],
+    cover: [
+      Cover { start: 0, end: 360, people: 2 },
+      Cover { start: 10_080, end: 10_440, people: 2 },
+    ],
+    budget: 100.50,
+    minimum_shift: 180,
+    notice: Notice { given_at: -900, owed: 4320, late_pay: 50 },
+  }
+}
+
+test "overnight cover reaches into the week from the day before" {
+  source = sample.replace(`["mon"], "time": "00:00-06:00"`, `["sun"], "time": "22:00-06:00"`)
+  expect parse(source).roster.cover.map(cover => (cover.start, cover.end))
+    == [(0, 360), (9960, 10_440)]
+}
+
+test "cover with no days is for every day" {
+  expect parse(sample.replace(`"days": ["mon"], `, "")).roster.cover.map(cover => cover.start)
+    == List.filled_by(8, day => day * 1440)
+}
+
+test "a time zone makes a night longer when the clocks go back" {
+  source = sample.replace(`"2027-01-11"`, `"2027-11-01", "time_zone": "America/Chicago"`)
+  expect parse(source.replace("Sun 22", "Sat 22")).roster.staff[0].shifts[2].minutes() == 540
+}
+
+test "a mistake in a field says where it is" {
+  expect problem("guaranteed_hours", "guarantee").ends_with("Did you mean guaranteed_hours?")
+  expect problem("7.5", each("7.33", "-1", `"7:60"`))
+    .starts_with(`"staff[0].guaranteed_hours": must be hours that come to whole minutes`)
+  expect problem("7.5", "169")
+    == `"staff[0].guaranteed_hours": can't be more than the 168 hours of a week`
+  expect problem("15.25", each("0", "10000000.01"))
+    == `"staff[0].rate": must be more than 0 and at most 10000000`
+  expect problem("15.25", "15.255") == `"staff[0].rate": must have at most 2 digits after the point`
+  expect problem("100.50", "-1") == `"budget": must be at least 0`
+  expect problem(`hours": 3`, `hours": 0`) == `"minimum_shift_hours": must be more than 0`
+  expect problem("1.25", "21")
+    == `"staff[0].recent_weeks[0]": can't have lost more hours than were rostered`
+  expect problem("Sun 22", "Sunday 22").starts_with(`"staff[0].shifts[0]": must be a day`)
+  expect problem(`["mon"]`, "[]") == `"cover[0].days": needs a day, or leave it out for every day`
+  expect problem("2027-01-11", "9999-12-31") == `"week_starts": must be in the years 1970 to 9998`
+}
+
+test "a roster that can't be worked is refused" {
+  expect problem("tue 09:00-12:00", each("mon 13:00-16:00", "mon 14:00-18:00"))
+    == "Ann has two shifts that overlap, or have no time between them"
+  expect problem(`"staff": [`, `"staff": [{"name": "ann ", "rate": 9}, `) == "Ann is listed twice"
+  expect problem(`"budget"`, `"time_zone": "Mars", "budget"`) == "there's no time zone called Mars"
+
+  spring = sample.replace(`"2027-01-11"`, `"2027-03-08", "time_zone": "America/Chicago"`)
+  expect parse(spring.replace("Sun 22:00-06:00", "sun 02:00-03:00")) fails Invalid {
+    message: "Ann has a shift that the clocks skip: sun 02:00-03:00",
+  }
+}
+
+test "a damaged file is read or refused, and never panics" (position: u16, new_byte: u8?) {
+  var source = copy sample.bytes
+  index = Int(position) % source.size
+  if new_byte is some(byte) { source[index] = byte } else { source.truncate(index) }
+  _ = parse(source) catch Invalid(_) { return }
+}
