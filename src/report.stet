@@ -1,0 +1,87 @@
+// Writes a plan out for the manager.
+import unicode
+import ./pay { Loss }
+import ./plan { Plan }
+import ./roster { Person, Roster, Shift }
+import ./week { Week, hours_text }
+
+pub fn report(roster: Roster, plan: Plan, week: Week) -> Text {
+  sections = [
+    "Revised roster for the week of {week.first_day}\n\n{shift_table(roster, plan, week)}",
+    "Hours lost\n\n{loss_table(roster, plan)}",
+    totals(roster, plan),
+  ]
+  sections.join("\n")
+}
+
+fn shift_table(roster: Roster, plan: Plan, week: Week) -> Text {
+  var rows: List<List<Text>> = [["Name", "Shift", "Was"]]
+  for p, person in roster.staff {
+    for i, shift in person.shifts {
+      kept = plan.kept[p][i]
+      var row: List<Text> = [
+        if i == 0 { person.name } else { "" },
+        kept.map(rest => shift_text(rest, week)) else "removed",
+      ]
+      if kept != shift { row.push(shift_text(shift, week)) }
+      rows.push(row)
+    }
+  }
+
+  unicode.format_table(rows, [])
+}
+
+fn shift_text(shift: Shift, week: Week) -> Text {
+  week.describe(shift.start, shift.end) + if shift.is_on_register { "" } else { " off register" }
+}
+
+fn loss_table(roster: Roster, plan: Plan) -> Text {
+  var rows: List<List<Text>> = [
+    ["Name", "Was", "Now", "Lost", "Offered", "This week", "With recent", "Late pay", "Saving"],
+  ]
+  for p, person in roster.staff { rows.push(loss_row(person, plan.losses[p])) }
+
+  unicode.format_table(rows, [
+    :left,
+    :right,
+    :right,
+    :right,
+    :right,
+    :right,
+    :right,
+    :right,
+    :right,
+  ])
+}
+
+fn loss_row(person: Person, loss: Loss) -> List<Text> {
+  (rostered, recent) = (person.rostered(), person.recent)
+  [
+    person.name,
+    hours_text(rostered),
+    hours_text(rostered - loss.minutes),
+    hours_text(loss.minutes),
+    hours_text(person.offered),
+    percent(loss.minutes, rostered),
+    percent(recent.lost + loss.minutes, recent.rostered + rostered),
+    "{loss.late_pay}",
+    "{loss.saving}",
+  ]
+}
+
+fn percent(part: Int, whole: Int) -> Text {
+  if whole == 0 { return "-" }
+  tenths = (part * 2000 + whole) / (whole * 2)
+  "{tenths / 10}.{tenths % 10}%"
+}
+
+fn totals(roster: Roster, plan: Plan) -> Text {
+  rows: List<List<Text>> = [
+    ["Cost before", "{plan.cost}"],
+    ["Saving", "{plan.saving}"],
+    ["Cost now", "{plan.cost - plan.saving}"],
+    ["Budget", "{roster.budget}"],
+    ["Saving not made", "{plan.shortfall}"],
+  ]
+  unicode.format_table(rows, [:left, :right])
+}
