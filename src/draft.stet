@@ -1,5 +1,6 @@
 // A roster that's being cut. It refuses any change that would break a rule, so the search that
 // proposes the changes can't do harm, whatever it tries.
+import ./registers { is_covering, required_on, rostered_on }
 import ./roster { Kept, Person, Roster, Shift, horizon, minutes_in }
 import ./rules
 
@@ -65,29 +66,6 @@ pub fn Draft.apply(edit self, change: Change) -> Bool {
 }
 
 fn uncut(person: Person) -> Kept { person.shifts.map(shift => some(shift)) }
-
-fn rostered_on(roster: Roster, minute: Int) -> Int {
-  claim result == rules.rostered_on(roster.staff, minute)
-
-  roster.staff.sum(person => Int(person.shifts.count(shift => is_covering(shift, minute))))
-}
-
-fn required_on(roster: Roster, minute: Int) -> Int {
-  claim every cover in roster.cover {
-    if cover.start <= minute < cover.end { result >= cover.people }
-  }
-
-  var most = 0
-  for cover in roster.cover {
-    if cover.start <= minute < cover.end { most = max(most, cover.people) }
-  }
-
-  most
-}
-
-fn is_covering(kept: Shift?, minute: Int) -> Bool {
-  kept is some(shift) and shift.is_on_register and shift.start <= minute < shift.end
-}
 
 fn may_become(roster: Roster, shift: Shift, kept: Shift?) -> Bool {
   claim result == rules.is_fair_revision(roster, shift, kept)

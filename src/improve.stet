@@ -24,6 +24,7 @@ fn Search.improve(edit self, allowed: Consent) {
   for _ in 0..min(slots.size * rounds_per_shift, max_rounds) {
     invariant @draft.roster == old @draft.roster
 
+    // A trial works on a copy, so that a worse one can just be dropped.
     var trial = copy self
     trial.shake(slots, allowed, edit rng)
     trial.settle(allowed)

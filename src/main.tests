@@ -57,6 +57,21 @@ test "a budget that's out of reach is reported, with exit code 1" with scenarios
   })
 }
 
+test "cover that was already short is pointed out" with scenarios {
+  gaps = """
+    Registers that were already short
+
+    Mon 11 Jan 06:00-10:00  1 too few
+
+    Cost before      184.00
+    Saving             0.00
+    """
+  with_tool(() => {
+    result = run_command("", input: tight.replace(`"people": 1`, `"people": 2`))
+    expect result.stdout.contains(gaps)
+  })
+}
+
 test "input that can't be used gives exit code 2, and no report" with scenarios {
   with_tool(() => {
     expect run_command("x")

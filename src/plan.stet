@@ -1,17 +1,19 @@
 // The library's entry point: `trim` takes a roster, and returns a plan.
 import ./draft
 import ./pay { Loss }
+import ./registers { Gap }
 import ./roster { Kept, Money, Roster }
 import ./rules
 import ./search
 
-// Both lists are in the order of the staff.
+// `kept` and `losses` are in the order of the staff.
 pub data Plan {
   kept: List<Kept>,
   losses: List<Loss>,
   cost: Money,  // Before the cuts.
   saving: Money,
   shortfall: Money,  // How far the revised roster is still over the budget.
+  gaps: List<Gap>,   // Where cover was already short. No cut makes one, or adds to one.
 }
 
 // Cuts a roster to its budget, or as near to it as the search can get. The same roster always
@@ -41,5 +43,6 @@ pub fn trim(roster: Roster) -> Plan {
   losses =
     List.filled_by(roster.staff.size, p => pay.loss(roster.staff[p], cuts.kept[p], roster.notice))
   saving = losses.sum(loss => loss.saving)
-  Plan { kept: cuts.kept, losses, cost, saving, shortfall: max(target - saving, 0) }
+  shortfall = max(target - saving, 0)
+  Plan { kept: cuts.kept, losses, cost, saving, shortfall, gaps: registers.find_gaps(roster) }
 }

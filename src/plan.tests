@@ -14,7 +14,8 @@ test "a roster that's within its budget is left alone" {
 }
 
 test "a store with no staff or no shifts has nothing to cut" {
-  expect trim(store([])) == Plan { kept: [], losses: [], cost: 0, saving: 0, shortfall: 0 }
+  expect trim(store([]))
+    == Plan { kept: [], losses: [], cost: 0, saving: 0, shortfall: 0, gaps: [] }
   expect minutes_lost(store([cashier("Cy", []), ben], budget: 70)) == [0, 60]
 }
 

@@ -6,11 +6,15 @@ import ./roster { Person, Roster, Shift }
 import ./week { Week, hours_text }
 
 pub fn report(roster: Roster, plan: Plan, week: Week) -> Text {
-  sections = [
+  var sections: List<Text> = [
     "Revised roster for the week of {week.first_day}\n\n{shift_table(roster, plan, week)}",
     "Hours lost\n\n{loss_table(roster, plan)}",
-    totals(roster, plan),
   ]
+  if not plan.gaps.is_empty() {
+    sections.push("Registers that were already short\n\n{gap_table(plan, week)}")
+  }
+
+  sections.push(totals(roster, plan))
   sections.join("\n")
 }
 
@@ -73,6 +77,15 @@ fn percent(part: Int, whole: Int) -> Text {
   if whole == 0 { return "-" }
   tenths = (part * 2000 + whole) / (whole * 2)
   "{tenths / 10}.{tenths % 10}%"
+}
+
+fn gap_table(plan: Plan, week: Week) -> Text {
+  var rows = List<List<Text>>()
+  for gap in plan.gaps {
+    rows.push([week.describe(gap.start, gap.end), "{gap.missing} too few"])
+  }
+
+  unicode.format_table(rows, [])
 }
 
 fn totals(roster: Roster, plan: Plan) -> Text {
