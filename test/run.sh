@@ -1,0 +1,42 @@
+#!/bin/sh
+# Runs the built program, $PROGRAM, on a store far larger than a real one, and on extreme values.
+set -eu
+
+expect_line() {
+  grep -Eq -- "$1" out || { echo "expected a line like '$1' in:"; tail -n 30 out; exit 1; }
+}
+
+# 200 people each work five 8-hour shifts at 15.00, which costs 120,000.00.
+awk 'BEGIN {
+  split("mon tue wed thu fri sat sun", days)
+  split("06:00-14:00 14:00-22:00 22:00-06:00 10:00-18:00", times)
+  printf "{\"week_starts\": \"2027-01-11\", \"budget\": 108000, \"minimum_shift_hours\": 4,"
+  printf "\"cover\": [{\"time\": \"00:00-24:00\", \"people\": 20}], \"staff\": ["
+  for (p = 0; p < 200; p++) {
+    printf "%s{\"name\": \"P%d\", \"rate\": 15, \"guaranteed_hours\": 30, \"shifts\": [", p ? "," : "", p
+    for (d = 0; d < 5; d++) printf "%s\"%s %s\"", d ? "," : "", days[(p + d) % 7 + 1], times[p % 4 + 1]
+    printf "]}"
+  }
+  print "]}"
+}' > large.json
+
+"$PROGRAM" large.json > out
+expect_line '^Saving +12000\.00$'
+even=$(grep -Ec '^P[0-9]+ +40:00 +36:00 +4:00 ' out)
+[ "$even" = 200 ] || { echo "only $even of 200 people lost exactly a tenth"; exit 1; }
+
+# The highest rate, the longest shift and the last week that are accepted, shaved by the minute.
+cat > extreme.json <<'JSON'
+{
+  "week_starts": "9998-12-31", "time_zone": "America/Chicago",
+  "budget": 0, "minimum_shift_hours": "0:01", "step_minutes": 1,
+  "notice": {"given": "0001-01-01T00:00", "owed_hours": 0, "late_pay_percent": 99},
+  "cover": [{"time": "23:59-23:58", "people": 0}],
+  "staff": [{"name": "Max", "rate": 10000000, "guaranteed_hours": 1, "shifts": ["wed 23:59-23:58"]}]
+}
+JSON
+
+code=0
+"$PROGRAM" < extreme.json > out || code=$?
+[ "$code" = 1 ] || { echo "expected exit code 1, but got $code"; exit 1; }
+expect_line '^Saving not made +10000000\.00$'
