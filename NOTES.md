@@ -25,3 +25,23 @@ The spec is silent on these. Each says what the program does until the owner dec
 5. I don't lose time against my will while a volunteer's offer could still be taken.
 6. Nobody loses time against their will that the budget doesn't need, and what's lost is spread so
    as to even out the percentage lost over recent weeks.
+
+## Other rules that a user would notice
+- "Even" means that the largest percentage lost is as small as it can be, then the next largest,
+  and so on. Among plans that are equally even, the one with fewer changes to shifts is preferred.
+- The same input always gives the same plan. Between two people who are alike, the choice is
+  arbitrary, and next week's history corrects for it.
+- An offer is a number of hours at any time in the week. A volunteer can lose more than that, but
+  only on the same terms as everyone else.
+- A shift that's already shorter than the minimum is kept whole or removed.
+- Someone who's rostered for less than their guarantee loses nothing, and is given nothing.
+- A shift whose late pay is 100% isn't cut, since that would save nothing.
+- Where periods of cover overlap, the largest number applies. They don't add up.
+- Cover repeats weekly, so next week's first morning protects the end of this week's last night.
+- Cover that was already short is reported, from the start of the first shift to the end of the last.
+- A shift is paid in full, in the week that it starts. There are no unpaid breaks and no overtime.
+- Each person's cost, saving and late pay are rounded once for the week, with half a cent going up.
+- A file is refused if it has an unknown field, two people with the same name, or a person with two
+  shifts that overlap or touch. A rate has to be above 0, and at most 10,000,000.
+- A time that the clocks show twice means the first, and one that they skip means when they jump.
+  The report marks the second with the zone's abbreviation.
