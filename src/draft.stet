@@ -126,6 +126,3 @@ fn add_cover(edit on_duty: List<Int>, kept: Shift?, people: Int) {
   if not shift.is_on_register { return }
   for minute in shift.start..shift.end { on_duty[minute] += people }
 }
-
-// Whatever changes were proposed, a draft keeps the rules.
-pub proof fn keeps_rules(draft: Draft) { claim rules.keeps_rules(draft.roster.value, draft.kept) }

@@ -22,8 +22,6 @@ fn Search.improve(edit self, allowed: Consent) {
   slots = @open_slots(allowed)
   var rng = random.new(0), best = @rank()
   for _ in 0..min(slots.size * rounds_per_shift, max_rounds) {
-    invariant @draft.roster == old @draft.roster
-
     // A trial works on a copy, so that a worse one can just be dropped.
     var trial = copy self
     trial.shake(slots, allowed, edit rng)

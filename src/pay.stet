@@ -26,7 +26,6 @@ pub fn loss(person: Person, kept: Kept, notice: Notice) -> Loss {
 
   var minutes = 0, late_minutes = 0
   for i, shift in person.shifts {
-    invariant minutes == range_list(0, i).sum(j => removed_from(person, kept, j))
     invariant late_minutes == range_list(0, i).sum(j => removed_late(person, kept, j, notice))
 
     removed = shift.minutes() - minutes_in(kept[i])

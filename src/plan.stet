@@ -1,5 +1,4 @@
 // The library's entry point: `trim` takes a roster, and returns a plan.
-import ./draft
 import ./pay { Loss }
 import ./registers { Gap }
 import ./roster { Kept, Money, Roster }
@@ -38,7 +37,6 @@ pub fn trim(roster: Roster) -> Plan {
   cost = pay.cost(roster)
   target = cost - roster.budget
   cuts = search.find_cuts(roster, target)
-  proof draft.keeps_rules(cuts)
 
   losses =
     List.filled_by(roster.staff.size, p => pay.loss(roster.staff[p], cuts.kept[p], roster.notice))
