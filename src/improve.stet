@@ -48,7 +48,8 @@ fn Search.rank(self) -> Rank {
 // Lists the shifts that are worth trying to cut.
 fn Search.open_slots(self, allowed: Consent) -> List<Slot> {
   var slots = List<Slot>()
-  for p, person in @draft.roster.staff {
+  for p in @turns {
+    person = @person(p)
     if allowed == :offered and person.offered == 0 { continue }
     for i, shift in person.shifts {
       if not pay.is_paid_anyway(shift, @draft.roster.notice) {

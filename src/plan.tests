@@ -1,6 +1,7 @@
+import random
 import ./model
 import ./roster { History, Notice, Person, Shift }
-import ./samples { cashier, cover, hours, random_store, shift, store }
+import ./samples { cashier, cover, hours, ordinary_week, random_store, shift, store }
 
 const ann = cashier("Ann", [shift(8, 16), shift(32, 40)])
 const ben = cashier("Ben", [shift(12, 20)])
@@ -96,6 +97,25 @@ test "offering an hour doesn't cost a volunteer a whole shift" {
 }
 
 type Few = Int where 1 <= it <= 4
+
+test "the order in which the staff are listed doesn't change anyone's shifts" (
+  seed: Int,
+  days: Few,
+) {
+  var roster = Roster { ..random_store(seed, 4, days, 30), step: 30 }
+  roster.staff.push(Person { ..roster.staff[0], name: "Twin" })
+  check_order_is_ignored(roster, seed)
+}
+
+test "nor does the order change an ordinary week" { check_order_is_ignored(ordinary_week(0), 0) }
+
+fn check_order_is_ignored(roster: Roster, seed: Int) {
+  var rng = random.new(seed), order = List.filled_by(roster.staff.size, p => p)
+  rng.shuffle(edit order)
+  kept = trim(roster).kept
+  expect trim(Roster { ..roster, staff: order.map(p => roster.staff[p]) }).kept
+    == order.map(p => kept[p])
+}
 
 // Says whether `outer` has all the minutes of `inner`.
 fn contains(outer: Shift?, inner: Shift?) -> Bool {

@@ -25,6 +25,8 @@ pub type Percent = Int where 0 <= it <= 100
 // The minutes from `start` up to, but not including, `end`.
 pub data Shift { start: Minute, end: Minute, is_on_register: Bool = true } where start < end
 
+pub Shift is Ordered
+
 pub fn Shift.minutes(self) -> Length { @end - @start }
 
 // One person's shifts are in order, with time between them. If two overlapped, the person would
@@ -33,6 +35,8 @@ pub type Shifts = List<Shift> where every i in 1..it.size { it[i - 1].end < it[i
 
 // The minutes that someone was first rostered for in recent weeks, and how many of them were cut.
 pub data History { rostered: u32 = 0, lost: u32 = 0 } where lost <= rostered
+
+pub History is Ordered
 
 pub data Person {
   name: Text,
@@ -43,6 +47,8 @@ pub data Person {
   offered: Minutes = 0,  // The most time off that they've volunteered for.
   recent: History = History {},
 }
+
+pub Person is Ordered
 
 pub fn Person.rostered(self) -> Int { @shifts.sum(shift => Int(shift.minutes())) }
 

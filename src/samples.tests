@@ -64,3 +64,42 @@ fn random_person(edit rng: random.Rng, name: Str, days: Int, grain: Int) -> Pers
 fn some_time(edit rng: random.Rng, most_hours: Int, grain: Int) -> Int {
   rng.below(hours(most_hours) / grain + 1) * grain
 }
+
+// Makes up a week in a store that never closes, and needs a second cashier in its rush hours. Each
+// day has three shifts round the clock, and some more that overlap them. The budget is 0.
+pub fn ordinary_week(seed: Int, people: Int = 12) -> Roster {
+  var rng = random.new(seed), needs: List<Cover> = [cover(0, 8 * 24, 1)]
+  var staff = List.filled_by(people, p => {
+    Person { name: "P{p}", rate: Money.units(rng.between(1400, 2100)), shifts: [] }
+  })
+
+  for day in 0..7 {
+    needs.push(cover(day * 24 + 16, day * 24 + 19, 2))
+    if day < 5 { needs.push(cover(day * 24 + 7, day * 24 + 9, 2)) }
+
+    var times: List<(Int, Int)> = [(6, 14), (14, 22), (22, 30)]
+    for _ in 0..rng.between(people / 6, people / 3) {
+      times.push([(6, 14), (7, 13), (11, 19), (14, 22), (16, 22)][rng.below(5)])
+    }
+
+    for (from, to) in times {
+      usual = shift(day * 24 + from, day * 24 + to)
+      hand_out(
+        edit staff,
+        Shift { ..usual, end: usual.end + [0, 0, 15, 30][rng.below(4)] },
+        edit rng,
+      )
+    }
+  }
+
+  Roster { staff, cover: needs, budget: 0, minimum_shift: hours(4) }
+}
+
+// Gives a shift to someone who has had a night's rest, if there's anyone.
+fn hand_out(edit staff: List<Person>, next: Shift, edit rng: random.Rng) {
+  rested = List.filled_by(staff.size, p => p).filter(p => {
+    staff[p].shifts.size < 5 and staff[p].shifts.all(done => done.end + hours(8) <= next.start)
+  })
+
+  if rng.choice(rested) is some(p) { staff[p].shifts = staff[p].shifts + [next] }
+}

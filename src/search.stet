@@ -35,6 +35,7 @@ pub fn share_lost(person: Person, lost_now: Int) -> Int {
 type Search {
   draft: Draft,
   target: Money,
+  turns: List<Size>,   // Positions in the staff, in the order that the search visits them.
   losses: List<Loss>,  // These two are kept up to date by `apply`.
   saving: Money = 0,
   granted: List<Int> = [],  // The minutes that each volunteer got before anyone else was cut.
@@ -45,15 +46,21 @@ type Search {
 type Consent = offered | imposed
 
 // A cut, and the share that it would leave its person with.
-data Candidate { change: Change, share: Int }
+data Candidate { change: Change, share: Int, turn: Size }
 
 fn Candidate.goes_before(self, other: Candidate) -> Bool {
-  (@share, @change.slot.person) < (other.share, other.change.slot.person)
+  (@share, @turn) < (other.share, other.turn)
 }
 
 fn Search.new(roster: Roster, target: Money) -> Search {
   losses = List.filled(roster.staff.size, Loss { minutes: 0, late_pay: 0, saving: 0 })
-  Search { draft: Draft(roster), target, losses }
+  Search { draft: Draft(roster), target, turns: turns_of(roster.staff), losses }
+}
+
+// Orders people by their shifts first, so that the plan doesn't depend on how the staff are listed,
+// or favor the end of the alphabet.
+fn turns_of(staff: [Person]) -> List<Size> {
+  List.filled_by(staff.size, p => Size(p)).sorted_by(p => (staff[p].shifts, staff[p]))
 }
 
 fn Search.person(self, p: Size) -> read Person { @draft.roster.staff[p] }
@@ -113,21 +120,21 @@ fn Search.cut_evenly(edit self, allowed: Consent) {
 
   takes_all = allowed == :offered and @is_imposing()
   var queue = Heap<Candidate>()
-  for p in 0..@losses.size {
-    if @next_cut(p, allowed) is some(cut) { queue.push(cut, Candidate.goes_before) }
+  for turn in 0..@turns.size {
+    if @next_cut(turn, allowed) is some(cut) { queue.push(cut, Candidate.goes_before) }
   }
 
   while (takes_all or @is_short()) and queue.pop(Candidate.goes_before) is some(cut) {
     // This is refused if someone else has taken the spare cover since it was queued.
     _ = @apply(cut.change)
-    next = @next_cut(cut.change.slot.person, allowed) else continue
+    next = @next_cut(cut.turn, allowed) else continue
     queue.push(next, Candidate.goes_before)
   }
 }
 
-// Returns the gentlest cut that this person can take.
-fn Search.next_cut(self, p: Size, allowed: Consent) -> Candidate? {
-  notice = @draft.roster.notice
+// Returns the gentlest cut that the person with this turn can take.
+fn Search.next_cut(self, turn: Size, allowed: Consent) -> Candidate? {
+  (p, notice) = (@turns[turn], @draft.roster.notice)
   var best: Change? = none, best_order = (0, false, 0)
   for i, shift in @person(p).shifts {
     rest = @draft.kept[p][i] else continue
@@ -147,7 +154,7 @@ fn Search.next_cut(self, p: Size, allowed: Consent) -> Candidate? {
     }
   }
 
-  Candidate { change: try best, share: share_lost(@person(p), best_order.0) }
+  Candidate { change: try best, share: share_lost(@person(p), best_order.0), turn }
 }
 
 // Removing a whole shift can overshoot the target. This returns the time that isn't needed to the
@@ -156,11 +163,12 @@ fn Search.give_back(edit self, kind: Consent) -> Bool {
   claim @draft.roster == old @draft.roster
 
   var queue = Heap<(Int, Size)>(), has_given = false
-  for p in 0..@losses.size { queue.push((@share(p), p), (a, b) => a > b) }
-  while queue.pop((a, b) => a > b) is some((_, p)) {
+  for turn, p in @turns { queue.push((@share(p), turn), (a, b) => a > b) }
+  while queue.pop((a, b) => a > b) is some((_, turn)) {
+    p = @turns[turn]
     if @consent(p, @losses[p].minutes) != kind { continue }
     @give(@next_return(p) else continue)
-    queue.push((@share(p), p), (a, b) => a > b)
+    queue.push((@share(p), turn), (a, b) => a > b)
     has_given = true
   }
 
