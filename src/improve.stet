@@ -16,12 +16,16 @@ data Rank {
 
 Rank is Ordered
 
+fn rounds_for(slots: [Slot]) -> Int { min(slots.size * rounds_per_shift, max_rounds) }
+
 fn Search.improve(edit self, allowed: Consent) {
   claim @draft.roster == old @draft.roster
 
+  // If the target is still out of reach, `squeeze` has used half the time, and left little to gain.
   slots = @open_slots(allowed)
+  rounds = if @is_short() { rounds_for(slots) / 2 } else { rounds_for(slots) }
   var rng = random.new(0), best = @rank()
-  for _ in 0..min(slots.size * rounds_per_shift, max_rounds) {
+  for _ in 0..rounds {
     // A trial works on a copy, so that a worse one can just be dropped.
     var trial = copy self
     trial.shake(slots, allowed, edit rng)
@@ -32,15 +36,12 @@ fn Search.improve(edit self, allowed: Consent) {
 }
 
 fn Search.rank(self) -> Rank {
-  var changes = 0, minutes_taken_back = 0
+  var changes = 0
   for p, person in @draft.roster.staff {
     for i, shift in person.shifts { changes += moves.change_count(shift, @draft.kept[p][i]) }
   }
 
-  if @is_short() or @is_imposing() {
-    for p, granted in @granted { minutes_taken_back += max(granted - @losses[p].minutes, 0) }
-  }
-
+  minutes_taken_back = if @is_short() or @is_imposing() { @minutes_taken_back() } else { 0 }
   shares = List.filled_by(@losses.size, p => @share(p)).sorted_by(share => -share)
   Rank { minutes_taken_back, shortfall: max(@target - @saving, 0), shares, changes }
 }
@@ -84,8 +85,8 @@ fn Search.try_cut(edit self, slot: Slot, allowed: Consent, edit rng: random.Rng)
   claim @draft.roster == old @draft.roster
 
   kept = moves.random_revision(@draft.rostered(slot), @draft.roster.value, edit rng)
-  lost = @losses[slot.person].minutes + minutes_in(@draft.left(slot)) - minutes_in(kept)
-  if @is_within(allowed, slot.person, lost) { _ = @apply(Change { slot, kept }) }
+  change = Change { slot, kept }
+  if @may_make(change, allowed) { _ = @apply(change) }
 }
 
 fn Search.restore(edit self, slot: Slot) {

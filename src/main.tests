@@ -57,6 +57,34 @@ test "a budget that's out of reach is reported, with exit code 1" with scenarios
   })
 }
 
+// The search once fell 12.43 short here, since three shifts on Monday have to be cut again
+// together.
+test "a budget that's only just in reach is met, in either order of the staff" with scenarios {
+  var staff: List<Text> = [
+    `{"name": "Ann", "rate": 17.79, `
+      + `"shifts": ["mon 14:00-22:30", "wed 07:00-13:15", "thu 22:00-06:15", "fri 16:00-22:00"]}`,
+    `{"name": "Ben", "rate": 17.67, "shifts": ["sun 06:00-14:00"]}`,
+    `{"name": "Cy", "rate": 20.05, "benefit_thresholds": [20, 30], `
+      + `"shifts": ["mon 06:00-14:00", "fri 14:00-22:00", "sat 16:00-22:00", "sun 07:00-13:30"]}`,
+    `{"name": "Di", "rate": 18.05, `
+      + `"shifts": ["mon 22:00-06:00", "wed 06:00-14:00", "thu 06:00-14:00", "sun 11:00-19:15"]}`,
+    `{"name": "Eli", "rate": 19.91, "shifts": ["mon 16:00-22:00", "wed 14:00-22:00"]}`,
+    `{"name": "Flo", "rate": 14.76, "shifts": ["fri 11:00-19:30"]}`,
+  ]
+  if each(false, true) { staff.reverse() }
+
+  input = """
+    \{"week_starts": "2027-01-11", "minimum_shift_hours": 4, "budget": 1775,
+     "cover": [\{"time": "00:00-24:00", "people": 1}, \{"time": "16:00-19:00", "people": 2},
+       \{"time": "07:00-09:00", "people": 2, "days": ["mon", "tue", "wed", "thu", "fri"]}],
+     "staff": [{staff.join(",")}]}
+    """
+  with_tool(() => {
+    result = run_command("", input: input)
+    expect result.exit_code == 0 and result.stdout.ends_with("Saving not made     0.00\n")
+  })
+}
+
 test "cover that was already short is pointed out" with scenarios {
   gaps = """
     Registers that were already short

@@ -13,6 +13,10 @@ pub fn minutes_lost(person: Person, kept: Kept) -> Int {
   person.shifts.sum(shift => length(shift)) - kept.sum(rest => length(rest))
 }
 
+pub fn all_minutes_lost(roster: Roster, kept: [Kept]) -> List<Int> {
+  List.filled_by(kept.size, p => minutes_lost(roster.staff[p], kept[p]))
+}
+
 pub fn is_imposing(roster: Roster, kept: [Kept]) -> Bool {
   any p, person in roster.staff { minutes_lost(person, kept[p]) > person.offered }
 }

@@ -8,6 +8,17 @@ pub fn cuts(shift: Shift, step: Length) -> List<Shift?> {
   [Shift { ..shift, end: shift.end - step }, Shift { ..shift, start: shift.start + step }, none]
 }
 
+pub type Part = front | back | whole
+
+// Returns what's left of a shift after some minutes are shaved from one end, or it's removed.
+pub fn without(shift: Shift, part: Part, minutes: Int) -> Shift? {
+  match part {
+    :front => Shift { ..shift, start: shift.start + minutes }
+    :back => Shift { ..shift, end: shift.end - minutes }
+    :whole => none
+  }
+}
+
 // Returns the ways to give back as little as possible of a shift that has been cut.
 pub fn restored(shift: Shift, kept: Shift?, roster: Roster) -> List<Shift> {
   rest = kept else return shortest_pieces(shift, roster)
@@ -38,7 +49,7 @@ pub fn change_count(shift: Shift, kept: Shift?) -> Int {
 }
 
 // Returns how many steps can be shaved from a shift before it's too short.
-fn spare_steps(shift: Shift, roster: Roster) -> Int {
+pub fn spare_steps(shift: Shift, roster: Roster) -> Int {
   max(shift.minutes() - roster.minimum_shift, 0) / roster.step
 }
 

@@ -1,11 +1,11 @@
 // Chooses the cuts. It only proposes changes to a draft, which keeps the rules.
-part improve
+part improve, squeeze
 
 import random
 import ./draft { Change, Draft, Slot }
-import ./moves
+import ./moves { Part }
 import ./pay { Loss }
-import ./roster { Money, Person, Roster, minutes_in }
+import ./roster { Money, Percent, Person, Rate, Roster, minutes_in }
 
 // Returns a draft that saves at least `target`, or else as much as the search could find.
 pub fn find_cuts(roster: Roster, target: Money) -> Draft {
@@ -14,12 +14,10 @@ pub fn find_cuts(roster: Roster, target: Money) -> Draft {
   var search = Search(roster, target)
   if target <= 0 { return search.draft }
 
-  search.settle(:offered)
-  search.improve(:offered)
+  search.run(:offered)
   if search.is_short() {
     search.granted = search.losses.map(loss => loss.minutes)
-    search.settle(:imposed)
-    search.improve(:imposed)
+    search.run(:imposed)
   }
 
   search.draft
@@ -83,6 +81,19 @@ fn Search.is_imposing(self) -> Bool {
 
 fn Search.is_short(self) -> Bool { @saving < @target }
 
+fn Search.may_make(self, change: Change, allowed: Consent) -> Bool {
+  Change { slot, kept } = change
+  lost = @losses[slot.person].minutes + minutes_in(@draft.left(slot)) - minutes_in(kept)
+  @is_within(allowed, slot.person, lost) and @draft.allows(change)
+}
+
+// Counts the time off that volunteers had been granted, and no longer have.
+fn Search.minutes_taken_back(self) -> Int {
+  var minutes = 0
+  for p, granted in @granted { minutes += max(granted - @losses[p].minutes, 0) }
+  minutes
+}
+
 // Makes the change if the draft allows it, and says whether it did.
 fn Search.apply(edit self, change: Change) -> Bool {
   claim @draft.roster == old @draft.roster
@@ -99,6 +110,18 @@ fn Search.give(edit self, change: Change) {
   claim @draft.roster == old @draft.roster
 
   if not @apply(change) { panic("giving time back breaks no rule") }
+}
+
+fn Search.run(edit self, allowed: Consent) {
+  claim @draft.roster == old @draft.roster
+
+  @settle(allowed)
+  if @is_short() {
+    @squeeze(allowed)
+    @settle(allowed)
+  }
+
+  @improve(allowed)
 }
 
 // Cuts until the target is met, and returns what isn't needed. With `:offered`, it only cuts the

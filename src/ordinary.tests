@@ -1,0 +1,100 @@
+// Judges the chosen cuts in whole weeks of ordinary size, each built so that its best plan is
+// known. The search isn't sure to find the best plan, so these try the same weeks in every run.
+import random
+import ./cheapest { cheapest_plan }
+import ./model
+import ./plan { trim }
+import ./roster { History, Kept, Money, Roster }
+import ./samples { ordinary_week }
+
+pub data Puzzle { roster: Roster, best: List<Kept> }
+
+// Nothing but cover and the minimum length stands in the way of a saving.
+pub fn open_week(seed: Int, people: Int = 12) -> Puzzle {
+  roster = week_in_whole_cents(seed, people)
+  Puzzle { roster, best: cheapest_plan(roster, roster.staff.map(person => person.rate.units)) }
+}
+
+// Some people are priced at a discount, and then guaranteed just what the cheapest plan at those
+// prices leaves them. A plan that keeps their guarantees earns at least as much discount, so if it
+// were cheaper at the real rates, it would have been cheaper at those prices too.
+pub fn protected_week(seed: Int, people: Int = 12) -> Puzzle {
+  var roster = week_in_whole_cents(seed, people), rng = random.new(seed)
+  discounts = roster.staff.map(_ => if rng.chance(0.4) { rng.between(100, 700) } else { 0 })
+  best =
+    cheapest_plan(roster, List.filled_by(people, p => roster.staff[p].rate.units - discounts[p]))
+  for p, edit person in roster.staff {
+    if discounts[p] == 0 { continue }
+    left = best[p].sum(rest => model.length(rest))
+    if p % 2 == 0 { person.guaranteed = left } else { person.benefit_thresholds = [left] }
+  }
+
+  Puzzle { roster, best }
+}
+
+// Picks a plan that makes about `depth` of the cuts that could be made. Its cost is the budget, and
+// recent weeks are set so that it leaves everyone with the same share lost. Any plan that's as even
+// takes no more from anyone, and so has to take just as much.
+pub fn even_week(seed: Int, depth: F64) -> Puzzle {
+  var roster = week_in_whole_cents(seed, 12), rng = random.new(seed), best = model.uncut(roster)
+  deepest = cheapest_plan(roster, roster.staff.map(_ => rng.between(1, 100)))
+  for p, own in deepest {
+    for i, rest in own {
+      if rng.chance(depth) { best[p][i] = rest }
+    }
+  }
+
+  lost = model.all_minutes_lost(roster, best)
+  for p, edit person in roster.staff {
+    person.recent = History {
+      rostered: u32(200 * 60 - person.rostered()),
+      lost: u32(2400 - lost[p]),
+    }
+  }
+
+  roster.budget = Money.units(model.cents_short(roster, best))
+  Puzzle { roster, best }
+}
+
+// A step of 15 minutes costs whole cents, so that rounding can't favor one plan over another.
+fn week_in_whole_cents(seed: Int, people: Int) -> Roster {
+  var roster = ordinary_week(seed, people)
+  for edit person in roster.staff { person.rate = Money.units(person.rate.units.round_up(4)) }
+  roster
+}
+
+// Returns how much less `trim` saves than it could have.
+pub fn Puzzle.saving_missed(self) -> Money {
+  expect model.keeps_hours(@roster, @best) and model.keeps_cover(@roster, @best)
+  trim(@roster).shortfall - Money.units(model.cents_short(@roster, @best))
+}
+
+// Returns the most minutes that anyone loses beyond their share, in a plan that meets the budget.
+pub fn Puzzle.minutes_unfair(self) -> Int {
+  expect model.keeps_hours(@roster, @best) and model.keeps_cover(@roster, @best)
+  (result, fair) = (trim(@roster), model.all_minutes_lost(@roster, @best))
+  expect result.shortfall == 0
+  List.filled_by(fair.size, p => result.losses[p].minutes - fair[p]).max() else 0
+}
+
+test "a budget that's out of reach gets the largest saving that cover allows" {
+  set_time_limit(120s)
+  expect open_week(each(0..6)).saving_missed() == 0
+}
+
+test "it gets the largest saving that guarantees and thresholds allow" {
+  set_time_limit(120s)
+  expect protected_week(each(0..6)).saving_missed() == 0
+}
+
+test "a budget that only the cheapest plan can reach is met" {
+  set_time_limit(120s)
+  Puzzle { roster, best } = each(open_week(6), protected_week(7), protected_week(8))
+  budget = Money.units(model.cents_short(roster, best))
+  expect trim(Roster { ..roster, budget }).shortfall == 0
+}
+
+test "a budget that's in reach is shared out as evenly as it can be" {
+  set_time_limit(120s)
+  expect even_week(each(0..3), each(0.3, 0.6)).minutes_unfair() == 0
+}

@@ -1,0 +1,90 @@
+// Even cuts can fall short of a target that's in reach, since they share out the spare cover
+// without regard to what it saves. So this looks just for a larger saving, by restoring a few
+// related shifts and cutting them again as far as they go.
+part of search
+
+const max_rivals = 4  // With more than this, a trial is less likely to hit on the right order.
+
+// Stops as soon as the target is met, and never ends with less saved than it began with.
+fn Search.squeeze(edit self, allowed: Consent) {
+  claim @draft.roster == old @draft.roster
+
+  slots = @open_slots(allowed)
+  rounds = rounds_for(slots)
+  top_rate = slots.map(slot => @person(slot.person).rate).max() else return
+  var rng = random.new(0), best = copy self
+  for round in 0..rounds {
+    if not @is_short() { return }
+
+    tolerance = Money.units(rng.between(0, most_to_give_up(top_rate, round * 100 / rounds)))
+    group = @related(slots, edit rng)
+    (before, saving) = (group.map(slot => Change { slot, kept: @draft.left(slot) }), @saving)
+    @cut_again(group, allowed, edit rng)
+    if @saving < saving - tolerance or @minutes_taken_back() > 0 { @put_back(before) }
+    if @saving > best.saving { best = copy self }
+  }
+
+  self = best
+}
+
+// A trial that saves less may lead to one that saves more, so it can give up some cents. That's two
+// hours' pay at first. It falls quickly, since the last few cents are only found once it's small.
+fn most_to_give_up(rate: Rate, percent_done: Percent) -> Int {
+  left = 100 - percent_done
+  2 * rate.units * left * left * left / 1_000_000
+}
+
+// Picks a shift, and some that compete with it for cover. It may add all the shifts of one of their
+// people, which compete for the hours that the person can lose, and go on from one of those.
+fn Search.related(self, slots: [Slot], edit rng: random.Rng) -> List<Slot> {
+  var group = List<Slot>(), chosen = slots[rng.below(slots.size)]
+  loop {
+    shift = @draft.rostered(chosen)
+    rivals = slots.filter(slot => moves.overlap(@draft.rostered(slot), shift))
+    group.push_unique(chosen)
+    for slot in rng.sample(rivals, max_rivals) { group.push_unique(slot) }
+    if rng.chance(0.7) { return group }
+
+    person = group[rng.below(group.size)].person
+    own = slots.filter(slot => slot.person == person)
+    for slot in own { group.push_unique(slot) }
+    chosen = own[rng.below(own.size)]
+  }
+}
+
+// The parts of all the shifts are cut in one random order, and not a shift at a time, since the
+// best plan often takes the front of one shift and the back of its rival.
+fn Search.cut_again(edit self, group: [Slot], allowed: Consent, edit rng: random.Rng) {
+  claim @draft.roster == old @draft.roster
+
+  for slot in group { @restore(slot) }
+
+  var order = group.flat_map(slot => Part.all.map(part => (slot, part)))
+  rng.shuffle(edit order)
+  for (slot, part) in order { @cut_deepest(slot, part, allowed) }
+}
+
+// Cuts as much from one part of a shift as it can, which it finds by halving.
+fn Search.cut_deepest(edit self, slot: Slot, part: Part, allowed: Consent) {
+  claim @draft.roster == old @draft.roster
+
+  rest = @draft.left(slot) else return
+  var low = 0, high = if part == :whole { 1 } else { moves.spare_steps(rest, @draft.roster.value) }
+  while low < high {
+    steps = (low + high + 1) / 2
+    change = Change { slot, kept: moves.without(rest, part, steps * @draft.roster.step) }
+    if @may_make(change, allowed) { low = steps } else { high = steps - 1 }
+  }
+
+  if low > 0 {
+    _ = @apply(Change { slot, kept: moves.without(rest, part, low * @draft.roster.step) })
+  }
+}
+
+// The shifts are all restored first, so that the draft has no reason to refuse any of the changes.
+fn Search.put_back(edit self, changes: [Change]) {
+  claim @draft.roster == old @draft.roster
+
+  for change in changes { @restore(change.slot) }
+  for change in changes { _ = @apply(change) }
+}
