@@ -21,6 +21,51 @@ pub fn is_imposing(roster: Roster, kept: [Kept]) -> Bool {
   any p, person in roster.staff { minutes_lost(person, kept[p]) > person.offered }
 }
 
+// Says whether `outer` has all the minutes of `inner`.
+pub fn contains(outer: Shift?, inner: Shift?) -> Bool {
+  part = inner else return true
+  outer is some(whole) and whole.start <= part.start and part.end <= whole.end
+}
+
+pub fn is_paid_anyway(roster: Roster, shift: Shift) -> Bool {
+  roster.notice.late_pay == 100 and shift.start < roster.notice.given_at + roster.notice.owed
+}
+
+pub fn cuts_for_nothing(roster: Roster, kept: [Kept]) -> Bool {
+  any p, person in roster.staff {
+    any i, shift in person.shifts { is_paid_anyway(roster, shift) and kept[p][i] != shift }
+  }
+}
+
+// Says whether everyone loses at least as much time in `kept` as in `other`.
+pub fn takes_as_much(roster: Roster, kept: [Kept], other: [Kept]) -> Bool {
+  every p, person in roster.staff {
+    minutes_lost(person, kept[p]) >= minutes_lost(person, other[p])
+  }
+}
+
+// Says whether someone loses time against their will, while more could be cut from a volunteer's
+// shift within their offer.
+pub fn passes_over_an_offer(roster: Roster, kept: [Kept]) -> Bool {
+  if not is_imposing(roster, kept) { return false }
+  for p, person in roster.staff {
+    spare = person.offered - minutes_lost(person, kept[p])
+    for i, shift in person.shifts {
+      if spare <= 0 or is_paid_anyway(roster, shift) { continue }
+      for revision in revisions(roster, shift) {
+        cut = length(kept[p][i]) - length(revision)
+        if not (0 < cut <= spare and contains(kept[p][i], revision)) { continue }
+
+        var other = copy kept
+        other[p][i] = revision
+        if keeps_hours(roster, other) and keeps_cover(roster, other) { return true }
+      }
+    }
+  }
+
+  false
+}
+
 // Lists all that may be left of a shift, if it's shaved in whole steps.
 pub fn revisions(roster: Roster, shift: Shift) -> List<Shift?> {
   var all: List<Shift?> = [shift]

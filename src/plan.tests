@@ -117,12 +117,6 @@ fn check_order_is_ignored(roster: Roster, seed: Int) {
     == order.map(p => kept[p])
 }
 
-// Says whether `outer` has all the minutes of `inner`.
-fn contains(outer: Shift?, inner: Shift?) -> Bool {
-  part = inner else return true
-  outer is some(whole) and whole.start <= part.start and part.end <= whole.end
-}
-
 test "no other revision of any one shift would do better" (
   seed: Int,
   people: Few,
@@ -143,9 +137,9 @@ test "no other revision of any one shift would do better" (
       for revision in revisions.filter(revision => revision != left) {
         var other = copy plan.kept
         other[p][i] = revision
-        if contains(left, revision) {
+        if model.contains(left, revision) {
           check_further_cut(roster, plan, other, p, i)
-        } else if contains(revision, left) {
+        } else if model.contains(revision, left) {
           // Time is only kept from someone if the budget needs it, or if they offered it and it
           // spares someone else.
           is_sparing = is_imposing and plan.losses[p].minutes <= person.offered
@@ -164,9 +158,8 @@ fn check_further_cut(roster: Roster, plan: Plan, other: [Kept], p: Size, i: Size
   expect model.cents_short(roster, other) == plan.shortfall.units
 
   // No offer is passed over while someone loses time against their will, unless it saves nothing.
-  (person, notice) = (roster.staff[p], roster.notice)
-  is_paid_anyway = notice.late_pay == 100 and person.shifts[i].start < notice.given_at + notice.owed
-  if model.is_imposing(roster, plan.kept) and not is_paid_anyway {
+  person = roster.staff[p]
+  if model.is_imposing(roster, plan.kept) and not model.is_paid_anyway(roster, person.shifts[i]) {
     expect model.minutes_lost(person, other[p]) > person.offered
   }
 }
@@ -192,27 +185,71 @@ test "no more shifts are changed than need to be" {
   expect kept.count(rest => ann.shifts.any(whole => rest == whole)) == 1
 }
 
-// The search isn't sure to find the best plan, so this tries the same stores in every run. Of the
-// first 10,000, it misses only on 6247. Store 2384 needs three cuts to be moved at once.
+// The search isn't sure to find the best plan, so this tries the same stores in every run. Store
+// 2384 needs three cuts to be moved at once, and the search once missed the best in 6247.
 test "in small stores, the plan is the best of all that keep the rules" {
   set_time_limit(120s)
   check_is_best(2384)
+  check_is_best(6247)
   for seed in 0..150 { check_is_best(seed) }
 }
 
-fn check_is_best(seed: Int) {
-  (people, days) = if seed % 2 == 0 { (3, 2) } else { (5, 1) }
-  var roster = Roster { ..random_store(seed, people, days, 60), step: 60 }
-  plans = model.all_plans(roster)
+test "so it is when there are volunteers, but their offers aren't enough" {
+  set_time_limit(120s)
+  var too_little = 0
+  for seed in 0..200 {
+    var roster = small_store(seed)
+    roster.staff[0].offered = hours(1 + seed % 3)
+    roster.staff[1].offered = hours(seed % 5)
 
-  // If the volunteers can meet the budget by themselves, they do.
-  offered = plans.filter(kept => not model.is_imposing(roster, kept))
-  if offered.map(kept => model.score(roster, kept)).min() is some(best) and best.0 == 0 {
-    kept = trim(roster).kept
-    expect model.score(roster, kept) == best and not model.is_imposing(roster, kept)
+    plans = model.all_plans(roster)
+    check_with_offers(roster, plans)
+    if plans.all(kept => model.is_imposing(roster, kept) or model.cents_short(roster, kept) > 0) {
+      too_little += 1
+    }
   }
+
+  expect too_little >= 100
+}
+
+fn check_is_best(seed: Int) {
+  var roster = small_store(seed)
+  plans = model.all_plans(roster)
+  check_with_offers(roster, plans)
 
   for edit person in roster.staff { person.offered = 0 }
   expect model.score(roster, trim(roster).kept)
     == plans.map(kept => model.score(roster, kept)).min()
+}
+
+fn small_store(seed: Int) -> Roster {
+  (people, days) = if seed % 2 == 0 { (3, 2) } else { (5, 1) }
+  Roster { ..random_store(seed, people, days, 60), step: 60 }
+}
+
+fn check_with_offers(roster: Roster, plans: [List<Kept>]) {
+  kept = trim(roster).kept
+  score = model.score(roster, kept)
+  offered = plans.filter(other => not model.is_imposing(roster, other))
+  best_offered =
+    offered.map(other => model.score(roster, other)).min() else panic("one cuts nothing")
+
+  // If the volunteers can meet the budget by themselves, they do.
+  if best_offered.0 == 0 {
+    expect score == best_offered and not model.is_imposing(roster, kept)
+    return
+  }
+
+  // Otherwise they get at least the time off of one of their own best plans, and the plan is the
+  // best of those that give them that, pass over no offer and cut no shift that's paid anyway.
+  fair = plans.filter(
+    other => not model.passes_over_an_offer(roster, other)
+      and not model.cuts_for_nothing(roster, other)
+  )
+  expect fair.has(kept)
+  grants = offered.filter(other => model.score(roster, other) == best_offered)
+  expect grants.any(grant => {
+    granting = fair.filter(other => model.takes_as_much(roster, other, grant))
+    granting.has(kept) and score == granting.map(other => model.score(roster, other)).min()
+  })
 }
