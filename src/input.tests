@@ -1,3 +1,5 @@
+import ./files
+
 const sample = """
   \{
     "week_starts": "2027-01-11",
@@ -66,6 +68,21 @@ test "cover with no days is for every day" {
 test "a time zone makes a night longer when the clocks go back" {
   source = sample.replace(`"2027-01-11"`, `"2027-11-01", "time_zone": "America/Chicago"`)
   expect parse(source.replace("Sun 22", "Sat 22")).roster.staff[0].shifts[2].minutes() == 540
+}
+
+test "any file means what a plain calendar says that it does" (seed: Int) { check_is_read(seed) }
+
+test "so do the same 500 files in every run" {
+  for seed in 0..500 { check_is_read(seed) }
+}
+
+fn check_is_read(seed: Int) {
+  file = files.random_file(seed)
+  found = parse(file.text).roster
+
+  // Cover that begins after the eighth day can't reach any shift.
+  cover = file.roster.cover.filter(period => period.start < file.calendar.elapsed(8 * files.day))
+  expect found == Roster { ..file.roster, cover }
 }
 
 test "a mistake in a field says where it is" {

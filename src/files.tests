@@ -1,0 +1,162 @@
+// Makes up a manager's file, along with what it means. It has its own calendar and clock changes,
+// and calls none of the code that reads a file or converts times.
+import random
+import ./roster { Cover, History, Money, Notice, Person, Roster, Shift, horizon }
+
+pub const day = 24 * 60
+
+// Each starts on a Monday. In Chicago, the clocks move at 02:00 on the Sunday after it.
+pub table Month | number: Int | title: Str | monday: Int | clocks_move: Int {
+  january       | 1           | "Jan"      | 11          | 0
+  march         | 3           | "Mar"      | 8           | 60
+  november      | 11          | "Nov"      | 1           | -60
+}
+
+// `offset` is the days from the month's Monday to the first day of the week.
+pub data Calendar { month: Month, offset: Int }
+
+pub fn Calendar.weekday(self, index: Int) -> Str {
+  ["Mon", "Tue", "Wed", "Thu", "Fri", "Sat", "Sun"][(@offset + index).floor_mod(7)]
+}
+
+pub fn Calendar.day_of_month(self, index: Int) -> Int { @month.monday + @offset + index }
+
+// Returns the minutes that really pass from the start of the week until the clocks first show a
+// time, or jump past it.
+pub fn Calendar.elapsed(self, on_clock: Int) -> Int {
+  change = (6 - @offset) * day + 120
+  if on_clock < change { on_clock } else { max(on_clock - @month.clocks_move, change) }
+}
+
+pub data File { text: Text, calendar: Calendar, roster: Roster }
+
+// Most shifts are around two nights in a row, so that they overlap. One is often the night that the
+// clocks change, or the last of the week.
+pub fn random_file(seed: Int) -> File {
+  var rng = random.new(seed)
+  calendar = Calendar { month: Month.all[rng.below(3)], offset: rng.below(7) }
+  busy = [max(5 - calendar.offset, 0), 6, rng.below(7)][rng.below(3)]
+
+  staff = List.filled_by(rng.between(2, 5), p => random_person(edit rng, "P{p}", calendar, busy))
+  cover = List.filled_by(rng.between(1, 3), _ => random_cover(edit rng, calendar))
+  notice = if rng.chance(0.6) { random_notice(edit rng, calendar, busy) } else { none }
+  cents = staff.sum(((_, person)) => person.rostered() * person.rate.units / 60)
+  roster = Roster {
+    staff: staff.map(entry => entry.1),
+    cover: cover.flat_map(entry => entry.1),
+    budget: Money.units(cents * rng.between(30, 105) / 100),
+    minimum_shift: rng.between(4, 16) * 15,
+    step: [15, 20, 30, 60][rng.below(4)],
+    notice: notice.map(entry => entry.1) else Notice { given_at: 0 },
+  }
+
+  text = """
+    \{"week_starts": "{date_text(calendar, 0)}", "time_zone": "America/Chicago",
+     "budget": {roster.budget}, "step_minutes": {roster.step}, {notice.map(entry => entry.0) else ""}
+     "minimum_shift_hours": {hours_text(roster.minimum_shift)},
+     "cover": [{cover.map(entry => entry.0).join(", ")}],
+     "staff": [{staff.map(entry => entry.0).join(",\n")}]}
+    """
+  File { text, calendar, roster }
+}
+
+fn random_person(edit rng: random.Rng, name: Str, calendar: Calendar, busy: Int) -> (Text, Person) {
+  var shifts = List<Shift>(), on_register = List<Text>(), off_register = List<Text>()
+  for index in 0..7 {
+    if not rng.chance(if busy - 1 <= index <= busy { 0.8 } else { 0.05 }) { continue }
+
+    // A start after midnight falls on the next day.
+    start = index * day + rng.between(16 * 12, 27 * 12) * 5
+    end = start + rng.between(2 * 12, 10 * 12) * 5
+    if start >= 7 * day { continue }
+
+    is_on_register = rng.chance(0.85)
+    shifts.push(Shift {
+      start: calendar.elapsed(start),
+      end: calendar.elapsed(end),
+      is_on_register,
+    })
+
+    edit listed = if is_on_register { on_register } else { off_register }
+    entry = "\"{calendar.weekday(start / day)} {clock_text(start)}-{clock_text(end)}\""
+    listed.insert(rng.between(0, listed.size), entry)
+  }
+
+  past = List.filled_by(rng.below(3), _ => (rng.between(600, 2400), rng.below(300)))
+  person = Person {
+    name,
+    rate: Money.units(rng.between(1200, 2200)),
+    shifts,
+    guaranteed: if rng.chance(0.3) { rng.below(48) * 15 } else { 0 },
+    benefit_thresholds: List.filled_by(rng.below(4) / 2, _ => rng.below(200) * 5),
+    offered: if rng.chance(0.3) { rng.below(24) * 15 } else { 0 },
+    recent: History {
+      rostered: u32(past.sum(week => week.0)),
+      lost: u32(past.sum(week => week.1)),
+    },
+  }
+
+  weeks =
+    past.map(((was, lost)) => "\{\"rostered\": {hours_text(was)}, \"lost\": {hours_text(lost)}}")
+  text = """
+    \{"name": "{name}", "rate": {person.rate}, "recent_weeks": [{weeks.join(", ")}],
+     "shifts": [{on_register.join(", ")}], "off_register_shifts": [{off_register.join(", ")}],
+     "guaranteed_hours": {hours_text(person.guaranteed)},
+     "benefit_thresholds": [{person.benefit_thresholds.map(least => hours_text(least)).join(", ")}],
+     "volunteer_hours": {hours_text(person.offered)}}
+    """
+  (text, person)
+}
+
+fn random_cover(edit rng: random.Rng, calendar: Calendar) -> (Text, List<Cover>) {
+  start = if rng.chance(0.3) { 0 } else { rng.below(48) * 30 }
+  end = if start == 0 { day } else { start + rng.between(1, 47) * 30 }
+  (people, is_daily) = (rng.between(1, 2), rng.chance(0.5))
+  days = rng.sample(List.filled_by(7, index => index), if is_daily { 7 } else { rng.between(1, 5) })
+
+  var periods = List<Cover>()
+  for index in -7..14 {
+    from = max(calendar.elapsed(index * day + start), 0)
+    to = min(calendar.elapsed(index * day + end), horizon)
+    if days.has(index.floor_mod(7)) and from < to {
+      periods.push(Cover { start: from, end: to, people })
+    }
+  }
+
+  names = days.map(index => "\"{calendar.weekday(index).lower_ascii()}\"").join(", ")
+  listed = if is_daily { "" } else { "\"days\": [{names}], " }
+  time = "{clock_text(start)}-{if end == day { "24:00" } else { clock_text(end) }}"
+  ("\{{listed}\"time\": \"{time}\", \"people\": {people}}", periods)
+}
+
+fn random_notice(edit rng: random.Rng, calendar: Calendar, busy: Int) -> (Text, Notice) {
+  given = max(busy * day + rng.between(-72, 12) * 30, (1 - calendar.day_of_month(0)) * day)
+  notice = Notice {
+    given_at: calendar.elapsed(given),
+    owed: u32(rng.below(48) * 60),
+    late_pay: [0, 33, 50, 100][rng.below(4)],
+  }
+
+  text = """
+    "notice": \{"given": "{date_text(calendar, given.floor_div(day))}T{clock_text(given)}",
+     "owed_hours": {hours_text(notice.owed)}, "late_pay_percent": {notice.late_pay}},
+    """
+  (text, notice)
+}
+
+fn date_text(calendar: Calendar, index: Int) -> Text {
+  "2027-{calendar.month.number.zero_pad(2)}-{calendar.day_of_month(index).zero_pad(2)}"
+}
+
+fn clock_text(minutes: Int) -> Text {
+  "{(minutes.floor_mod(day) / 60).zero_pad(2)}:{minutes.floor_mod(60).zero_pad(2)}"
+}
+
+// Uses the decimal form where it's exact.
+fn hours_text(minutes: Int) -> Text {
+  if minutes % 15 == 0 {
+    return "{minutes / 60}.{(minutes % 60 * 100 / 60).zero_pad(2)}"
+  }
+
+  "\"{minutes / 60}:{(minutes % 60).zero_pad(2)}\""
+}
