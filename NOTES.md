@@ -39,6 +39,7 @@ The spec is silent on these. Each says what the program does until the owner dec
 - Where periods of cover overlap, the largest number applies. They don't add up.
 - Cover repeats weekly, so next week's first morning protects the end of this week's last night.
 - Cover that was already short is reported, from the start of the first shift to the end of the last.
+- A period of a day or more is printed with the day that it ends, as well as the time.
 - A shift is paid in full, in the week that it starts. There are no unpaid breaks and no overtime.
 - Each person's cost, saving and late pay are rounded once for the week, with half a cent going up.
 - A file is refused if it has an unknown field, two people with the same name, or a person with two

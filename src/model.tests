@@ -119,13 +119,7 @@ pub fn cents_short(roster: Roster, kept: [Kept]) -> Int {
   var total = 0
   for p, person in roster.staff {
     rostered = person.shifts.sum(shift => length(shift))
-    var late = 0
-    for i, shift in person.shifts {
-      if shift.start - roster.notice.given_at < roster.notice.owed {
-        late += length(shift) - length(kept[p][i])
-      }
-    }
-
+    late = minutes_lost_late(roster, person, kept[p])
     on_time = minutes_lost(person, kept[p]) - late
     unpaid = on_time * 100 + late * (100 - roster.notice.late_pay)
     total += cents(person, rostered * 100) - cents(person, unpaid)
@@ -134,7 +128,18 @@ pub fn cents_short(roster: Roster, kept: [Kept]) -> Int {
   max(total - roster.budget.units, 0)
 }
 
-fn cents(person: Person, minute_percents: Int) -> Int {
+pub fn minutes_lost_late(roster: Roster, person: Person, kept: Kept) -> Int {
+  var late = 0
+  for i, shift in person.shifts {
+    if shift.start - roster.notice.given_at < roster.notice.owed {
+      late += length(shift) - length(kept[i])
+    }
+  }
+
+  late
+}
+
+pub fn cents(person: Person, minute_percents: Int) -> Int {
   person.rate.units.mul_div(minute_percents, 60 * 100, :half_up) else panic("the pay is small")
 }
 

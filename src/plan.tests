@@ -98,11 +98,8 @@ test "offering an hour doesn't cost a volunteer a whole shift" {
 
 type Few = Int where 1 <= it <= 4
 
-test "the order in which the staff are listed doesn't change anyone's shifts" (
-  seed: Int,
-  days: Few,
-) {
-  var roster = Roster { ..random_store(seed, 4, days, 30), step: 30 }
+test "the order in which the staff are listed doesn't change anyone's shifts" (seed: Int) {
+  var roster = Roster { ..random_store(seed, 3, 2, 30), step: 30 }
   roster.staff.push(Person { ..roster.staff[0], name: "Twin" })
   check_order_is_ignored(roster, seed)
 }

@@ -63,10 +63,16 @@ pub fn Week.minute_at(self, local: zone.LocalTime) -> Int {
   (moment - @start()).ms().ceil_div(60_000)
 }
 
-// Returns a text such as "Mon 11 Jan 22:00-06:00".
+// Returns a text such as "Mon 11 Jan 22:00-06:00". The end has its day too if the clock has come
+// full circle by then, since the period would otherwise seem shorter than it is.
 pub fn Week.describe(self, start: Minute, end: Minute) -> Text {
-  "{@clocks.format("%a %d %b", @start() + 1m * start)} {@clock_at(start)}-{@clock_at(end)}"
+  (from, to) = (@clocks.to_local(@start() + 1m * start), @clocks.to_local(@start() + 1m * end))
+  is_long = from.date.plus_days(1) is some(next_day) and (to.date, to.time) >= (next_day, from.time)
+  end_day = if is_long { "{@day_at(end)} " } else { "" }
+  "{@day_at(start)} {@clock_at(start)}-{end_day}{@clock_at(end)}"
 }
+
+fn Week.day_at(self, minute: Minute) -> Text { @clocks.format("%a %d %b", @start() + 1m * minute) }
 
 // When the clocks show a time for the second time, it's followed by the zone's abbreviation.
 fn Week.clock_at(self, minute: Minute) -> Text {

@@ -28,6 +28,14 @@ test "a week may start on any day" {
   expect week.describe(2760, 3240) == "Mon 11 Jan 22:00-06:00"
 }
 
+test "a period of a day or more says which day it ends" {
+  week = chicago("2027-01-11")
+  expect week.describe(1320, 2759) == "Mon 11 Jan 22:00-21:59"
+  expect week.describe(1320, 2760) == "Mon 11 Jan 22:00-Tue 12 Jan 22:00"
+  expect week.describe(1320, 4680) == "Mon 11 Jan 22:00-Thu 14 Jan 06:00"
+  expect chicago("2027-03-13").describe(1320, 2700) == "Sat 13 Mar 22:00-Sun 14 Mar 22:00"
+}
+
 test "a night is seven hours when the clocks go forward" {
   week = chicago("2027-03-13")
   expect week.minute_on(0, 1800) - week.minute_on(0, 1320) == 420

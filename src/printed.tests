@@ -1,0 +1,145 @@
+// Gives made-up files to the real main, and checks the rules on what it prints, as a manager would.
+import server/scenarios { run_command }
+import ./files { Calendar, File, day }
+import ./main
+import ./model { length }
+import ./roster { Kept, Money, Person, Roster, Shift }
+
+test "the printed roster keeps the rules, and its figures add up" (seed: Int) with scenarios {
+  scenarios.run(main.main, autostart: false, () => check_printed(files.random_file(seed)))
+}
+
+test "so it does for the same files in every run" with scenarios {
+  set_time_limit(120s)
+  scenarios.run(main.main, autostart: false, () => {
+    for seed in 0..150 { check_printed(files.random_file(seed)) }
+  })
+}
+
+fn check_printed(file: File) {
+  result = run_command("", input: file.text)
+  expect result.stderr == ""
+  parts = result.stdout.split_text("\n\n").map(part => rows_of(part))
+  roster = file.roster
+
+  kept = read_shifts(file, parts[1][1..])
+  expect model.keeps_cover(roster, kept) and model.keeps_hours(roster, kept)
+  expect not model.passes_over_an_offer(roster, kept) and not model.cuts_for_nothing(roster, kept)
+
+  expect parts[3][1..] == List.filled_by(kept.size, p => loss_row(roster, roster.staff[p], kept[p]))
+  check_gaps(file, if parts.size == 7 { parts[5] } else { [] })
+
+  unlimited = Roster { ..roster, budget: 0 }
+  before = Money.units(model.cents_short(unlimited, model.uncut(roster)))
+  now = Money.units(model.cents_short(unlimited, kept))
+  expect parts[parts.size - 1] == [
+    ["Cost before", "{before}"],
+    ["Saving", "{before - now}"],
+    ["Cost now", "{now}"],
+    ["Budget", "{roster.budget}"],
+    ["Saving not made", "{max(now - roster.budget, 0)}"],
+  ]
+  expect result.exit_code == if now > roster.budget { 1 } else { 0 }
+}
+
+// Cells have at least two spaces between them. Empty ones are dropped.
+fn rows_of(table: Str) -> List<List<Text>> {
+  table.lines().map(line => {
+    line.split_text("  ").filter(cell => not cell.is_blank()).map(cell => "{cell.trim()}")
+  })
+}
+
+// Each shift has a row, which shows what it was if that has changed.
+fn read_shifts(file: File, rows: [List<Text>]) -> List<Kept> {
+  var kept = model.uncut(file.roster), at = 0
+  for p, person in file.roster.staff {
+    for i, shift in person.shifts {
+      if i == 0 { expect rows[at][0] == person.name }
+      cells = rows[at][if i == 0 { 1 } else { 0 }..].map(cell => read_shift(file.calendar, cell))
+      expect model.revisions(file.roster, shift).has(cells[0])
+      expect cells[1..] == if cells[0] == shift { [] } else { [shift] }
+      kept[p][i] = cells[0]
+      at += 1
+    }
+  }
+
+  expect at == rows.size
+  kept
+}
+
+fn read_shift(calendar: Calendar, text: Str) -> Shift? {
+  if text == "removed" { return none }
+  (start, end) = read_period(calendar, text.trim_suffix(" off register"))
+  Shift { start, end, is_on_register: not text.ends_with(" off register") }
+}
+
+// Reads a text such as "Sat 06 Nov 22:00-01:30 CST". An end with no day of its own is the next time
+// that the clocks show it.
+fn read_period(calendar: Calendar, text: Str) -> (Int, Int) {
+  (from, some(to)) = text.cut('-') else panic("a period has an end")
+  index = read_day(calendar, from[..10])
+  start = read_time(calendar, index, from[11..])
+  if to[0].is_letter() {
+    return (start, read_time(calendar, read_day(calendar, to[..10]), to[11..]))
+  }
+
+  is_same_day = read_time(calendar, index, to) > start
+  (start, read_time(calendar, if is_same_day { index } else { index + 1 }, to))
+}
+
+fn read_day(calendar: Calendar, text: Str) -> Int {
+  index = (text[4..6].to_int() else panic("that's a day")) - calendar.day_of_month(0)
+  expect text[..3] == calendar.weekday(index) and text[7..] == calendar.month.title
+  index
+}
+
+fn read_time(calendar: Calendar, index: Int, text: Str) -> Int {
+  (some(hours), some(minutes)) =
+    (text[..2].to_int(), text[3..5].to_int()) else panic("that's a time")
+  calendar.elapsed(index * day + hours * 60 + minutes) + if text[5..] == " CST" { 60 } else { 0 }
+}
+
+fn loss_row(roster: Roster, person: Person, kept: Kept) -> List<Text> {
+  (was, now) = (person.shifts.sum(shift => length(shift)), kept.sum(rest => length(rest)))
+  still_paid = model.minutes_lost_late(roster, person, kept) * roster.notice.late_pay
+  [
+    person.name,
+    hours(was),
+    hours(now),
+    hours(was - now),
+    hours(person.offered),
+    percent(was - now, was),
+    percent(was - now + person.recent.lost, was + person.recent.rostered),
+    "{Money.units(model.cents(person, still_paid))}",
+    "{Money.units(model.cents(person, (was - now) * 100 - still_paid))}",
+  ]
+}
+
+fn hours(minutes: Int) -> Text { "{minutes / 60}:{(minutes % 60).zero_pad(2)}" }
+
+type Tenths = Decimal(1)
+
+fn percent(part: Int, whole: Int) -> Text {
+  Tenths.from_ratio(part * 100, whole, :half_up).map(share => "{share}%") else "-"
+}
+
+// The rows show every minute that was short, from the start of the first shift to the end of the
+// last, and no others. The files' times are all multiples of 5 minutes.
+fn check_gaps(file: File, rows: [List<Text>]) {
+  shifts = file.roster.staff.flat_map(person => person.shifts)
+  var expected = List<(Int, Text)>(), printed = List<(Int, Text)>()
+  (first, last) = (shifts.map(shift => shift.start).min(), shifts.map(shift => shift.end).max())
+  for time in (first else 0)..(last else 0) by 5 {
+    periods = file.roster.cover.filter(cover => cover.start <= time < cover.end)
+    present = shifts.count(shift => shift.is_on_register and shift.start <= time < shift.end)
+    missing = (periods.map(cover => cover.people).max() else 0) - present
+    if missing > 0 { expected.push((time, "{missing} too few")) }
+  }
+
+  for row in rows {
+    (start, end) = read_period(file.calendar, row[0])
+    for time in start..end by 5 { printed.push((time, row[1])) }
+  }
+
+  expect printed == expected
+}
