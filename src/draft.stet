@@ -1,5 +1,6 @@
 // A roster that's being cut. It refuses any change that would break a rule, so the search that
 // proposes the changes can't do harm, whatever it tries.
+import ./pay
 import ./registers { is_covering, required_on, rostered_on }
 import ./roster { Kept, Person, Roster, Shift, horizon, minutes_in }
 import ./rules
@@ -21,6 +22,7 @@ pub type Draft {
   claim every minute in 0..horizon { @on_duty[minute] == rules.on_duty(@kept, minute) }
   claim every minute in 0..horizon { @on_duty[minute] >= @needed[minute] }
   claim every minute in 0..horizon { is_enough(@roster.value, minute, @needed[minute]) }
+  claim every minute in 0..horizon { is_called_for(@roster.value, minute, @needed[minute]) }
 
 spec fn is_enough(roster: Roster, minute: Int, people: Int) -> Bool {
   every cover in roster.cover {
@@ -28,6 +30,17 @@ spec fn is_enough(roster: Roster, minute: Int, people: Int) -> Bool {
       people >= min(cover.people, rules.rostered_on(roster.staff, minute))
     }
   }
+}
+
+spec fn is_called_for(roster: Roster, minute: Int, people: Int) -> Bool {
+  people <= 0 or any cover in roster.cover {
+    cover.start <= minute < cover.end
+      and people <= min(cover.people, rules.rostered_on(roster.staff, minute))
+  }
+}
+
+pub spec fn is_in(roster: Roster, slot: Slot) -> Bool {
+  slot.person < roster.staff.size and slot.shift < roster.staff[slot.person].shifts.size
 }
 
 // Starts with nothing cut.
@@ -45,6 +58,14 @@ pub fn Draft.rostered(self, slot: Slot) -> Shift { @roster.staff[slot.person].sh
 pub fn Draft.left(self, slot: Slot) -> Shift? { @kept[slot.person][slot.shift] }
 
 pub fn Draft.allows(self, change: Change) -> Bool {
+  // It refuses nothing that the rules allow.
+  claim if rules.keeps_rules(
+    @roster.value,
+    rules.revised(@kept, change.slot.person, change.slot.shift, change.kept),
+  ) {
+    result
+  }
+
   Change { slot, kept } = change
   was = @left(slot)
   minutes = @kept[slot.person].sum(rest => Int(minutes_in(rest)))
@@ -70,12 +91,18 @@ fn uncut(person: Person) -> Kept { person.shifts.map(shift => some(shift)) }
 fn may_become(roster: Roster, shift: Shift, kept: Shift?) -> Bool {
   claim result == rules.is_fair_revision(roster, shift, kept)
 
-  has_begun = shift.start < roster.notice.given_at
-  rest = kept else return not has_begun
+  is_fixed = shift.start < roster.notice.given_at or pay.is_paid_anyway(shift, roster.notice)
+  rest = kept else return not is_fixed
+  if rest == shift { return true }
+
   is_inside = shift.start <= rest.start and rest.end <= shift.end
   is_same_work = rest.is_on_register == shift.is_on_register
-  rest == shift
-    or (not has_begun and is_inside and is_same_work and rest.minutes() >= roster.minimum_shift)
+  not is_fixed
+    and is_inside
+    and is_same_work
+    and rest.minutes() >= roster.minimum_shift
+    and (rest.start - shift.start) % roster.step == 0
+    and (shift.end - rest.end) % roster.step == 0
 }
 
 // Returns the fewest minutes that a cut may leave this person.
@@ -93,11 +120,9 @@ fn floor(person: Person) -> Int {
 
 // Says whether the registers can do without the minutes that are in `was` and not in `kept`.
 fn Draft.can_spare(self, was: Shift?, kept: Shift?) -> Bool {
-  claim if result {
-    every minute in 0..horizon {
-      if is_covering(was, minute) and not is_covering(kept, minute) {
-        @on_duty[minute] > @needed[minute]
-      }
+  claim result == every minute in 0..horizon {
+    if is_covering(was, minute) and not is_covering(kept, minute) {
+      @on_duty[minute] > @needed[minute]
     }
   }
 

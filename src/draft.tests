@@ -8,7 +8,7 @@ const ben = cashier("Ben", [shift(12, 20)])
 fn keep(person: Size, kept: Shift?) -> Change { Change { slot: Slot { person, shift: 0 }, kept } }
 
 test "a shift may be shaved to the minimum or removed, but not lengthened or moved" {
-  draft = Draft(store([ann]))
+  draft = Draft(Roster { ..store([ann]), step: 1 })
   expect draft.allows(keep(0, each(shift(8, 11), shift(13, 16), shift(10, 13))))
   expect draft.allows(keep(0, none))
   expect not draft.allows(keep(0, Shift { start: hours(8), end: hours(11) - 1 }))
@@ -27,8 +27,22 @@ test "a shift that has begun is left alone" {
   expect draft.allows(keep(1, none))
 }
 
+test "so is one that would be paid in full anyway" {
+  notice = Notice { given_at: 0, owed: u32(hours(12)), late_pay: 100 }
+  draft = Draft(Roster { ..store([ann, ben]), notice })
+  expect not draft.allows(keep(0, shift(8, 15))) and not draft.allows(keep(0, none))
+  expect draft.allows(keep(1, none))
+}
+
+test "each end is shaved by whole steps" {
+  draft = Draft(store([ann]))
+  expect draft.allows(keep(0, Shift { start: hours(8) + 15, end: hours(16) - 30 }))
+  expect not draft.allows(keep(0, Shift { start: hours(8) + 5, end: hours(16) - each(0, 10) }))
+  expect not draft.allows(keep(0, Shift { start: hours(8), end: hours(16) - 5 }))
+}
+
 test "only one of two people can leave an overlap, until the time is given back" {
-  var draft = Draft(store([ann, ben], [cover(8, 20, 1)]))
+  var draft = Draft(Roster { ..store([ann, ben], [cover(8, 20, 1)]), step: 1 })
   expect not draft.apply(keep(0, Shift { start: hours(8), end: hours(12) - 1 }))
   expect draft.apply(keep(0, shift(8, 12)))
   expect not draft.apply(keep(1, shift(13, 20)))

@@ -37,6 +37,9 @@ pub fn required_on(roster: Roster, minute: Int) -> Int {
     if cover.start <= minute < cover.end { result >= cover.people }
   }
 
+  claim result == 0
+    or any cover in roster.cover { cover.start <= minute < cover.end and result == cover.people }
+
   var most = 0
   for cover in roster.cover {
     if cover.start <= minute < cover.end { most = max(most, cover.people) }

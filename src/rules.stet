@@ -31,16 +31,27 @@ pub spec fn keeps_hours(person: Person, minutes: Int) -> Bool {
   }
 }
 
-// A shift that has begun is left as it is. Any other may be removed, or shaved to one piece of
-// itself that's at least the minimum length.
+// A shift that has begun, or would be paid in full anyway, is left as it is. Any other may be
+// removed, or shaved by whole steps to one piece of itself that's at least the minimum length.
 pub spec fn is_fair_revision(roster: Roster, shift: Shift, kept: Shift?) -> Bool {
   if kept == shift { return true }
-  if shift.start < roster.notice.given_at { return false }
+  notice = roster.notice
+  if shift.start < notice.given_at { return false }
+  if shift.start < notice.given_at + notice.owed and notice.late_pay == 100 { return false }
   rest = kept else return true
   shift.start <= rest.start
     and rest.end <= shift.end
+    and (rest.start - shift.start) % roster.step == 0
+    and (shift.end - rest.end) % roster.step == 0
     and rest.end - rest.start >= roster.minimum_shift
     and rest.is_on_register == shift.is_on_register
+}
+
+// The same plan, but with `rest` left of one shift.
+pub spec fn revised(kept: [Kept], p: Int, i: Int, rest: Shift?) -> [Kept] {
+  require 0 <= p < kept.size and 0 <= i < kept[p].size
+
+  kept.with_item_at(p, kept[p].with_item_at(i, rest))
 }
 
 pub spec fn rostered_on(staff: [Person], minute: Int) -> Int {

@@ -161,8 +161,6 @@ fn Search.next_cut(self, turn: Size, allowed: Consent) -> Candidate? {
   var best: Change? = none, best_order = (0, false, 0)
   for i, shift in @person(p).shifts {
     rest = @draft.kept[p][i] else continue
-    if pay.is_paid_anyway(shift, notice) { continue }
-
     is_late = notice.late_pay > 0 and pay.is_late(shift, notice)
     for kept in moves.cuts(rest, @draft.roster.step) {
       lost = @losses[p].minutes + rest.minutes() - minutes_in(kept)
