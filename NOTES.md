@@ -43,6 +43,7 @@ The spec is silent on these. Each says what the program does until the owner dec
 - A shift is paid in full, in the week that it starts. There are no unpaid breaks and no overtime.
 - Each person's cost, saving and late pay are rounded once for the week, with half a cent going up.
 - A file is refused if it has an unknown field, two people with the same name, or a person with two
-  shifts that overlap or touch. A rate has to be above 0, and at most 10,000,000.
+  shifts that overlap or touch. A rate has to be above 0, and at most 10,000,000. There can be at
+  most 10,000,000 people.
 - A time that the clocks show twice means the first, and one that they skip means when they jump.
   The report marks the second with the zone's abbreviation.

@@ -2,7 +2,7 @@
 // proposes the changes can't do harm, whatever it tries.
 import ./pay
 import ./registers { is_covering, required_on, rostered_on }
-import ./roster { Kept, Person, Roster, Shift, horizon, minutes_in }
+import ./roster { Kept, Person, Roster, Shift, fit_in_the_week, horizon, minutes_in }
 import ./rules
 
 // Which shift: a position in the staff, and one in that person's shifts.
@@ -45,6 +45,7 @@ pub spec fn is_in(roster: Roster, slot: Slot) -> Bool {
 
 // Starts with nothing cut.
 pub fn Draft.new(roster: Roster) -> Draft {
+  claim never panics
   claim result.roster.value == roster
 
   kept = roster.staff.map(person => uncut(person))
@@ -57,14 +58,25 @@ pub fn Draft.rostered(self, slot: Slot) -> Shift { @roster.staff[slot.person].sh
 
 pub fn Draft.left(self, slot: Slot) -> Shift? { @kept[slot.person][slot.shift] }
 
+pub spec fn Draft.kept_after(self, change: Change) -> [Kept] {
+  require is_in(@roster.value, change.slot)
+
+  rules.revised(@kept, change.slot.person, change.slot.shift, change.kept)
+}
+
+pub spec fn Draft.gives_back(self, change: Change) -> Bool {
+  is_in(@roster.value, change.slot)
+    and rules.is_fair_revision(@roster.value, @rostered(change.slot), change.kept)
+    and rules.contains(change.kept, @left(change.slot))
+}
+
 pub fn Draft.allows(self, change: Change) -> Bool {
-  // It refuses nothing that the rules allow.
-  claim if rules.keeps_rules(
-    @roster.value,
-    rules.revised(@kept, change.slot.person, change.slot.shift, change.kept),
-  ) {
-    result
-  }
+  proved require is_in(@roster.value, change.slot)
+  claim never panics
+
+  // It allows just what the rules do, and they always allow time to be given back.
+  claim result == rules.keeps_rules(@roster.value, @kept_after(change))
+  claim if @gives_back(change) { result }
 
   Change { slot, kept } = change
   was = @left(slot)
@@ -76,10 +88,18 @@ pub fn Draft.allows(self, change: Change) -> Bool {
 
 // Makes the change if the rules allow it, and says whether they did.
 pub fn Draft.apply(edit self, change: Change) -> Bool {
+  proved require is_in(@roster.value, change.slot)
+  claim never panics
   claim @roster == old @roster
+  claim result == (old self).allows(change)
+  claim @kept == if result { (old self).kept_after(change) } else { old @kept }
 
   if not @allows(change) { return false }
   was = @left(change.slot)
+  prove every minute in 0..horizon { 0 <= @on_duty[minute] <= 10_000_000 * horizon } by {
+    heads_are_few(@roster.value, @kept, minute)
+  }
+
   add_cover(edit @on_duty, was, -1)
   add_cover(edit @on_duty, change.kept, 1)
   @kept[change.slot.person][change.slot.shift] = change.kept
@@ -150,4 +170,14 @@ fn add_cover(edit on_duty: List<Int>, kept: Shift?, people: Int) {
   shift = kept else return
   if not shift.is_on_register { return }
   for minute in shift.start..shift.end { on_duty[minute] += people }
+}
+
+proof fn heads_are_few(roster: Roster, kept: [Kept], minute: Int) {
+  require kept.size == roster.staff.size
+  require every p, person in roster.staff { kept[p].size == person.shifts.size }
+  claim 0 <= rules.on_duty(kept, minute) <= 10_000_000 * horizon
+
+  prove every p, person in roster.staff { kept[p].size <= horizon } by {
+    fit_in_the_week(person.shifts)
+  }
 }

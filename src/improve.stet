@@ -19,7 +19,7 @@ Rank is Ordered
 fn rounds_for(slots: [Slot]) -> Int { min(slots.size * rounds_per_shift, max_rounds) }
 
 fn Search.improve(edit self, allowed: Consent) {
-  claim @draft.roster == old @draft.roster
+  claim never panics
 
   // If the target is still out of reach, `squeeze` has used half the time, and left little to gain.
   slots = @open_slots(allowed)
@@ -36,11 +36,21 @@ fn Search.improve(edit self, allowed: Consent) {
 }
 
 fn Search.rank(self) -> Rank {
+  claim never panics
+
   var changes = 0
   for p, person in @draft.roster.staff {
-    for i, shift in person.shifts { changes += moves.change_count(shift, @draft.kept[p][i]) }
+    invariant 0 <= changes <= p * 2 * horizon
+
+    proof fit_in_the_week(person.shifts)
+    for i, shift in person.shifts {
+      invariant 0 <= changes <= p * 2 * horizon + 2 * i
+
+      changes += moves.change_count(shift, @draft.kept[p][i])
+    }
   }
 
+  prove @saving >= 0
   minutes_taken_back = if @is_short() or @is_imposing() { @minutes_taken_back() } else { 0 }
   shares = List.filled_by(@losses.size, p => @share(p)).sorted_by(share => -share)
   Rank { minutes_taken_back, shortfall: max(@target - @saving, 0), shares, changes }
@@ -48,6 +58,9 @@ fn Search.rank(self) -> Rank {
 
 // Lists the shifts that are worth trying to cut.
 fn Search.open_slots(self, allowed: Consent) -> List<Slot> {
+  claim never panics
+  claim @has_all(result)
+
   var slots = List<Slot>()
   for p in @turns {
     person = @person(p)
@@ -65,7 +78,8 @@ fn Search.open_slots(self, allowed: Consent) -> List<Slot> {
 // Restores one shift, and some of those that compete with it for cover or for its person's hours.
 // Then it tries a random cut on that shift, and perhaps on some of the others.
 fn Search.shake(edit self, slots: [Slot], allowed: Consent, edit rng: random.Rng) {
-  claim @draft.roster == old @draft.roster
+  proved require slots.size > 0 and @has_all(slots)
+  claim never panics
 
   chosen = slots[rng.below(slots.size)]
   shift = @draft.rostered(chosen)
@@ -73,6 +87,7 @@ fn Search.shake(edit self, slots: [Slot], allowed: Consent, edit rng: random.Rng
     slot.person == chosen.person or moves.overlap(@draft.rostered(slot), shift)
   })
 
+  prove rivals.has(chosen) and @has_all(rivals)
   @restore(chosen)
   for _ in 0..rng.below(6) { @restore(rivals[rng.below(rivals.size)]) }
   for _ in 0..rng.below(3) { @restore(slots[rng.below(slots.size)]) }
@@ -82,7 +97,8 @@ fn Search.shake(edit self, slots: [Slot], allowed: Consent, edit rng: random.Rng
 }
 
 fn Search.try_cut(edit self, slot: Slot, allowed: Consent, edit rng: random.Rng) {
-  claim @draft.roster == old @draft.roster
+  proved require is_in(@draft.roster.value, slot)
+  claim never panics
 
   kept = moves.random_revision(@draft.rostered(slot), @draft.roster.value, edit rng)
   change = Change { slot, kept }
@@ -90,7 +106,8 @@ fn Search.try_cut(edit self, slot: Slot, allowed: Consent, edit rng: random.Rng)
 }
 
 fn Search.restore(edit self, slot: Slot) {
-  claim @draft.roster == old @draft.roster
+  proved require is_in(@draft.roster.value, slot)
+  claim never panics
 
   @give(Change { slot, kept: @draft.rostered(slot) })
 }

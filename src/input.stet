@@ -4,7 +4,8 @@ import tzdata
 import unicode
 import zone
 import ./roster {
-  Budget, Cover, History, Length, Notice, Percent, Person, Rate, Roster, Shift, Shifts, horizon,
+  Budget, Cover, History, Length, Notice, Percent, Person, Rate, Roster, Shift, Shifts, Staff,
+  horizon,
 }
 import ./week { FirstDay, Period, Week, Weekday, hours_text, read_hours_and_minutes }
 
@@ -25,7 +26,7 @@ pub fn parse(source: [u8]) -> Input {
   }
 
   roster = Roster {
-    staff,
+    staff: Staff.of(staff) else fail Invalid { message: "there are too many staff to add up" },
     cover: file.cover.flat_map(entry => entry.to_cover(week)),
     budget: file.budget,
     minimum_shift: file.minimum_shift_hours.minutes,

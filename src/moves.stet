@@ -1,6 +1,7 @@
 // The changes that can be made to one shift. It's for the draft to say which are allowed.
 import random
 import ./roster { Length, Roster, Shift }
+import ./rules
 
 // Returns what's left of a shift after a step is shaved from either end, or it's removed.
 pub fn cuts(shift: Shift, step: Length) -> List<Shift?> {
@@ -21,6 +22,12 @@ pub fn without(shift: Shift, part: Part, minutes: Int) -> Shift? {
 
 // Returns the ways to give back as little as possible of a shift that has been cut.
 pub fn restored(shift: Shift, kept: Shift?, roster: Roster) -> List<Shift> {
+  proved require rules.is_fair_revision(roster, shift, kept)
+  claim never panics
+  claim every longer in result {
+    rules.is_fair_revision(roster, shift, longer) and rules.contains(longer, kept)
+  }
+
   rest = kept else return shortest_pieces(shift, roster)
   var longer = List<Shift>()
   if rest.start > shift.start {
@@ -33,6 +40,8 @@ pub fn restored(shift: Shift, kept: Shift?, roster: Roster) -> List<Shift> {
 
 // Removes a shift, or shaves any number of steps from it, usually at just one end.
 pub fn random_revision(shift: Shift, roster: Roster, edit rng: random.Rng) -> Shift? {
+  claim never panics
+
   if rng.chance(0.3) { return none }
   steps = rng.between(0, spare_steps(shift, roster))
   front = if rng.chance(0.2) { rng.between(0, steps) } else { steps * rng.below(2) }
@@ -50,6 +59,8 @@ pub fn change_count(shift: Shift, kept: Shift?) -> Int {
 
 // Returns how many steps can be shaved from a shift before it's too short.
 pub fn spare_steps(shift: Shift, roster: Roster) -> Int {
+  claim 0 <= result <= shift.minutes() and 0 <= result * roster.step < shift.minutes()
+
   max(shift.minutes() - roster.minimum_shift, 0) / roster.step
 }
 

@@ -1,9 +1,12 @@
 // What a roster costs, and what a cut saves. Each person's amounts are rounded to the nearest cent
 // once for the whole week, with halves going up.
-import ./roster { Kept, Money, Notice, Person, Rate, Roster, Shift, minutes_in }
+import ./roster { Kept, Minutes, Money, Notice, Person, Rate, Roster, Shift, minutes_in }
 
 // What one person loses, and what that saves the store once their late pay is taken off.
-pub data Loss { minutes: Int, late_pay: Money, saving: Money }
+pub data Loss { minutes: Minutes, late_pay: Wages, saving: Wages }
+
+// The most is a whole week at the highest rate.
+pub type Wages = Money where 0 <= it <= 2_160_000_000
 
 pub fn is_late(shift: Shift, notice: Notice) -> Bool { shift.start - notice.owed < notice.given_at }
 
@@ -14,7 +17,8 @@ pub fn is_paid_anyway(shift: Shift, notice: Notice) -> Bool {
 
 // Returns the cost of the roster before any cut.
 pub fn cost(roster: Roster) -> Money {
-  claim result.units == cents_rostered(roster.staff)
+  claim never panics
+  claim result.units == cents_rostered(roster.staff) and result >= 0
 
   roster.staff.sum(person => pay_for(person.rostered() * 100, person.rate))
 }
@@ -22,10 +26,14 @@ pub fn cost(roster: Roster) -> Money {
 // Returns what a person loses if they keep only this much of their shifts.
 pub fn loss(person: Person, kept: Kept, notice: Notice) -> Loss {
   require kept.size == person.shifts.size
+  proved require every i, shift in person.shifts { minutes_in(kept[i]) <= shift.minutes() }
+  claim never panics
   claim is_priced(result, person, kept, notice)
 
   var minutes = 0, late_minutes = 0
   for i, shift in person.shifts {
+    invariant 0 <= late_minutes <= minutes <= person.shifts[..i].sum(done => done.end - done.start)
+    invariant minutes <= if i == 0 { 0 } else { person.shifts[i - 1].end }
     invariant late_minutes == range_list(0, i).sum(j => removed_late(person, kept, j, notice))
 
     removed = shift.minutes() - minutes_in(kept[i])

@@ -18,6 +18,8 @@ pub data Plan {
 // Cuts a roster to its budget, or as near to it as the search can get. The same roster always
 // gives the same plan.
 pub fn trim(roster: Roster) -> Plan {
+  claim never panics
+
   // No cut breaks cover, a guarantee, a benefit threshold or the minimum length. No shift is
   // lengthened, moved or split, and none that has begun is changed.
   claim rules.keeps_rules(roster, result.kept)
@@ -40,7 +42,7 @@ pub fn trim(roster: Roster) -> Plan {
 
   losses =
     List.filled_by(roster.staff.size, p => pay.loss(roster.staff[p], cuts.kept[p], roster.notice))
-  saving = losses.sum(loss => loss.saving)
-  shortfall = max(target - saving, 0)
+  saving = losses.sum(loss => Money(loss.saving))
+  shortfall = if saving < target { target - saving } else { 0 }
   Plan { kept: cuts.kept, losses, cost, saving, shortfall, gaps: registers.find_gaps(roster) }
 }

@@ -8,6 +8,8 @@ pub data Gap { start: Minute, end: Minute, missing: Int }
 // Only looks from the start of the first shift to the end of the last, since the weeks on either
 // side have rosters of their own.
 pub fn find_gaps(roster: Roster) -> List<Gap> {
+  claim never panics
+
   shifts = roster.staff.flat_map(person => person.shifts)
   first = shifts.map(shift => shift.start).min() else return []
   last = shifts.map(shift => shift.end).max() else return []
@@ -27,6 +29,7 @@ pub fn find_gaps(roster: Roster) -> List<Gap> {
 }
 
 pub fn rostered_on(roster: Roster, minute: Int) -> Int {
+  claim never panics
   claim result == rules.rostered_on(roster.staff, minute)
 
   roster.staff.sum(person => Int(person.shifts.count(shift => is_covering(shift, minute))))

@@ -50,7 +50,24 @@ pub data Person {
 
 pub Person is Ordered
 
-pub fn Person.rostered(self) -> Int { @shifts.sum(shift => Int(shift.minutes())) }
+pub fn Person.rostered(self) -> Minutes {
+  claim never panics
+  claim result == @shifts.sum(shift => shift.end - shift.start)
+
+  proof fit_in_the_week(@shifts)
+  @shifts.sum(shift => Int(shift.minutes()))
+}
+
+pub proof fn fit_in_the_week(shifts: Shifts) {
+  claim shifts.size <= shifts.sum(shift => shift.end - shift.start) <= horizon
+
+  prove every n in 1..=shifts.size {
+    shifts[..n].sum(shift => shift.end - shift.start) <= shifts[n - 1].end
+  }
+}
+
+// The limit is only there to keep the sum of their pay from overflowing.
+pub type Staff = List<Person> where it.size <= 10_000_000
 
 // The registers need this many people throughout a period. Where periods overlap, the largest
 // number applies.
@@ -64,7 +81,7 @@ pub data Notice {
 }
 
 pub data Roster {
-  staff: List<Person>,
+  staff: Staff,
   cover: List<Cover>,
   budget: Budget,
   minimum_shift: Length,

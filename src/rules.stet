@@ -66,6 +66,12 @@ pub spec fn covers(shift: Shift, minute: Int) -> Bool {
   shift.is_on_register and shift.start <= minute < shift.end
 }
 
+// Says whether `outer` has all the minutes of `inner`.
+pub spec fn contains(outer: Shift?, inner: Shift?) -> Bool {
+  part = inner else return true
+  outer is some(whole) and whole.start <= part.start and part.end <= whole.end
+}
+
 pub spec fn length_of(kept: Shift?) -> Int {
   if kept is some(shift) { shift.end - shift.start } else { 0 }
 }

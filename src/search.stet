@@ -2,18 +2,21 @@
 part improve, squeeze
 
 import random
-import ./draft { Change, Draft, Slot }
+import ./draft { Change, Draft, Slot, is_in }
 import ./moves { Part }
 import ./pay { Loss }
-import ./roster { Money, Percent, Person, Rate, Roster, minutes_in }
+import ./roster {
+  Minutes, Money, Percent, Person, Rate, Roster, fit_in_the_week, horizon, minutes_in,
+}
 
 // Returns a draft that saves at least `target`, or else as much as the search could find.
 pub fn find_cuts(roster: Roster, target: Money) -> Draft {
+  claim never panics
   claim result.roster.value == roster
 
-  var search = Search(roster, target)
-  if target <= 0 { return search.draft }
+  if target <= 0 { return Draft(roster) }
 
+  var search = Search(roster, target)
   search.run(:offered)
   if search.is_short() {
     search.granted = search.losses.map(loss => loss.minutes)
@@ -26,18 +29,30 @@ pub fn find_cuts(roster: Roster, target: Money) -> Draft {
 // Returns the part of their recent hours, this week's included, that a person will have lost, in
 // billionths.
 pub fn share_lost(person: Person, lost_now: Int) -> Int {
+  proved require 0 <= lost_now <= 2 * horizon
+  claim never panics
+  claim result >= 0
+
   rostered = person.recent.rostered + person.rostered()
   if rostered == 0 { 0 } else { (person.recent.lost + lost_now) * 1_000_000_000 / rostered }
 }
 
+type Target = Money where it > 0
+
 type Search {
   draft: Draft,
-  target: Money,
+  target: Target,
   turns: List<Size>,   // Positions in the staff, in the order that the search visits them.
   losses: List<Loss>,  // These two are kept up to date by `apply`.
   saving: Money = 0,
-  granted: List<Int> = [],  // The minutes that each volunteer got before anyone else was cut.
+  granted: List<Minutes> = [],  // What each volunteer got before anyone else was cut.
 }
+  claim @losses.size == @draft.roster.staff.size and @granted.size <= @losses.size
+  claim every p in @turns { p < @losses.size }
+  claim @saving == @losses.sum(loss => loss.saving)
+  claim every method {
+    @draft.roster == old @draft.roster and @target == old @target
+  }
 
 // A loss is offered while it's within the time that its person volunteered, and imposed beyond
 // that.
@@ -50,7 +65,10 @@ fn Candidate.goes_before(self, other: Candidate) -> Bool {
   (@share, @turn) < (other.share, other.turn)
 }
 
-fn Search.new(roster: Roster, target: Money) -> Search {
+fn Search.new(roster: Roster, target: Target) -> Search {
+  claim never panics
+  claim result.draft.roster.value == roster and result.target == target
+
   losses = List.filled(roster.staff.size, Loss { minutes: 0, late_pay: 0, saving: 0 })
   Search { draft: Draft(roster), target, turns: turns_of(roster.staff), losses }
 }
@@ -58,7 +76,17 @@ fn Search.new(roster: Roster, target: Money) -> Search {
 // Orders people by their shifts first, so that the plan doesn't depend on how the staff are listed,
 // or favor the end of the alphabet.
 fn turns_of(staff: [Person]) -> List<Size> {
+  claim every p in result { p < staff.size }
+
   List.filled_by(staff.size, p => Size(p)).sorted_by(p => (staff[p].shifts, staff[p]))
+}
+
+spec fn Search.has_all(self, slots: [Slot]) -> Bool {
+  every slot in slots { is_in(@draft.roster.value, slot) }
+}
+
+spec fn Search.knows(self, cut: Candidate) -> Bool {
+  cut.turn < @turns.size and is_in(@draft.roster.value, cut.change.slot)
 }
 
 fn Search.person(self, p: Size) -> read Person { @draft.roster.staff[p] }
@@ -82,6 +110,9 @@ fn Search.is_imposing(self) -> Bool {
 fn Search.is_short(self) -> Bool { @saving < @target }
 
 fn Search.may_make(self, change: Change, allowed: Consent) -> Bool {
+  proved require is_in(@draft.roster.value, change.slot)
+  claim never panics
+
   Change { slot, kept } = change
   lost = @losses[slot.person].minutes + minutes_in(@draft.left(slot)) - minutes_in(kept)
   @is_within(allowed, slot.person, lost) and @draft.allows(change)
@@ -96,24 +127,27 @@ fn Search.minutes_taken_back(self) -> Int {
 
 // Makes the change if the draft allows it, and says whether it did.
 fn Search.apply(edit self, change: Change) -> Bool {
-  claim @draft.roster == old @draft.roster
+  proved require is_in(@draft.roster.value, change.slot)
+  claim never panics
+  claim result == (old @draft).allows(change)
 
   if not @draft.apply(change) { return false }
   p = change.slot.person
-  loss = pay.loss(@person(p), @draft.kept[p], @draft.roster.notice)
+  loss = pay.loss(@draft.roster.staff[p], @draft.kept[p], @draft.roster.notice)
   @saving += loss.saving - @losses[p].saving
   @losses[p] = loss
   true
 }
 
 fn Search.give(edit self, change: Change) {
-  claim @draft.roster == old @draft.roster
+  proved require @draft.gives_back(change)
+  claim never panics
 
   if not @apply(change) { panic("giving time back breaks no rule") }
 }
 
 fn Search.run(edit self, allowed: Consent) {
-  claim @draft.roster == old @draft.roster
+  claim never panics
 
   @settle(allowed)
   if @is_short() {
@@ -127,7 +161,7 @@ fn Search.run(edit self, allowed: Consent) {
 // Cuts until the target is met, and returns what isn't needed. With `:offered`, it only cuts the
 // volunteers. Afterward, nobody has an imposed loss while an offer could still be taken.
 fn Search.settle(edit self, allowed: Consent) {
-  claim @draft.roster == old @draft.roster
+  claim never panics
 
   @cut_evenly(:offered)
   if allowed == :imposed { @cut_evenly(:imposed) }
@@ -139,15 +173,19 @@ fn Search.settle(edit self, allowed: Consent) {
 
 // Takes a little at a time from whoever would then have lost the smallest share.
 fn Search.cut_evenly(edit self, allowed: Consent) {
-  claim @draft.roster == old @draft.roster
+  claim never panics
 
   takes_all = allowed == :offered and @is_imposing()
   var queue = Heap<Candidate>()
   for turn in 0..@turns.size {
+    invariant every cut in queue.items() { @knows(cut) }
+
     if @next_cut(turn, allowed) is some(cut) { queue.push(cut, Candidate.goes_before) }
   }
 
   while (takes_all or @is_short()) and queue.pop(Candidate.goes_before) is some(cut) {
+    invariant every queued in queue.items() { @knows(queued) }
+
     // This is refused if someone else has taken the spare cover since it was queued.
     _ = @apply(cut.change)
     next = @next_cut(cut.turn, allowed) else continue
@@ -157,6 +195,10 @@ fn Search.cut_evenly(edit self, allowed: Consent) {
 
 // Returns the gentlest cut that the person with this turn can take.
 fn Search.next_cut(self, turn: Size, allowed: Consent) -> Candidate? {
+  proved require turn < @turns.size
+  claim never panics
+  claim if result is some(cut) { @knows(cut) }
+
   (p, notice) = (@turns[turn], @draft.roster.notice)
   var best: Change? = none, best_order = (0, false, 0)
   for i, shift in @person(p).shifts {
@@ -181,11 +223,18 @@ fn Search.next_cut(self, turn: Size, allowed: Consent) -> Candidate? {
 // Removing a whole shift can overshoot the target. This returns the time that isn't needed to the
 // people with one kind of loss, the largest share first, and says whether there was any.
 fn Search.give_back(edit self, kind: Consent) -> Bool {
-  claim @draft.roster == old @draft.roster
+  claim never panics
 
   var queue = Heap<(Int, Size)>(), has_given = false
-  for turn, p in @turns { queue.push((@share(p), turn), (a, b) => a > b) }
+  for turn, p in @turns {
+    invariant every entry in queue.items() { entry.1 < @turns.size }
+
+    queue.push((@share(p), turn), (a, b) => a > b)
+  }
+
   while queue.pop((a, b) => a > b) is some((_, turn)) {
+    invariant every entry in queue.items() { entry.1 < @turns.size }
+
     p = @turns[turn]
     if @consent(p, @losses[p].minutes) != kind { continue }
     @give(@next_return(p) else continue)
@@ -198,6 +247,10 @@ fn Search.give_back(edit self, kind: Consent) -> Bool {
 
 // Returns a way to give this person some time back that still meets the target.
 fn Search.next_return(self, p: Size) -> Change? {
+  proved require p < @losses.size
+  claim never panics
+  claim if result is some(change) { @draft.gives_back(change) }
+
   for i, shift in @person(p).shifts {
     for longer in moves.restored(shift, @draft.kept[p][i], @draft.roster.value) {
       var kept = copy @draft.kept[p]

@@ -7,18 +7,18 @@ const max_rivals = 4  // With more than this, a trial is less likely to hit on t
 
 // Stops as soon as the target is met, and never ends with less saved than it began with.
 fn Search.squeeze(edit self, allowed: Consent) {
-  claim @draft.roster == old @draft.roster
+  claim never panics
 
   slots = @open_slots(allowed)
   rounds = rounds_for(slots)
-  top_rate = slots.map(slot => @person(slot.person).rate).max() else return
+  top_rate = @draft.roster.staff.map(person => person.rate).max() else return
   var rng = random.new(0), best = copy self
   for round in 0..rounds {
     if not @is_short() { return }
 
     tolerance = Money.units(rng.between(0, most_to_give_up(top_rate, round * 100 / rounds)))
     group = @related(slots, edit rng)
-    (before, saving) = (group.map(slot => Change { slot, kept: @draft.left(slot) }), @saving)
+    (before, saving) = (@snapshot(group), @saving)
     @cut_again(group, allowed, edit rng)
     if @saving < saving - tolerance or @minutes_taken_back() > 0 { @put_back(before) }
     if @saving > best.saving { best = copy self }
@@ -37,25 +37,47 @@ fn most_to_give_up(rate: Rate, percent_done: Percent) -> Int {
 // Picks a shift, and some that compete with it for cover. It may add all the shifts of one of their
 // people, which compete for the hours that the person can lose, and go on from one of those.
 fn Search.related(self, slots: [Slot], edit rng: random.Rng) -> List<Slot> {
+  proved require slots.size > 0 and @has_all(slots)
+  claim never panics
+  claim @has_all(result)
+
   var group = List<Slot>(), chosen = slots[rng.below(slots.size)]
   loop {
-    shift = @draft.rostered(chosen)
-    rivals = slots.filter(slot => moves.overlap(@draft.rostered(slot), shift))
+    invariant slots.has(chosen) and every slot in group { slots.has(slot) }
+
     group.push_unique(chosen)
-    for slot in rng.sample(rivals, max_rivals) { group.push_unique(slot) }
+    add_new(edit group, rng.sample(@overlapping(slots, chosen), max_rivals))
     if rng.chance(0.7) { return group }
 
-    person = group[rng.below(group.size)].person
-    own = slots.filter(slot => slot.person == person)
-    for slot in own { group.push_unique(slot) }
+    member = group[rng.below(group.size)]
+    own = slots.filter(slot => slot.person == member.person)
+    prove own.has(member)
+    add_new(edit group, own)
     chosen = own[rng.below(own.size)]
   }
+}
+
+fn Search.overlapping(self, slots: [Slot], chosen: Slot) -> List<Slot> {
+  proved require @has_all(slots) and slots.has(chosen)
+  claim never panics
+  claim every slot in result { slots.has(slot) }
+
+  shift = @draft.rostered(chosen)
+  slots.filter(slot => moves.overlap(@draft.rostered(slot), shift))
+}
+
+fn add_new(edit group: List<Slot>, slots: [Slot]) {
+  claim group.size >= old group.size
+  claim every slot in group { (old group).has(slot) or slots.has(slot) }
+
+  for slot in slots { group.push_unique(slot) }
 }
 
 // The parts of all the shifts are cut in one random order, and not a shift at a time, since the
 // best plan often takes the front of one shift and the back of its rival.
 fn Search.cut_again(edit self, group: [Slot], allowed: Consent, edit rng: random.Rng) {
-  claim @draft.roster == old @draft.roster
+  proved require @has_all(group)
+  claim never panics
 
   for slot in group { @restore(slot) }
 
@@ -66,7 +88,8 @@ fn Search.cut_again(edit self, group: [Slot], allowed: Consent, edit rng: random
 
 // Cuts as much from one part of a shift as it can, which it finds by halving.
 fn Search.cut_deepest(edit self, slot: Slot, part: Part, allowed: Consent) {
-  claim @draft.roster == old @draft.roster
+  proved require is_in(@draft.roster.value, slot)
+  claim never panics
 
   rest = @draft.left(slot) else return
   var low = 0, high = if part == :whole { 1 } else { moves.spare_steps(rest, @draft.roster.value) }
@@ -81,9 +104,21 @@ fn Search.cut_deepest(edit self, slot: Slot, part: Part, allowed: Consent) {
   }
 }
 
+// Returns the changes that would bring these shifts back to how they are now.
+fn Search.snapshot(self, group: [Slot]) -> List<Change> {
+  proved require @has_all(group)
+  claim never panics
+  claim every change in result { is_in(@draft.roster.value, change.slot) }
+
+  var changes = List<Change>()
+  for slot in group { changes.push(Change { slot, kept: @draft.left(slot) }) }
+  changes
+}
+
 // The shifts are all restored first, so that the draft has no reason to refuse any of the changes.
 fn Search.put_back(edit self, changes: [Change]) {
-  claim @draft.roster == old @draft.roster
+  proved require every change in changes { is_in(@draft.roster.value, change.slot) }
+  claim never panics
 
   for change in changes { @restore(change.slot) }
   for change in changes { _ = @apply(change) }
