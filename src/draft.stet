@@ -47,6 +47,9 @@ pub spec fn is_in(roster: Roster, slot: Slot) -> Bool {
 pub fn Draft.new(roster: Roster) -> Draft {
   claim never panics
   claim result.roster.value == roster
+  claim every p, person in roster.staff {
+    every i, shift in person.shifts { result.kept[p][i] == shift }
+  }
 
   kept = roster.staff.map(person => uncut(person))
   on_duty = List.filled_by(horizon, minute => rostered_on(roster, minute))
@@ -180,4 +183,12 @@ proof fn heads_are_few(roster: Roster, kept: [Kept], minute: Int) {
   prove every p, person in roster.staff { kept[p].size <= horizon } by {
     fit_in_the_week(person.shifts)
   }
+}
+
+// If the rules allow a cut, they allow a smaller one.
+pub proof fn allows_less(draft: Draft, slot: Slot, smaller: Shift?, larger: Shift?) {
+  require is_in(draft.roster.value, slot) and draft.allows(Change { slot, kept: larger })
+  require rules.is_fair_revision(draft.roster.value, draft.rostered(slot), smaller)
+  require rules.contains(smaller, larger)
+  claim draft.allows(Change { slot, kept: smaller })
 }

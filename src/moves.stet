@@ -1,12 +1,41 @@
 // The changes that can be made to one shift. It's for the draft to say which are allowed.
 import random
+import ./fairness
 import ./roster { Length, Roster, Shift }
 import ./rules
 
 // Returns what's left of a shift after a step is shaved from either end, or it's removed.
 pub fn cuts(shift: Shift, step: Length) -> List<Shift?> {
+  claim result.has(none)
+  claim if shift.minutes() > step {
+    result.has(Shift { ..shift, end: shift.end - step })
+      and result.has(Shift { ..shift, start: shift.start + step })
+  }
+
   if shift.minutes() <= step { return [none] }
   [Shift { ..shift, end: shift.end - step }, Shift { ..shift, start: shift.start + step }, none]
+}
+
+// The one of `cuts` that starts on the way from `left` to `rest`.
+pub spec fn first_step(left: Shift, rest: Shift?, step: Length) -> Shift? {
+  goal = rest else return none
+  if left.end - left.start <= step { return none }
+  if goal.end < left.end {
+    Shift { ..left, end: left.end - step }
+  } else {
+    Shift { ..left, start: left.start + step }
+  }
+}
+
+pub proof fn first_step_is_fair(roster: Roster, shift: Shift, left: Shift, rest: Shift?) {
+  require rules.is_fair_revision(roster, shift, left)
+    and rules.is_fair_revision(roster, shift, rest)
+  require fairness.is_shorter(rest, left)
+
+  spec next = first_step(left, rest, roster.step)
+  claim rules.is_fair_revision(roster, shift, next)
+    and rules.contains(next, rest)
+    and rules.contains(left, next)
 }
 
 pub type Part = front | back | whole
@@ -26,6 +55,13 @@ pub fn restored(shift: Shift, kept: Shift?, roster: Roster) -> List<Shift> {
   claim never panics
   claim every longer in result {
     rules.is_fair_revision(roster, shift, longer) and rules.contains(longer, kept)
+  }
+
+  // No way to give time back gives less.
+  claim every more: Shift? {
+    if fairness.is_shorter(kept, more) and rules.is_fair_revision(roster, shift, more) {
+      any longer in result { longer.end - longer.start <= rules.length_of(more) }
+    }
   }
 
   rest = kept else return shortest_pieces(shift, roster)

@@ -1,6 +1,7 @@
 // What a roster costs, and what a cut saves. Each person's amounts are rounded to the nearest cent
 // once for the whole week, with halves going up.
 import ./roster { Kept, Minutes, Money, Notice, Person, Rate, Roster, Shift, minutes_in }
+import ./rules
 
 // What one person loses, and what that saves the store once their late pay is taken off.
 pub data Loss { minutes: Minutes, late_pay: Wages, saving: Wages }
@@ -29,6 +30,9 @@ pub fn loss(person: Person, kept: Kept, notice: Notice) -> Loss {
   proved require every i, shift in person.shifts { minutes_in(kept[i]) <= shift.minutes() }
   claim never panics
   claim is_priced(result, person, kept, notice)
+  claim result.saving.units == cents_saved(person, kept, notice)
+  claim result.minutes
+    == person.shifts.sum(shift => shift.end - shift.start) - kept.sum(rest => rules.length_of(rest))
 
   var minutes = 0, late_minutes = 0
   for i, shift in person.shifts {
@@ -69,6 +73,45 @@ pub spec fn is_priced(loss: Loss, person: Person, kept: Kept, notice: Notice) ->
     and is_nearest_cent(loss.late_pay, late_pay)
 }
 
+pub spec fn cents_saved(person: Person, kept: [Shift?], notice: Notice) -> Int {
+  (time_unpaid(person, kept, notice) * person.rate.units + 3000).floor_div(6000)
+}
+
+// In hundredths of a minute.
+spec fn time_unpaid(person: Person, kept: [Shift?], notice: Notice) -> Int {
+  shifts = range_list(0, person.shifts.size)
+  shifts.sum(i => removed_from(person, kept, i)) * 100
+    - shifts.sum(i => removed_late(person, kept, i, notice)) * notice.late_pay
+}
+
+// Keeping more of a shift never saves more.
+pub proof fn longer_saves_less(
+  person: Person,
+  kept: Kept,
+  i: Int,
+  short: Shift?,
+  long: Shift?,
+  notice: Notice,
+) {
+  require 0 <= i < kept.size and kept.size == person.shifts.size
+  require rules.length_of(short) <= rules.length_of(long)
+  claim cents_saved(person, kept.with_item_at(i, long), notice)
+    <= cents_saved(person, kept.with_item_at(i, short), notice)
+
+  spec (a, b) = (kept.with_item_at(i, long), kept.with_item_at(i, short))
+  spec shifts = range_list(0, person.shifts.size)
+  spec more =
+    shifts.sum(j => removed_from(person, b, j)) - shifts.sum(j => removed_from(person, a, j))
+  spec more_late = shifts.sum(j => removed_late(person, b, j, notice))
+    - shifts.sum(j => removed_late(person, a, j, notice))
+  prove 0 <= more_late
+  prove more_late <= more
+  prove more_late * notice.late_pay <= more * 100
+  prove time_unpaid(person, a, notice) <= time_unpaid(person, b, notice)
+  prove time_unpaid(person, a, notice) * person.rate.units
+    <= time_unpaid(person, b, notice) * person.rate.units
+}
+
 pub spec fn cents_rostered(staff: [Person]) -> Int {
   staff.sum(person => {
     minutes = person.shifts.sum(shift => shift.end - shift.start)
@@ -81,13 +124,13 @@ pub spec fn is_nearest_cent(amount: Money, exact: Int) -> Bool {
   -3000 < amount.units * 6000 - exact <= 3000
 }
 
-spec fn removed_from(person: Person, kept: Kept, i: Int) -> Int {
+spec fn removed_from(person: Person, kept: [Shift?], i: Int) -> Int {
   shift = person.shifts.get(i) else return 0
   left = if kept.get(i) is some(some(rest)) { rest.end - rest.start } else { 0 }
   shift.end - shift.start - left
 }
 
-spec fn removed_late(person: Person, kept: Kept, i: Int, notice: Notice) -> Int {
+spec fn removed_late(person: Person, kept: [Shift?], i: Int, notice: Notice) -> Int {
   shift = person.shifts.get(i) else return 0
   if shift.start < notice.given_at + notice.owed { removed_from(person, kept, i) } else { 0 }
 }

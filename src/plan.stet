@@ -1,4 +1,5 @@
 // The library's entry point: `trim` takes a roster, and returns a plan.
+import ./fairness
 import ./pay { Loss }
 import ./registers { Gap }
 import ./roster { Kept, Money, Roster }
@@ -36,6 +37,18 @@ pub fn trim(roster: Roster) -> Plan {
   claim result.cost.units == pay.cents_rostered(roster.staff)
   claim result.shortfall == max(result.cost - result.saving - roster.budget, 0)
 
+  // A roster that's within its budget is left alone. In any other, no change to one shift would
+  // take up an offer, give back time that isn't needed, or make a saving that's reported as not
+  // made.
+  claim if result.cost <= roster.budget { fairness.is_uncut(roster, result.kept) }
+  claim if result.cost > roster.budget {
+    fairness.is_fair(
+      roster,
+      result.kept,
+      roster.budget.units - result.cost.units + result.saving.units,
+    )
+  }
+
   cost = pay.cost(roster)
   target = cost - roster.budget
   cuts = search.find_cuts(roster, target)
@@ -43,6 +56,7 @@ pub fn trim(roster: Roster) -> Plan {
   losses =
     List.filled_by(roster.staff.size, p => pay.loss(roster.staff[p], cuts.kept[p], roster.notice))
   saving = losses.sum(loss => Money(loss.saving))
+  proof fairness.adds_up(roster, cuts.kept, losses)
   shortfall = if saving < target { target - saving } else { 0 }
   Plan { kept: cuts.kept, losses, cost, saving, shortfall, gaps: registers.find_gaps(roster) }
 }

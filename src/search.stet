@@ -1,26 +1,33 @@
 // Chooses the cuts. It only proposes changes to a draft, which keeps the rules.
-part improve, squeeze
+part finish, improve, squeeze
 
 import random
 import ./draft { Change, Draft, Slot, is_in }
+import ./fairness
 import ./moves { Part }
 import ./pay { Loss }
 import ./roster {
-  Minutes, Money, Percent, Person, Rate, Roster, fit_in_the_week, horizon, minutes_in,
+  Minutes, Money, Percent, Person, Rate, Roster, Shift, fit_in_the_week, horizon, minutes_in,
 }
+import ./rules
 
 // Returns a draft that saves at least `target`, or else as much as the search could find.
 pub fn find_cuts(roster: Roster, target: Money) -> Draft {
   claim never panics
   claim result.roster.value == roster
+  claim if target <= 0 {
+    fairness.is_uncut(roster, result.kept)
+  } else {
+    fairness.is_fair(roster, result.kept, fairness.total_saved(roster, result.kept) - target.units)
+  }
 
   if target <= 0 { return Draft(roster) }
 
   var search = Search(roster, target)
-  search.run(:offered)
-  if search.is_short() {
-    search.granted = search.losses.map(loss => loss.minutes)
-    search.run(:imposed)
+  search.choose()
+  search.finish()
+  prove search.saving.units == fairness.total_saved(roster, search.draft.kept) by {
+    fairness.adds_up(roster, search.draft.kept, search.losses)
   }
 
   search.draft
@@ -49,6 +56,10 @@ type Search {
 }
   claim @losses.size == @draft.roster.staff.size and @granted.size <= @losses.size
   claim every p in @turns { p < @losses.size }
+  claim every p, person in @draft.roster.staff {
+    @losses[p].minutes == fairness.minutes_lost(person, @draft.kept[p])
+      and @losses[p].saving.units == pay.cents_saved(person, @draft.kept[p], @draft.roster.notice)
+  }
   claim @saving == @losses.sum(loss => loss.saving)
   claim every method {
     @draft.roster == old @draft.roster and @target == old @target
@@ -104,6 +115,8 @@ fn Search.is_within(self, allowed: Consent, p: Size, lost: Int) -> Bool {
 fn Search.is_imposed_on(self, p: Size) -> Bool { @consent(p, @losses[p].minutes) == :imposed }
 
 fn Search.is_imposing(self) -> Bool {
+  claim result == fairness.is_imposing(@draft.roster.value, @draft.kept)
+
   any p in 0..@losses.size { @is_imposed_on(p) }
 }
 
@@ -144,6 +157,17 @@ fn Search.give(edit self, change: Change) {
   claim never panics
 
   if not @apply(change) { panic("giving time back breaks no rule") }
+}
+
+// The volunteers go first, and others are only cut if that isn't enough.
+fn Search.choose(edit self) {
+  claim never panics
+
+  @run(:offered)
+  if @is_short() {
+    @granted = @losses.map(loss => loss.minutes)
+    @run(:imposed)
+  }
 }
 
 fn Search.run(edit self, allowed: Consent) {
@@ -251,15 +275,47 @@ fn Search.next_return(self, p: Size) -> Change? {
   claim never panics
   claim if result is some(change) { @draft.gives_back(change) }
 
-  for i, shift in @person(p).shifts {
-    for longer in moves.restored(shift, @draft.kept[p][i], @draft.roster.value) {
-      var kept = copy @draft.kept[p]
-      kept[i] = longer
-      loss = pay.loss(@person(p), kept, @draft.roster.notice)
-      if @saving + loss.saving - @losses[p].saving >= @target {
-        return Change { slot: Slot { person: p, shift: i }, kept: longer }
+  for i in 0..@person(p).shifts.size {
+    if @return_to(Slot { person: p, shift: i }) is some(change) { return change }
+  }
+
+  none
+}
+
+fn Search.return_to(self, slot: Slot) -> Change? {
+  proved require is_in(@draft.roster.value, slot)
+  spec roster = @draft.roster.value
+  spec spare = @spare()
+  claim never panics
+  claim if result is some(change) { change.slot == slot and @draft.gives_back(change) }
+  claim if result is none {
+    fairness.is_cut_needed(roster, @draft.kept, slot.person, slot.shift, spare)
+  }
+
+  (p, i) = (slot.person, slot.shift)
+  ways = moves.restored(@draft.rostered(slot), @draft.left(slot), @draft.roster.value)
+  for at, longer in ways {
+    invariant every j in 0..at {
+      @losses[p].saving.units
+          - pay.cents_saved(@person(p), @draft.kept[p].with_item_at(i, ways[j]), roster.notice)
+        > spare
+    }
+
+    var kept = copy @draft.kept[p]
+    kept[i] = longer
+    loss = pay.loss(@person(p), kept, @draft.roster.notice)
+    if @saving + loss.saving - @losses[p].saving >= @target { return Change { slot, kept: longer } }
+  }
+
+  prove every more: Shift? {
+    every longer in ways {
+      if longer.end - longer.start <= rules.length_of(more) {
+        pay.cents_saved(@person(p), @draft.kept[p].with_item_at(i, more), roster.notice)
+          <= pay.cents_saved(@person(p), @draft.kept[p].with_item_at(i, longer), roster.notice)
       }
     }
+  } by {
+    pay.longer_saves_less(@person(p), @draft.kept[p], i, longer, more, roster.notice)
   }
 
   none

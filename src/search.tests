@@ -1,0 +1,33 @@
+import ./model
+import ./samples { ordinary_week, random_store }
+
+// Returns none if the roster is within its budget.
+fn start(roster: Roster) -> Search? {
+  Search(roster, try Target.of(pay.cost(roster) - roster.budget))
+}
+
+// The last pass takes no care to be even, so it would hide a fault in `settle` behind a worse plan.
+test "the search leaves nothing for its last pass to do" (seed: Int) {
+  var search = start(Roster { ..random_store(seed, 4, 2, 1), step: 30 }) else return
+  search.choose()
+  expect search.overdue() is none
+}
+
+// That the last pass ends isn't proved, so this gives it as much work as it can have.
+test "the last pass ends, and leaves a fair plan, whatever cuts it starts from" (seed: Int) {
+  roster = random_store(seed, 6, 3, 1)
+  var search = start(roster) else return
+  var rng = random.new(seed)
+  for slot in search.open_slots(:imposed) { search.try_cut(slot, :imposed, edit rng) }
+
+  search.finish()
+  expect not model.passes_over_an_offer(roster, search.draft.kept)
+  expect search.is_short() == (model.cents_short(roster, search.draft.kept) > 0)
+}
+
+test "the last pass alone cuts a whole week to a budget that's well in reach" {
+  week = ordinary_week(0)
+  var search = Search(week, 500)
+  search.finish()
+  expect 500 <= search.saving < 506
+}
