@@ -175,6 +175,7 @@ fn add_cover(edit on_duty: List<Int>, kept: Shift?, people: Int) {
   for minute in shift.start..shift.end { on_duty[minute] += people }
 }
 
+// Counting the people on duty can't overflow.
 proof fn heads_are_few(roster: Roster, kept: [Kept], minute: Int) {
   require kept.size == roster.staff.size
   require every p, person in roster.staff { kept[p].size == person.shifts.size }

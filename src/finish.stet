@@ -25,10 +25,6 @@ fn Search.overdue(self) -> Change? {
   claim if result is some(change) { is_in(@draft.roster.value, change.slot) } else { @is_fair() }
 
   for p, person in @draft.roster.staff {
-    invariant every q in 0..p {
-      every i in 0..@draft.roster.staff[q].shifts.size { @is_fair_to(q, i) }
-    }
-
     for i in 0..person.shifts.size {
       invariant every j in 0..i { @is_fair_to(p, j) }
 

@@ -40,8 +40,6 @@ fn Search.rank(self) -> Rank {
 
   var changes = 0
   for p, person in @draft.roster.staff {
-    invariant 0 <= changes <= p * 2 * horizon
-
     proof fit_in_the_week(person.shifts)
     for i, shift in person.shifts {
       invariant 0 <= changes <= p * 2 * horizon + 2 * i

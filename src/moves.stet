@@ -16,28 +16,6 @@ pub fn cuts(shift: Shift, step: Length) -> List<Shift?> {
   [Shift { ..shift, end: shift.end - step }, Shift { ..shift, start: shift.start + step }, none]
 }
 
-// The one of `cuts` that starts on the way from `left` to `rest`.
-pub spec fn first_step(left: Shift, rest: Shift?, step: Length) -> Shift? {
-  goal = rest else return none
-  if left.end - left.start <= step { return none }
-  if goal.end < left.end {
-    Shift { ..left, end: left.end - step }
-  } else {
-    Shift { ..left, start: left.start + step }
-  }
-}
-
-pub proof fn first_step_is_fair(roster: Roster, shift: Shift, left: Shift, rest: Shift?) {
-  require rules.is_fair_revision(roster, shift, left)
-    and rules.is_fair_revision(roster, shift, rest)
-  require fairness.is_shorter(rest, left)
-
-  spec next = first_step(left, rest, roster.step)
-  claim rules.is_fair_revision(roster, shift, next)
-    and rules.contains(next, rest)
-    and rules.contains(left, next)
-}
-
 pub type Part = front | back | whole
 
 // Returns what's left of a shift after some minutes are shaved from one end, or it's removed.
@@ -103,4 +81,26 @@ pub fn spare_steps(shift: Shift, roster: Roster) -> Int {
 fn shortest_pieces(shift: Shift, roster: Roster) -> List<Shift> {
   spare = spare_steps(shift, roster) * roster.step
   [Shift { ..shift, end: shift.end - spare }, Shift { ..shift, start: shift.start + spare }]
+}
+
+// The one of `cuts` that starts on the way from `left` to `rest`.
+pub spec fn first_step(left: Shift, rest: Shift?, step: Length) -> Shift? {
+  goal = rest else return none
+  if left.end - left.start <= step { return none }
+  if goal.end < left.end {
+    Shift { ..left, end: left.end - step }
+  } else {
+    Shift { ..left, start: left.start + step }
+  }
+}
+
+pub proof fn first_step_is_fair(roster: Roster, shift: Shift, left: Shift, rest: Shift?) {
+  require rules.is_fair_revision(roster, shift, left)
+    and rules.is_fair_revision(roster, shift, rest)
+  require fairness.is_shorter(rest, left)
+
+  spec next = first_step(left, rest, roster.step)
+  claim rules.is_fair_revision(roster, shift, next)
+    and rules.contains(next, rest)
+    and rules.contains(left, next)
 }

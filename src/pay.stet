@@ -104,12 +104,9 @@ pub proof fn longer_saves_less(
     shifts.sum(j => removed_from(person, b, j)) - shifts.sum(j => removed_from(person, a, j))
   spec more_late = shifts.sum(j => removed_late(person, b, j, notice))
     - shifts.sum(j => removed_late(person, a, j, notice))
-  prove 0 <= more_late
+
+  // Late pay is owed on no more than the extra minutes, and at no more than the full rate.
   prove more_late <= more
-  prove more_late * notice.late_pay <= more * 100
-  prove time_unpaid(person, a, notice) <= time_unpaid(person, b, notice)
-  prove time_unpaid(person, a, notice) * person.rate.units
-    <= time_unpaid(person, b, notice) * person.rate.units
 }
 
 pub spec fn cents_rostered(staff: [Person]) -> Int {

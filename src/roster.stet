@@ -58,6 +58,7 @@ pub fn Person.rostered(self) -> Minutes {
   @shifts.sum(shift => Int(shift.minutes()))
 }
 
+// One person's shifts don't overlap, so they can't add up to more than the week.
 pub proof fn fit_in_the_week(shifts: Shifts) {
   claim shifts.size <= shifts.sum(shift => shift.end - shift.start) <= horizon
 

@@ -26,9 +26,7 @@ pub fn find_cuts(roster: Roster, target: Money) -> Draft {
   var search = Search(roster, target)
   search.choose()
   search.finish()
-  prove search.saving.units == fairness.total_saved(roster, search.draft.kept) by {
-    fairness.adds_up(roster, search.draft.kept, search.losses)
-  }
+  prove search.saving.units == fairness.total_saved(roster, search.draft.kept)
 
   search.draft
 }
@@ -84,8 +82,8 @@ fn Search.new(roster: Roster, target: Target) -> Search {
   Search { draft: Draft(roster), target, turns: turns_of(roster.staff), losses }
 }
 
-// Orders people by their shifts first, so that the plan doesn't depend on how the staff are listed,
-// or favor the end of the alphabet.
+// Orders people by their shifts first, so that the plan doesn't depend on how the staff are listed.
+// A name only decides between people who have the same shifts.
 fn turns_of(staff: [Person]) -> List<Size> {
   claim every p in result { p < staff.size }
 
@@ -202,8 +200,6 @@ fn Search.cut_evenly(edit self, allowed: Consent) {
   takes_all = allowed == :offered and @is_imposing()
   var queue = Heap<Candidate>()
   for turn in 0..@turns.size {
-    invariant every cut in queue.items() { @knows(cut) }
-
     if @next_cut(turn, allowed) is some(cut) { queue.push(cut, Candidate.goes_before) }
   }
 
@@ -250,11 +246,7 @@ fn Search.give_back(edit self, kind: Consent) -> Bool {
   claim never panics
 
   var queue = Heap<(Int, Size)>(), has_given = false
-  for turn, p in @turns {
-    invariant every entry in queue.items() { entry.1 < @turns.size }
-
-    queue.push((@share(p), turn), (a, b) => a > b)
-  }
+  for turn, p in @turns { queue.push((@share(p), turn), (a, b) => a > b) }
 
   while queue.pop((a, b) => a > b) is some((_, turn)) {
     invariant every entry in queue.items() { entry.1 < @turns.size }

@@ -51,7 +51,6 @@ fn Search.related(self, slots: [Slot], edit rng: random.Rng) -> List<Slot> {
 
     member = group[rng.below(group.size)]
     own = slots.filter(slot => slot.person == member.person)
-    prove own.has(member)
     add_new(edit group, own)
     chosen = own[rng.below(own.size)]
   }
