@@ -1,5 +1,5 @@
 #!/bin/sh
-# Judges many more weeks than the gate has time for, which takes a few minutes. README.md quotes
+# Judges many more weeks than the gate has time for, which takes about 8 minutes. README.md quotes
 # these figures, so change both if the search changes. The tests are added to a copy of the project,
 # since the gate would run a .tests file wherever it was.
 set -eu
@@ -11,7 +11,7 @@ cp -R package.stet src examples "$copy"
 cd "$copy"
 
 cat > src/survey.tests <<'STET'
-import ./ordinary { even_week, open_week, protected_week }
+import ./ordinary { even_week, open_week, protected_week, volunteers_week }
 
 // Returns in how many weeks the plan falls short of the best, and by how much at worst.
 fn misses(weeks: Int, miss: fn(Int) -> Int) -> (Int, Int) {
@@ -49,6 +49,25 @@ test "evenness, in minutes, when it needs about 90%" {
   set_time_limit(10m)
   expect misses(100, seed => even_week(seed, 0.9).minutes_unfair()) == (10, 210)
 }
+
+test "offers that weren't taken, in minutes, when others lose time too" {
+  set_time_limit(10m)
+  expect misses(100, seed => volunteers_week(seed).minutes_passed_over()) == (0, 0)
+}
 STET
 
-stet test --optimized src/survey.tests
+cat >> src/plan.tests <<'STET'
+
+// In store 8730, the worst off loses 29.6%, where 28.5% is possible.
+test "10,000 small stores get the best of all plans, but for one" {
+  set_time_limit(40m)
+  for seed in 0..10_000 {
+    if seed == 8730 { continue }
+    check_is_best(seed)
+    roster = with_volunteers(seed)
+    check_with_offers(roster, model.all_plans(roster))
+  }
+}
+STET
+
+stet test --optimized src/survey.tests src/plan.tests

@@ -56,6 +56,18 @@ pub fn even_week(seed: Int, depth: F64) -> Puzzle {
   Puzzle { roster, best }
 }
 
+// A third of the staff offer just what one plan takes from them, so all their offers can be taken
+// at once. The budget needs the others to lose time too, which mustn't use up the cover for that.
+pub fn volunteers_week(seed: Int) -> Puzzle {
+  Puzzle { roster: even, best } = even_week(seed, 0.7)
+  var roster = Roster { ..week_in_whole_cents(seed, 12), budget: even.budget }
+  for p in 0..4 {
+    roster.staff[p].offered = model.minutes_lost(roster.staff[p], best[p])
+  }
+
+  Puzzle { roster, best }
+}
+
 // A step of 15 minutes costs whole cents, so that rounding can't favor one plan over another.
 fn week_in_whole_cents(seed: Int, people: Int) -> Roster {
   var roster = ordinary_week(seed, people)
@@ -75,6 +87,14 @@ pub fn Puzzle.minutes_unfair(self) -> Int {
   (result, fair) = (trim(@roster), model.all_minutes_lost(@roster, @best))
   expect result.shortfall == 0
   List.filled_by(fair.size, p => result.losses[p].minutes - fair[p]).max() else 0
+}
+
+// Returns the minutes that were offered and not taken, in a plan that meets the budget.
+pub fn Puzzle.minutes_passed_over(self) -> Int {
+  expect model.keeps_hours(@roster, @best) and model.keeps_cover(@roster, @best)
+  result = trim(@roster)
+  expect result.shortfall == 0 and model.is_imposing(@roster, result.kept)
+  List.filled_by(@best.size, p => max(@roster.staff[p].offered - result.losses[p].minutes, 0)).sum()
 }
 
 test "a budget that's out of reach gets the largest saving that cover allows" {
@@ -97,4 +117,9 @@ test "a budget that only the cheapest plan can reach is met" {
 test "a budget that's in reach is shared out as evenly as it can be" {
   set_time_limit(120s)
   expect even_week(each(0..3), each(0.3, 0.6)).minutes_unfair() == 0
+}
+
+test "every offer is taken in full before the others lose time" {
+  set_time_limit(120s)
+  expect volunteers_week(each(0..4)).minutes_passed_over() == 0
 }

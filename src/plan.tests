@@ -195,10 +195,7 @@ test "so it is when there are volunteers, but their offers aren't enough" {
   set_time_limit(120s)
   var too_little = 0
   for seed in 0..200 {
-    var roster = small_store(seed)
-    roster.staff[0].offered = hours(1 + seed % 3)
-    roster.staff[1].offered = hours(seed % 5)
-
+    roster = with_volunteers(seed)
     plans = model.all_plans(roster)
     check_with_offers(roster, plans)
     if plans.all(kept => model.is_imposing(roster, kept) or model.cents_short(roster, kept) > 0) {
@@ -222,6 +219,13 @@ fn check_is_best(seed: Int) {
 fn small_store(seed: Int) -> Roster {
   (people, days) = if seed % 2 == 0 { (3, 2) } else { (5, 1) }
   Roster { ..random_store(seed, people, days, 60), step: 60 }
+}
+
+fn with_volunteers(seed: Int) -> Roster {
+  var roster = small_store(seed)
+  roster.staff[0].offered = hours(1 + seed % 3)
+  roster.staff[1].offered = hours(seed % 5)
+  roster
 }
 
 fn check_with_offers(roster: Roster, plans: [List<Kept>]) {
