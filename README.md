@@ -10,7 +10,7 @@ that it couldn't make. It's a library, with a small command that drives it.
 
 That prints [examples/corner-store.txt](examples/corner-store.txt). With no file, it reads standard
 input. It exits with 0 if the budget is met, 1 if it isn't, 2 for bad input and 3 if the output was
-lost. A store of 30 people takes about a second, and one of 200 under ten.
+lost. A store of 30 people takes a second or two, and one of 200 under ten.
 
 ## The roster file
 [examples/corner-store.json](examples/corner-store.json) is one to start from. Hours are written as
@@ -56,27 +56,63 @@ test "two cashiers share a cut" {
 }
 ```
 
-The search (src/search.stet and src/improve.stet) only proposes changes. A draft (src/draft.stet)
-refuses any that would break the rules in src/rules.stet.
+The search (src/search.stet and its parts) only proposes changes. A draft (src/draft.stet) refuses
+any that would break the rules in src/rules.stet. The search's last pass (src/finish.stet) makes any
+change that the rules in src/fairness.stet still call for.
 
 ## What's proved, and what's tested
-These are proved of every plan that `trim` returns:
+### Proved
+These hold for every `Roster`, and the plan that `trim` returns for it:
 - No cut leaves the registers with fewer people than they need in any minute. Where they were
   already short, they lose nobody.
 - No cut takes anyone below their guaranteed hours, or below a benefit threshold that they had
   reached.
-- Each shift is kept, removed, or shaved to one piece of itself that's at least the minimum length.
-  One that has begun is left alone.
+- Each shift is kept, removed, or shaved by whole steps to one piece of itself that's at least the
+  minimum length. One that has begun, or that would be paid in full anyway, is left alone.
 - Each person's saving is their removed minutes at their rate, less late change pay, to the nearest
   cent. The total is the sum of those, and the saving not made is what's still over the budget.
+- A roster that's within its budget isn't cut.
+- If some saving isn't made, no one shift could be cut further without breaking a rule above.
+- If anyone loses more than they volunteered for, no one shift of a volunteer's could be cut further
+  within their offer.
+- Giving someone back any part of one shift that they lost would leave the roster over its budget.
+  The exception is a volunteer within their offer, whose time off is kept while anyone else loses
+  time against their will.
+- `trim` never panics.
 
-These are only tested:
-- Which cuts are chosen: that volunteers go first, that the loss is even, that no more is cut than
-  is needed, and that the budget is met when it can be. The search is a heuristic, so it may miss a
-  fairer plan or a larger saving, more likely in a large store. Compared with every possible plan
-  in 10,000 stores of three to five people, it missed the best in one. The tests keep 151 of those.
-- Reading the file, converting clock times, finding where cover was already short, and printing
-  the report.
+The proofs stop at these points:
+- The three about further cuts and giving time back change one shift at a time. They don't rule out
+  a better plan that moves several cuts at once, and they say nothing about evenness.
+- They begin with a `Roster` and end with a `Plan`, so they don't cover the file or the report.
+- It isn't proved that `trim` always ends. They assume that memory doesn't run out, and that Stet's
+  libraries do what they claim.
 
-The ranges of the numbers, and that one person's shifts don't overlap or touch, are checked at run
-time. It isn't proved that `trim` never panics.
+### Only tested
+**Which cuts are chosen.** The search is a heuristic, so a saving not made isn't proof that no plan
+could make it. The tests compare it with the best plan in made-up stores. `slow/survey.sh` gives
+these figures, and the gate runs a few of each kind, apart from the two marked *.
+
+| Stores | What's compared | Missed the best | At worst |
+|-|-|-|-|
+| 3 to 5 people, with and without volunteers | Every possible plan | 1 of 10,000 | The worst off lost 29.6%, not 28.5% |
+| A week of 12 people | The largest saving | 1 of 200 | 0.36 less |
+| The same, with guarantees and thresholds | The largest saving | 0 of 200 | |
+| The same, with 30 people * | The largest saving | 1 of 50 | 25.63 less |
+| 12 people, whose budget needs about 30% or 60% of the possible cuts | The most even plan | 0 of 200 | |
+| The same, with about 90% * | The most even plan | 10 of 100 | Someone lost 3:30 too much |
+| 12 people, whose offers aren't enough | Every offer taken in full | 0 of 100 | |
+
+So evenness is least sure when the budget is barely in reach. The whole weeks are built so that the
+best plan is known (src/ordinary.tests), which sets their guarantees, offers and recent weeks. None
+has late pay, and a real week may be harder. It's also only tested that the order of the staff
+doesn't change the plan.
+
+**From the file to the report.** Made-up files go through the real command. A separate reader, with
+its own calendar, checks cover, hours, money, the gaps that were already there and the exit code on
+what's printed. Those weeks include both of Chicago's clock changes, but no other zone's. That the
+command doesn't panic on a damaged file is only tested too.
+
+### Checked at run time
+The ranges of the numbers, the size of the staff, and that one person's shifts don't overlap or
+touch, are checked as a `Roster` is built. The command refuses such a file, and a caller of the
+library gets a panic.
