@@ -35,7 +35,6 @@ The spec is silent on these. Each says what the program does until the owner dec
   only on the same terms as everyone else.
 - A shift that's already shorter than the minimum is kept whole or removed.
 - Someone who's rostered for less than their guarantee loses nothing, and is given nothing.
-- A shift whose late pay is 100% isn't cut, since that would save nothing.
 - Where periods of cover overlap, the largest number applies. They don't add up.
 - Cover repeats weekly, so next week's first morning protects the end of this week's last night.
 - Cover that was already short is reported, from the start of the first shift to the end of the last.

@@ -75,9 +75,9 @@ These hold for every `Roster`, and the plan that `trim` returns for it:
 - If some saving isn't made, no one shift could be cut further without breaking a rule above.
 - If anyone loses more than they volunteered for, no one shift of a volunteer's could be cut further
   within their offer.
-- Giving someone back any part of one shift that they lost would leave the roster over its budget.
-  The exception is a volunteer within their offer, whose time off is kept while anyone else loses
-  time against their will.
+- Giving back time on any one shift, in whole steps and to at least the minimum length, would leave
+  the roster over its budget. The exception is a volunteer within their offer, whose time off is
+  kept while anyone else loses time against their will.
 - `trim` never panics.
 
 The proofs stop at these points:
