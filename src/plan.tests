@@ -56,6 +56,24 @@ test "a shift that costs late pay is cut last, and saves less" {
     == [Loss { minutes: 120, late_pay: 10, saving: 10 }]
 }
 
+test "late pay isn't spent where the same time off could be given with notice" {
+  cy = cashier("Cy", [shift(56, 60), shift(80, 85), shift(104, 108)])
+  notice = Notice { given_at: 0, owed: 72 * 60, late_pay: 25 }
+  plan = trim(Roster { ..store([cy], budget: 105), minimum_shift: hours(4), notice })
+  expect plan.kept == [[shift(56, 60), shift(80, 85), none]]
+}
+
+// Each cashier's last shift is the only one that's outside the notice, and it saves just their
+// share. Once their other shifts have been shaved, their guarantee is in the way of removing it.
+test "in a store of 30, nobody loses extra hours to make up for late pay that wasn't needed" {
+  set_time_limit(120s)
+  shifts = [shift(8, 14), shift(32, 38), shift(56, 62), shift(80, 84)]
+  staff = List.filled_by(30, p => Person { ..cashier("P{p}", shifts), guaranteed: hours(16) })
+  notice = Notice { given_at: 0, owed: 72 * 60, late_pay: 50 }
+  plan = trim(Roster { ..store(staff, budget: 30 * 180), minimum_shift: hours(4), notice })
+  expect plan.losses == List.filled(30, Loss { minutes: hours(4), late_pay: 0, saving: 40 })
+}
+
 test "nobody loses time that would be paid in full anyway" {
   notice = Notice { given_at: 0, owed: 1440, late_pay: 100 }
   expect minutes_lost(Roster { ..store([ann, ben]), notice }) == [480, 0]
