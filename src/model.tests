@@ -1,5 +1,5 @@
 // A slow and obvious reading of the spec, which calls none of the library's code.
-import ./roster { Kept, Person, Roster, Shift }
+import ./roster { Cover, Kept, Person, Roster, Shift }
 
 pub fn length(kept: Shift?) -> Int {
   if kept is some(shift) { shift.end - shift.start } else { 0 }
@@ -170,15 +170,88 @@ pub fn all_plans(roster: Roster) -> List<List<Kept>> {
   plans
 }
 
-// Lower is better: first the cents over the budget, and then the shares lost in millionths, from
-// the largest down.
-pub fn score(roster: Roster, kept: [Kept]) -> (Int, List<Int>) {
-  var shares = List<Int>()
+// Lists the people who could lose the same time for less late pay, or lose less time at no harm to
+// the budget, if their own shifts were cut another way and nobody else's changed.
+pub fn cut_wastefully(roster: Roster, kept: [Kept]) -> List<Text> {
+  short = cents_short(roster, kept)
+  var names = List<Text>()
   for p, person in roster.staff {
+    (lost, late) = (minutes_lost(person, kept[p]), minutes_lost_late(roster, person, kept[p]))
+    is_offer_needed = short > 0 or is_imposing(roster, kept)
+    for own in ways_to_lose(roster, kept, p, at_most: lost) {
+      var other = copy kept
+      other[p] = own
+      is_better = if minutes_lost(person, own) == lost {
+        roster.notice.late_pay > 0 and minutes_lost_late(roster, person, own) < late
+      } else if is_offer_needed and minutes_lost(person, own) < person.offered {
+        false
+      } else {
+        cents_short(roster, other) < max(short, 1)
+      }
+
+      if is_better { names.push_unique(person.name) }
+    }
+  }
+
+  names
+}
+
+// Lists the ways to cut one person's shifts that keep cover, if the others stay as they are. Of
+// those that lose as many minutes, and as many of them late, it keeps just one.
+fn ways_to_lose(roster: Roster, kept: [Kept], p: Size, at_most: Int) -> List<Kept> {
+  person = roster.staff[p]
+  var ways: List<Kept> = [uncut(roster)[p]]
+  for i, shift in person.shifts {
+    var found = Map<(Int, Int), Kept>()
+    for revision in covered_revisions(roster, kept, p, i) {
+      if is_paid_anyway(roster, shift) and revision != shift { continue }
+      for way in ways {
+        var own = copy way
+        own[i] = revision
+        lost = minutes_lost(person, own)
+        if lost <= at_most { found[(lost, minutes_lost_late(roster, person, own))] = own }
+      }
+    }
+
+    ways = found.values()
+  }
+
+  ways
+}
+
+// Lists a revision of each length that one shift can have and keep cover.
+fn covered_revisions(roster: Roster, kept: [Kept], p: Size, i: Size) -> List<Shift?> {
+  // Only the cover during the shift can be harmed, and it's much quicker to check just that.
+  shift = roster.staff[p].shifts[i]
+  cover = roster.cover.filter(period => period.start < shift.end and shift.start < period.end)
+  during = Roster {
+    ..roster,
+    cover: cover.map(period => {
+      Cover { ..period, start: max(period.start, shift.start), end: min(period.end, shift.end) }
+    }),
+  }
+
+  var other = copy kept, found = Map<Int, Shift?>()
+  for revision in revisions(roster, shift) {
+    other[p][i] = revision
+    if not found.has(length(revision)) and keeps_cover(during, other) {
+      found[length(revision)] = revision
+    }
+  }
+
+  found.values()
+}
+
+// Lower is better: first the cents over the budget, then the shares lost in millionths, from the
+// largest down, and then the cents of late pay.
+pub fn score(roster: Roster, kept: [Kept]) -> (Int, List<Int>, Int) {
+  var shares = List<Int>(), late_pay = 0
+  for p, person in roster.staff {
+    late_pay += cents(person, minutes_lost_late(roster, person, kept[p]) * roster.notice.late_pay)
     rostered = person.shifts.sum(shift => length(shift)) + person.recent.rostered
     lost = minutes_lost(person, kept[p]) + person.recent.lost
     if rostered > 0 { shares.push(lost * 1_000_000 / rostered) }
   }
 
-  (cents_short(roster, kept), shares.sorted().reversed())
+  (cents_short(roster, kept), shares.sorted().reversed(), late_pay)
 }

@@ -1,7 +1,7 @@
 import random
 import ./model
 import ./roster { History, Notice, Person, Shift }
-import ./samples { cashier, cover, hours, ordinary_week, random_store, shift, store }
+import ./samples { cashier, cover, hours, late_week, ordinary_week, random_store, shift, store }
 
 const ann = cashier("Ann", [shift(8, 16), shift(32, 40)])
 const ben = cashier("Ben", [shift(12, 20)])
@@ -177,6 +177,17 @@ fn check_further_cut(roster: Roster, plan: Plan, other: [Kept], p: Size, i: Size
   if model.is_imposing(roster, plan.kept) and not model.is_paid_anyway(roster, person.shifts[i]) {
     expect model.minutes_lost(person, other[p]) > person.offered
   }
+}
+
+test "nobody's own shifts could be cut another way that wastes less" (seed: Int, people: Few) {
+  roster = late_week(seed, people)
+  expect model.cut_wastefully(roster, trim(roster).kept) == []
+}
+
+test "nor could they in a store of 30" {
+  set_time_limit(120s)
+  roster = late_week(each(0..4), 30)
+  expect model.cut_wastefully(roster, trim(roster).kept) == []
 }
 
 test "a shave doesn't use up the cover that removing a whole shift needs" {

@@ -103,3 +103,36 @@ fn hand_out(edit staff: List<Person>, next: Shift, edit rng: random.Rng) {
 
   if rng.choice(rested) is some(p) { staff[p].shifts = staff[p].shifts + [next] }
 }
+
+// Makes up a week of part-timers, who are told of the cuts too late for its first three days. Many
+// shifts are too short to shave, and many people can lose only a few hours.
+pub fn late_week(seed: Int, people: Int) -> Roster {
+  var rng = random.new(seed)
+  staff = List.filled_by(people, p => part_timer(edit rng, "P{p}"))
+  cents = staff.sum(person => person.rostered() * person.rate.units / 60)
+  Roster {
+    staff,
+    cover: List.filled_by(7, day => cover(day * 24 + 6, day * 24 + 23, 1 + people / 20)),
+    budget: Money.units(cents * rng.between(70, 95) / 100),
+    minimum_shift: hours(4),
+    step: 30,
+    notice: Notice { given_at: 0, owed: u32(hours(72)), late_pay: [25, 50, 75][rng.below(3)] },
+  }
+}
+
+fn part_timer(edit rng: random.Rng, name: Str) -> Person {
+  days = rng.sample(List.filled_by(7, day => day), rng.between(2, 5)).sorted()
+  shifts = days.map(day => {
+    start = day * 24 + rng.between(6, 15)
+    shift(start, start + [4, 4, 5, 6, 8][rng.below(5)])
+  })
+
+  rostered = shifts.sum(shift => shift.end - shift.start)
+  Person {
+    name,
+    rate: Money.units(rng.between(1400, 2100)),
+    shifts,
+    guaranteed: if rng.chance(0.6) { rostered - hours(rng.between(4, 7)) } else { 0 },
+    offered: if rng.chance(0.2) { hours(rng.between(1, 8)) } else { 0 },
+  }
+}
