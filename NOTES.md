@@ -28,7 +28,8 @@ The spec is silent on these. Each says what the program does until the owner dec
 
 ## Other rules that a user would notice
 - "Even" means that the largest percentage lost is as small as it can be, then the next largest,
-  and so on. Among plans that are equally even, the one with fewer changes to shifts is preferred.
+  and so on. Among plans that are equally even, the one with less late pay is preferred, and then
+  the one with fewer changes to shifts.
 - The same input always gives the same plan, in whatever order it lists the staff. Between two
   people who are alike, the choice is arbitrary, and next week's history corrects for it.
 - An offer is a number of hours at any time in the week. A volunteer can lose more than that, but

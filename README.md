@@ -107,6 +107,10 @@ best plan is known (src/ordinary.tests), which sets their guarantees, offers and
 has late pay, and a real week may be harder. It's also only tested that the order of the staff
 doesn't change the plan.
 
+**Late pay isn't wasted.** Nobody's own shifts could be cut another way, with everyone else's as they
+are, so that they lose the same time for less late pay, or lose less time and still meet the budget.
+A volunteer keeps their time off as above. That's tested in made-up weeks of up to 30 people.
+
 **From the file to the report.** Made-up files go through the real command. A separate reader, with
 its own calendar, checks cover, hours, money, the gaps that were already there and the exit code on
 what's printed. Those weeks include both of Chicago's clock changes, but no other zone's. That the

@@ -11,6 +11,7 @@ data Rank {
   minutes_taken_back: Int,  // From the time off that volunteers had been granted.
   shortfall: Money,
   shares: List<Int>,  // The largest is first, so the worst off count before anyone else.
+  late_pay: Money,
   changes: Int,
 }
 
@@ -51,7 +52,8 @@ fn Search.rank(self) -> Rank {
   prove @saving >= 0
   minutes_taken_back = if @is_short() or @is_imposing() { @minutes_taken_back() } else { 0 }
   shares = List.filled_by(@losses.size, p => @share(p)).sorted_by(share => -share)
-  Rank { minutes_taken_back, shortfall: max(@target - @saving, 0), shares, changes }
+  late_pay = @losses.sum(loss => Money(loss.late_pay))
+  Rank { minutes_taken_back, shortfall: max(@target - @saving, 0), shares, late_pay, changes }
 }
 
 // Lists the shifts that are worth trying to cut.

@@ -139,6 +139,10 @@ pub fn minutes_lost_late(roster: Roster, person: Person, kept: Kept) -> Int {
   late
 }
 
+fn late_cents(roster: Roster, person: Person, kept: Kept) -> Int {
+  cents(person, minutes_lost_late(roster, person, kept) * roster.notice.late_pay)
+}
+
 pub fn cents(person: Person, minute_percents: Int) -> Int {
   person.rate.units.mul_div(minute_percents, 60 * 100, :half_up) else panic("the pay is small")
 }
@@ -170,19 +174,20 @@ pub fn all_plans(roster: Roster) -> List<List<Kept>> {
   plans
 }
 
-// Lists the people who could lose the same time for less late pay, or lose less time at no harm to
-// the budget, if their own shifts were cut another way and nobody else's changed.
+// Lists the people who could lose the same time for less late pay, if their own shifts were cut
+// another way and nobody else's changed, or could lose less and meet the budget or get nearer to
+// it.
 pub fn cut_wastefully(roster: Roster, kept: [Kept]) -> List<Text> {
   short = cents_short(roster, kept)
+  is_offer_needed = short > 0 or is_imposing(roster, kept)
   var names = List<Text>()
   for p, person in roster.staff {
-    (lost, late) = (minutes_lost(person, kept[p]), minutes_lost_late(roster, person, kept[p]))
-    is_offer_needed = short > 0 or is_imposing(roster, kept)
+    lost = minutes_lost(person, kept[p])
     for own in ways_to_lose(roster, kept, p, at_most: lost) {
       var other = copy kept
       other[p] = own
       is_better = if minutes_lost(person, own) == lost {
-        roster.notice.late_pay > 0 and minutes_lost_late(roster, person, own) < late
+        late_cents(roster, person, own) < late_cents(roster, person, kept[p])
       } else if is_offer_needed and minutes_lost(person, own) < person.offered {
         false
       } else {
@@ -247,7 +252,7 @@ fn covered_revisions(roster: Roster, kept: [Kept], p: Size, i: Size) -> List<Shi
 pub fn score(roster: Roster, kept: [Kept]) -> (Int, List<Int>, Int) {
   var shares = List<Int>(), late_pay = 0
   for p, person in roster.staff {
-    late_pay += cents(person, minutes_lost_late(roster, person, kept[p]) * roster.notice.late_pay)
+    late_pay += late_cents(roster, person, kept[p])
     rostered = person.shifts.sum(shift => length(shift)) + person.recent.rostered
     lost = minutes_lost(person, kept[p]) + person.recent.lost
     if rostered > 0 { shares.push(lost * 1_000_000 / rostered) }

@@ -1,5 +1,5 @@
 // Chooses the cuts. It only proposes changes to a draft, which keeps the rules.
-part finish, improve, squeeze
+part finish, improve, recut, squeeze
 
 import random
 import ./draft { Change, Draft, Slot, is_in }
@@ -7,7 +7,7 @@ import ./fairness
 import ./moves { Part }
 import ./pay { Loss }
 import ./roster {
-  Minutes, Money, Percent, Person, Rate, Roster, Shift, fit_in_the_week, horizon, minutes_in,
+  Kept, Minutes, Money, Percent, Person, Rate, Roster, Shift, fit_in_the_week, horizon, minutes_in,
 }
 import ./rules
 
@@ -120,6 +120,10 @@ fn Search.is_imposing(self) -> Bool {
 
 fn Search.is_short(self) -> Bool { @saving < @target }
 
+fn Search.costs_late_pay(self, shift: Shift) -> Bool {
+  @draft.roster.notice.late_pay > 0 and pay.is_late(shift, @draft.roster.notice)
+}
+
 fn Search.may_make(self, change: Change, allowed: Consent) -> Bool {
   proved require is_in(@draft.roster.value, change.slot)
   claim never panics
@@ -178,6 +182,7 @@ fn Search.run(edit self, allowed: Consent) {
   }
 
   @improve(allowed)
+  @recut(allowed)
 }
 
 // Cuts until the target is met, and returns what isn't needed. With `:offered`, it only cuts the
@@ -219,11 +224,11 @@ fn Search.next_cut(self, turn: Size, allowed: Consent) -> Candidate? {
   claim never panics
   claim if result is some(cut) { @knows(cut) }
 
-  (p, notice) = (@turns[turn], @draft.roster.notice)
+  p = @turns[turn]
   var best: Change? = none, best_order = (0, false, 0)
   for i, shift in @person(p).shifts {
     rest = @draft.kept[p][i] else continue
-    is_late = notice.late_pay > 0 and pay.is_late(shift, notice)
+    is_late = @costs_late_pay(shift)
     for kept in moves.cuts(rest, @draft.roster.step) {
       lost = @losses[p].minutes + rest.minutes() - minutes_in(kept)
       if not @is_within(allowed, p, lost) { continue }

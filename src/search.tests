@@ -1,5 +1,5 @@
 import ./model
-import ./samples { ordinary_week, random_store }
+import ./samples { late_week, ordinary_week, random_store }
 
 // Returns none if the roster is within its budget.
 fn start(roster: Roster) -> Search? {
@@ -30,4 +30,21 @@ test "the last pass alone cuts a whole week to a budget that's well in reach" {
   var search = Search(week, 500)
   search.finish()
   expect 500 <= search.saving < 506
+}
+
+// At a rate of a few cents, many changes round to no saving, which mustn't keep it going forever.
+test "recutting ends, and leaves no waste, whatever cuts it starts from" (seed: Int) {
+  var roster = late_week(seed, 6), rng = random.new(seed)
+  if each(false, true) {
+    roster.budget = 0
+    for edit person in roster.staff { person.rate = Money.units(rng.between(1, 3)) }
+  }
+
+  var search = start(roster) else return
+  for slot in search.open_slots(:imposed) { search.try_cut(slot, :imposed, edit rng) }
+
+  search.settle(:imposed)
+  search.recut(:imposed)
+  expect search.overdue() is none
+  expect model.cut_wastefully(roster, search.draft.kept) == []
 }

@@ -1,0 +1,145 @@
+// An hour that's cut late saves less, so it matters which of someone's shifts their loss comes
+// from. Moving it can take several changes at once, which random trials seldom hit on in a large
+// store. So this tries every way to cut one person's shifts, while the others' stay as they are.
+part of search
+
+// A way to cut one person's shifts, or the first few of them.
+data Way { kept: Kept, late_minutes: Int, changes: Int }
+
+// Afterward, nobody could lose the same time for less late pay, or less time for a saving that
+// serves as well.
+fn Search.recut(edit self, allowed: Consent) {
+  claim never panics
+
+  turns = @turns
+  loop {
+    var has_changed = false
+    for p in turns {
+      self = @with_less_waste(p) else continue
+      @settle(allowed)
+      has_changed = true
+    }
+
+    if not has_changed { return }
+  }
+}
+
+fn Search.with_less_waste(self, p: Size) -> Search? {
+  proved require p < @losses.size
+  claim never panics
+  claim if result is some(better) { better.has_same_job(self) }
+
+  Loss { minutes, late_pay, .. } = @losses[p]
+  if minutes == 0 { return none }
+
+  var uncut = copy self
+  for i in 0..@person(p).shifts.size { uncut.restore(Slot { person: p, shift: i }) }
+  ways = uncut.ways_to_lose(p, minutes)
+
+  if ways[minutes] is some(way) {
+    trial = uncut.cut_by(p, way)
+    if trial.losses[p].late_pay < late_pay { return trial }
+  }
+
+  // A volunteer keeps their time off while it spares someone else, or the budget isn't met.
+  least = if @is_short() or @is_imposing() { @person(p).offered } else { 0 }
+  shorter = try best_saving(ways, least, minutes, @draft.roster.notice.late_pay)
+  trial = uncut.cut_by(p, shorter)
+  if not trial.is_short() or trial.saving > @saving { trial } else { none }
+}
+
+spec fn Search.has_same_job(self, other: Search) -> Bool {
+  @draft.roster == other.draft.roster and @target == other.target
+}
+
+// Says whether each way is for this many shifts, and has counts that can't overflow.
+spec fn are_for(ways: [Way?], shifts: Int) -> Bool {
+  every lost, found in ways {
+    if found is some(way) {
+      way.kept.size == shifts and 0 <= way.late_minutes <= lost and 0 <= way.changes <= 2 * shifts
+    }
+  }
+}
+
+// For each number of minutes up to `most`, returns the way for a person who's uncut to lose just
+// that many, if there is one. It has the fewest minutes with late pay, and then the fewest changes.
+fn Search.ways_to_lose(self, p: Size, most: Minutes) -> List<Way?> {
+  proved require p < @losses.size
+  claim never panics
+  claim result.size == most + 1 and are_for(result, @person(p).shifts.size)
+
+  var ways: List<Way?> = List.filled(most + 1, none)
+  ways[0] = Way { kept: [], late_minutes: 0, changes: 0 }
+  for i, shift in @person(p).shifts {
+    invariant ways.size == most + 1 and are_for(ways, i)
+
+    var next: List<Way?> = List.filled(most + 1, none)
+    for kept in @revisions(Slot { person: p, shift: i }) {
+      invariant next.size == most + 1 and are_for(next, i + 1)
+
+      cut = shift.minutes() - minutes_in(kept)
+      late = if @costs_late_pay(shift) { cut } else { 0 }
+      changed = moves.change_count(shift, kept)
+      for lost in cut..most + 1 {
+        invariant next.size == most + 1 and are_for(next, i + 1)
+
+        way = ways[lost - cut] else continue
+        (late_minutes, changes) = (way.late_minutes + late, way.changes + changed)
+        rival = next[lost].map(other => (other.late_minutes, other.changes))
+        if rival is some(order) and order <= (late_minutes, changes) { continue }
+        next[lost] = Way { kept: way.kept + [kept], late_minutes, changes }
+      }
+    }
+
+    ways = next
+  }
+
+  ways
+}
+
+// Lists a revision of each length that an uncut shift is allowed, shaved at one end if it can be.
+fn Search.revisions(self, slot: Slot) -> List<Shift?> {
+  proved require is_in(@draft.roster.value, slot)
+  claim never panics
+  claim every kept in result { minutes_in(kept) <= @draft.rostered(slot).minutes() }
+
+  shift = @draft.rostered(slot)
+  var all: List<Shift?> = [none, shift], front = 0
+  for steps in 1..=moves.spare_steps(shift, @draft.roster.value) {
+    cut = steps * @draft.roster.step
+    if @draft.allows(Change { slot, kept: moves.without(shift, :front, cut) }) { front = cut }
+
+    at_back = moves.without(shift, :back, cut)
+    at_front_first = Shift { ..shift, start: shift.start + front, end: shift.end - (cut - front) }
+    all.push(if @draft.allows(Change { slot, kept: at_back }) { at_back } else { at_front_first })
+  }
+
+  all.filter(kept => @draft.allows(Change { slot, kept }))
+}
+
+// Of the ways to lose at least `least` minutes and fewer than `limit`, returns one that saves most.
+fn best_saving(ways: [Way?], least: Minutes, limit: Minutes, late_pay: Percent) -> Way? {
+  claim if result is some(way) { ways.has(way) }
+
+  var best: Way? = none, most_unpaid = 0
+  for lost in least..limit {
+    way = ways[lost] else continue
+    unpaid = lost * 100 - way.late_minutes * late_pay
+    if best is none or unpaid > most_unpaid { (best, most_unpaid) = (way, unpaid) }
+  }
+
+  best
+}
+
+fn Search.cut_by(self, p: Size, way: Way) -> Search {
+  proved require p < @losses.size and way.kept.size == @person(p).shifts.size
+  claim never panics
+  claim result.has_same_job(self)
+
+  var trial = copy self
+  for i, kept in way.kept {
+    _ = trial.apply(Change { slot: Slot { person: p, shift: i }, kept })
+  }
+
+  trial
+}
