@@ -37,12 +37,11 @@ In the report, "This week" is the percentage of this week's hours that someone l
 counts their recent weeks too, and is what's evened out.
 
 ## The library
-Build a `Roster` (src/roster.stet), and pass it to `trim` (src/plan.stet). Times are minutes from
-the start of the week. This goes in a file in src/:
+In your own project, run `stet add DIR store/share_cut`, where DIR is this folder. Then build a
+`Roster` (src/roster.stet), and pass it to `trim`. Times are minutes from the start of the week.
 
 ```stet
-import ./plan
-import ./roster { Cover, Person, Roster, Shift }
+import store/share_cut { Cover, Person, Roster, Shift }
 
 test "two cashiers share a cut" {
   ann = Person { name: "Ann", rate: 15, shifts: [Shift { start: 6 * 60, end: 14 * 60 }] }
@@ -50,7 +49,7 @@ test "two cashiers share a cut" {
   open = Cover { start: 6 * 60, end: 20 * 60, people: 1 }
   week = Roster { staff: [ann, ben], cover: [open], budget: 200, minimum_shift: 4 * 60 }
 
-  result = plan.trim(week)
+  result = share_cut.trim(week)
   expect result.losses.map(loss => loss.minutes) == [60, 60]
   expect result.saving == 30 and result.shortfall == 10
 }
