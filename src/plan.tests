@@ -114,6 +114,14 @@ test "offering an hour doesn't cost a volunteer a whole shift" {
   expect minutes_lost(store([cy, ben], budget: 100)) == [0, 60]
 }
 
+// One of the two who share Monday's register has to lose that shift, and it's all that Cy has.
+test "nor does it make them the one whose shift is removed" {
+  cy = Person { ..cashier("Cy", [shift(8, 13)]), offered: each(0, 60) }
+  di = cashier("Di", [shift(8, 13), shift(32, 40), shift(56, 64)])
+  roster = store([cy, di], [cover(8, 64, 1)], budget: 210)
+  expect minutes_lost(roster) == [0, 300]
+}
+
 type Few = Int where 1 <= it <= 4
 
 test "the order in which the staff are listed doesn't change anyone's shifts" (seed: Int) {
