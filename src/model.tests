@@ -37,11 +37,9 @@ pub fn cuts_for_nothing(roster: Roster, kept: [Kept]) -> Bool {
   }
 }
 
-// Says whether everyone loses at least as much time in `kept` as in `other`.
-pub fn takes_as_much(roster: Roster, kept: [Kept], other: [Kept]) -> Bool {
-  every p, person in roster.staff {
-    minutes_lost(person, kept[p]) >= minutes_lost(person, other[p])
-  }
+// Says whether each person loses at least their item of `minutes`.
+pub fn takes_at_least(roster: Roster, kept: [Kept], minutes: [Int]) -> Bool {
+  every p, person in roster.staff { minutes_lost(person, kept[p]) >= minutes[p] }
 }
 
 // Says whether someone loses time against their will, while more could be cut from a volunteer's

@@ -243,6 +243,39 @@ test "so it is when there are volunteers, but their offers aren't enough" {
   expect too_little >= 100
 }
 
+// Only those who stay within their offers have time off that a more even plan has to keep.
+test "an offer is never the reason that its volunteer loses more than it" {
+  set_time_limit(120s)
+  for seed in 0..150 {
+    roster = crowded_store(seed)
+    kept = trim(roster).kept
+    if not model.is_imposing(roster, kept) { continue }
+
+    lost = model.all_minutes_lost(roster, kept)
+    willing =
+      List.filled_by(lost.size, p => if lost[p] <= roster.staff[p].offered { lost[p] } else { 0 })
+    rivals = model.all_plans(roster).filter(other => {
+      model.takes_at_least(roster, other, willing) and not model.passes_over_an_offer(roster, other)
+    })
+
+    expect model.score(roster, kept) == rivals.map(other => model.score(roster, other)).min()
+  }
+}
+
+// Three people compete for one register, and two of them offer less than a shift.
+fn crowded_store(seed: Int) -> Roster {
+  var rng = random.new(seed)
+  staff = List.filled_by(3, p => Person {
+    ..cashier("P{p}", [shift(8 + rng.below(2), 12 + rng.below(2))]),
+    offered: if p < 2 { hours(rng.between(1, 2)) } else { 0 },
+    recent: History { rostered: u32(hours(rng.below(30))) },
+  })
+
+  cost = staff.sum(person => person.rostered()) / 6
+  budget = Money.units((cost - rng.between(10, 90)) * 100)
+  Roster { ..store(staff, [cover(8, 13, rng.between(1, 2))], budget), step: 60 }
+}
+
 fn check_is_best(seed: Int) {
   var roster = small_store(seed)
   plans = model.all_plans(roster)
@@ -287,7 +320,9 @@ fn check_with_offers(roster: Roster, plans: [List<Kept>]) {
   expect fair.has(kept)
   grants = offered.filter(other => model.score(roster, other) == best_offered)
   expect grants.any(grant => {
-    granting = fair.filter(other => model.takes_as_much(roster, other, grant))
+    granting = fair.filter(
+      other => model.takes_at_least(roster, other, model.all_minutes_lost(roster, grant))
+    )
     granting.has(kept) and score == granting.map(other => model.score(roster, other)).min()
   })
 }
