@@ -33,7 +33,8 @@ The spec is silent on these. Each says what the program does until the owner dec
 - The same input always gives the same plan, in whatever order it lists the staff. Between two
   people who are alike, the choice is arbitrary, and next week's history corrects for it.
 - An offer is a number of hours at any time in the week. A volunteer can lose more than that, but
-  only on the same terms as everyone else.
+  only on the same terms as everyone else. If taking their offer would lead to that, a fairer plan
+  may leave the offer untaken, and give the spare cover to someone else's cut.
 - A shift that's already shorter than the minimum is kept whole or removed.
 - Someone who's rostered for less than their guarantee loses nothing, and is given nothing.
 - Where periods of cover overlap, the largest number applies. They don't add up.

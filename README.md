@@ -10,7 +10,8 @@ that it couldn't make. It's a library, with a small command that drives it.
 
 That prints [examples/corner-store.txt](examples/corner-store.txt). With no file, it reads standard
 input. It exits with 0 if the budget is met, 1 if it isn't, 2 for bad input and 3 if the output was
-lost. A store of 30 people takes a second or two, and one of 200 under ten.
+lost. A store of 30 people takes a few seconds, and one of 200 about ten. Shaving by the minute can
+take several times as long.
 
 ## The roster file
 [examples/corner-store.json](examples/corner-store.json) is one to start from. Hours are written as

@@ -244,7 +244,7 @@ test "so it is when there are volunteers, but their offers aren't enough" {
 }
 
 // Only those who stay within their offers have time off that a more even plan has to keep.
-test "an offer is never the reason that its volunteer loses more than it" {
+test "an offer isn't held against a volunteer who loses more than it" {
   set_time_limit(120s)
   for seed in 0..150 {
     roster = crowded_store(seed)
@@ -311,18 +311,31 @@ fn check_with_offers(roster: Roster, plans: [List<Kept>]) {
     return
   }
 
-  // Otherwise they get at least the time off of one of their own best plans, and the plan is the
-  // best of those that give them that, pass over no offer and cut no shift that's paid anyway.
+  // Otherwise they're granted the time off of one of their own best plans, and the plan is chosen
+  // from those that pass over no offer and cut no shift that's paid anyway.
   fair = plans.filter(
     other => not model.passes_over_an_offer(roster, other)
       and not model.cuts_for_nothing(roster, other)
   )
   expect fair.has(kept)
   grants = offered.filter(other => model.score(roster, other) == best_offered)
-  expect grants.any(grant => {
-    granting = fair.filter(
-      other => model.takes_at_least(roster, other, model.all_minutes_lost(roster, grant))
-    )
-    granting.has(kept) and score == granting.map(other => model.score(roster, other)).min()
-  })
+  expect grants.any(
+    grant => is_best_given(roster, kept, fair, model.all_minutes_lost(roster, grant))
+  )
+}
+
+// Says whether `kept` is the best of the plans that give everyone their `granted` minutes off. If
+// the best takes more than someone offered, the choice is made again without their grant.
+fn is_best_given(roster: Roster, kept: [Kept], plans: [List<Kept>], granted: [Int]) -> Bool {
+  granting = plans.filter(other => model.takes_at_least(roster, other, granted))
+  best = granting.map(other => model.score(roster, other)).min()
+  for plan in granting.filter(other => model.score(roster, other) == best) {
+    lost = model.all_minutes_lost(roster, plan)
+    held =
+      List.filled_by(lost.size, p => if lost[p] > roster.staff[p].offered { 0 } else { granted[p] })
+    is_match = if held == granted { plan == kept } else { is_best_given(roster, kept, plans, held) }
+    if is_match { return true }
+  }
+
+  false
 }

@@ -50,7 +50,7 @@ type Search {
   turns: List<Size>,   // Positions in the staff, in the order that the search visits them.
   losses: List<Loss>,  // These two are kept up to date by `apply`.
   saving: Money = 0,
-  granted: List<Minutes> = [],  // What each volunteer got before anyone else was cut.
+  granted: List<Minutes> = [],  // What volunteers got before others were cut, and have to keep.
 }
   claim @losses.size == @draft.roster.staff.size and @granted.size <= @losses.size
   claim every p in @turns { p < @losses.size }
@@ -169,7 +169,21 @@ fn Search.choose(edit self) {
   if @is_short() {
     @granted = @losses.map(loss => loss.minutes)
     @run(:imposed)
+    while @drop_overrun_grants() { @run(:imposed) }
   }
+}
+
+// Someone who loses more than they offered is on the same terms as everyone else. If they kept
+// their grant, it would count against the plans that spare them. Says whether any was dropped.
+fn Search.drop_overrun_grants(edit self) -> Bool {
+  claim never panics
+
+  var has_dropped = false
+  for p in 0..@granted.size {
+    if @granted[p] > 0 and @is_imposed_on(p) { (@granted[p], has_dropped) = (0, true) }
+  }
+
+  has_dropped
 }
 
 fn Search.run(edit self, allowed: Consent) {
