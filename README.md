@@ -10,8 +10,8 @@ that it couldn't make. It's a library, with a small command that drives it.
 
 That prints [examples/corner-store.txt](examples/corner-store.txt). With no file, it reads standard
 input. It exits with 0 if the budget is met, 1 if it isn't, 2 for bad input and 3 if the output was
-lost. A store of 30 people takes a few seconds, and one of 200 about ten. Shaving by the minute can
-take several times as long.
+lost. A store of 30 people takes a few seconds, and one of 200 up to fifteen. Shaving by the minute
+can take half a minute.
 
 ## The roster file
 [examples/corner-store.json](examples/corner-store.json) is one to start from. Hours are written as
@@ -83,6 +83,8 @@ These hold for every `Roster`, and the plan that `trim` returns for it:
 The proofs stop at these points:
 - The three about further cuts and giving time back change one shift at a time. They don't rule out
   a better plan that moves several cuts at once, and they say nothing about evenness.
+- The budget is compared with the rounded cost less the rounded savings. That can differ from
+  payroll by a cent for each person.
 - They begin with a `Roster` and end with a `Plan`, so they don't cover the file or the report.
 - It isn't proved that `trim` always ends. They assume that memory doesn't run out, and that Stet's
   libraries do what they claim.
@@ -105,7 +107,7 @@ these figures, and the gate runs a few of each kind, apart from the two marked *
 So evenness is least sure when the budget is barely in reach. The whole weeks are built so that the
 best plan is known (src/ordinary.tests), which sets their guarantees, offers and recent weeks. None
 has late pay, and a real week may be harder. It's also only tested that the order of the staff
-doesn't change the plan.
+doesn't change the plan, and that an offer isn't held against a volunteer who loses more than it.
 
 **Late pay isn't wasted.** Nobody's own shifts could be cut another way, with everyone else's as they
 are, so that they lose the same time for less late pay, or lose less time and still meet the budget.
