@@ -3,41 +3,21 @@
 ## Open questions
 The spec is silent on these. Each says what the program does until the owner decides.
 
-- **May a cut cost someone a benefit?** The spec supplies thresholds, but doesn't list them among
-  the things that no cut breaks. They're never crossed, even for a volunteer, and the budget is
-  missed instead.
-- **What is late change pay?** The manager gives the notice that's owed and a percentage of the
-  rate. It's paid on every minute removed from a shift that starts inside that notice. Volunteers
-  get it too, though some laws would let it be waived. There's no flat fee for a change.
-- **Does volunteered time count as lost?** Yes, so a volunteer isn't cut further until the others
-  have caught up.
-- **Which gives way, the volunteers, the budget or evenness?** Volunteers come first, even if
-  cutting someone else in their place would save more, or would spare a third person. The budget
-  comes next, so one that's barely in reach, or out of it, falls harder on those whose hours save
-  the most.
 - **Should a newcomer start level with the others?** They start at 0% lost, so after weeks of cuts
   they can bear all of a small one. Beside two people who are each at 8%, a new cashier loses the
   first 1:30 of her 20 hours alone. She could be started at the store's average instead.
-- **Is a plan that's nearly the best good enough?** The search can miss the most even plan or the
-  largest saving, and the report doesn't warn of it. README.md says how often. Being sure would need
-  an exact solver, which has no bound on its time.
-- **May one day's work be partly on the registers?** Register 06:00-12:00 and then stocking
-  12:00-14:00 is refused, as two shifts that touch. They could be taken as one shift, with one
-  minimum length.
 - **Should short cover be reported at the ends of the week?** It's only reported from the start of
   the first shift to the end of the last, since other weeks' shifts aren't known. So a last day with
   nobody rostered gets no warning. Reporting all seven days would wrongly warn of the hours that
   last week's night shift covers.
-- **Does the budget have to match payroll to the cent?** "Cost now" is a rounded cost less a rounded
-  saving, which can differ from payroll by a cent a person. Cutting 8:00 to 7:45 at 15.50 meets a
-  budget of 120.12, though payroll would round to 120.13. Rounding the new cost instead would move
-  that cent into the saving.
 
 ## Rules that must always hold
-1. No cut leaves the registers with fewer people than they need.
-2. No cut takes me below my guaranteed hours, or below a benefit threshold that I had reached.
+1. No cut leaves the registers with fewer people than they need, and time off the registers never
+   counts as cover.
+2. No cut takes me below my guaranteed hours, or below a benefit threshold that I had reached,
+   even if I volunteer. The budget is missed instead.
 3. My shift is kept, shaved at its ends or removed. It's never lengthened, moved, split in two or
-   shaved to less than the minimum, and it's left alone once it has begun.
+   shaved to less than the minimum, whatever its parts, and it's left alone once it has begun.
 4. The reported saving is the removed minutes at each person's rate, less late change pay, and
    whatever is still over the budget is reported.
 5. I don't lose time against my will while a volunteer's offer could still be taken.
@@ -45,6 +25,18 @@ The spec is silent on these. Each says what the program does until the owner dec
    as to even out the percentage lost over recent weeks.
 
 ## Other rules that a user would notice
+- Volunteers come first, even if cutting someone else in their place would save more, or would spare
+  a third person. The budget comes next, and then evenness. So a budget that's barely in reach, or
+  out of it, falls harder on those whose hours save the most.
+- A plan that's nearly the best will do, with no warning, while README.md says how often that
+  happens.
+- Volunteered time counts as lost, so a volunteer isn't cut further until the others have caught up.
+- Late pay is a percentage of the removed pay, for volunteers too. There's no flat fee for a change.
+- One person's register and off-register periods that touch are the parts of one shift. It's shaved
+  at its two outer ends, in steps counted from those ends, and a shave may take a whole part and go
+  on into the next. The minimum length applies to the whole shift. The start of its first part
+  decides whether it has begun, and whether late pay is due.
+- The report gives each part of a shift its own row, and one that's gone shows "removed".
 - "Even" means that the largest percentage lost is as small as it can be, then the next largest,
   and so on. Among plans that are equally even, the one with less late pay is preferred, and then
   the one with fewer changes to shifts.
@@ -62,8 +54,9 @@ The spec is silent on these. Each says what the program does until the owner dec
 - A period of a day or more is printed with the day that it ends, as well as the time.
 - A shift is paid in full, in the week that it starts. There are no unpaid breaks and no overtime.
 - Each person's cost, saving and late pay are rounded once for the week, with half a cent going up.
+  "Cost now" is the rounded cost less the rounded saving, and is what has to meet the budget.
 - A file is refused if it has an unknown field, two people with the same name, or a person with two
-  shifts that overlap or touch. A rate has to be above 0, and at most 10,000,000. There can be at
-  most 10,000,000 people.
+  periods that overlap, or two of the same kind that touch. A rate has to be above 0, and at most
+  10,000,000. There can be at most 10,000,000 people.
 - A time that the clocks show twice means the first, and one that they skip means when they jump.
   The report marks the second with the zone's abbreviation.
