@@ -1,6 +1,7 @@
 // Trims a store's weekly roster to its labor budget. Build a `Roster`, and pass it to `trim`.
 pub module
 
+import ./src/history
 import ./src/pay
 import ./src/plan
 import ./src/registers
@@ -12,7 +13,7 @@ pub type Staff = roster.Staff
 pub type Person = roster.Person
 pub type Shifts = roster.Shifts
 pub type Shift = roster.Shift
-pub type History = roster.History
+pub type PastWeek = roster.PastWeek
 pub type Cover = roster.Cover
 pub type Notice = roster.Notice
 
@@ -20,6 +21,7 @@ pub type Notice = roster.Notice
 pub type Plan = plan.Plan
 pub type Kept = roster.Kept
 pub type Loss = pay.Loss
+pub type History = history.History
 pub type Gap = registers.Gap
 
 // Times and amounts.

@@ -1,7 +1,7 @@
 // Makes up a manager's file, along with what it means. It has its own calendar and clock changes,
 // and calls none of the code that reads a file or converts times.
 import random
-import ./roster { Cover, History, Money, Notice, Person, Roster, Shift, horizon }
+import ./roster { Cover, Money, Notice, PastWeek, Person, Roster, Shift, horizon }
 
 pub const day = 24 * 60
 
@@ -90,10 +90,7 @@ fn random_person(edit rng: random.Rng, name: Str, calendar: Calendar, busy: Int)
     guaranteed: if rng.chance(0.3) { rng.below(48) * 15 } else { 0 },
     benefit_thresholds: List.filled_by(rng.below(4) / 2, _ => rng.below(200) * 5),
     offered: if rng.chance(0.3) { rng.below(24) * 15 } else { 0 },
-    recent: History {
-      rostered: u32(past.sum(week => week.0)),
-      lost: u32(past.sum(week => week.1)),
-    },
+    recent_weeks: past.map(((rostered, lost)) => PastWeek { rostered, lost }),
   }
 
   weeks =

@@ -4,7 +4,7 @@ import tzdata
 import unicode
 import zone
 import ./roster {
-  Budget, Cover, History, Length, Notice, Percent, Person, Rate, Roster, Shift, Shifts, Staff,
+  Budget, Cover, Length, Notice, PastWeek, Percent, Person, Rate, Roster, Shift, Shifts, Staff,
   horizon,
 }
 import ./week { FirstDay, Period, Week, Weekday, hours_text, read_hours_and_minutes }
@@ -60,10 +60,10 @@ data PersonEntry {
   guaranteed_hours: WeekHours = Hours { minutes: 0 },
   benefit_thresholds: List<WeekHours> = [],
   volunteer_hours: WeekHours = Hours { minutes: 0 },
-  recent_weeks: List<PastWeek> = [],
+  recent_weeks: List<PastWeekEntry> = [],
 }
 
-data PastWeek { rostered: WeekHours, lost: WeekHours = Hours { minutes: 0 } }
+data PastWeekEntry { rostered: WeekHours, lost: WeekHours = Hours { minutes: 0 } }
   where lost.minutes <= rostered.minutes, "can't have lost more hours than were rostered"
 
 type Name = Text where not it.is_blank(), "can't be blank"
@@ -139,10 +139,6 @@ fn PersonEntry.to_person(self, week: Week) -> Person {
   shifts = Shifts.of(all.sorted_by(shift => shift.start))
     else fail @invalid("has two shifts that overlap, or have no time between them")
 
-  rostered = u32.of(@recent_weeks.sum(past => past.rostered.minutes))
-    else fail @invalid("has too many recent weeks to add up")
-  lost = u32(@recent_weeks.sum(past => past.lost.minutes))
-
   Person {
     name: @name,
     rate: @rate,
@@ -150,7 +146,10 @@ fn PersonEntry.to_person(self, week: Week) -> Person {
     guaranteed: @guaranteed_hours.minutes,
     benefit_thresholds: @benefit_thresholds.map(threshold => threshold.minutes),
     offered: @volunteer_hours.minutes,
-    recent: History { rostered, lost },
+    recent_weeks: @recent_weeks.map(past => PastWeek {
+      rostered: past.rostered.minutes,
+      lost: past.lost.minutes,
+    }),
   }
 }
 

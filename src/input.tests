@@ -39,7 +39,7 @@ test "every field reaches the roster" {
     guaranteed: 450,
     benefit_thresholds: [1200, 740],
     offered: 120,
-    recent: History { rostered: 1800, lost: 75 },
+    recent_weeks: [PastWeek { rostered: 1200, lost: 75 }, PastWeek { rostered: 600 }],
   }
 
   expect parse(sample).roster == Roster {

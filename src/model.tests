@@ -1,5 +1,5 @@
 // A slow and obvious reading of the spec, which calls none of the library's code.
-import ./roster { Cover, Kept, Person, Roster, Shift }
+import ./roster { Cover, Kept, PastWeek, Person, Roster, Shift }
 
 pub fn length(kept: Shift?) -> Int {
   if kept is some(shift) { shift.end - shift.start } else { 0 }
@@ -245,14 +245,22 @@ fn covered_revisions(roster: Roster, kept: [Kept], p: Size, i: Size) -> List<Shi
   found.values()
 }
 
+// Returns the minutes that count as rostered in a person's recent weeks, and as lost.
+pub fn recent(_roster: Roster, person: Person) -> (Int, Int) { add_up(person.recent_weeks) }
+
+fn add_up(weeks: [PastWeek]) -> (Int, Int) {
+  (weeks.sum(week => Int(week.rostered)), weeks.sum(week => Int(week.lost)))
+}
+
 // Lower is better: first the cents over the budget, then the shares lost in millionths, from the
 // largest down, and then the cents of late pay.
 pub fn score(roster: Roster, kept: [Kept]) -> (Int, List<Int>, Int) {
   var shares = List<Int>(), late_pay = 0
   for p, person in roster.staff {
     late_pay += late_cents(roster, person, kept[p])
-    rostered = person.shifts.sum(shift => length(shift)) + person.recent.rostered
-    lost = minutes_lost(person, kept[p]) + person.recent.lost
+    (was_rostered, was_lost) = recent(roster, person)
+    rostered = person.shifts.sum(shift => length(shift)) + was_rostered
+    lost = minutes_lost(person, kept[p]) + was_lost
     if rostered > 0 { shares.push(lost * 1_000_000 / rostered) }
   }
 

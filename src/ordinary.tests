@@ -4,7 +4,7 @@ import random
 import ./cheapest { cheapest_plan }
 import ./model
 import ./plan { trim }
-import ./roster { History, Kept, Money, Roster }
+import ./roster { Kept, Money, PastWeek, Roster }
 import ./samples { ordinary_week }
 
 pub data Puzzle { roster: Roster, best: List<Kept> }
@@ -46,10 +46,9 @@ pub fn even_week(seed: Int, depth: F64) -> Puzzle {
 
   lost = model.all_minutes_lost(roster, best)
   for p, edit person in roster.staff {
-    person.recent = History {
-      rostered: u32(200 * 60 - person.rostered()),
-      lost: u32(2400 - lost[p]),
-    }
+    person.recent_weeks = [
+      PastWeek { rostered: 200 * 60 - person.rostered(), lost: 2400 - lost[p] },
+    ]
   }
 
   roster.budget = Money.units(model.cents_short(roster, best))

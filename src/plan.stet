@@ -1,16 +1,18 @@
 // The library's entry point: `trim` takes a roster, and returns a plan.
 import ./fairness
+import ./history { History }
 import ./pay { Loss }
 import ./registers { Gap }
 import ./roster { Kept, Money, Roster }
 import ./rules
 import ./search
 
-// `kept` and `losses` are in the order of the staff.
+// `kept`, `losses` and `recent` are in the order of the staff.
 pub data Plan {
   kept: List<Kept>,
   losses: List<Loss>,
-  cost: Money,  // Before the cuts.
+  recent: List<History>,  // The weeks before this one, as they counted in evening out.
+  cost: Money,            // Before the cuts.
   saving: Money,
   shortfall: Money,  // How far the revised roster is still over the budget.
   gaps: List<Gap>,   // Where cover was already short. No cut makes one, or adds to one.
@@ -58,5 +60,6 @@ pub fn trim(roster: Roster) -> Plan {
   saving = losses.sum(loss => Money(loss.saving))
   proof fairness.adds_up(roster, cuts.kept, losses)
   shortfall = if saving < target { target - saving } else { 0 }
-  Plan { kept: cuts.kept, losses, cost, saving, shortfall, gaps: registers.find_gaps(roster) }
+  (recent, gaps) = (history.histories(roster.staff), registers.find_gaps(roster))
+  Plan { kept: cuts.kept, losses, recent, cost, saving, shortfall, gaps }
 }

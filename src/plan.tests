@@ -1,6 +1,6 @@
 import random
 import ./model
-import ./roster { History, Notice, Person, Shift }
+import ./roster { Notice, PastWeek, Person, Shift }
 import ./samples { cashier, cover, hours, late_week, ordinary_week, random_store, shift, store }
 
 const ann = cashier("Ann", [shift(8, 16), shift(32, 40)])
@@ -16,7 +16,7 @@ test "a roster that's within its budget is left alone" {
 
 test "a store with no staff or no shifts has nothing to cut" {
   expect trim(store([]))
-    == Plan { kept: [], losses: [], cost: 0, saving: 0, shortfall: 0, gaps: [] }
+    == Plan { kept: [], losses: [], recent: [], cost: 0, saving: 0, shortfall: 0, gaps: [] }
   expect minutes_lost(store([cashier("Cy", []), ben], budget: 70)) == [0, 60]
 }
 
@@ -25,8 +25,8 @@ test "everyone loses the same percentage" {
 }
 
 test "someone who lost hours in recent weeks is spared until the others catch up" {
-  veteran = Person { ..ann, recent: History { rostered: 1440, lost: 0 } }
-  newcomer = Person { ..ben, recent: History { rostered: 720, lost: 120 } }
+  veteran = Person { ..ann, recent_weeks: [PastWeek { rostered: 1440, lost: 0 }] }
+  newcomer = Person { ..ben, recent_weeks: [PastWeek { rostered: 720, lost: 120 }] }
   expect minutes_lost(store([veteran, newcomer], budget: 200)) == [240, 0]
   expect minutes_lost(store([veteran, newcomer], budget: 170)) == [360, 60]
 }
@@ -85,7 +85,12 @@ test "shifts are shaved in whole steps" {
 }
 
 test "a volunteer goes first, whatever they've lost before" {
-  volunteer = Person { ..ben, offered: hours(4), recent: History { rostered: 600, lost: 300 } }
+  volunteer = Person {
+    ..ben,
+    offered: hours(4),
+    recent_weeks: [PastWeek { rostered: 600, lost: 300 }],
+  }
+
   expect minutes_lost(store([ann, volunteer], budget: 210)) == [0, 180]
 }
 
@@ -268,7 +273,7 @@ fn crowded_store(seed: Int) -> Roster {
   staff = List.filled_by(3, p => Person {
     ..cashier("P{p}", [shift(8 + rng.below(2), 12 + rng.below(2))]),
     offered: if p < 2 { hours(rng.between(1, 2)) } else { 0 },
-    recent: History { rostered: u32(hours(rng.below(30))) },
+    recent_weeks: [PastWeek { rostered: hours(rng.below(30)) }],
   })
 
   cost = staff.sum(person => person.rostered()) / 6

@@ -101,6 +101,7 @@ fn read_time(calendar: Calendar, index: Int, text: Str) -> Int {
 
 fn loss_row(roster: Roster, person: Person, kept: Kept) -> List<Text> {
   (was, now) = (person.shifts.sum(shift => length(shift)), kept.sum(rest => length(rest)))
+  (was_rostered, was_lost) = model.recent(roster, person)
   still_paid = model.minutes_lost_late(roster, person, kept) * roster.notice.late_pay
   [
     person.name,
@@ -109,7 +110,7 @@ fn loss_row(roster: Roster, person: Person, kept: Kept) -> List<Text> {
     hours(was - now),
     hours(person.offered),
     percent(was - now, was),
-    percent(was - now + person.recent.lost, was + person.recent.rostered),
+    percent(was - now + was_lost, was + was_rostered),
     "{Money.units(model.cents(person, still_paid))}",
     "{Money.units(model.cents(person, (was - now) * 100 - still_paid))}",
   ]

@@ -1,5 +1,6 @@
 // Writes a plan out for the manager.
 import unicode
+import ./history { History }
 import ./pay { Loss }
 import ./plan { Plan }
 import ./roster { Person, Roster, Shift }
@@ -43,7 +44,7 @@ fn loss_table(roster: Roster, plan: Plan) -> Text {
   var rows: List<List<Text>> = [
     ["Name", "Was", "Now", "Lost", "Offered", "This week", "With recent", "Late pay", "Saving"],
   ]
-  for p, person in roster.staff { rows.push(loss_row(person, plan.losses[p])) }
+  for p, person in roster.staff { rows.push(loss_row(person, plan.losses[p], plan.recent[p])) }
 
   unicode.format_table(rows, [
     :left,
@@ -58,8 +59,8 @@ fn loss_table(roster: Roster, plan: Plan) -> Text {
   ])
 }
 
-fn loss_row(person: Person, loss: Loss) -> List<Text> {
-  (rostered, recent) = (person.rostered(), person.recent)
+fn loss_row(person: Person, loss: Loss, recent: History) -> List<Text> {
+  rostered = person.rostered()
   [
     person.name,
     hours_text(rostered),

@@ -33,10 +33,10 @@ pub fn Shift.minutes(self) -> Length { @end - @start }
 // count twice toward cover. If two touched, a shave where they meet would split a day's work.
 pub type Shifts = List<Shift> where every i in 1..it.size { it[i - 1].end < it[i].start }
 
-// The minutes that someone was first rostered for in recent weeks, and how many of them were cut.
-pub data History { rostered: u32 = 0, lost: u32 = 0 } where lost <= rostered
+// The minutes that someone was first rostered for in one week, and how many of them were cut.
+pub data PastWeek { rostered: Minutes, lost: Minutes = 0 } where lost <= rostered
 
-pub History is Ordered
+pub PastWeek is Ordered
 
 pub data Person {
   name: Text,
@@ -44,8 +44,8 @@ pub data Person {
   shifts: Shifts,
   guaranteed: Minutes = 0,
   benefit_thresholds: List<Minutes> = [],
-  offered: Minutes = 0,  // The most time off that they've volunteered for.
-  recent: History = History {},
+  offered: Minutes = 0,               // The most time off that they've volunteered for.
+  recent_weeks: List<PastWeek> = [],  // The oldest is first.
 }
 
 pub Person is Ordered

@@ -1,6 +1,6 @@
 // Short ways for tests to write a roster, in hours from the start of the week.
 import random
-import ./roster { Budget, Cover, History, Minute, Money, Notice, Person, Roster, Shift }
+import ./roster { Budget, Cover, Minute, Money, Notice, PastWeek, Person, Roster, Shift }
 
 pub fn hours(count: Int) -> Minute { count * 60 }
 
@@ -57,7 +57,7 @@ fn random_person(edit rng: random.Rng, name: Str, days: Int, grain: Int) -> Pers
     guaranteed: if rng.chance(0.3) { some_time(edit rng, days * 4, grain) } else { 0 },
     benefit_thresholds: if rng.chance(0.3) { [some_time(edit rng, days * 5, grain)] } else { [] },
     offered: if rng.chance(0.3) { some_time(edit rng, days * 3, grain) } else { 0 },
-    recent: History { rostered: u32(rostered), lost: u32(rng.below(rostered / 4 + 1)) },
+    recent_weeks: [PastWeek { rostered, lost: rng.below(rostered / 4 + 1) }],
   }
 }
 

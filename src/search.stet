@@ -4,6 +4,7 @@ part finish, improve, recut, squeeze
 import random
 import ./draft { Change, Draft, Slot, is_in }
 import ./fairness
+import ./history { History }
 import ./moves { Part }
 import ./pay { Loss }
 import ./roster {
@@ -31,28 +32,19 @@ pub fn find_cuts(roster: Roster, target: Money) -> Draft {
   search.draft
 }
 
-// Returns the part of their recent hours, this week's included, that a person will have lost, in
-// billionths.
-pub fn share_lost(person: Person, lost_now: Int) -> Int {
-  proved require 0 <= lost_now <= 2 * horizon
-  claim never panics
-  claim result >= 0
-
-  rostered = person.recent.rostered + person.rostered()
-  if rostered == 0 { 0 } else { (person.recent.lost + lost_now) * 1_000_000_000 / rostered }
-}
-
 type Target = Money where it > 0
 
 type Search {
   draft: Draft,
   target: Target,
+  recent: Frozen<List<History>>,
   turns: List<Size>,   // Positions in the staff, in the order that the search visits them.
   losses: List<Loss>,  // These two are kept up to date by `apply`.
   saving: Money = 0,
   granted: List<Minutes> = [],  // What volunteers got before others were cut, and have to keep.
 }
   claim @losses.size == @draft.roster.staff.size and @granted.size <= @losses.size
+  claim @recent.size == @losses.size
   claim every p in @turns { p < @losses.size }
   claim every p, person in @draft.roster.staff {
     @losses[p].minutes == fairness.minutes_lost(person, @draft.kept[p])
@@ -79,7 +71,8 @@ fn Search.new(roster: Roster, target: Target) -> Search {
   claim result.draft.roster.value == roster and result.target == target
 
   losses = List.filled(roster.staff.size, Loss { minutes: 0, late_pay: 0, saving: 0 })
-  Search { draft: Draft(roster), target, turns: turns_of(roster.staff), losses }
+  recent = Frozen.of(history.histories(roster.staff))
+  Search { draft: Draft(roster), target, recent, turns: turns_of(roster.staff), losses }
 }
 
 // Orders people by their shifts first, so that the plan doesn't depend on how the staff are listed.
@@ -100,7 +93,19 @@ spec fn Search.knows(self, cut: Candidate) -> Bool {
 
 fn Search.person(self, p: Size) -> read Person { @draft.roster.staff[p] }
 
-fn Search.share(self, p: Size) -> Int { share_lost(@person(p), @losses[p].minutes) }
+fn Search.share(self, p: Size) -> Int { @share_after(p, @losses[p].minutes) }
+
+// Returns the part of their recent hours, this week's included, that a person will have lost, in
+// billionths.
+fn Search.share_after(self, p: Size, lost_now: Int) -> Int {
+  proved require p < @losses.size and 0 <= lost_now <= 2 * horizon
+  claim never panics
+  claim result >= 0
+
+  rostered = @recent[p].rostered + @person(p).rostered()
+  if rostered == 0 { return 0 }
+  Int(i128(@recent[p].lost + lost_now) * 1_000_000_000 / rostered)
+}
 
 fn Search.consent(self, p: Size, lost: Int) -> Consent {
   if lost <= @person(p).offered { :offered } else { :imposed }
@@ -256,7 +261,7 @@ fn Search.next_cut(self, turn: Size, allowed: Consent) -> Candidate? {
     }
   }
 
-  Candidate { change: try best, share: share_lost(@person(p), best_order.0), turn }
+  Candidate { change: try best, share: @share_after(p, best_order.0), turn }
 }
 
 // Removing a whole shift can overshoot the target. This returns the time that isn't needed to the

@@ -10,15 +10,21 @@ cd "$user"
 stet new . tool empty
 stet add "$library" store/share_cut
 cat > src/main.stet <<'STET'
-import store/share_cut { Cover, Gap, History, Loss, Notice, Person, Plan, Roster, Shift }
+import store/share_cut { Cover, Gap, Loss, Notice, PastWeek, Person, Plan, Roster, Shift }
 
 fn main() {
-  ann = Person { name: "Ann", rate: 15, shifts: [Shift { start: 6 * 60, end: 14 * 60 }] }
+  ann = Person {
+    name: "Ann",
+    rate: 15,
+    shifts: [Shift { start: 6 * 60, end: 14 * 60 }],
+    recent_weeks: [PastWeek { rostered: 0 }],
+  }
+
   ben = Person {
     name: "Ben",
     rate: 15,
     shifts: [Shift { start: 12 * 60, end: 20 * 60 }],
-    recent: History { rostered: 8 * 60, lost: 4 * 60 },
+    recent_weeks: [PastWeek { rostered: 8 * 60, lost: 4 * 60 }],
   }
 
   plan: Plan = share_cut.trim(Roster {
