@@ -246,7 +246,28 @@ fn covered_revisions(roster: Roster, kept: [Kept], p: Size, i: Size) -> List<Shi
 }
 
 // Returns the minutes that count as rostered in a person's recent weeks, and as lost.
-pub fn recent(_roster: Roster, person: Person) -> (Int, Int) { add_up(person.recent_weeks) }
+pub fn recent(roster: Roster, person: Person) -> (Int, Int) {
+  (rostered, lost) = add_up(person.recent_weeks)
+  longest = roster.staff.map(other => other.recent_weeks.size).max() else 0
+  missing = longest - person.recent_weeks.size
+  credited = missing * person.shifts.sum(shift => length(shift))
+  losers = roster.staff
+    .filter(other => other.recent_weeks.size == longest)
+    .map(other => add_up(other.recent_weeks[..missing]))
+    .filter(((_, part)) => part > 0)
+
+  // The first of up to four, the second of five to eight, and so on.
+  place = losers.size.ceil_div(4)
+  for (whole, part) in losers {
+    above = losers.count(other => other.1 * whole > part * other.0)
+    level = losers.count(other => other.1 * whole == part * other.0)
+    if above < place <= above + level {
+      return (rostered + credited, lost + (2 * credited * part + whole) / (2 * whole))
+    }
+  }
+
+  (rostered + credited, lost)
+}
 
 fn add_up(weeks: [PastWeek]) -> (Int, Int) {
   (weeks.sum(week => Int(week.rostered)), weeks.sum(week => Int(week.lost)))

@@ -35,6 +35,12 @@ pub fn trim(roster: Roster) -> Plan {
 
   claim result.saving == result.losses.sum(loss => loss.saving)
 
+  // The weeks before someone joined count as they did for a colleague.
+  claim result.recent.size == roster.staff.size
+  claim every p, person in roster.staff {
+    history.is_credited(roster.staff, person, result.recent[p])
+  }
+
   // Whatever is still over the budget is reported.
   claim result.cost.units == pay.cents_rostered(roster.staff)
   claim result.shortfall == max(result.cost - result.saving - roster.budget, 0)

@@ -26,9 +26,33 @@ test "everyone loses the same percentage" {
 
 test "someone who lost hours in recent weeks is spared until the others catch up" {
   veteran = Person { ..ann, recent_weeks: [PastWeek { rostered: 1440, lost: 0 }] }
-  newcomer = Person { ..ben, recent_weeks: [PastWeek { rostered: 720, lost: 120 }] }
-  expect minutes_lost(store([veteran, newcomer], budget: 200)) == [240, 0]
-  expect minutes_lost(store([veteran, newcomer], budget: 170)) == [360, 60]
+  cut_before = Person { ..ben, recent_weeks: [PastWeek { rostered: 720, lost: 120 }] }
+  expect minutes_lost(store([veteran, cut_before], budget: 200)) == [240, 0]
+  expect minutes_lost(store([veteran, cut_before], budget: 170)) == [360, 60]
+}
+
+// Her colleagues have the same hours as she does, and lost the same time in the weeks that she
+// missed. Beside them may be people whose guarantees kept them from losing any.
+test "being new costs nobody more of a cut than their colleagues bear" (seed: Int, people: Few) {
+  var rng = random.new(seed)
+  weeks = List.filled_by(rng.between(1, 6), _ => PastWeek { rostered: 600, lost: rng.below(180) })
+  var staff =
+    List.filled_by(people, p => Person { ..cashier("P{p}", [shift(8, 18)]), recent_weeks: weeks })
+  for p in 0..rng.below(6) {
+    recent_weeks = weeks.map(week => PastWeek { ..week, lost: 0 })
+    staff.push(Person { ..staff[0], name: "Safe {p}", guaranteed: 600, recent_weeks })
+  }
+
+  staff.push(Person {
+    ..staff[0],
+    name: "Nia",
+    recent_weeks: copy weeks[rng.between(1, weeks.size)..],
+  })
+
+  steps = rng.between(1, 12)
+  budget = Money.units(staff.size * 10_000 - (people + 1) * steps * 250)
+  lost = minutes_lost(store(staff, budget: budget))
+  expect lost[lost.size - 1] == steps * 15 and lost[..people].all(minutes => minutes == steps * 15)
 }
 
 test "what one person's guarantee or threshold protects falls on the others" {
