@@ -3,9 +3,10 @@
 ## Open questions
 The spec is silent on these. Each says what the program does until the owner decides.
 
-- **Should a newcomer start level with the others?** They start at 0% lost, so after weeks of cuts
-  they can bear all of a small one. Beside two people who are each at 8%, a new cashier loses the
-  first 1:30 of her 20 hours alone. She could be started at the store's average instead.
+- **Should a newcomer's credit look beyond the longest list?** Only the people with the longest list
+  set it. If that's one person whose guarantee kept her from losing anything, a newcomer is credited
+  at 0%, and can still bear all of a small cut beside others who lost time in fewer weeks. Keeping
+  the same number of weeks for everyone who was there avoids that.
 - **Should short cover be reported at the ends of the week?** It's only reported from the start of
   the first shift to the end of the last, since other weeks' shifts aren't known. So a last day with
   nobody rostered gets no warning. Reporting all seven days would wrongly warn of the hours that
@@ -23,6 +24,8 @@ The spec is silent on these. Each says what the program does until the owner dec
 5. I don't lose time against my will while a volunteer's offer could still be taken.
 6. Nobody loses time against their will that the budget doesn't need, and what's lost is spread so
    as to even out the percentage lost over recent weeks.
+7. Weeks before I joined count as they did for my colleagues, so being new doesn't put me first in
+   line for a cut.
 
 ## Other rules that a user would notice
 - Volunteers come first, even if cutting someone else in their place would save more, or would spare

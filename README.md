@@ -32,10 +32,19 @@ can take half a minute.
 | `guaranteed_hours` | They aren't cut below this. |
 | `benefit_thresholds` | A list of weekly hours. They aren't cut below any that they had reached. |
 | `volunteer_hours` | The most time off that they've volunteered for. |
-| `recent_weeks` | A list of the hours that they were first `rostered` for, and the hours of those `lost`. The report's Was and Lost columns give next week's entry. |
+| `recent_weeks` | A list, oldest first, of the hours that they were first `rostered` for, and the hours of those `lost`. The report's Was and Lost columns give next week's entry. List a week away with 0 rostered. |
 
 In the report, "This week" is the percentage of this week's hours that someone loses. "With recent"
 counts their recent weeks too, and is what's evened out.
+
+### Newcomers
+Someone whose `recent_weeks` is shorter than the longest lacks the oldest weeks, and is credited with
+them. Each counts as rostered for their hours this week, before cuts. To find how much of that counts
+as lost, the people with the longest list who lost any time in those weeks are ranked by the
+percentage that they lost over those weeks together, largest first. The one a quarter of the way down
+sets the percentage: the first of up to four, the second of five to eight, and so on. With nobody,
+it's 0%. The result is rounded to the nearest minute, with a half going up. The credit counts in
+evening out and in "With recent", and in no other column. A week away earns none.
 
 ## The library
 In your own project, run `stet add DIR store/share_cut`, where DIR is this folder. Then build a
@@ -71,6 +80,9 @@ These hold for every `Roster`, and the plan that `trim` returns for it:
   minimum length. One that has begun, or that would be paid in full anyway, is left alone.
 - Each person's saving is their removed minutes at their rate, less late change pay, to the nearest
   cent. The total is the sum of those, and the saving not made is what's still over the budget.
+- In the plan's `recent`, each week that someone lacks counts as rostered for their hours this week.
+  That time counts as lost at the percentage of one of the people with the longest list who lost time
+  in those weeks, or at 0% if there's nobody. Nobody gets any other credit.
 - A roster that's within its budget isn't cut.
 - If some saving isn't made, no one shift could be cut further without breaking a rule above.
 - If anyone loses more than they volunteered for, no one shift of a volunteer's could be cut further
@@ -108,6 +120,10 @@ So evenness is least sure when the budget is barely in reach. The whole weeks ar
 best plan is known (src/ordinary.tests), which sets their guarantees, offers and recent weeks. None
 has late pay, and a real week may be harder. It's also only tested that the order of the staff
 doesn't change the plan, and that an offer isn't held against a volunteer who loses more than it.
+
+**Newcomers.** That their percentage is the one a quarter of the way down is tested against a plain
+model. That it counts in evening out is tested in made-up stores, where a newcomer has to lose just
+what her colleagues do.
 
 **Late pay isn't wasted.** Nobody's own shifts could be cut another way, with everyone else's as they
 are, so that they lose the same time for less late pay, or lose less time and still meet the budget.

@@ -27,7 +27,7 @@ Ann   40:00  36:00  4:00     0:00      10.0%         3.3%      0.00   74.00
 Ben   36:00  32:00  4:00     0:00      11.1%         4.6%      0.00   65.00
 Cleo  30:00  26:00  4:00     4:00      13.3%         4.9%      0.00   64.00
 Dev   22:00  19:45  2:15     0:00      10.2%         4.6%      0.00   34.88
-Eli   16:00  16:00  0:00     0:00       0.0%        13.9%      0.00    0.00
+Eli   16:00  16:00  0:00     0:00       0.0%        10.9%      0.00    0.00
 
 Cost before      2386.00
 Saving            237.88
