@@ -65,6 +65,12 @@ test "two cashiers share a cut" {
 }
 ```
 
+A `Shift` is a whole stretch of work. A person's `off_register` lists the time within their shifts
+that isn't cover, so register 06:00-12:00 and then stocking 12:00-14:00 is one shift of 06:00-14:00,
+with 12:00-14:00 in `off_register`. `person.parts(shift)` divides a shift, or what's left of it, into
+its parts. `recent_weeks` is a list of `PastWeek`, and the plan's `recent` has each person's total,
+with any credit.
+
 The search (src/search.stet and its parts) only proposes changes. A draft (src/draft.stet) refuses
 any that would break the rules in src/rules.stet. The search's last pass (src/finish.stet) makes any
 change that the rules in src/fairness.stet still call for.
@@ -73,11 +79,11 @@ change that the rules in src/fairness.stet still call for.
 ### Proved
 These hold for every `Roster`, and the plan that `trim` returns for it:
 - No cut leaves the registers with fewer people than they need in any minute. Where they were
-  already short, they lose nobody.
+  already short, they lose nobody. Time off the registers doesn't count as cover.
 - No cut takes anyone below their guaranteed hours, or below a benefit threshold that they had
   reached.
 - Each shift is kept, removed, or shaved by whole steps to one piece of itself that's at least the
-  minimum length. One that has begun, or that would be paid in full anyway, is left alone.
+  minimum length, whatever its parts. One that has begun, or that would be paid in full anyway, is left alone.
 - Each person's saving is their removed minutes at their rate, less late change pay, to the nearest
   cent. The total is the sum of those, and the saving not made is what's still over the budget.
 - In the plan's `recent`, each week that someone lacks counts as rostered for their hours this week.

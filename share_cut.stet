@@ -13,6 +13,7 @@ pub type Staff = roster.Staff
 pub type Person = roster.Person
 pub type Shifts = roster.Shifts
 pub type Shift = roster.Shift
+pub type Part = roster.Part
 pub type PastWeek = roster.PastWeek
 pub type Cover = roster.Cover
 pub type Notice = roster.Notice

@@ -63,7 +63,7 @@ test "10,000 small stores get the best of all plans, but for one" {
   set_time_limit(40m)
   for seed in 0..10_000 {
     if seed == 8730 { continue }
-    check_is_best(seed)
+    check_is_best(small_store(seed))
     roster = with_volunteers(seed)
     check_with_offers(roster, model.all_plans(roster))
   }

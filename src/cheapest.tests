@@ -1,7 +1,7 @@
 // Finds the cheapest plan for a whole week, where there are far too many plans to list. It's exact,
 // and calls none of the library's code. It takes the shifts in the order that they start, and keeps
 // just the cheapest way to reach each pattern of cover in the hours ahead.
-import ./model { length }
+import ./model { covers, length }
 import ./roster { Kept, Roster, Shift }
 import ./samples
 
@@ -51,16 +51,21 @@ fn extend(
 ) -> Map<Heads, Way> {
   require length(jobs[at].shift) <= 64 * roster.step
 
-  shift = jobs[at].shift
+  (person, shift) = (roster.staff[jobs[at].person], jobs[at].shift)
   wanted = heads_from(shift.start, roster.step, time => needed(roster, jobs, time))
   urgent = heads_from(shift.start, roster.step, time => {
-    needed(roster, jobs, time) - present(jobs[at + 1..], time)
+    needed(roster, jobs, time) - present(roster, jobs[at + 1..], time)
   })
 
   steps_to_next = jobs.get(at + 1).map(next => (next.shift.start - shift.start) / roster.step)
   var best = Map<Heads, Way>()
   for kept in model.revisions(roster, shift) {
-    worked = heads_from(shift.start, roster.step, time => if covers(kept, time) { 1 } else { 0 })[0]
+    worked = heads_from(shift.start, roster.step, time => if covers(person, kept, time) {
+      1
+    } else {
+      0
+    })[0]
+
     for from, way in ways {
       now: Heads = [from[0] | worked, from[1] | (from[0] & worked), from[2] | (from[1] & worked)]
       if any k in 0..3 { (urgent[k] & ~now[k]) != 0 } { continue }
@@ -91,13 +96,11 @@ fn heads_from(start: Int, step: Int, people_at: fn(Int) -> Int) -> Heads {
 // Registers that were already short need only those who were rostered.
 fn needed(roster: Roster, jobs: [Job], time: Int) -> Int {
   periods = roster.cover.filter(cover => cover.start <= time < cover.end)
-  min(periods.map(cover => cover.people).max() else 0, present(jobs, time))
+  min(periods.map(cover => cover.people).max() else 0, present(roster, jobs, time))
 }
 
-fn present(jobs: [Job], time: Int) -> Int { jobs.count(job => covers(job.shift, time)) }
-
-fn covers(kept: Shift?, time: Int) -> Bool {
-  kept is some(shift) and shift.is_on_register and shift.start <= time < shift.end
+fn present(roster: Roster, jobs: [Job], time: Int) -> Int {
+  jobs.count(job => covers(roster.staff[job.person], job.shift, time))
 }
 
 test "it costs the same as the cheapest of all plans, in a store that's small enough to list them" (

@@ -57,10 +57,24 @@ test "registers that are already short lose nobody, but other times can be cut" 
 }
 
 test "work away from the registers isn't cover" {
-  stocker = cashier("Sam", [Shift { ..shift(8, 16), is_on_register: false }])
+  stocker = Person { ..cashier("Sam", [shift(8, 16)]), off_register: [shift(8, 16)] }
   draft = Draft(store([ann, stocker], [cover(8, 16, 1)]))
   expect not draft.allows(keep(0, shift(8, 15)))
   expect draft.allows(keep(1, none))
+}
+
+test "a shift in parts is cover only while it's on the registers" {
+  mixed = Person { ..ann, off_register: [shift(8, 9), shift(12, 14)] }
+  var draft = Draft(store([mixed, cashier("Cy", [shift(11, 16)])], [cover(8, 16, 1)]))
+  expect draft.allows(keep(0, shift(9, 12))) and not draft.allows(keep(0, shift(10, 16)))
+  expect not draft.allows(keep(1, shift(13, 16)))
+  expect draft.apply(keep(1, shift(11, 14))) and not draft.allows(keep(0, shift(8, 15)))
+}
+
+test "the minimum length is for the whole shift, and a shave may go on into the next part" {
+  draft = Draft(store([Person { ..ann, off_register: [shift(9, 10), shift(11, 12)] }]))
+  expect draft.allows(keep(0, each(shift(8, 11), shift(10, 13))))
+  expect not draft.allows(keep(0, shift(8, 10)))
 }
 
 test "a guarantee and the thresholds that were reached set a floor" {

@@ -61,7 +61,8 @@ pub fn random_file(seed: Int) -> File {
 }
 
 fn random_person(edit rng: random.Rng, name: Str, calendar: Calendar, busy: Int) -> (Text, Person) {
-  var shifts = List<Shift>(), on_register = List<Text>(), off_register = List<Text>()
+  var shifts = List<Shift>(), away = List<Shift>()
+  var on_register = List<Text>(), off_register = List<Text>()
   for index in 0..7 {
     if not rng.chance(if busy - 1 <= index <= busy { 0.8 } else { 0.05 }) { continue }
 
@@ -71,11 +72,9 @@ fn random_person(edit rng: random.Rng, name: Str, calendar: Calendar, busy: Int)
     if start >= 7 * day { continue }
 
     is_on_register = rng.chance(0.85)
-    shifts.push(Shift {
-      start: calendar.elapsed(start),
-      end: calendar.elapsed(end),
-      is_on_register,
-    })
+    shift = Shift { start: calendar.elapsed(start), end: calendar.elapsed(end) }
+    shifts.push(shift)
+    if not is_on_register { away.push(shift) }
 
     edit listed = if is_on_register { on_register } else { off_register }
     entry = "\"{calendar.weekday(start / day)} {clock_text(start)}-{clock_text(end)}\""
@@ -87,6 +86,7 @@ fn random_person(edit rng: random.Rng, name: Str, calendar: Calendar, busy: Int)
     name,
     rate: Money.units(rng.between(1200, 2200)),
     shifts,
+    off_register: away,
     guaranteed: if rng.chance(0.3) { rng.below(48) * 15 } else { 0 },
     benefit_thresholds: List.filled_by(rng.below(4) / 2, _ => rng.below(200) * 5),
     offered: if rng.chance(0.3) { rng.below(24) * 15 } else { 0 },

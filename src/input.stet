@@ -134,15 +134,14 @@ fn CoverEntry.to_cover(self, week: Week) -> List<Cover> {
 }
 
 fn PersonEntry.to_person(self, week: Week) -> Person {
-  all = @shifts.map(entry => @to_shift(entry, week, is_on_register: true))
-    + @off_register_shifts.map(entry => @to_shift(entry, week, is_on_register: false))
-  shifts = Shifts.of(all.sorted_by(shift => shift.start))
-    else fail @invalid("has two shifts that overlap, or have no time between them")
+  (on_register, off_register) = (@to_shifts(@shifts, week), @to_shifts(@off_register_shifts, week))
+  shifts = @checked((on_register + off_register).sorted())
 
   Person {
     name: @name,
     rate: @rate,
     shifts,
+    off_register,
     guaranteed: @guaranteed_hours.minutes,
     benefit_thresholds: @benefit_thresholds.map(threshold => threshold.minutes),
     offered: @volunteer_hours.minutes,
@@ -153,11 +152,19 @@ fn PersonEntry.to_person(self, week: Week) -> Person {
   }
 }
 
-fn PersonEntry.to_shift(self, entry: ShiftEntry, week: Week, is_on_register: Bool) -> Shift {
+fn PersonEntry.to_shifts(self, entries: [ShiftEntry], week: Week) -> Shifts {
+  @checked(entries.map(entry => @to_shift(entry, week)).sorted())
+}
+
+fn PersonEntry.checked(self, take shifts: List<Shift>) -> Shifts {
+  Shifts.of(shifts) else fail @invalid("has two shifts that overlap, or have no time between them")
+}
+
+fn PersonEntry.to_shift(self, entry: ShiftEntry, week: Week) -> Shift {
   day = week.day_of(entry.day)
   (start, end) = (week.minute_on(day, entry.period.start), week.minute_on(day, entry.period.end))
   if start == end { fail @invalid("has a shift that the clocks skip: {entry}") }
-  Shift { start, end, is_on_register }
+  Shift { start, end }
 }
 
 fn PersonEntry.invalid(self, problem: Str) -> Invalid { Invalid { message: "{@name} {problem}" } }

@@ -33,9 +33,10 @@ test "every field reaches the roster" {
     rate: 15.25,
     shifts: [
       Shift { start: 360, end: 840 },
-      Shift { start: 1980, end: 2160, is_on_register: false },
+      Shift { start: 1980, end: 2160 },
       Shift { start: 9960, end: 10_440 },
     ],
+    off_register: [Shift { start: 1980, end: 2160 }],
     guaranteed: 450,
     benefit_thresholds: [1200, 740],
     offered: 120,

@@ -101,11 +101,15 @@ pub fn keeps_cover(roster: Roster, kept: [Kept]) -> Bool {
     for shift in own.filter_map(rest => rest) { times.extend([shift.start, shift.end]) }
   }
 
+  for person in roster.staff {
+    for period in person.off_register { times.extend([period.start, period.end]) }
+  }
+
   for cover in roster.cover {
     for time in times {
       if not (cover.start <= time < cover.end) { continue }
-      present = on_registers(kept, time)
-      if present < cover.people and present < on_registers(before, time) { return false }
+      present = on_registers(roster, kept, time)
+      if present < cover.people and present < on_registers(roster, before, time) { return false }
     }
   }
 
@@ -145,10 +149,19 @@ pub fn cents(person: Person, minute_percents: Int) -> Int {
   person.rate.units.mul_div(minute_percents, 60 * 100, :half_up) else panic("the pay is small")
 }
 
-fn on_registers(kept: [Kept], time: Int) -> Int {
-  kept.count(own => own.any(rest => {
-    rest is some(shift) and shift.is_on_register and shift.start <= time < shift.end
-  }))
+pub fn on_registers(roster: Roster, kept: [Kept], time: Int) -> Int {
+  var present = 0
+  for p, own in kept {
+    if own.any(rest => covers(roster.staff[p], rest, time)) { present += 1 }
+  }
+
+  present
+}
+
+pub fn covers(person: Person, kept: Shift?, time: Int) -> Bool {
+  kept is some(shift)
+    and shift.start <= time < shift.end
+    and not person.off_register.any(period => period.start <= time < period.end)
 }
 
 // Lists every revised roster that keeps the rules.

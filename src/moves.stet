@@ -16,11 +16,11 @@ pub fn cuts(shift: Shift, step: Length) -> List<Shift?> {
   [Shift { ..shift, end: shift.end - step }, Shift { ..shift, start: shift.start + step }, none]
 }
 
-pub type Part = front | back | whole
+pub type Portion = front | back | whole
 
 // Returns what's left of a shift after some minutes are shaved from one end, or it's removed.
-pub fn without(shift: Shift, part: Part, minutes: Int) -> Shift? {
-  match part {
+pub fn without(shift: Shift, portion: Portion, minutes: Int) -> Shift? {
+  match portion {
     :front => Shift { ..shift, start: shift.start + minutes }
     :back => Shift { ..shift, end: shift.end - minutes }
     :whole => none

@@ -84,6 +84,11 @@ spec fn time_unpaid(person: Person, kept: [Shift?], notice: Notice) -> Int {
     - shifts.sum(i => removed_late(person, kept, i, notice)) * notice.late_pay
 }
 
+pub proof fn uncut_saves_nothing(person: Person, kept: Kept, notice: Notice) {
+  require kept.size == person.shifts.size and every i, shift in person.shifts { kept[i] == shift }
+  claim cents_saved(person, kept, notice) == 0
+}
+
 // Keeping more of a shift never saves more.
 pub proof fn longer_saves_less(
   person: Person,

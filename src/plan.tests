@@ -1,7 +1,9 @@
 import random
 import ./model
 import ./roster { Notice, PastWeek, Person, Shift }
-import ./samples { cashier, cover, hours, late_week, ordinary_week, random_store, shift, store }
+import ./samples {
+  cashier, cover, hours, in_parts, late_week, ordinary_week, random_store, shift, store,
+}
 
 const ann = cashier("Ann", [shift(8, 16), shift(32, 40)])
 const ben = cashier("Ben", [shift(12, 20)])
@@ -175,7 +177,12 @@ test "no other revision of any one shift would do better" (
   days: Few,
   is_ragged: Bool,
 ) {
-  roster = Roster { ..random_store(seed, people, days, if is_ragged { 1 } else { 30 }), step: 30 }
+  grain = if is_ragged { 1 } else { 30 }
+  roster = Roster { ..random_store(seed, people, days, grain), step: 30 }
+  check_each_shift(if each(false, true) { in_parts(roster, seed, grain) } else { roster })
+}
+
+fn check_each_shift(roster: Roster) {
   plan = trim(roster)
   expect model.keeps_hours(roster, plan.kept) and model.keeps_cover(roster, plan.kept)
   expect plan.shortfall.units == model.cents_short(roster, plan.kept)
@@ -217,7 +224,8 @@ fn check_further_cut(roster: Roster, plan: Plan, other: [Kept], p: Size, i: Size
 }
 
 test "nobody's own shifts could be cut another way that wastes less" (seed: Int, people: Few) {
-  roster = late_week(seed, people)
+  week = late_week(seed, people)
+  roster = if each(false, true) { in_parts(week, seed, 20) } else { week }
   expect model.cut_wastefully(roster, trim(roster).kept) == []
 }
 
@@ -252,9 +260,14 @@ test "no more shifts are changed than need to be" {
 // 2384 needs three cuts to be moved at once, and the search once missed the best in 6247.
 test "in small stores, the plan is the best of all that keep the rules" {
   set_time_limit(120s)
-  check_is_best(2384)
-  check_is_best(6247)
-  for seed in 0..150 { check_is_best(seed) }
+  check_is_best(small_store(2384))
+  check_is_best(small_store(6247))
+  for seed in 0..150 { check_is_best(small_store(seed)) }
+}
+
+test "so it is when shifts are partly off the registers" {
+  set_time_limit(120s)
+  for seed in 0..100 { check_is_best(in_parts(small_store(seed), seed, 20)) }
 }
 
 test "so it is when there are volunteers, but their offers aren't enough" {
@@ -305,8 +318,8 @@ fn crowded_store(seed: Int) -> Roster {
   Roster { ..store(staff, [cover(8, 13, rng.between(1, 2))], budget), step: 60 }
 }
 
-fn check_is_best(seed: Int) {
-  var roster = small_store(seed)
+fn check_is_best(take given: Roster) {
+  var roster = given
   plans = model.all_plans(roster)
   check_with_offers(roster, plans)
 

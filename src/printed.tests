@@ -49,17 +49,28 @@ fn rows_of(table: Str) -> List<List<Text>> {
   })
 }
 
-// Each shift has a row, which shows what it was if that has changed.
+// Each part of a shift has a row, which shows what it was if that has changed. The parts that are
+// left have to join up, and make a shift that the rules allow.
 fn read_shifts(file: File, rows: [List<Text>]) -> List<Kept> {
   var kept = model.uncut(file.roster), at = 0
   for p, person in file.roster.staff {
     for i, shift in person.shifts {
-      if i == 0 { expect rows[at][0] == person.name }
-      cells = rows[at][if i == 0 { 1 } else { 0 }..].map(cell => read_shift(file.calendar, cell))
-      expect model.revisions(file.roster, shift).has(cells[0])
-      expect cells[1..] == if cells[0] == shift { [] } else { [shift] }
-      kept[p][i] = cells[0]
-      at += 1
+      var left: Shift? = none
+      for j, part in parts_of(person, shift) {
+        is_first = i == 0 and j == 0
+        if is_first { expect rows[at][0] == person.name }
+        cells = rows[at][if is_first { 1 } else { 0 }..].map(cell => read_part(file.calendar, cell))
+        expect cells[1..] == if cells[0] == part { [] } else { [part] }
+        at += 1
+
+        (rest, is_on_register) = cells[0] else continue
+        expect model.contains(part.0, rest) and is_on_register == part.1
+        if left is some(earlier) { expect earlier.end == rest.start }
+        left = Shift { start: left?.start else rest.start, end: rest.end }
+      }
+
+      expect model.revisions(file.roster, shift).has(left)
+      kept[p][i] = left
     }
   }
 
@@ -67,10 +78,18 @@ fn read_shifts(file: File, rows: [List<Text>]) -> List<Kept> {
   kept
 }
 
-fn read_shift(calendar: Calendar, text: Str) -> Shift? {
+// Returns each part's times, and whether it's on the registers.
+fn parts_of(person: Person, shift: Shift) -> List<(Shift, Bool)> {
+  minutes = List.filled_by(length(shift), i => shift.start + i)
+  minutes.chunks_by(minute => model.covers(person, shift, minute)).map(run => {
+    (Shift { start: run[0], end: run[0] + run.size }, model.covers(person, shift, run[0]))
+  })
+}
+
+fn read_part(calendar: Calendar, text: Str) -> (Shift, Bool)? {
   if text == "removed" { return none }
   (start, end) = read_period(calendar, text.trim_suffix(" off register"))
-  Shift { start, end, is_on_register: not text.ends_with(" off register") }
+  (Shift { start, end }, not text.ends_with(" off register"))
 }
 
 // Reads a text such as "Sat 06 Nov 22:00-01:30 CST". An end with no day of its own is the next time
@@ -128,11 +147,12 @@ fn percent(part: Int, whole: Int) -> Text {
 // last, and no others. The files' times are all multiples of 5 minutes.
 fn check_gaps(file: File, rows: [List<Text>]) {
   shifts = file.roster.staff.flat_map(person => person.shifts)
+  uncut = model.uncut(file.roster)
   var expected = List<(Int, Text)>(), printed = List<(Int, Text)>()
   (first, last) = (shifts.map(shift => shift.start).min(), shifts.map(shift => shift.end).max())
   for time in (first else 0)..(last else 0) by 5 {
     periods = file.roster.cover.filter(cover => cover.start <= time < cover.end)
-    present = shifts.count(shift => shift.is_on_register and shift.start <= time < shift.end)
+    present = model.on_registers(file.roster, uncut, time)
     missing = (periods.map(cover => cover.people).max() else 0) - present
     if missing > 0 { expected.push((time, "{missing} too few")) }
   }

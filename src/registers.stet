@@ -1,5 +1,5 @@
 // How many people the registers have, and need, before any cut.
-import ./roster { Minute, Roster, Shift }
+import ./roster { Minute, Person, Roster, Shift }
 import ./rules
 
 // A period in which the roster, as it was supplied, has too few people on the registers.
@@ -32,7 +32,7 @@ pub fn rostered_on(roster: Roster, minute: Int) -> Int {
   claim never panics
   claim result == rules.rostered_on(roster.staff, minute)
 
-  roster.staff.sum(person => Int(person.shifts.count(shift => is_covering(shift, minute))))
+  roster.staff.sum(person => Int(person.shifts.count(shift => is_covering(person, shift, minute))))
 }
 
 pub fn required_on(roster: Roster, minute: Int) -> Int {
@@ -51,6 +51,6 @@ pub fn required_on(roster: Roster, minute: Int) -> Int {
   most
 }
 
-pub fn is_covering(kept: Shift?, minute: Int) -> Bool {
-  kept is some(shift) and shift.is_on_register and shift.start <= minute < shift.end
+pub fn is_covering(person: Person, kept: Shift?, minute: Int) -> Bool {
+  kept is some(shift) and shift.start <= minute < shift.end and not person.is_off_register(minute)
 }

@@ -3,7 +3,7 @@ import unicode
 import ./history { History }
 import ./pay { Loss }
 import ./plan { Plan }
-import ./roster { Person, Roster, Shift }
+import ./roster { Part, Person, Roster, Shift }
 import ./week { Week, hours_text }
 
 pub fn report(roster: Roster, plan: Plan, week: Week) -> Text {
@@ -22,22 +22,30 @@ pub fn report(roster: Roster, plan: Plan, week: Week) -> Text {
 fn shift_table(roster: Roster, plan: Plan, week: Week) -> Text {
   var rows: List<List<Text>> = [["Name", "Shift", "Was"]]
   for p, person in roster.staff {
+    var name = person.name
     for i, shift in person.shifts {
-      kept = plan.kept[p][i]
-      var row: List<Text> = [
-        if i == 0 { person.name } else { "" },
-        kept.map(rest => shift_text(rest, week)) else "removed",
-      ]
-      if kept != shift { row.push(shift_text(shift, week)) }
-      rows.push(row)
+      for part in person.parts(shift) {
+        left = left_of(part, plan.kept[p][i])
+        var row: List<Text> = [name, left.map(rest => part_text(rest, week)) else "removed"]
+        if left != part { row.push(part_text(part, week)) }
+        rows.push(row)
+        name = ""
+      }
     }
   }
 
   unicode.format_table(rows, [])
 }
 
-fn shift_text(shift: Shift, week: Week) -> Text {
-  week.describe(shift.start, shift.end) + if shift.is_on_register { "" } else { " off register" }
+// Returns what's left of one part, when `kept` is what's left of its shift.
+fn left_of(part: Part, kept: Shift?) -> Part? {
+  rest = try kept
+  (start, end) = (max(part.start, rest.start), min(part.end, rest.end))
+  if start < end { Part { ..part, start, end } } else { none }
+}
+
+fn part_text(part: Part, week: Week) -> Text {
+  week.describe(part.start, part.end) + if part.is_on_register { "" } else { " off register" }
 }
 
 fn loss_table(roster: Roster, plan: Plan) -> Text {

@@ -23,15 +23,22 @@ pub type Budget = Money where it >= 0
 pub type Percent = Int where 0 <= it <= 100
 
 // The minutes from `start` up to, but not including, `end`.
-pub data Shift { start: Minute, end: Minute, is_on_register: Bool = true } where start < end
+pub data Shift { start: Minute, end: Minute } where start < end
 
 pub Shift is Ordered
 
 pub fn Shift.minutes(self) -> Length { @end - @start }
 
 // One person's shifts are in order, with time between them. If two overlapped, the person would
-// count twice toward cover. If two touched, a shave where they meet would split a day's work.
+// count twice toward cover. If two touched, a shave where they meet would split a day's work, so
+// that's one shift, even if only some of it is on the registers.
 pub type Shifts = List<Shift> where every i in 1..it.size { it[i - 1].end < it[i].start }
+
+pub proof fn are_in_order(shifts: Shifts) {
+  claim every j in 0..shifts.size {
+    every i in 0..j { shifts[i].end < shifts[j].start }
+  }
+}
 
 // The minutes that someone was first rostered for in one week, and how many of them were cut.
 pub data PastWeek { rostered: Minutes, lost: Minutes = 0 } where lost <= rostered
@@ -42,13 +49,49 @@ pub data Person {
   name: Text,
   rate: Rate,
   shifts: Shifts,
+  off_register: Shifts = [],  // The time within those that isn't cover, such as stocking.
   guaranteed: Minutes = 0,
   benefit_thresholds: List<Minutes> = [],
   offered: Minutes = 0,               // The most time off that they've volunteered for.
   recent_weeks: List<PastWeek> = [],  // The oldest is first.
 }
+  where every period in off_register {
+    any shift in shifts { shift.start <= period.start and period.end <= shift.end }
+  }
 
 pub Person is Ordered
+
+pub fn Person.is_off_register(self, minute: Int) -> Bool {
+  @off_register.any(period => period.start <= minute < period.end)
+}
+
+// A stretch of a shift that's all on the registers, or all off them.
+pub data Part { start: Minute, end: Minute, is_on_register: Bool }
+
+pub Part is Ordered
+
+// Returns the parts of one of this person's shifts, or of what's left of it, in order.
+pub fn Person.parts(self, shift: Shift) -> List<Part> {
+  claim never panics
+
+  var parts = List<Part>(), at = shift.start
+  for period in @off_register {
+    (start, end) = (max(period.start, at), min(period.end, shift.end))
+    if start >= end { continue }
+    if at < start {
+      parts.push(Part { start: at, end: start, is_on_register: true })
+    }
+
+    parts.push(Part { start, end, is_on_register: false })
+    at = end
+  }
+
+  if at < shift.end {
+    parts.push(Part { start: at, end: shift.end, is_on_register: true })
+  }
+
+  parts
+}
 
 pub fn Person.rostered(self) -> Minutes {
   claim never panics
@@ -103,4 +146,15 @@ test "one person's shifts can't touch, overlap or be out of order" {
   expect Shifts.of([first, Shift { start: 901, end: 1200 }]) is not none
   expect Shifts.of([first, Shift { start: each(900, 899), end: 1200 }]) is none
   expect Shifts.of([first, Shift { start: 0, end: 300 }]) is none
+}
+
+test "a shift has a part for each stretch on or off the registers" {
+  (day, night) = (Shift { start: 0, end: 50 }, Shift { start: 90, end: 99 })
+  off_register: Shifts = [Shift { start: 0, end: 10 }, Shift { start: 20, end: 30 }, night]
+  ann = Person { name: "Ann", rate: 15, shifts: [day, night], off_register }
+  expect ann.parts(day).map(part => (part.start, part.end, part.is_on_register))
+    == [(0, 10, false), (10, 20, true), (20, 30, false), (30, 50, true)]
+  expect ann.parts(Shift { start: 10, end: 25 }).map(part => (part.start, part.end))
+    == [(10, 20), (20, 25)]
+  expect ann.parts(night) == [Part { start: 90, end: 99, is_on_register: false }]
 }

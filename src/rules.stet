@@ -12,8 +12,10 @@ pub spec fn keeps_rules(roster: Roster, kept: [Kept]) -> Bool {
 // The registers have the people that they need in every minute. If they were already short, they
 // lose nobody.
 pub spec fn keeps_cover(roster: Roster, cover: Cover, kept: [Kept]) -> Bool {
+  require kept.size == roster.staff.size
+
   every minute in cover.start..cover.end {
-    on_duty(kept, minute) >= min(cover.people, rostered_on(roster.staff, minute))
+    on_duty(roster.staff, kept, minute) >= min(cover.people, rostered_on(roster.staff, minute))
   }
 }
 
@@ -44,7 +46,6 @@ pub spec fn is_fair_revision(roster: Roster, shift: Shift, kept: Shift?) -> Bool
     and (rest.start - shift.start) % roster.step == 0
     and (shift.end - rest.end) % roster.step == 0
     and rest.end - rest.start >= roster.minimum_shift
-    and rest.is_on_register == shift.is_on_register
 }
 
 // The same plan, but with `rest` left of one shift.
@@ -55,15 +56,20 @@ pub spec fn revised(kept: [Kept], p: Int, i: Int, rest: Shift?) -> [Kept] {
 }
 
 pub spec fn rostered_on(staff: [Person], minute: Int) -> Int {
-  staff.sum(person => person.shifts.count(shift => covers(shift, minute)))
+  staff.sum(person => person.shifts.count(shift => covers(person, shift, minute)))
 }
 
-pub spec fn on_duty(kept: [Kept], minute: Int) -> Int {
-  kept.sum(own => own.count(rest => rest is some(shift) and covers(shift, minute)))
+pub spec fn on_duty(staff: [Person], kept: [Kept], minute: Int) -> Int {
+  require kept.size == staff.size
+
+  range_list(0, kept.size)
+    .sum(p => kept[p].count(rest => rest is some(shift) and covers(staff[p], shift, minute)))
 }
 
-pub spec fn covers(shift: Shift, minute: Int) -> Bool {
-  shift.is_on_register and shift.start <= minute < shift.end
+// Time off the registers never counts as cover.
+pub spec fn covers(person: Person, shift: Shift, minute: Int) -> Bool {
+  shift.start <= minute < shift.end
+    and every period in person.off_register { minute < period.start or period.end <= minute }
 }
 
 // Says whether `outer` has all the minutes of `inner`.

@@ -41,12 +41,13 @@ pub fn random_store(seed: Int, people: Int, days: Int, grain: Int) -> Roster {
 }
 
 fn random_person(edit rng: random.Rng, name: Str, days: Int, grain: Int) -> Person {
-  var shifts = List<Shift>()
+  var shifts = List<Shift>(), off_register = List<Shift>()
   for day in 0..days {
     if rng.chance(0.2) { continue }
     start = hours(day * 24 + 8) + some_time(edit rng, 5, grain)
     end = start + hours(2) + some_time(edit rng, 4, grain)
-    shifts.push(Shift { start, end, is_on_register: rng.chance(0.9) })
+    shifts.push(Shift { start, end })
+    if not rng.chance(0.9) { off_register.push(Shift { start, end }) }
   }
 
   rostered = rng.below(hours(days * 10))
@@ -54,11 +55,33 @@ fn random_person(edit rng: random.Rng, name: Str, days: Int, grain: Int) -> Pers
     name,
     rate: Money.units(rng.between(1200, 2200)),
     shifts,
+    off_register,
     guaranteed: if rng.chance(0.3) { some_time(edit rng, days * 4, grain) } else { 0 },
     benefit_thresholds: if rng.chance(0.3) { [some_time(edit rng, days * 5, grain)] } else { [] },
     offered: if rng.chance(0.3) { some_time(edit rng, days * 3, grain) } else { 0 },
     recent_weeks: [PastWeek { rostered, lost: rng.below(rostered / 4 + 1) }],
   }
+}
+
+// The same roster, but with its shifts going on and off the registers at random. The parts are
+// multiples of `grain` minutes, apart from the last, so they needn't line up with the steps.
+pub fn in_parts(take roster: Roster, seed: Int, grain: Int) -> Roster {
+  var rng = random.new(seed), mixed = roster
+  for edit person in mixed.staff {
+    var off_register = List<Shift>()
+    for whole in person.shifts {
+      var start = Int(whole.start), is_off = rng.chance(0.5)
+      while start < whole.end {
+        end = min(start + grain + some_time(edit rng, 3, grain), whole.end)
+        if is_off { off_register.push(Shift { start, end }) }
+        (start, is_off) = (end, not is_off)
+      }
+    }
+
+    person.off_register = off_register
+  }
+
+  mixed
 }
 
 fn some_time(edit rng: random.Rng, most_hours: Int, grain: Int) -> Int {

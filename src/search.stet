@@ -5,7 +5,7 @@ import random
 import ./draft { Change, Draft, Slot, is_in }
 import ./fairness
 import ./history { History }
-import ./moves { Part }
+import ./moves { Portion }
 import ./pay { Loss }
 import ./roster {
   Kept, Minutes, Money, Percent, Person, Rate, Roster, Shift, fit_in_the_week, horizon, minutes_in,
@@ -72,7 +72,14 @@ fn Search.new(roster: Roster, target: Target) -> Search {
 
   losses = List.filled(roster.staff.size, Loss { minutes: 0, late_pay: 0, saving: 0 })
   recent = Frozen.of(history.histories(roster.staff))
-  Search { draft: Draft(roster), target, recent, turns: turns_of(roster.staff), losses }
+  uncut = Draft(roster)
+  prove every p, person in roster.staff {
+    pay.cents_saved(person, uncut.kept[p], roster.notice) == 0
+  } by {
+    pay.uncut_saves_nothing(person, uncut.kept[p], roster.notice)
+  }
+
+  Search { draft: uncut, target, recent, turns: turns_of(roster.staff), losses }
 }
 
 // Orders people by their shifts first, so that the plan doesn't depend on how the staff are listed.
@@ -80,7 +87,8 @@ fn Search.new(roster: Roster, target: Target) -> Search {
 fn turns_of(staff: [Person]) -> List<Size> {
   claim every p in result { p < staff.size }
 
-  List.filled_by(staff.size, p => Size(p)).sorted_by(p => (staff[p].shifts, staff[p]))
+  parts = staff.map(person => person.shifts.flat_map(shift => person.parts(shift)))
+  List.filled_by(staff.size, p => Size(p)).sorted_by(p => (parts[p], staff[p]))
 }
 
 spec fn Search.has_all(self, slots: [Slot]) -> Bool {

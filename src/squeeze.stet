@@ -72,7 +72,7 @@ fn add_new(edit group: List<Slot>, slots: [Slot]) {
   for slot in slots { group.push_unique(slot) }
 }
 
-// The parts of all the shifts are cut in one random order, and not a shift at a time, since the
+// The portions of all the shifts are cut in one random order, and not a shift at a time, since the
 // best plan often takes the front of one shift and the back of its rival.
 fn Search.cut_again(edit self, group: [Slot], allowed: Consent, edit rng: random.Rng) {
   proved require @has_all(group)
@@ -80,26 +80,27 @@ fn Search.cut_again(edit self, group: [Slot], allowed: Consent, edit rng: random
 
   for slot in group { @restore(slot) }
 
-  var order = group.flat_map(slot => Part.all.map(part => (slot, part)))
+  var order = group.flat_map(slot => Portion.all.map(portion => (slot, portion)))
   rng.shuffle(edit order)
-  for (slot, part) in order { @cut_deepest(slot, part, allowed) }
+  for (slot, portion) in order { @cut_deepest(slot, portion, allowed) }
 }
 
-// Cuts as much from one part of a shift as it can, which it finds by halving.
-fn Search.cut_deepest(edit self, slot: Slot, part: Part, allowed: Consent) {
+// Cuts as much from one portion of a shift as it can, which it finds by halving.
+fn Search.cut_deepest(edit self, slot: Slot, portion: Portion, allowed: Consent) {
   proved require is_in(@draft.roster.value, slot)
   claim never panics
 
   rest = @draft.left(slot) else return
-  var low = 0, high = if part == :whole { 1 } else { moves.spare_steps(rest, @draft.roster.value) }
+  var low = 0
+  var high = if portion == :whole { 1 } else { moves.spare_steps(rest, @draft.roster.value) }
   while low < high {
     steps = (low + high + 1) / 2
-    change = Change { slot, kept: moves.without(rest, part, steps * @draft.roster.step) }
+    change = Change { slot, kept: moves.without(rest, portion, steps * @draft.roster.step) }
     if @may_make(change, allowed) { low = steps } else { high = steps - 1 }
   }
 
   if low > 0 {
-    _ = @apply(Change { slot, kept: moves.without(rest, part, low * @draft.roster.step) })
+    _ = @apply(Change { slot, kept: moves.without(rest, portion, low * @draft.roster.step) })
   }
 }
 

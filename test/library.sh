@@ -10,7 +10,7 @@ cd "$user"
 stet new . tool empty
 stet add "$library" store/share_cut
 cat > src/main.stet <<'STET'
-import store/share_cut { Cover, Gap, Loss, Notice, PastWeek, Person, Plan, Roster, Shift }
+import store/share_cut { Cover, Gap, History, Loss, Notice, Part, PastWeek, Person, Plan, Roster, Shift }
 
 fn main() {
   ann = Person {
@@ -38,9 +38,19 @@ fn main() {
   loss: Loss = plan.losses[0]
   gap: Gap = plan.gaps[0]
   Console.print("{loss.minutes} {loss.late_pay} {plan.saving} {plan.shortfall} {gap.start}-{gap.end}")
+
+  // Nia is new, and stocks shelves for the last hour of her shift.
+  nia = Person { ..ann, name: "Nia", off_register: [Shift { start: 13 * 60, end: 14 * 60 }], recent_weeks: [] }
+  open = Cover { start: 6 * 60, end: 12 * 60, people: 1 }
+  second = share_cut.trim(Roster { staff: [nia, ben], cover: [open], budget: 225, minimum_shift: 4 * 60 })
+  credit: History = second.recent[0]
+  parts: List<Part> = nia.parts(second.kept[0][0] else panic("her shift is only shaved"))
+  Console.print("{credit.lost}/{credit.rostered} {parts.map(part => (part.start, part.end))}")
 }
 STET
 
 stet build --dev -o caller
 printed=$(./caller)
-[ "$printed" = "60 7.50 7.50 0.00 360-420" ] || { echo "the caller printed '$printed'"; exit 1; }
+expected="60 7.50 7.50 0.00 360-420
+240/480 [(360, 780), (780, 810)]"
+[ "$printed" = "$expected" ] || { echo "the caller printed '$printed'"; exit 1; }
