@@ -28,11 +28,16 @@ can take half a minute.
 | `cover` | A list. The registers need `people` during `time`, on the `days` that are listed, or else every day. |
 | `staff` | A list of people, each with a `name`, an hourly `rate` and any of the fields below. |
 | `shifts` | Their shifts on the registers, such as `"mon 06:00-14:00"`. |
-| `off_register_shifts` | Their other shifts, such as stocking, which don't count as cover. |
+| `off_register_shifts` | Their other work, such as stocking, which doesn't count as cover. |
 | `guaranteed_hours` | They aren't cut below this. |
 | `benefit_thresholds` | A list of weekly hours. They aren't cut below any that they had reached. |
 | `volunteer_hours` | The most time off that they've volunteered for. |
 | `recent_weeks` | A list, oldest first, of the hours that they were first `rostered` for, and the hours of those `lost`. The report's Was and Lost columns give next week's entry. List a week away with 0 rostered. |
+
+Register and off-register periods that touch, such as `"mon 06:00-12:00"` and then
+`"mon 12:00-14:00"`, are the parts of one shift. It's kept, removed whole or shaved at its two outer
+ends, and the report gives each part a row. Periods that overlap, and two of the same kind that
+touch, are refused.
 
 In the report, "This week" is the percentage of this week's hours that someone loses. "With recent"
 counts their recent weeks too, and is what's evened out.
@@ -137,10 +142,11 @@ A volunteer keeps their time off as above. That's tested in made-up weeks of up 
 
 **From the file to the report.** Made-up files go through the real command. A separate reader, with
 its own calendar, checks cover, hours, money, the gaps that were already there and the exit code on
-what's printed. Those weeks include both of Chicago's clock changes, but no other zone's. That the
-command doesn't panic on a damaged file is only tested too.
+what's printed. That covers joining a file's periods into shifts, and dividing them into rows again.
+Those weeks include both of Chicago's clock changes, but no other zone's. That the command doesn't
+panic on a damaged file is only tested too.
 
 ### Checked at run time
-The ranges of the numbers, the size of the staff, and that one person's shifts don't overlap or
-touch, are checked as a `Roster` is built. The command refuses such a file, and a caller of the
-library gets a panic.
+The ranges of the numbers, the size of the staff, that one person's shifts don't overlap or touch,
+and that their `off_register` periods don't either and lie within those shifts, are checked as a
+`Roster` is built. The command refuses such a file, and a caller of the library gets a panic.

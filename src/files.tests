@@ -71,14 +71,19 @@ fn random_person(edit rng: random.Rng, name: Str, calendar: Calendar, busy: Int)
     end = start + rng.between(2 * 12, 10 * 12) * 5
     if start >= 7 * day { continue }
 
-    is_on_register = rng.chance(0.85)
-    shift = Shift { start: calendar.elapsed(start), end: calendar.elapsed(end) }
-    shifts.push(shift)
-    if not is_on_register { away.push(shift) }
+    shifts.push(Shift { start: calendar.elapsed(start), end: calendar.elapsed(end) })
 
-    edit listed = if is_on_register { on_register } else { off_register }
-    entry = "\"{calendar.weekday(start / day)} {clock_text(start)}-{clock_text(end)}\""
-    listed.insert(rng.between(0, listed.size), entry)
+    var is_on_register = rng.chance(0.75)
+    for (from, to) in random_parts(edit rng, calendar, start, end) {
+      if not is_on_register {
+        away.push(Shift { start: calendar.elapsed(from), end: calendar.elapsed(to) })
+      }
+
+      edit listed = if is_on_register { on_register } else { off_register }
+      entry = "\"{calendar.weekday(from / day)} {clock_text(from)}-{clock_text(to)}\""
+      listed.insert(rng.between(0, listed.size), entry)
+      is_on_register = not is_on_register
+    }
   }
 
   past = List.filled_by(rng.below(3), _ => (rng.between(600, 2400), rng.below(300)))
@@ -103,6 +108,25 @@ fn random_person(edit rng: random.Rng, name: Str, calendar: Calendar, busy: Int)
      "volunteer_hours": {hours_text(person.offered)}}
     """
   (text, person)
+}
+
+// Divides a shift by the clock. Each part has to start within the week, and take some real time.
+fn random_parts(
+  edit rng: random.Rng,
+  calendar: Calendar,
+  start: Int,
+  end: Int,
+) -> List<(Int, Int)> {
+  var parts = List<(Int, Int)>(), from = start
+  while rng.chance(0.4) {
+    to = from + rng.between(1, 48) * 5
+    if to < 7 * day and calendar.elapsed(from) < calendar.elapsed(to) < calendar.elapsed(end) {
+      parts.push((from, to))
+      from = to
+    }
+  }
+
+  parts + [(from, end)]
 }
 
 fn random_cover(edit rng: random.Rng, calendar: Calendar) -> (Text, List<Cover>) {

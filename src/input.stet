@@ -135,7 +135,7 @@ fn CoverEntry.to_cover(self, week: Week) -> List<Cover> {
 
 fn PersonEntry.to_person(self, week: Week) -> Person {
   (on_register, off_register) = (@to_shifts(@shifts, week), @to_shifts(@off_register_shifts, week))
-  shifts = @checked((on_register + off_register).sorted())
+  shifts = @checked(joined((on_register + off_register).sorted()))
 
   Person {
     name: @name,
@@ -152,8 +152,23 @@ fn PersonEntry.to_person(self, week: Week) -> Person {
   }
 }
 
+// Two periods of the same kind may not even touch.
 fn PersonEntry.to_shifts(self, entries: [ShiftEntry], week: Week) -> Shifts {
   @checked(entries.map(entry => @to_shift(entry, week)).sorted())
+}
+
+// Periods that touch are the parts of one shift. Any that overlap are left as they are.
+fn joined(periods: [Shift]) -> List<Shift> {
+  var shifts = List<Shift>()
+  for period in periods {
+    if edit shifts.last() is some(shift) and shift.end == period.start {
+      shift.end = period.end
+    } else {
+      shifts.push(period)
+    }
+  }
+
+  shifts
 }
 
 fn PersonEntry.checked(self, take shifts: List<Shift>) -> Shifts {

@@ -55,6 +55,16 @@ test "every field reaches the roster" {
   }
 }
 
+test "periods on and off the registers that touch are one shift, even across midnight" {
+  ann = parse(
+    sample
+      .replace(`"tue 09:00-12:00"`, `"mon 14:00-02:00", "mon 05:00-06:00"`)
+      .replace("Sun 22:00", "tue 02:00")
+  ).roster.staff[0]
+  expect ann.shifts == [Shift { start: 300, end: 1800 }]
+  expect ann.off_register == [Shift { start: 300, end: 360 }, Shift { start: 840, end: 1560 }]
+}
+
 test "overnight cover reaches into the week from the day before" {
   source = sample.replace(`["mon"], "time": "00:00-06:00"`, `["sun"], "time": "22:00-06:00"`)
   expect parse(source).roster.cover.map(cover => (cover.start, cover.end))
@@ -105,8 +115,12 @@ test "a mistake in a field says where it is" {
 }
 
 test "a roster that can't be worked is refused" {
-  expect problem("tue 09:00-12:00", each("mon 13:00-16:00", "mon 14:00-18:00"))
-    == "Ann has two shifts that overlap, or have no time between them"
+  refusal = "Ann has two shifts that overlap, or have no time between them"
+  expect problem("tue 09:00-12:00", each("mon 13:00-16:00", "mon 06:00-14:00", "mon 07:00-08:00"))
+    == refusal
+  expect problem("Sun 22:00-06:00", "mon 14:00-18:00") == refusal
+  expect problem(`"tue 09:00-12:00"`, `"mon 14:00-15:00", "mon 15:00-16:00"`) == refusal
+  expect problem(`"tue 09:00-12:00"`, `"mon 05:00-06:00", "mon 13:00-15:00"`) == refusal
   expect problem(`"staff": [`, `"staff": [{"name": "ann ", "rate": 9}, `) == "Ann is listed twice"
   expect problem(`"budget"`, `"time_zone": "Mars", "budget"`) == "there's no time zone called Mars"
 
