@@ -48,6 +48,7 @@ pub fn random_file(seed: Int) -> File {
     minimum_shift: rng.between(4, 16) * 15,
     step: [15, 20, 30, 60][rng.below(4)],
     notice: notice.map(entry => entry.1) else Notice { given_at: 0 },
+    week_end: calendar.elapsed(7 * day),
   }
 
   text = """

@@ -32,6 +32,7 @@ pub fn parse(source: [u8]) -> Input {
     minimum_shift: file.minimum_shift_hours.minutes,
     step: file.step_minutes,
     notice: file.notice.map(entry => entry.to_notice(week)) else Notice { given_at: 0 },
+    week_end: week.minute_on(7, 0),
   }
 
   Input { roster, week }

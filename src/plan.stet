@@ -3,7 +3,7 @@ import ./fairness
 import ./history { History }
 import ./pay { Loss }
 import ./registers { Gap }
-import ./roster { Kept, Money, Roster }
+import ./roster { Kept, Money, Roster, horizon }
 import ./rules
 import ./search
 
@@ -44,6 +44,9 @@ pub fn trim(roster: Roster) -> Plan {
   // Whatever is still over the budget is reported.
   claim result.cost.units == pay.cents_rostered(roster.staff)
   claim result.shortfall == max(result.cost - result.saving - roster.budget, 0)
+
+  // So is cover that was already short, at any time that's this roster's to cover.
+  claim registers.are_the_gaps(roster, result.gaps, horizon)
 
   // A roster that's within its budget is left alone. In any other, no change to one shift would
   // take up an offer, give back time that isn't needed, or make a saving that's reported as not

@@ -143,18 +143,23 @@ fn percent(part: Int, whole: Int) -> Text {
   Tenths.from_ratio(part * 100, whole, :half_up).map(share => "{share}%") else "-"
 }
 
-// The rows show every minute that was short, from the start of the first shift to the end of the
-// last, and no others. The files' times are all multiples of 5 minutes.
+// The rows show every minute that was short, and no others. That's from when the store is first
+// closed or the first shift starts, until the week and its last shift have both ended. The files'
+// times are all multiples of 5 minutes.
 fn check_gaps(file: File, rows: [List<Text>]) {
   shifts = file.roster.staff.flat_map(person => person.shifts)
   uncut = model.uncut(file.roster)
   var expected = List<(Int, Text)>(), printed = List<(Int, Text)>()
-  (first, last) = (shifts.map(shift => shift.start).min(), shifts.map(shift => shift.end).max())
-  for time in (first else 0)..(last else 0) by 5 {
+  var has_begun = false
+  for time in 0..max(
+    file.calendar.elapsed(7 * day),
+    shifts.map(shift => Int(shift.end)).max() else 0,
+  ) by 5 {
     periods = file.roster.cover.filter(cover => cover.start <= time < cover.end)
     present = model.on_registers(file.roster, uncut, time)
     missing = (periods.map(cover => cover.people).max() else 0) - present
-    if missing > 0 { expected.push((time, "{missing} too few")) }
+    if periods.is_empty() or shifts.any(shift => shift.start == time) { has_begun = true }
+    if has_begun and missing > 0 { expected.push((time, "{missing} too few")) }
   }
 
   for row in rows {

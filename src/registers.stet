@@ -1,5 +1,5 @@
 // How many people the registers have, and need, before any cut.
-import ./roster { Minute, Person, Roster, Shift }
+import ./roster { Minute, Person, Roster, Shift, horizon }
 import ./rules
 
 // A period in which the roster, as it was supplied, has too few people on the registers.
@@ -9,6 +9,7 @@ pub data Gap { start: Minute, end: Minute, missing: Int }
 // side have rosters of their own.
 pub fn find_gaps(roster: Roster) -> List<Gap> {
   claim never panics
+  claim are_the_gaps(roster, result, horizon)
 
   shifts = roster.staff.flat_map(person => person.shifts)
   first = shifts.map(shift => shift.start).min() else return []
@@ -53,4 +54,38 @@ pub fn required_on(roster: Roster, minute: Int) -> Int {
 
 pub fn is_covering(person: Person, kept: Shift?, minute: Int) -> Bool {
   kept is some(shift) and shift.start <= minute < shift.end and not person.is_off_register(minute)
+}
+
+// The gaps have every minute before `end` that's short and is this roster's to cover, and no other.
+// Each says how many people are missing.
+pub spec fn are_the_gaps(roster: Roster, gaps: [Gap], end: Int) -> Bool {
+  every minute in 0..end {
+    if is_ours(roster, minute) and missing_on(roster, minute) > 0 {
+      any gap in gaps { gap.start <= minute < gap.end }
+    }
+  }
+    and every gap in gaps {
+      gap.missing > 0 and every minute in gap.start..gap.end {
+        is_ours(roster, minute) and gap.missing == missing_on(roster, minute)
+      }
+    }
+}
+
+// A minute may be last week's to cover until the store has closed, or a shift has started. It's
+// next week's once the week and all its shifts have ended.
+spec fn is_ours(roster: Roster, minute: Int) -> Bool {
+  has_closed = any earlier in 0..=minute { required_on(roster, earlier) == 0 }
+  has_started = any person in roster.staff {
+    any shift in person.shifts { shift.start <= minute }
+  }
+
+  has_work_left = any person in roster.staff {
+    any shift in person.shifts { minute < shift.end }
+  }
+
+  (has_closed or has_started) and (minute < roster.week_end or has_work_left)
+}
+
+spec fn missing_on(roster: Roster, minute: Int) -> Int {
+  required_on(roster, minute) - rules.rostered_on(roster.staff, minute)
 }

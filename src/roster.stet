@@ -131,6 +131,7 @@ pub data Roster {
   minimum_shift: Length,
   step: Length = 15,  // Shifts are shaved by multiples of this.
   notice: Notice = Notice { given_at: 0 },
+  week_end: Minute = 7 * minutes_per_day,  // It's earlier or later if the clocks change.
 }
 
 // What's left of each of one person's shifts, in the same order. It's none for one that's removed.
