@@ -7,10 +7,9 @@ The spec is silent on these. Each says what the program does until the owner dec
   set it. If that's one person whose guarantee kept her from losing anything, a newcomer is credited
   at 0%, and can still bear all of a small cut beside others who lost time in fewer weeks. Keeping
   the same number of weeks for everyone who was there avoids that.
-- **Should short cover be reported at the ends of the week?** It's only reported from the start of
-  the first shift to the end of the last, since other weeks' shifts aren't known. So a last day with
-  nobody rostered gets no warning. Reporting all seven days would wrongly warn of the hours that
-  last week's night shift covers.
+- **Should a store that never closes be warned when it has no shifts at all?** Short cover is
+  reported from the first minute that needs no cover, or the first shift, and that week has neither.
+  So it gets no warning.
 
 ## Rules that must always hold
 1. No cut leaves the registers with fewer people than they need, and time off the registers never

@@ -51,6 +51,13 @@ sets the percentage: the first of up to four, the second of five to eight, and s
 it's 0%. The result is rounded to the nearest minute, with a half going up. The credit counts in
 evening out and in "With recent", and in no other column. A week away earns none.
 
+### Short cover
+The report lists the times when the registers were already short. It starts at the week's first
+minute that needs no cover, or at the first shift if that's earlier, so a store that never closes
+isn't warned of the hours that last week's night shift covers. It goes up to the midnight that ends
+the seventh day, or to the end of the last shift if that's later. Short cover doesn't change the exit
+code.
+
 ## The library
 In your own project, run `stet add DIR store/share_cut`, where DIR is this folder. Then build a
 `Roster` (src/roster.stet), and pass it to `trim`. Times are minutes from the start of the week.
@@ -74,7 +81,7 @@ A `Shift` is a whole stretch of work. A person's `off_register` lists the time w
 that isn't cover, so register 06:00-12:00 and then stocking 12:00-14:00 is one shift of 06:00-14:00,
 with 12:00-14:00 in `off_register`. `person.parts(shift)` divides a shift, or what's left of it, into
 its parts. `recent_weeks` is a list of `PastWeek`, and the plan's `recent` has each person's total,
-with any credit.
+with any credit. If the clocks change, set the roster's `week_end`, which is otherwise 168 hours in.
 
 The search (src/search.stet and its parts) only proposes changes. A draft (src/draft.stet) refuses
 any that would break the rules in src/rules.stet. The search's last pass (src/finish.stet) makes any
@@ -94,6 +101,8 @@ These hold for every `Roster`, and the plan that `trim` returns for it:
 - In the plan's `recent`, each week that someone lacks counts as rostered for their hours this week.
   That time counts as lost at the percentage of one of the people with the longest list who lost time
   in those weeks, or at 0% if there's nobody. Nobody gets any other credit.
+- The plan's `gaps` have every minute that was already short within the limits under "Short cover",
+  and no other, and say how many people were missing.
 - A roster that's within its budget isn't cut.
 - If some saving isn't made, no one shift could be cut further without breaking a rule above.
 - If anyone loses more than they volunteered for, no one shift of a volunteer's could be cut further

@@ -44,6 +44,10 @@ test "a budget that's out of reach is reported, with exit code 1" with scenarios
     Ben   4:00  0:00  4:00     0:00     100.0%       100.0%     32.00   32.00
     Cy    0:00  0:00  0:00     0:00          -            -      0.00    0.00
 
+    Registers that were already short
+
+    Mon 11 Jan 14:00-Mon 18 Jan 00:00  1 too few
+
     Cost before      184.00
     Saving            32.00
     Cost now         152.00
@@ -89,7 +93,8 @@ test "cover that was already short is pointed out" with scenarios {
   gaps = """
     Registers that were already short
 
-    Mon 11 Jan 06:00-10:00  1 too few
+    Mon 11 Jan 06:00-10:00             1 too few
+    Mon 11 Jan 14:00-Mon 18 Jan 00:00  2 too few
 
     Cost before      184.00
     Saving             0.00

@@ -5,18 +5,16 @@ import ./rules
 // A period in which the roster, as it was supplied, has too few people on the registers.
 pub data Gap { start: Minute, end: Minute, missing: Int }
 
-// Only looks from the start of the first shift to the end of the last, since the weeks on either
-// side have rosters of their own.
 pub fn find_gaps(roster: Roster) -> List<Gap> {
   claim never panics
   claim are_the_gaps(roster, result, horizon)
 
-  shifts = roster.staff.flat_map(person => person.shifts)
-  first = shifts.map(shift => shift.start).min() else return []
-  last = shifts.map(shift => shift.end).max() else return []
-
+  (first, last) = reported_period(roster)
   var gaps = List<Gap>()
   for minute in first..last {
+    invariant are_the_gaps(roster, gaps, minute)
+    invariant every gap in gaps { gap.start < gap.end }
+
     missing = required_on(roster, minute) - rostered_on(roster, minute)
     if missing <= 0 { continue }
     if edit gaps.last() is some(gap) and gap.end == minute and gap.missing == missing {
@@ -27,6 +25,23 @@ pub fn find_gaps(roster: Roster) -> List<Gap> {
   }
 
   gaps
+}
+
+// Starts at the first minute that needs no cover, or at the first shift if that's earlier, since
+// last week's night shift may cover the time before. It lasts until the week and its last shift
+// end.
+fn reported_period(roster: Roster) -> (Minute, Minute) {
+  claim never panics
+  claim every minute in 0..horizon { is_ours(roster, minute) == (result.0 <= minute < result.1) }
+
+  shifts = roster.staff.flat_map(person => person.shifts)
+  end = max(roster.week_end, shifts.map(shift => shift.end).max() else 0)
+  first_shift = shifts.map(shift => shift.start).min() else end
+  for minute in 0..first_shift {
+    if required_on(roster, minute) == 0 { return (minute, end) }
+  }
+
+  (first_shift, end)
 }
 
 pub fn rostered_on(roster: Roster, minute: Int) -> Int {
@@ -59,16 +74,14 @@ pub fn is_covering(person: Person, kept: Shift?, minute: Int) -> Bool {
 // The gaps have every minute before `end` that's short and is this roster's to cover, and no other.
 // Each says how many people are missing.
 pub spec fn are_the_gaps(roster: Roster, gaps: [Gap], end: Int) -> Bool {
-  every minute in 0..end {
-    if is_ours(roster, minute) and missing_on(roster, minute) > 0 {
-      any gap in gaps { gap.start <= minute < gap.end }
-    }
+  gaps.all(gap => gap.missing > 0) and every minute in 0..horizon {
+    is_due = minute < end and is_ours(roster, minute)
+    missing_in(gaps, minute) == if is_due { max(missing_on(roster, minute), 0) } else { 0 }
   }
-    and every gap in gaps {
-      gap.missing > 0 and every minute in gap.start..gap.end {
-        is_ours(roster, minute) and gap.missing == missing_on(roster, minute)
-      }
-    }
+}
+
+spec fn missing_in(gaps: [Gap], minute: Int) -> Int {
+  gaps.sum(gap => if gap.start <= minute < gap.end { gap.missing } else { 0 })
 }
 
 // A minute may be last week's to cover until the store has closed, or a shift has started. It's
