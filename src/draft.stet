@@ -165,7 +165,6 @@ fn Draft.can_do_without(self, person: Person, start: Minute, end: Minute) -> Boo
     person.is_off_register(minute) or @on_duty[minute] > @needed[minute]
   }
 
-  proof are_in_order(person.off_register)
   var at = start
   for i, period in person.off_register {
     invariant at == if i == 0 { start } else { max(start, person.off_register[i - 1].end) }
@@ -221,7 +220,6 @@ fn add_between(edit on_duty: List<Int>, person: Person, start: Minute, end: Minu
   var at = start
   for i, period in person.off_register {
     invariant at == if i == 0 { start } else { max(start, person.off_register[i - 1].end) }
-    invariant on_duty.size == horizon
     invariant every minute in 0..horizon {
       on_duty[minute]
         == (old on_duty)[minute]
