@@ -25,6 +25,30 @@ expect_line '^Saving +12000\.00$'
 even=$(grep -Ec '^P[0-9]+ +40:00 +36:00 +4:00 ' out)
 [ "$even" = 200 ] || { echo "only $even of 200 people lost exactly a tenth"; exit 1; }
 
+# The same hours, with every shift in three parts. People joined throughout the last year, and lost
+# a tenth in each week since.
+awk 'BEGIN {
+  split("mon tue wed thu fri sat sun", days)
+  printf "{\"week_starts\": \"2027-01-11\", \"budget\": 108000, \"minimum_shift_hours\": 4,"
+  printf "\"cover\": [{\"time\": \"07:00-13:00\", \"people\": 20}], \"staff\": ["
+  for (p = 0; p < 200; p++) {
+    on = off = weeks = ""
+    for (d = 0; d < 5; d++) {
+      day = days[(p + d) % 7 + 1]
+      on = on sprintf("%s\"%s 07:00-13:00\"", d ? "," : "", day)
+      off = off sprintf("%s\"%s 06:00-07:00\",\"%s 13:00-14:00\"", d ? "," : "", day, day)
+    }
+    for (w = 0; w < p % 53; w++) weeks = weeks (w ? "," : "") "{\"rostered\": 40, \"lost\": 4}"
+    printf "%s{\"name\": \"P%d\", \"rate\": 15, \"shifts\": [%s],", p ? "," : "", p, on
+    printf "\"off_register_shifts\": [%s], \"recent_weeks\": [%s]}", off, weeks
+  }
+  print "]}"
+}' > mixed.json
+
+"$PROGRAM" mixed.json > out
+even=$(grep -Ec '^P[0-9]+ +40:00 +36:00 +4:00 +0:00 +10\.0% +10\.0% ' out)
+[ "$even" = 200 ] || { echo "only $even of 200 old hands and newcomers lost a tenth"; exit 1; }
+
 # The highest rate, the longest shift and the last week that are accepted, shaved by the minute.
 cat > extreme.json <<'JSON'
 {
