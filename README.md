@@ -43,20 +43,20 @@ In the report, "This week" is the percentage of this week's hours that someone l
 counts their recent weeks too, and is what's evened out.
 
 ### Newcomers
-Someone whose `recent_weeks` is shorter than the longest lacks the oldest weeks, and is credited with
-them. Each counts as rostered for their hours this week, before cuts. To find how much of that counts
-as lost, the people with the longest list who lost any time in those weeks are ranked by the
-percentage that they lost over those weeks together, largest first. The one a quarter of the way down
-sets the percentage: the first of up to four, the second of five to eight, and so on. With nobody,
-it's 0%. The result is rounded to the nearest minute, with a half going up. The credit counts in
-evening out and in "With recent", and in no other column. A week away earns none.
+Someone whose `recent_weeks` is shorter than the longest lacks the oldest weeks, and is credited
+with them. Each counts as rostered for their hours this week, before cuts. To find how much of that
+counts as lost, the people with the longest list who lost any time in those weeks are ranked by the
+percentage that they lost over those weeks together, largest first. The one a quarter of the way
+down sets the percentage: the first of up to four, the second of five to eight, and so on. With
+nobody, it's 0%. The result is rounded to the nearest minute, with a half going up. The credit
+counts in evening out and in "With recent", and in no other column. A week away earns none.
 
 ### Short cover
 The report lists the times when the registers were already short. It starts at the week's first
 minute that needs no cover, or at the first shift if that's earlier, so a store that never closes
 isn't warned of the hours that last week's night shift covers. It goes up to the midnight that ends
-the seventh day, or to the end of the last shift if that's later. Short cover doesn't change the exit
-code.
+the seventh day, or to the end of the last shift if that's later. Short cover doesn't change the
+exit code.
 
 ## The library
 In your own project, run `stet add DIR store/share_cut`, where DIR is this folder. Then build a
@@ -79,9 +79,10 @@ test "two cashiers share a cut" {
 
 A `Shift` is a whole stretch of work. A person's `off_register` lists the time within their shifts
 that isn't cover, so register 06:00-12:00 and then stocking 12:00-14:00 is one shift of 06:00-14:00,
-with 12:00-14:00 in `off_register`. `person.parts(shift)` divides a shift, or what's left of it, into
-its parts. `recent_weeks` is a list of `PastWeek`, and the plan's `recent` has each person's total,
-with any credit. If the clocks change, set the roster's `week_end`, which is otherwise 168 hours in.
+with 12:00-14:00 in `off_register`. `person.parts(shift)` divides a shift, or what's left of it,
+into its parts. `recent_weeks` is a list of `PastWeek`, and the plan's `recent` has each person's
+total, with any credit. If the clocks change, set the roster's `week_end`, which is otherwise 168
+hours in.
 
 The search (src/search.stet and its parts) only proposes changes. A draft (src/draft.stet) refuses
 any that would break the rules in src/rules.stet. The search's last pass (src/finish.stet) makes any
@@ -95,12 +96,13 @@ These hold for every `Roster`, and the plan that `trim` returns for it:
 - No cut takes anyone below their guaranteed hours, or below a benefit threshold that they had
   reached.
 - Each shift is kept, removed, or shaved by whole steps to one piece of itself that's at least the
-  minimum length, whatever its parts. One that has begun, or that would be paid in full anyway, is left alone.
+  minimum length, whatever its parts. One that has begun, or that would be paid in full anyway, is
+  left alone.
 - Each person's saving is their removed minutes at their rate, less late change pay, to the nearest
   cent. The total is the sum of those, and the saving not made is what's still over the budget.
 - In the plan's `recent`, each week that someone lacks counts as rostered for their hours this week.
-  That time counts as lost at the percentage of one of the people with the longest list who lost time
-  in those weeks, or at 0% if there's nobody. Nobody gets any other credit.
+  That time counts as lost at the percentage of one of the people with the longest list who lost
+  time in those weeks, or at 0% if there's nobody. Nobody gets any other credit.
 - The plan's `gaps` have every minute that was already short within the limits under "Short cover",
   and no other, and say how many people were missing.
 - A roster that's within its budget isn't cut.
@@ -138,16 +140,19 @@ these figures, and the gate runs a few of each kind, apart from the two marked *
 
 So evenness is least sure when the budget is barely in reach. The whole weeks are built so that the
 best plan is known (src/ordinary.tests), which sets their guarantees, offers and recent weeks. None
-has late pay, and a real week may be harder. It's also only tested that the order of the staff
-doesn't change the plan, and that an offer isn't held against a volunteer who loses more than it.
+has late pay, and a real week may be harder. No store in the table has a shift in parts, but the
+gate compares 100 small ones that do with every possible plan, and all get the best. It's also only
+tested that the order of the staff doesn't change the plan, and that an offer isn't held against a
+volunteer who loses more than it.
 
 **Newcomers.** That their percentage is the one a quarter of the way down is tested against a plain
 model. That it counts in evening out is tested in made-up stores, where a newcomer has to lose just
 what her colleagues do.
 
-**Late pay isn't wasted.** Nobody's own shifts could be cut another way, with everyone else's as they
-are, so that they lose the same time for less late pay, or lose less time and still meet the budget.
-A volunteer keeps their time off as above. That's tested in made-up weeks of up to 30 people.
+**Late pay isn't wasted.** Nobody's own shifts could be cut another way, with everyone else's as
+they are, so that they lose the same time for less late pay, or lose less time and still meet the
+budget. A volunteer keeps their time off as above. That's tested in made-up weeks of up to 30
+people.
 
 **From the file to the report.** Made-up files go through the real command. A separate reader, with
 its own calendar, checks cover, hours, money, the gaps that were already there and the exit code on
