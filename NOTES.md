@@ -1,19 +1,10 @@
 # Notes
 
 ## Open questions
-The spec is silent on these. Each says what the program does until the owner decides.
-
-- **Should a newcomer's credit look beyond the longest list?** Only the people with the longest list
-  set it. If that's one person whose guarantee kept her from losing anything, a newcomer is credited
-  at 0%, and can still bear all of a small cut beside others who lost time in fewer weeks. Keeping
-  the same number of weeks for everyone who was there avoids that.
-- **Should a store that never closes be warned when it has no shifts at all?** Short cover is
-  reported from the first minute that needs no cover, or the first shift, and that week has neither.
-  So it gets no warning.
+None.
 
 ## Rules that must always hold
-1. No cut leaves the registers with fewer people than they need, and time off the registers never
-   counts as cover.
+1. No cut leaves any kind of cover short, or shorter than it was, even if I volunteer.
 2. No cut takes me below my guaranteed hours, or below a benefit threshold that I had reached,
    even if I volunteer. The budget is missed instead.
 3. My shift is kept, shaved at its ends or removed. It's never lengthened, moved, split in two or
@@ -25,6 +16,9 @@ The spec is silent on these. Each says what the program does until the owner dec
    as to even out the percentage lost over recent weeks.
 7. Weeks before I joined count as they did for my colleagues, so being new doesn't put me first in
    line for a cut.
+8. I count only toward roles that I hold, and my time off the registers counts only toward cover in
+   the store.
+9. Holding a role doesn't spare me my share of a cut where cover can do without me.
 
 ## Other rules that a user would notice
 - Volunteers come first, even if cutting someone else in their place would save more, or would spare
@@ -51,8 +45,14 @@ The spec is silent on these. Each says what the program does until the owner dec
   hours with notice, where four hours with late pay would save no more.
 - A shift that's already shorter than the minimum is kept whole or removed.
 - Someone who's rostered for less than their guarantee loses nothing, and is given nothing.
-- Where periods of cover overlap, the largest number applies. They don't add up.
-- Cover repeats weekly, so next week's first morning protects the end of this week's last night.
+- Where periods of one kind of cover overlap, the largest number applies. They don't add up.
+- Every kind of cover repeats weekly, so next week's first morning protects the end of this week's
+  last night.
+- A store that never closes and has no shifts gets no warning of short cover.
+- A shift that has begun, or would be paid in full anyway, is never listed as kept for other cover,
+  since another keyholder wouldn't let it be cut.
+- A cover entry whose role nobody holds is refused even if it asks for 0 people. Someone with no
+  shifts this week still holds their roles.
 - A period of a day or more is printed with the day that it ends, as well as the time.
 - A shift is paid in full, in the week that it starts. There are no unpaid breaks and no overtime.
 - Each person's cost, saving and late pay are rounded once for the week, with half a cent going up.
