@@ -27,12 +27,16 @@ fn Search.improve(edit self, allowed: Consent) {
   rounds = if @is_short() { rounds_for(slots) / 2 } else { rounds_for(slots) }
   var rng = random.new(0), best = @rank()
   for _ in 0..rounds {
-    // A trial works on a copy, so that a worse one can just be dropped.
-    var trial = copy self
-    trial.shake(slots, allowed, edit rng)
-    trial.settle(allowed)
-    rank = trial.rank()
-    if rank <= best { (self, best) = (trial, rank) }
+    // A worse trial is undone, since copying the draft would copy its count of every minute.
+    before = @snapshot(slots)
+    @shake(slots, allowed, edit rng)
+    @settle(allowed)
+    rank = @rank()
+    if rank <= best {
+      best = rank
+    } else {
+      @put_back(before.filter(change => change.kept != @draft.left(change.slot)))
+    }
   }
 }
 
