@@ -7,6 +7,8 @@ import ./src/plan
 import ./src/registers
 import ./src/roster
 
+pub type Kind = roster.Kind
+
 // What goes in. src/roster.stet describes the fields.
 pub type Roster = roster.Roster
 pub type Staff = roster.Staff
@@ -15,6 +17,7 @@ pub type Shifts = roster.Shifts
 pub type Shift = roster.Shift
 pub type Part = roster.Part
 pub type PastWeek = roster.PastWeek
+pub type Role = roster.Role
 pub type Cover = roster.Cover
 pub type Notice = roster.Notice
 

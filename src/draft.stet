@@ -3,7 +3,7 @@
 import ./pay
 import ./roster { Kept, Person, Roster, Shift, minutes_in }
 import ./rules
-import ./tally { Tally }
+import ./tally { Tally, spares_what_it_may }
 
 // Which shift: a position in the staff, and one in that person's shifts.
 pub data Slot { person: Size, shift: Size }
@@ -11,10 +11,17 @@ pub data Slot { person: Size, shift: Size }
 // Sets what's left of one shift. That may give time back, as well as take it away.
 pub data Change { slot: Slot, kept: Shift? }
 
-pub type Draft { pub readonly roster: Frozen<Roster>, pub readonly kept: List<Kept>, tally: Tally }
+pub type Draft {
+  pub readonly roster: Frozen<Roster>,
+  pub readonly kept: List<Kept>,
+  tallies: List<Tally>,  // One for each kind of cover.
+}
   claim @kept.size == @roster.staff.size
   claim every p, person in @roster.staff { rules.keeps_rights(@roster.value, person, @kept[p]) }
-  claim @tally.is_right(@roster.value, @kept)
+  claim every tally in @tallies { tally.is_right(@roster.value, @kept) }
+  claim every cover in @roster.cover {
+    any tally in @tallies { tally.kind == rules.kind_of(cover) }
+  }
 
 pub spec fn is_in(roster: Roster, slot: Slot) -> Bool {
   slot.person < roster.staff.size and slot.shift < roster.staff[slot.person].shifts.size
@@ -29,7 +36,8 @@ pub fn Draft.new(roster: Roster) -> Draft {
   }
 
   kept = roster.staff.map(person => uncut(person))
-  Draft { roster: Frozen.of(roster), tally: Tally(roster), kept }
+  tallies = roster.kinds().map(kind => Tally(roster, kind))
+  Draft { roster: Frozen.of(roster), kept, tallies }
 }
 
 pub fn Draft.rostered(self, slot: Slot) -> Shift { @roster.staff[slot.person].shifts[slot.shift] }
@@ -62,7 +70,7 @@ pub fn Draft.allows(self, change: Change) -> Bool {
   proof cover_is_kept(self, change)
   may_become(@roster.value, @rostered(slot), kept)
     and minutes - minutes_in(was) + minutes_in(kept) >= floor(@roster.staff[slot.person])
-    and @tally.can_spare(@roster.staff[slot.person], was, kept)
+    and @tallies.all(tally => tally.can_spare(@roster.staff[slot.person], was, kept))
 }
 
 // Makes the change if the rules allow it, and says whether they did.
@@ -74,7 +82,10 @@ pub fn Draft.apply(edit self, change: Change) -> Bool {
   claim @kept == if result { (old self).kept_after(change) } else { old @kept }
 
   if not @allows(change) { return false }
-  @tally.revise(@roster.value, @kept, change.slot.person, change.slot.shift, change.kept)
+  for edit tally in @tallies {
+    tally.revise(@roster.value, @kept, change.slot.person, change.slot.shift, change.kept)
+  }
+
   @kept[change.slot.person][change.slot.shift] = change.kept
   true
 }
@@ -109,16 +120,18 @@ fn floor(person: Person) -> Int {
   least
 }
 
-// A change keeps cover just if someone is spare in each minute that it takes from the registers.
+// A change keeps each kind of cover just if that kind's tally can spare the time.
 proof fn cover_is_kept(draft: Draft, change: Change) {
   require is_in(draft.roster.value, change.slot)
 
   spec roster = draft.roster.value
   spec (p, i) = (change.slot.person, change.slot.shift)
-  claim draft.tally.can_spare(roster.staff[p], draft.left(change.slot), change.kept)
-    == every cover in roster.cover { rules.keeps_cover(roster, cover, draft.kept_after(change)) }
-
-  tally.spares_what_it_may(draft.tally, roster, draft.kept, p, i, change.kept)
+  claim every tally in draft.tallies {
+    tally.can_spare(roster.staff[p], draft.left(change.slot), change.kept)
+      == rules.keeps_kind(roster, tally.kind, draft.kept_after(change))
+  } by {
+    spares_what_it_may(tally, roster, draft.kept, p, i, change.kept)
+  }
 }
 
 // If the rules allow a cut, they allow a smaller one.

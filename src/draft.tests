@@ -1,5 +1,5 @@
-import ./roster { Notice }
-import ./samples { cashier, cover, hours, shift, store }
+import ./roster { Cover, Notice }
+import ./samples { cashier, cover, holding, hours, in_store, role_cover, shift, store }
 
 const ann = cashier("Ann", [shift(8, 16)])
 const ben = cashier("Ben", [shift(12, 20)])
@@ -75,6 +75,41 @@ test "the minimum length is for the whole shift, and a shave may go on into the 
   draft = Draft(store([Person { ..ann, off_register: [shift(9, 10), shift(11, 12)] }]))
   expect draft.allows(keep(0, each(shift(8, 11), shift(10, 13))))
   expect not draft.allows(keep(0, shift(8, 10)))
+}
+
+test "only a role's holders count toward it, however they spell it" {
+  needs = [cover(12, 16, 1), role_cover(12, 16, "keys")]
+  alone = Draft(store([holding(ann, ["keys", "KEYS"]), holding(ben, ["key"])], needs))
+  expect not alone.allows(keep(0, shift(8, 15))) and alone.allows(keep(1, none))
+
+  var both = Draft(store([holding(ann, ["keys"]), holding(ben, ["alcohol", " Keys"])], needs))
+  expect both.apply(keep(0, none)) and not both.allows(keep(1, shift(13, 20)))
+}
+
+test "time off the registers counts only toward cover in the store" {
+  stocker = Person { ..ann, name: "Sam", off_register: [shift(12, 16)] }
+  staff = [holding(ann, ["keys"]), holding(stocker, ["keys"])]
+  needs = each(cover(8, 16, 1), role_cover(8, 16, "keys"))
+  expect not Draft(store(staff, [needs])).allows(keep(0, shift(8, 15)))
+
+  var draft = Draft(store(staff, [in_store(needs)]))
+  expect draft.apply(keep(0, none)) and not draft.allows(keep(1, shift(8, 15)))
+}
+
+test "one person counts toward every kind that they meet, and each is kept on its own" {
+  staff = [holding(ann, ["keys", "alcohol"]), holding(ben, ["alcohol"])]
+  needs = [cover(12, 16, 1), role_cover(12, 16, "alcohol"), in_store(role_cover(8, 14, "keys"))]
+  draft = Draft(store(staff, needs))
+  expect draft.allows(keep(1, none))
+  expect draft.allows(keep(0, shift(8, 14))) and not draft.allows(keep(0, shift(8, 13)))
+}
+
+test "a kind that's already short loses none of its holders, but others can be cut" {
+  needs = [role_cover(12, 16, "keys"), Cover { ..role_cover(13, 15, "Keys"), people: 3 }]
+  staff = [holding(ann, ["keys"]), holding(ben, ["keys"]), cashier("Cy", [shift(12, 16)])]
+  draft = Draft(store(staff, needs))
+  expect draft.allows(keep(0, shift(8, 15))) and not draft.allows(keep(0, shift(8, 14)))
+  expect draft.allows(keep(2, none))
 }
 
 test "a guarantee and the thresholds that were reached set a floor" {

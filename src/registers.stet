@@ -1,5 +1,5 @@
-// How many people the registers have, and need, before any cut.
-import ./roster { Minute, Person, Roster, Shift, horizon }
+// How many people each kind of cover has, and needs, before any cut.
+import ./roster { Cover, Kind, Minute, Person, Roster, Shift, horizon, on_register }
 import ./rules
 
 // A period in which the roster, as it was supplied, has too few people on the registers.
@@ -15,7 +15,7 @@ pub fn find_gaps(roster: Roster) -> List<Gap> {
     invariant are_the_gaps(roster, gaps, minute)
     invariant every gap in gaps { gap.start < gap.end }
 
-    missing = required_on(roster, minute) - rostered_on(roster, minute)
+    missing = required_on(roster, on_register, minute) - rostered_on(roster, on_register, minute)
     if missing <= 0 { continue }
     if edit gaps.last() is some(gap) and gap.end == minute and gap.missing == missing {
       gap.end += 1
@@ -38,37 +38,43 @@ fn reported_period(roster: Roster) -> (Minute, Minute) {
   end = max(roster.week_end, shifts.map(shift => shift.end).max() else 0)
   first_shift = shifts.map(shift => shift.start).min() else end
   for minute in 0..first_shift {
-    if required_on(roster, minute) == 0 { return (minute, end) }
+    if required_on(roster, on_register, minute) == 0 { return (minute, end) }
   }
 
   (first_shift, end)
 }
 
-pub fn rostered_on(roster: Roster, minute: Int) -> Int {
+pub fn rostered_on(roster: Roster, kind: Kind, minute: Int) -> Int {
   claim never panics
-  claim result == rules.rostered_on(roster.staff, minute)
+  claim result == rules.rostered_on(kind, roster.staff, minute)
 
-  roster.staff.sum(person => Int(person.shifts.count(shift => is_covering(person, shift, minute))))
+  roster.staff.sum(
+    person => Int(person.shifts.count(shift => is_covering(kind, person, shift, minute)))
+  )
 }
 
-pub fn required_on(roster: Roster, minute: Int) -> Int {
+pub fn required_on(roster: Roster, kind: Kind, minute: Int) -> Int {
   claim every cover in roster.cover {
-    if cover.start <= minute < cover.end { result >= cover.people }
+    if cover.start <= minute < cover.end and rules.kind_of(cover) == kind { result >= cover.people }
   }
 
-  claim result == 0
-    or any cover in roster.cover { cover.start <= minute < cover.end and result == cover.people }
+  claim result == 0 or any cover in roster.cover {
+    cover.start <= minute < cover.end and rules.kind_of(cover) == kind and result == cover.people
+  }
 
   var most = 0
   for cover in roster.cover {
-    if cover.start <= minute < cover.end { most = max(most, cover.people) }
+    if cover.start <= minute < cover.end and cover.kind() == kind { most = max(most, cover.people) }
   }
 
   most
 }
 
-pub fn is_covering(person: Person, kept: Shift?, minute: Int) -> Bool {
-  kept is some(shift) and shift.start <= minute < shift.end and not person.is_off_register(minute)
+pub fn is_covering(kind: Kind, person: Person, kept: Shift?, minute: Int) -> Bool {
+  kept is some(shift)
+    and shift.start <= minute < shift.end
+    and person.qualifies_for(kind)
+    and (kind.in_store or not person.is_off_register(minute))
 }
 
 // The gaps have every minute before `end` that's short and is this roster's to cover, and no other.
@@ -87,7 +93,7 @@ spec fn missing_in(gaps: [Gap], minute: Int) -> Int {
 // A minute may be last week's to cover until the store has closed, or a shift has started. It's
 // next week's once the week and all its shifts have ended.
 spec fn is_ours(roster: Roster, minute: Int) -> Bool {
-  has_closed = any earlier in 0..=minute { required_on(roster, earlier) == 0 }
+  has_closed = any earlier in 0..=minute { required_on(roster, on_register, earlier) == 0 }
   has_started = any person in roster.staff {
     any shift in person.shifts { shift.start <= minute }
   }
@@ -100,5 +106,5 @@ spec fn is_ours(roster: Roster, minute: Int) -> Bool {
 }
 
 spec fn missing_on(roster: Roster, minute: Int) -> Int {
-  required_on(roster, minute) - rules.rostered_on(roster.staff, minute)
+  required_on(roster, on_register, minute) - rules.rostered_on(on_register, roster.staff, minute)
 }

@@ -1,4 +1,5 @@
 // What the manager supplies: the week's shifts, the rules that protect them, and the budget.
+import unicode
 
 pub const minutes_per_day = 24 * 60
 
@@ -45,15 +46,37 @@ pub data PastWeek { rostered: Minutes, lost: Minutes = 0 } where lost <= rostere
 
 pub PastWeek is Ordered
 
+// Something that only some people can do, such as locking up. `Role("Keys")` matches
+// `Role("keys")`, since roles are compared by their keys, as names are.
+pub type Role { pub readonly key: Text, pub readonly name: Text }
+
+pub Role is Ordered
+
+pub fn Role.new(name: Str) -> Role {
+  require not name.is_blank()
+
+  Role { key: unicode.name_key(name), name }
+}
+
+// A kind of cover says who counts toward it.
+pub data Kind {
+  role: Text?,     // The key of the role that they have to hold, if there is one.
+  in_store: Bool,  // Whether their time off the registers counts too.
+}
+
+// Every other kind is "other cover".
+pub const on_register = Kind { role: none, in_store: false }
+
 pub data Person {
   name: Text,
   rate: Rate,
   shifts: Shifts,
-  off_register: Shifts = [],  // The time within those that isn't cover, such as stocking.
+  off_register: Shifts = [],  // The time within those that's other work, such as stocking.
   guaranteed: Minutes = 0,
   benefit_thresholds: List<Minutes> = [],
   offered: Minutes = 0,               // The most time off that they've volunteered for.
   recent_weeks: List<PastWeek> = [],  // The oldest is first.
+  roles: List<Role> = [],
 }
   where every period in off_register {
     any shift in shifts { shift.start <= period.start and period.end <= shift.end }
@@ -63,6 +86,12 @@ pub Person is Ordered
 
 pub fn Person.is_off_register(self, minute: Int) -> Bool {
   @off_register.any(period => period.start <= minute < period.end)
+}
+
+// Says whether this person holds the role that a kind of cover asks for, if it asks for one.
+pub fn Person.qualifies_for(self, kind: Kind) -> Bool {
+  key = kind.role else return true
+  @roles.any(role => role.key == key)
 }
 
 // A stretch of a shift that's all on the registers, or all off them.
@@ -113,9 +142,17 @@ pub proof fn fit_in_the_week(shifts: Shifts) {
 // The limit is only there to keep the sum of their pay from overflowing.
 pub type Staff = List<Person> where it.size <= 10_000_000
 
-// The registers need this many people throughout a period. Where periods overlap, the largest
+// This many people are needed throughout a period. Where periods of one kind overlap, the largest
 // number applies.
-pub data Cover { start: Minute, end: Minute, people: Size } where start < end
+pub data Cover {
+  start: Minute,
+  end: Minute,
+  people: Size,
+  role: Role? = none,      // Only its holders count.
+  in_store: Bool = false,  // Time off the registers counts too.
+} where start < end
+
+pub fn Cover.kind(self) -> Kind { Kind { role: @role?.key, in_store: @in_store } }
 
 // When the staff are told of the cuts, and what they're owed if that's late.
 pub data Notice {
@@ -132,6 +169,19 @@ pub data Roster {
   step: Length = 15,  // Shifts are shaved by multiples of this.
   notice: Notice = Notice { given_at: 0 },
   week_end: Minute = 7 * minutes_per_day,  // It's earlier or later if the clocks change.
+}
+
+// Lists the kinds of cover, in the order of their first periods in `cover`.
+pub fn Roster.kinds(self) -> List<Kind> {
+  claim never panics
+  claim every cover in @cover { result.has(cover.kind()) }
+  claim every kind in result {
+    any cover in @cover { cover.kind() == kind }
+  }
+
+  var kinds = List<Kind>()
+  for cover in @cover { kinds.push_unique(cover.kind()) }
+  kinds
 }
 
 // What's left of each of one person's shifts, in the same order. It's none for one that's removed.

@@ -1,6 +1,6 @@
 // The rules that no cut may break, as the claims use them. None of this runs, and it shares no
 // helper with the code that it judges.
-import ./roster { Cover, Kept, Person, Roster, Shift }
+import ./roster { Cover, Kept, Kind, Person, Roster, Shift }
 
 // `kept` has what's left of each person's shifts, in the order of the staff.
 pub spec fn keeps_rules(roster: Roster, kept: [Kept]) -> Bool {
@@ -9,14 +9,28 @@ pub spec fn keeps_rules(roster: Roster, kept: [Kept]) -> Bool {
     and every cover in roster.cover { keeps_cover(roster, cover, kept) }
 }
 
-// The registers have the people that they need in every minute. If they were already short, they
-// lose nobody.
+// A period of cover has the people that it needs in every minute. If it was already short, it loses
+// nobody who counts toward it.
 pub spec fn keeps_cover(roster: Roster, cover: Cover, kept: [Kept]) -> Bool {
   require kept.size == roster.staff.size
 
+  kind = kind_of(cover)
   every minute in cover.start..cover.end {
-    on_duty(roster.staff, kept, minute) >= min(cover.people, rostered_on(roster.staff, minute))
+    on_duty(kind, roster.staff, kept, minute)
+      >= min(cover.people, rostered_on(kind, roster.staff, minute))
   }
+}
+
+pub spec fn keeps_kind(roster: Roster, kind: Kind, kept: [Kept]) -> Bool {
+  require kept.size == roster.staff.size
+
+  every cover in roster.cover {
+    if kind_of(cover) == kind { keeps_cover(roster, cover, kept) }
+  }
+}
+
+pub spec fn kind_of(cover: Cover) -> Kind {
+  Kind { role: cover.role?.key, in_store: cover.in_store }
 }
 
 pub spec fn keeps_rights(roster: Roster, person: Person, kept: Kept) -> Bool {
@@ -55,21 +69,24 @@ pub spec fn revised(kept: [Kept], p: Int, i: Int, rest: Shift?) -> [Kept] {
   kept.with_item_at(p, kept[p].with_item_at(i, rest))
 }
 
-pub spec fn rostered_on(staff: [Person], minute: Int) -> Int {
-  staff.sum(person => person.shifts.count(shift => covers(person, shift, minute)))
+pub spec fn rostered_on(kind: Kind, staff: [Person], minute: Int) -> Int {
+  staff.sum(person => person.shifts.count(shift => covers(kind, person, shift, minute)))
 }
 
-pub spec fn on_duty(staff: [Person], kept: [Kept], minute: Int) -> Int {
+pub spec fn on_duty(kind: Kind, staff: [Person], kept: [Kept], minute: Int) -> Int {
   require kept.size == staff.size
 
   range_list(0, kept.size)
-    .sum(p => kept[p].count(rest => rest is some(shift) and covers(staff[p], shift, minute)))
+    .sum(p => kept[p].count(rest => rest is some(shift) and covers(kind, staff[p], shift, minute)))
 }
 
-// Time off the registers never counts as cover.
-pub spec fn covers(person: Person, shift: Shift, minute: Int) -> Bool {
+// Someone counts only toward the roles that they hold, and their time off the registers counts only
+// toward cover in the store.
+pub spec fn covers(kind: Kind, person: Person, shift: Shift, minute: Int) -> Bool {
   shift.start <= minute < shift.end
-    and every period in person.off_register { minute < period.start or period.end <= minute }
+    and (kind.role is none or any role in person.roles { kind.role == role.key })
+    and (kind.in_store
+      or every period in person.off_register { minute < period.start or period.end <= minute })
 }
 
 // Says whether `outer` has all the minutes of `inner`.

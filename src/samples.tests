@@ -1,6 +1,6 @@
 // Short ways for tests to write a roster, in hours from the start of the week.
 import random
-import ./roster { Budget, Cover, Minute, Money, Notice, PastWeek, Person, Roster, Shift }
+import ./roster { Budget, Cover, Minute, Money, Notice, PastWeek, Person, Role, Roster, Shift }
 
 pub fn hours(count: Int) -> Minute { count * 60 }
 
@@ -8,6 +8,17 @@ pub fn shift(from: Int, to: Int) -> Shift { Shift { start: hours(from), end: hou
 
 pub fn cover(from: Int, to: Int, people: Size) -> Cover {
   Cover { start: hours(from), end: hours(to), people }
+}
+
+// One holder of a role has to be on the registers.
+pub fn role_cover(from: Int, to: Int, role: Str) -> Cover {
+  Cover { ..cover(from, to, 1), role: Role(role) }
+}
+
+pub fn in_store(needs: Cover) -> Cover { Cover { ..needs, in_store: true } }
+
+pub fn holding(person: Person, roles: [Str]) -> Person {
+  Person { ..person, roles: roles.map(role => Role(role)) }
 }
 
 // Earns 10.00 an hour.
