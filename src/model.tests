@@ -108,8 +108,8 @@ pub fn keeps_cover(roster: Roster, kept: [Kept]) -> Bool {
   for cover in roster.cover {
     for time in times {
       if not (cover.start <= time < cover.end) { continue }
-      present = on_registers(roster, kept, time)
-      if present < cover.people and present < on_registers(roster, before, time) { return false }
+      present = counted(roster, cover, kept, time)
+      if present < cover.people and present < counted(roster, cover, before, time) { return false }
     }
   }
 
@@ -149,15 +149,29 @@ pub fn cents(person: Person, minute_percents: Int) -> Int {
   person.rate.units.mul_div(minute_percents, 60 * 100, :half_up) else panic("the pay is small")
 }
 
-pub fn on_registers(roster: Roster, kept: [Kept], time: Int) -> Int {
+// Returns how many people count toward this cover's kind.
+pub fn counted(roster: Roster, cover: Cover, kept: [Kept], time: Int) -> Int {
   var present = 0
   for p, own in kept {
-    if own.any(rest => covers(roster.staff[p], rest, time)) { present += 1 }
+    if own.any(rest => counts_toward(cover, roster.staff[p], rest, time)) { present += 1 }
   }
 
   present
 }
 
+pub fn counts_toward(cover: Cover, person: Person, kept: Shift?, time: Int) -> Bool {
+  shift = kept else return false
+  is_there = if cover.in_store {
+    shift.start <= time < shift.end
+  } else {
+    covers(person, kept, time)
+  }
+
+  role = cover.role else return is_there
+  is_there and person.roles.any(held => held.name.equals_no_case_ascii(role.name))
+}
+
+// Says whether someone is on the registers.
 pub fn covers(person: Person, kept: Shift?, time: Int) -> Bool {
   kept is some(shift)
     and shift.start <= time < shift.end

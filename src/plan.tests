@@ -2,7 +2,8 @@ import random
 import ./model
 import ./roster { Notice, PastWeek, Person, Shift }
 import ./samples {
-  cashier, cover, hours, in_parts, late_week, ordinary_week, random_store, shift, store,
+  cashier, cover, holding, hours, in_parts, in_store, late_week, ordinary_week, random_store,
+  role_cover, shift, store, with_roles,
 }
 
 const ann = cashier("Ann", [shift(8, 16), shift(32, 40)])
@@ -153,12 +154,40 @@ test "nor does it make them the one whose shift is removed" {
   expect minutes_lost(roster) == [0, 300]
 }
 
+test "the only keyholder stays to lock up, even if she volunteers and the budget is missed" {
+  keyholder = Person { ..holding(ben, ["keys"]), offered: hours(8) }
+  plan =
+    trim(store([keyholder, cashier("Cy", [shift(12, 20)])], [in_store(role_cover(19, 20, "keys"))]))
+  expect plan.kept == [[shift(17, 20)], [none]] and plan.shortfall == 30
+}
+
+// Three keyholders have the same day, and only one has to be there at a time.
+test "a role doesn't spare anyone their share where cover can do without them" {
+  staff = List.filled_by(6, p => {
+    person = cashier("P{p}", [shift(8, 16)])
+    if p < 3 { holding(person, ["keys"]) } else { person }
+  })
+
+  steps = each(1, 8, 20)
+  roster =
+    store(staff, [in_store(role_cover(8, 16, "keys"))], Money.units(48_000 - 6 * steps * 250))
+  expect minutes_lost(roster) == List.filled(6, steps * 15)
+}
+
+test "roles that no cover needs change nothing" (seed: Int) {
+  roster = Roster { ..random_store(seed, 4, 2, 30), step: 30 }
+  expect trim(Roster { ..with_roles(roster, seed, 30), cover: roster.cover }) == trim(roster)
+}
+
 type Few = Int where 1 <= it <= 4
 
 test "the order in which the staff are listed doesn't change anyone's shifts" (seed: Int) {
   var roster = Roster { ..random_store(seed, 3, 2, 30), step: 30 }
   roster.staff.push(Person { ..roster.staff[0], name: "Twin" })
-  check_order_is_ignored(roster, seed)
+  check_order_is_ignored(
+    if each(false, true) { with_roles(roster, seed, 30) } else { roster },
+    seed,
+  )
 }
 
 test "nor does the order change an ordinary week" { check_order_is_ignored(ordinary_week(0), 0) }
@@ -179,7 +208,8 @@ test "no other revision of any one shift would do better" (
 ) {
   grain = if is_ragged { 1 } else { 30 }
   roster = Roster { ..random_store(seed, people, days, grain), step: 30 }
-  check_each_shift(if each(false, true) { in_parts(roster, seed, grain) } else { roster })
+  mixed = if each(false, true) { in_parts(roster, seed, grain) } else { roster }
+  check_each_shift(if each(false, true) { with_roles(mixed, seed, grain) } else { mixed })
 }
 
 fn check_each_shift(roster: Roster) {
@@ -225,7 +255,8 @@ fn check_further_cut(roster: Roster, plan: Plan, other: [Kept], p: Size, i: Size
 
 test "nobody's own shifts could be cut another way that wastes less" (seed: Int, people: Few) {
   week = late_week(seed, people)
-  roster = if each(false, true) { in_parts(week, seed, 20) } else { week }
+  mixed = if each(false, true) { in_parts(week, seed, 20) } else { week }
+  roster = if each(false, true) { with_roles(mixed, seed, 20) } else { mixed }
   expect model.cut_wastefully(roster, trim(roster).kept) == []
 }
 
@@ -268,6 +299,11 @@ test "in small stores, the plan is the best of all that keep the rules" {
 test "so it is when shifts are partly off the registers" {
   set_time_limit(120s)
   for seed in 0..100 { check_is_best(in_parts(small_store(seed), seed, 20)) }
+}
+
+test "so it is when there's other cover" {
+  set_time_limit(120s)
+  for seed in 0..100 { check_is_best(small_store_with_roles(seed)) }
 }
 
 test "so it is when there are volunteers, but their offers aren't enough" {
@@ -331,6 +367,12 @@ fn check_is_best(take given: Roster) {
 fn small_store(seed: Int) -> Roster {
   (people, days) = if seed % 2 == 0 { (3, 2) } else { (5, 1) }
   Roster { ..random_store(seed, people, days, 60), step: 60 }
+}
+
+// Half of them have shifts in parts.
+fn small_store_with_roles(seed: Int) -> Roster {
+  roster = small_store(seed)
+  with_roles(if seed % 4 < 2 { in_parts(roster, seed, 20) } else { roster }, seed, 20)
 }
 
 fn with_volunteers(seed: Int) -> Roster {

@@ -156,7 +156,7 @@ fn check_gaps(file: File, rows: [List<Text>]) {
     shifts.map(shift => Int(shift.end)).max() else 0,
   ) by 5 {
     periods = file.roster.cover.filter(cover => cover.start <= time < cover.end)
-    present = model.on_registers(file.roster, uncut, time)
+    present = model.counted(file.roster, file.roster.cover[0], uncut, time)
     missing = (periods.map(cover => cover.people).max() else 0) - present
     if periods.is_empty() or shifts.any(shift => shift.start == time) { has_begun = true }
     if has_begun and missing > 0 { expected.push((time, "{missing} too few")) }

@@ -95,6 +95,37 @@ pub fn in_parts(take roster: Roster, seed: Int, grain: Int) -> Roster {
   mixed
 }
 
+// The same roster, but with roles handed out at random, and some other cover on each day that has
+// any cover. Its times are multiples of `grain` minutes.
+pub fn with_roles(take roster: Roster, seed: Int, grain: Int) -> Roster {
+  var rng = random.new(~seed), mixed = roster
+  for edit person in mixed.staff {
+    person.roles = List.filled_by(rng.below(4), _ => random_role(edit rng))
+  }
+
+  for day in Set.of(mixed.cover.map(needs => needs.start / hours(24))) {
+    for _ in 0..rng.between(1, 4) {
+      start = hours(day * 24 + 8) + some_time(edit rng, 8, grain)
+      end = start + grain + some_time(edit rng, 5, grain)
+      role = if rng.chance(0.8) { some(random_role(edit rng)) } else { none }
+      is_in_store = role is none or rng.chance(0.5)
+      mixed.cover.push(Cover {
+        start,
+        end,
+        people: [1, 1, 2][rng.below(3)],
+        role,
+        in_store: is_in_store,
+      })
+    }
+  }
+
+  mixed
+}
+
+pub fn random_role(edit rng: random.Rng) -> Role {
+  Role(["keys", "Keys", "alcohol", "ALCOHOL", "first aid"][rng.below(5)])
+}
+
 fn some_time(edit rng: random.Rng, most_hours: Int, grain: Int) -> Int {
   rng.below(hours(most_hours) / grain + 1) * grain
 }
