@@ -4,8 +4,8 @@ import tzdata
 import unicode
 import zone
 import ./roster {
-  Budget, Cover, Length, Notice, PastWeek, Percent, Person, Rate, Roster, Shift, Shifts, Staff,
-  horizon,
+  Budget, Cover, Kind, Length, Notice, PastWeek, Percent, Person, Rate, Role, Roster, Shift, Shifts,
+  Staff, horizon,
 }
 import ./week { FirstDay, Period, Week, Weekday, hours_text, read_hours_and_minutes }
 
@@ -25,9 +25,10 @@ pub fn parse(source: [u8]) -> Input {
     staff.push(entry.to_person(week))
   }
 
+  check_roles_are_held(file.cover, staff)
   roster = Roster {
     staff: Staff.of(staff) else fail Invalid { message: "there are too many staff to add up" },
-    cover: file.cover.flat_map(entry => entry.to_cover(week)),
+    cover: all_cover(file.cover, week),
     budget: file.budget,
     minimum_shift: file.minimum_shift_hours.minutes,
     step: file.step_minutes,
@@ -51,11 +52,12 @@ data RosterFile is Json {
 
 data NoticeEntry { given: zone.LocalTime, owed_hours: Hours, late_pay_percent: Percent }
 
-data CoverEntry { days: Days?, time: Period, people: Size }
+data CoverEntry { days: Days?, time: Period, people: Size, role: Name?, in_store: Bool = false }
 
 data PersonEntry {
   name: Name,
   rate: Rate,
+  roles: List<Name> = [],
   shifts: List<ShiftEntry> = [],
   off_register_shifts: List<ShiftEntry> = [],
   guaranteed_hours: WeekHours = Hours { minutes: 0 },
@@ -120,15 +122,43 @@ fn NoticeEntry.to_notice(self, week: Week) -> Notice {
   }
 }
 
+// A role that nobody holds is probably misspelled, and would protect nobody's shifts.
+fn check_roles_are_held(entries: [CoverEntry], staff: [Person]) {
+  for entry in entries {
+    role = entry.role else continue
+    kind = entry.kind()
+    if not staff.any(person => person.qualifies_for(kind)) {
+      fail Invalid { message: "cover needs the role {role}, which nobody holds" }
+    }
+  }
+}
+
+fn CoverEntry.kind(self) -> Kind {
+  Kind { role: @role.map(name => Role(name).key), in_store: @in_store }
+}
+
+// A kind's first entry sets its place and its spelling, even if the clocks skip that entry's time.
+fn all_cover(entries: [CoverEntry], week: Week) -> List<Cover> {
+  var periods = List<Cover>()
+  for _, group in entries.group_by(entry => entry.kind()) {
+    role = group[0].role.map(name => Role(name))
+    for entry in group { periods.append(entry.to_cover(role, week)) }
+  }
+
+  periods
+}
+
 // Cover repeats every week. The days on either side of this one count too, or the end of the last
 // night's shift could be cut while the store is open.
-fn CoverEntry.to_cover(self, week: Week) -> List<Cover> {
+fn CoverEntry.to_cover(self, role: Role?, week: Week) -> List<Cover> {
   var periods = List<Cover>()
   for day in -1..=7 {
     if @days is some(days) and not days.has(week.weekday(day)) { continue }
     start = max(week.minute_on(day, @time.start), 0)
     end = min(week.minute_on(day, @time.end), horizon)
-    if start < end { periods.push(Cover { start, end, people: @people }) }
+    if start < end {
+      periods.push(Cover { start, end, people: @people, role, in_store: @in_store })
+    }
   }
 
   periods
@@ -150,6 +180,7 @@ fn PersonEntry.to_person(self, week: Week) -> Person {
       rostered: past.rostered.minutes,
       lost: past.lost.minutes,
     }),
+    roles: @roles.map(name => Role(name)),
   }
 }
 

@@ -130,8 +130,51 @@ test "a roster that can't be worked is refused" {
   }
 }
 
+// The sample, with these roles for Ann, and with these cover entries before its own.
+fn sample_with(roles: Str, entries: Str) -> Text {
+  sample
+    .replace(`"rate"`, "\"roles\": [{roles}], \"rate\"")
+    .replace(`"cover": [`, "\"cover\": [{entries}, ")
+}
+
+const keys_entry =
+  `{"days": ["tue"], "time": "09:00-10:00", "people": 1, "role": "Keys", "in_store": true}`
+
+test "roles reach the roster, and match as names do" {
+  roster = parse(sample_with(`" keys", "first aid"`, keys_entry)).roster
+  expect roster.staff[0].roles == [Role(" keys"), Role("first aid")]
+  expect roster.cover[0]
+    == Cover { start: 1980, end: 2040, people: 1, role: Role("Keys"), in_store: true }
+  expect parse(sample_with(`"CLE\u0301S"`, keys_entry.replace("Keys", "clés"))) succeeds
+}
+
+test "a blank role is refused, and so is cover by a role that nobody holds" {
+  blank = each("", " ", `\u200b`)
+  expect parse(sample_with("\"keys\", \"{blank}\"", keys_entry)) fails Invalid {
+    message: `"staff[0].roles[1]": can't be blank`,
+  }
+
+  expect parse(sample_with(`"keys"`, keys_entry.replace("Keys", blank))) fails Invalid {
+    message: `"cover[0].role": can't be blank`,
+  }
+
+  expect parse(
+    sample_with(each("", `"key"`), keys_entry.replace(": 1,", each(": 1,", ": 0,")))
+  ) fails Invalid { message: "cover needs the role Keys, which nobody holds" }
+}
+
+test "a kind's first entry sets its place and its spelling, even if the clocks skip it" {
+  entries = `{"days": ["sun"], "time": "02:00-03:00", "people": 1, "role": "KEYS"}, `
+    + `{"days": ["tue"], "time": "09:00-10:00", "people": 1, "role": "Keys", "in_store": true}, `
+    + `{"days": ["tue"], "time": "09:00-10:00", "people": 1, "role": "keys"}`
+  source = sample_with(`"keys"`, entries)
+    .replace(`"2027-01-11"`, `"2027-03-08", "time_zone": "America/Chicago"`)
+  expect parse(source).roster.cover.filter_map(cover => cover.role?.name) == ["KEYS", "Keys"]
+}
+
 test "a damaged file is read or refused, and never panics" (position: u16, new_byte: u8?) {
-  var source = copy sample.bytes
+  text: Text = if each(false, true) { sample_with(`"keys"`, keys_entry) } else { sample }
+  var source = copy text.bytes
   index = Int(position) % source.size
   if new_byte is some(byte) { source[index] = byte } else { source.truncate(index) }
   _ = parse(source) catch Invalid(_) { return }
