@@ -4,8 +4,8 @@ pub module
 import ./src/history
 import ./src/pay
 import ./src/plan
-import ./src/registers
 import ./src/roster
+import ./src/staffing
 
 pub type Kind = roster.Kind
 
@@ -26,7 +26,7 @@ pub type Plan = plan.Plan
 pub type Kept = roster.Kept
 pub type Loss = pay.Loss
 pub type History = history.History
-pub type Gap = registers.Gap
+pub type Gap = staffing.Gap
 
 // Times and amounts.
 pub type Minute = roster.Minute

@@ -2,10 +2,10 @@
 import ./fairness
 import ./history { History }
 import ./pay { Loss }
-import ./registers { Gap }
 import ./roster { Kept, Money, Roster, horizon }
 import ./rules
 import ./search
+import ./staffing { Gap }
 
 // `kept`, `losses` and `recent` are in the order of the staff.
 pub data Plan {
@@ -46,7 +46,7 @@ pub fn trim(roster: Roster) -> Plan {
   claim result.shortfall == max(result.cost - result.saving - roster.budget, 0)
 
   // So is cover that was already short, at any time that's this roster's to cover.
-  claim registers.are_the_gaps(roster, result.gaps, horizon)
+  claim staffing.are_the_gaps(roster, result.gaps, horizon)
 
   // A roster that's within its budget is left alone. In any other, no change to one shift would
   // take up an offer, give back time that isn't needed, or make a saving that's reported as not
@@ -69,6 +69,6 @@ pub fn trim(roster: Roster) -> Plan {
   saving = losses.sum(loss => Money(loss.saving))
   proof fairness.adds_up(roster, cuts.kept, losses)
   shortfall = if saving < target { target - saving } else { 0 }
-  (recent, gaps) = (history.histories(roster.staff), registers.find_gaps(roster))
+  (recent, gaps) = (history.histories(roster.staff), staffing.find_gaps(roster))
   Plan { kept: cuts.kept, losses, recent, cost, saving, shortfall, gaps }
 }

@@ -1,10 +1,10 @@
 // Counts the people on duty for one kind of cover in each minute while a roster is being cut, so
 // that a draft can tell quickly whether that kind can spare someone.
-import ./registers { is_covering, required_on, rostered_on }
 import ./roster {
   Kept, Kind, Minute, Person, Roster, Shift, are_in_order, fit_in_the_week, horizon,
 }
 import ./rules
+import ./staffing { is_covering, required_on, rostered_on }
 
 pub type Tally {
   pub readonly kind: Kind,
