@@ -7,8 +7,6 @@ import ./src/plan
 import ./src/roster
 import ./src/staffing
 
-pub type Kind = roster.Kind
-
 // What goes in. src/roster.stet describes the fields.
 pub type Roster = roster.Roster
 pub type Staff = roster.Staff
@@ -27,6 +25,8 @@ pub type Kept = roster.Kept
 pub type Loss = pay.Loss
 pub type History = history.History
 pub type Gap = staffing.Gap
+pub type Kind = roster.Kind
+pub type Shortage = staffing.Shortage
 
 // Times and amounts.
 pub type Minute = roster.Minute

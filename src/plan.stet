@@ -2,10 +2,10 @@
 import ./fairness
 import ./history { History }
 import ./pay { Loss }
-import ./roster { Kept, Money, Roster, horizon }
+import ./roster { Kept, Money, Roster, horizon, on_register }
 import ./rules
 import ./search
-import ./staffing { Gap }
+import ./staffing { Gap, Shortage }
 
 // `kept`, `losses` and `recent` are in the order of the staff.
 pub data Plan {
@@ -15,7 +15,8 @@ pub data Plan {
   cost: Money,            // Before the cuts.
   saving: Money,
   shortfall: Money,  // How far the revised roster is still over the budget.
-  gaps: List<Gap>,   // Where cover was already short. No cut makes one, or adds to one.
+  gaps: List<Gap>,  // Where the registers were already short. No cut makes one, or adds to one.
+  shortages: List<Shortage>,  // The same for other cover, in the order of its kinds.
 }
 
 // Cuts a roster to its budget, or as near to it as the search can get. The same roster always
@@ -46,7 +47,8 @@ pub fn trim(roster: Roster) -> Plan {
   claim result.shortfall == max(result.cost - result.saving - roster.budget, 0)
 
   // So is cover that was already short, at any time that's this roster's to cover.
-  claim staffing.are_the_gaps(roster, result.gaps, horizon)
+  claim staffing.are_the_gaps(roster, on_register, result.gaps, horizon)
+  claim staffing.are_the_shortages(roster, result.shortages)
 
   // A roster that's within its budget is left alone. In any other, no change to one shift would
   // take up an offer, give back time that isn't needed, or make a saving that's reported as not
@@ -69,6 +71,7 @@ pub fn trim(roster: Roster) -> Plan {
   saving = losses.sum(loss => Money(loss.saving))
   proof fairness.adds_up(roster, cuts.kept, losses)
   shortfall = if saving < target { target - saving } else { 0 }
-  (recent, gaps) = (history.histories(roster.staff), staffing.find_gaps(roster))
-  Plan { kept: cuts.kept, losses, recent, cost, saving, shortfall, gaps }
+  recent = history.histories(roster.staff)
+  (gaps, shortages) = (staffing.find_gaps(roster, on_register), staffing.find_shortages(roster))
+  Plan { kept: cuts.kept, losses, recent, cost, saving, shortfall, gaps, shortages }
 }

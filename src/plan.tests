@@ -18,8 +18,17 @@ test "a roster that's within its budget is left alone" {
 }
 
 test "a store with no staff or no shifts has nothing to cut" {
-  expect trim(store([]))
-    == Plan { kept: [], losses: [], recent: [], cost: 0, saving: 0, shortfall: 0, gaps: [] }
+  expect trim(store([])) == Plan {
+    kept: [],
+    losses: [],
+    recent: [],
+    cost: 0,
+    saving: 0,
+    shortfall: 0,
+    gaps: [],
+    shortages: [],
+  }
+
   expect minutes_lost(store([cashier("Cy", []), ben], budget: 70)) == [0, 60]
 }
 

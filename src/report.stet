@@ -4,6 +4,7 @@ import ./history { History }
 import ./pay { Loss }
 import ./plan { Plan }
 import ./roster { Part, Person, Roster, Shift }
+import ./staffing { Gap }
 import ./week { Week, hours_text }
 
 pub fn report(roster: Roster, plan: Plan, week: Week) -> Text {
@@ -13,6 +14,10 @@ pub fn report(roster: Roster, plan: Plan, week: Week) -> Text {
   ]
   if not plan.gaps.is_empty() {
     sections.push("Registers that were already short\n\n{gap_table(plan, week)}")
+  }
+
+  if not plan.shortages.is_empty() {
+    sections.push("Other cover that was already short\n\n{shortage_table(roster, plan, week)}")
   }
 
   sections.push(totals(roster, plan))
@@ -89,12 +94,22 @@ fn percent(part: Int, whole: Int) -> Text {
 }
 
 fn gap_table(plan: Plan, week: Week) -> Text {
+  unicode.format_table(plan.gaps.map(gap => gap_row(gap, week)), [])
+}
+
+fn shortage_table(roster: Roster, plan: Plan, week: Week) -> Text {
   var rows = List<List<Text>>()
-  for gap in plan.gaps {
-    rows.push([week.describe(gap.start, gap.end), "{gap.missing} too few"])
+  for shortage in plan.shortages {
+    for gap in shortage.gaps {
+      rows.push(gap_row(gap, week) + [roster.kind_name(shortage.kind)])
+    }
   }
 
   unicode.format_table(rows, [])
+}
+
+fn gap_row(gap: Gap, week: Week) -> List<Text> {
+  [week.describe(gap.start, gap.end), "{gap.missing} too few"]
 }
 
 fn totals(roster: Roster, plan: Plan) -> Text {

@@ -184,6 +184,16 @@ pub fn Roster.kinds(self) -> List<Kind> {
   kinds
 }
 
+pub fn Roster.other_kinds(self) -> List<Kind> { @kinds().filter(kind => kind != on_register) }
+
+// Returns a text such as "keys in store". The role is spelled as in the kind's first period.
+pub fn Roster.kind_name(self, kind: Kind) -> Text {
+  first = @cover.first_where(cover => cover.kind() == kind)
+    else panic("the roster has this kind of cover")
+  place = if kind.in_store { "in store" } else { "on register" }
+  if first.role is some(role) { "{role.name} {place}" } else { place }
+}
+
 // What's left of each of one person's shifts, in the same order. It's none for one that's removed.
 pub type Kept = List<Shift?>
 
