@@ -1,6 +1,7 @@
 // Trims a store's weekly roster to its labor budget. Build a `Roster`, and pass it to `trim`.
 pub module
 
+import ./src/held
 import ./src/history
 import ./src/pay
 import ./src/plan
@@ -27,6 +28,7 @@ pub type History = history.History
 pub type Gap = staffing.Gap
 pub type Kind = roster.Kind
 pub type Shortage = staffing.Shortage
+pub type HeldShift = held.HeldShift
 
 // Times and amounts.
 pub type Minute = roster.Minute

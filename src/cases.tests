@@ -538,3 +538,97 @@ test "each kind of cover has its own start to the week" with scenarios {
     """
   check_command(input, CommandResult { stdout })
 }
+
+test "a stocker is kept so that the cashier isn't alone after dark" with scenarios {
+  input = """
+    \{"week_starts": "2027-01-11", "budget": 160, "minimum_shift_hours": 4, "step_minutes": 60,
+     "cover": [
+      \{"time": "14:00-22:00", "people": 1, "days": ["mon"]},
+      \{"time": "20:00-22:00", "people": 2, "days": ["mon"], "in_store": true}],
+     "staff": [
+      \{"name": "Ann", "rate": 16, "shifts": ["mon 14:00-22:00"]},
+      \{"name": "Ben", "rate": 16, "shifts": [], "off_register_shifts": ["mon 14:00-22:00"]}]}
+    """
+  stdout = """
+    Revised roster for the week of 2027-01-11
+
+    Name  Shift                                Was
+    Ann   Mon 11 Jan 14:00-22:00
+    Ben   Mon 11 Jan 18:00-22:00 off register  Mon 11 Jan 14:00-22:00 off register
+
+    Hours lost
+
+    Name   Was   Now  Lost  Offered  This week  With recent  Late pay  Saving
+    Ann   8:00  8:00  0:00     0:00       0.0%         0.0%      0.00    0.00
+    Ben   8:00  4:00  4:00     0:00      50.0%        50.0%      0.00   64.00
+
+    Shifts kept for other cover
+
+    Ben  Mon 11 Jan 18:00-22:00  in store
+
+    Cost before      256.00
+    Saving            64.00
+    Cost now         192.00
+    Budget           160.00
+    Saving not made   32.00
+
+    """
+  check_command(input, CommandResult { exit_code: 1, stdout })
+}
+
+test "a shift is listed as kept for other cover only if no other rule keeps it" with scenarios {
+  input = """
+    \{"week_starts": "2027-01-11", "budget": 1000, "minimum_shift_hours": 4, "step_minutes": 60,
+     "notice": \{"given": "2027-01-11T09:00", "owed_hours": 24, "late_pay_percent": 50},
+     "cover": [
+      \{"time": "06:00-14:00", "people": 1, "days": ["mon", "tue", "wed", "thu", "fri"]},
+      \{"time": "09:00-11:00", "people": 1, "days": ["tue"], "role": "alcohol"},
+      \{"time": "06:00-14:00", "people": 1, "days": ["mon", "tue", "wed", "thu", "fri"],
+       "role": "keys", "in_store": true}],
+     "staff": [
+      \{"name": "Ann", "rate": 16, "roles": ["keys", "alcohol"], "shifts": ["mon 06:00-14:00",
+       "tue 06:00-12:00"], "off_register_shifts": ["tue 12:00-15:00"]},
+      \{"name": "Ben", "rate": 16, "shifts": ["mon 06:00-14:00", "tue 06:00-14:00",
+       "wed 06:00-14:00", "fri 06:00-14:00"], "guaranteed_hours": 32},
+      \{"name": "Cy", "rate": 16, "roles": ["keys"], "shifts": ["wed 06:00-14:00"],
+       "guaranteed_hours": 8},
+      \{"name": "Di", "rate": 16, "roles": ["keys"], "shifts": ["thu 06:00-14:00",
+       "fri 06:00-14:00"]}]}
+    """
+  stdout = """
+    Revised roster for the week of 2027-01-11
+
+    Name  Shift                                Was
+    Ann   Mon 11 Jan 06:00-14:00
+          Tue 12 Jan 06:00-12:00
+          Tue 12 Jan 12:00-14:00 off register  Tue 12 Jan 12:00-15:00 off register
+    Ben   Mon 11 Jan 06:00-14:00
+          Tue 12 Jan 06:00-14:00
+          Wed 13 Jan 06:00-14:00
+          Fri 15 Jan 06:00-14:00
+    Cy    Wed 13 Jan 06:00-14:00
+    Di    Thu 14 Jan 06:00-14:00
+          Fri 15 Jan 06:00-14:00
+
+    Hours lost
+
+    Name    Was    Now  Lost  Offered  This week  With recent  Late pay  Saving
+    Ann   17:00  16:00  1:00     0:00       5.9%         5.9%      8.00    8.00
+    Ben   32:00  32:00  0:00     0:00       0.0%         0.0%      0.00    0.00
+    Cy     8:00   8:00  0:00     0:00       0.0%         0.0%      0.00    0.00
+    Di    16:00  16:00  0:00     0:00       0.0%         0.0%      0.00    0.00
+
+    Shifts kept for other cover
+
+    Ann  Tue 12 Jan 06:00-14:00  alcohol on register, keys in store
+    Di   Fri 15 Jan 06:00-14:00  keys in store
+
+    Cost before      1168.00
+    Saving              8.00
+    Cost now         1160.00
+    Budget           1000.00
+    Saving not made   160.00
+
+    """
+  check_command(input, CommandResult { exit_code: 1, stdout })
+}

@@ -1,7 +1,7 @@
 // A roster that's being cut. It refuses any change that would break a rule, so the search that
 // proposes the changes can't do harm, whatever it tries.
 import ./pay
-import ./roster { Kept, Person, Roster, Shift, minutes_in }
+import ./roster { Kept, Kind, Person, Roster, Shift, minutes_in, on_register }
 import ./rules
 import ./tally { Tally, spares_what_it_may }
 
@@ -64,13 +64,17 @@ pub fn Draft.allows(self, change: Change) -> Bool {
   claim result == rules.keeps_rules(@roster.value, @kept_after(change))
   claim if @gives_back(change) { result }
 
-  Change { slot, kept } = change
-  was = @left(slot)
-  minutes = @kept[slot.person].sum(rest => Int(minutes_in(rest)))
   proof cover_is_kept(self, change)
-  may_become(@roster.value, @rostered(slot), kept)
-    and minutes - minutes_in(was) + minutes_in(kept) >= floor(@roster.staff[slot.person])
-    and @tallies.all(tally => tally.can_spare(@roster.staff[slot.person], was, kept))
+  @keeps_rights(change) and @tallies.all(tally => @can_spare(tally, change))
+}
+
+// Says whether a change would break this kind of cover, and no rule but other cover.
+pub fn Draft.is_stopped_by(self, kind: Kind, change: Change) -> Bool {
+  proved require is_in(@roster.value, change.slot)
+  claim never panics
+  claim result == rules.breaks_only_other_cover(@roster.value, @kept_after(change), kind)
+
+  @keeps_rights(change) and @breaks(kind, change) and not @breaks(on_register, change)
 }
 
 // Makes the change if the rules allow it, and says whether they did.
@@ -91,6 +95,31 @@ pub fn Draft.apply(edit self, change: Change) -> Bool {
 }
 
 fn uncut(person: Person) -> Kept { person.shifts.map(shift => some(shift)) }
+
+fn Draft.breaks(self, kind: Kind, change: Change) -> Bool {
+  proved require is_in(@roster.value, change.slot)
+  claim never panics
+  claim result == not rules.keeps_kind(@roster.value, kind, @kept_after(change))
+
+  proof cover_is_kept(self, change)
+  @tallies.any(tally => tally.kind == kind and not @can_spare(tally, change))
+}
+
+fn Draft.can_spare(self, tally: Tally, change: Change) -> Bool {
+  tally.can_spare(@roster.staff[change.slot.person], @left(change.slot), change.kept)
+}
+
+fn Draft.keeps_rights(self, change: Change) -> Bool {
+  proved require is_in(@roster.value, change.slot)
+  spec p = change.slot.person
+  claim never panics
+  claim result == rules.keeps_rights(@roster.value, @roster.staff[p], @kept_after(change)[p])
+
+  Change { slot, kept } = change
+  minutes = @kept[slot.person].sum(rest => Int(minutes_in(rest)))
+  may_become(@roster.value, @rostered(slot), kept)
+    and minutes - minutes_in(@left(slot)) + minutes_in(kept) >= floor(@roster.staff[slot.person])
+}
 
 fn may_become(roster: Roster, shift: Shift, kept: Shift?) -> Bool {
   claim result == rules.is_fair_revision(roster, shift, kept)

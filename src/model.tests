@@ -178,6 +178,47 @@ pub fn covers(person: Person, kept: Shift?, time: Int) -> Bool {
     and not person.off_register.any(period => period.start <= time < period.end)
 }
 
+pub fn is_other(cover: Cover) -> Bool { cover.in_store or cover.role is not none }
+
+pub fn kind_name(cover: Cover) -> Text {
+  "{cover.role.map(role => "{role.name} ") else ""}{if cover.in_store { "in store" } else { "on register" }}"
+}
+
+// Returns the periods of each kind of other cover, in the order that the kinds first appear.
+pub fn other_cover(roster: Roster) -> List<List<Cover>> {
+  roster.cover.filter(is_other).group_by(cover => kind_name(cover).lower_ascii()).values()
+}
+
+// Lists the shifts that some further cut would take from other cover, while breaking no other rule.
+// Each has its person, what's left of it, and the kinds that such cuts would break.
+pub fn held_shifts(roster: Roster, kept: [Kept]) -> List<(Size, Shift, List<Text>)> {
+  registers = Roster { ..roster, cover: roster.cover.filter(cover => not is_other(cover)) }
+  var held = List<(Size, Shift, List<Text>)>()
+  for p, person in roster.staff {
+    for i, shift in person.shifts {
+      left = kept[p][i] else continue
+      if is_paid_anyway(roster, shift) { continue }
+
+      var plans = List<List<Kept>>()
+      for revision in revisions(roster, shift).filter(rest => contains(left, rest)) {
+        var other = copy kept
+        other[p][i] = revision
+        if keeps_hours(roster, other) and keeps_cover(registers, other) { plans.push(other) }
+      }
+
+      broken = other_cover(roster).filter(cover => {
+        plans.any(other => not keeps_cover(Roster { ..roster, cover }, other))
+      })
+
+      if not broken.is_empty() {
+        held.push((p, left, broken.map(cover => kind_name(cover[0]))))
+      }
+    }
+  }
+
+  held
+}
+
 // Lists every revised roster that keeps the rules.
 pub fn all_plans(roster: Roster) -> List<List<Kept>> {
   var plans: List<List<Kept>> = [uncut(roster)]

@@ -1,5 +1,6 @@
 // The library's entry point: `trim` takes a roster, and returns a plan.
 import ./fairness
+import ./held { HeldShift, are_the_held, find_held }
 import ./history { History }
 import ./pay { Loss }
 import ./roster { Kept, Money, Roster, horizon, on_register }
@@ -14,9 +15,10 @@ pub data Plan {
   recent: List<History>,  // The weeks before this one, as they counted in evening out.
   cost: Money,            // Before the cuts.
   saving: Money,
-  shortfall: Money,  // How far the revised roster is still over the budget.
-  gaps: List<Gap>,  // Where the registers were already short. No cut makes one, or adds to one.
+  shortfall: Money,           // How far the revised roster is still over the budget.
+  gaps: List<Gap>,            // Where the registers were already short. No cut adds to that.
   shortages: List<Shortage>,  // The same for other cover, in the order of its kinds.
+  held: List<HeldShift>,      // The shifts kept for other cover, if there's a shortfall.
 }
 
 // Cuts a roster to its budget, or as near to it as the search can get. The same roster always
@@ -50,6 +52,13 @@ pub fn trim(roster: Roster) -> Plan {
   claim staffing.are_the_gaps(roster, on_register, result.gaps, horizon)
   claim staffing.are_the_shortages(roster, result.shortages)
 
+  // If some saving isn't made, so are the shifts that only other cover keeps from a further cut.
+  claim if result.shortfall > 0 {
+    are_the_held(roster, result.kept, result.held)
+  } else {
+    result.held == []
+  }
+
   // A roster that's within its budget is left alone. In any other, no change to one shift would
   // take up an offer, give back time that isn't needed, or make a saving that's reported as not
   // made.
@@ -73,5 +82,6 @@ pub fn trim(roster: Roster) -> Plan {
   shortfall = if saving < target { target - saving } else { 0 }
   recent = history.histories(roster.staff)
   (gaps, shortages) = (staffing.find_gaps(roster, on_register), staffing.find_shortages(roster))
-  Plan { kept: cuts.kept, losses, recent, cost, saving, shortfall, gaps, shortages }
+  held: List<HeldShift> = if shortfall > 0 { find_held(cuts) } else { [] }
+  Plan { kept: cuts.kept, losses, recent, cost, saving, shortfall, gaps, shortages, held }
 }

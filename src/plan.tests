@@ -27,6 +27,7 @@ test "a store with no staff or no shifts has nothing to cut" {
     shortfall: 0,
     gaps: [],
     shortages: [],
+    held: [],
   }
 
   expect minutes_lost(store([cashier("Cy", []), ben], budget: 70)) == [0, 60]

@@ -20,6 +20,10 @@ pub fn report(roster: Roster, plan: Plan, week: Week) -> Text {
     sections.push("Other cover that was already short\n\n{shortage_table(roster, plan, week)}")
   }
 
+  if not plan.held.is_empty() {
+    sections.push("Shifts kept for other cover\n\n{held_table(roster, plan, week)}")
+  }
+
   sections.push(totals(roster, plan))
   sections.join("\n")
 }
@@ -110,6 +114,17 @@ fn shortage_table(roster: Roster, plan: Plan, week: Week) -> Text {
 
 fn gap_row(gap: Gap, week: Week) -> List<Text> {
   [week.describe(gap.start, gap.end), "{gap.missing} too few"]
+}
+
+fn held_table(roster: Roster, plan: Plan, week: Week) -> Text {
+  var rows = List<List<Text>>()
+  for held in plan.held {
+    kinds = held.kinds.map(kind => roster.kind_name(kind)).join(", ")
+    period = week.describe(held.left.start, held.left.end)
+    rows.push([roster.staff[held.person].name, period, kinds])
+  }
+
+  unicode.format_table(rows, [])
 }
 
 fn totals(roster: Roster, plan: Plan) -> Text {

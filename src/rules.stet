@@ -1,6 +1,6 @@
 // The rules that no cut may break, as the claims use them. None of this runs, and it shares no
 // helper with the code that it judges.
-import ./roster { Cover, Kept, Kind, Person, Roster, Shift }
+import ./roster { Cover, Kept, Kind, Person, Roster, Shift, on_register }
 
 // `kept` has what's left of each person's shifts, in the order of the staff.
 pub spec fn keeps_rules(roster: Roster, kept: [Kept]) -> Bool {
@@ -27,6 +27,14 @@ pub spec fn keeps_kind(roster: Roster, kind: Kind, kept: [Kept]) -> Bool {
   every cover in roster.cover {
     if kind_of(cover) == kind { keeps_cover(roster, cover, kept) }
   }
+}
+
+// The plan breaks this kind of cover. It may break other kinds of other cover, but no other rule.
+pub spec fn breaks_only_other_cover(roster: Roster, kept: [Kept], kind: Kind) -> Bool {
+  kept.size == roster.staff.size
+    and every p, person in roster.staff { keeps_rights(roster, person, kept[p]) }
+    and keeps_kind(roster, on_register, kept)
+    and not keeps_kind(roster, kind, kept)
 }
 
 pub spec fn kind_of(cover: Cover) -> Kind {
