@@ -1,7 +1,8 @@
 // Makes up a manager's file, along with what it means. It has its own calendar and clock changes,
 // and calls none of the code that reads a file or converts times.
 import random
-import ./roster { Cover, Money, Notice, PastWeek, Person, Roster, Shift, horizon }
+import ./roster { Cover, Money, Notice, PastWeek, Person, Role, Roster, Shift, horizon }
+import ./samples { random_role }
 
 pub const day = 24 * 60
 
@@ -32,13 +33,23 @@ pub data File { text: Text, calendar: Calendar, roster: Roster }
 
 // Most shifts are around two nights in a row, so that they overlap. One is often the night that the
 // clocks change, or the last of the week.
-pub fn random_file(seed: Int) -> File {
+pub fn random_file(seed: Int, has_roles: Bool = false) -> File {
   var rng = random.new(seed)
   calendar = Calendar { month: Month.all[rng.below(3)], offset: rng.below(7) }
   busy = [max(5 - calendar.offset, 0), 6, rng.below(7)][rng.below(3)]
 
-  staff = List.filled_by(rng.between(2, 5), p => random_person(edit rng, "P{p}", calendar, busy))
-  cover = List.filled_by(rng.between(1, 3), _ => random_cover(edit rng, calendar))
+  var staff =
+    List.filled_by(rng.between(2, 5), p => random_person(edit rng, "P{p}", calendar, busy))
+  var cover = List.filled_by(rng.between(1, 3), _ => random_cover(edit rng, calendar))
+  if has_roles {
+    staff = staff.map(((text, person)) => add_roles(edit rng, text, person))
+    held = staff.flat_map(((_, person)) => person.roles)
+    for _ in 0..rng.between(1, 5) {
+      entry = random_other_cover(edit rng, calendar, held)
+      cover.insert(rng.between(0, cover.size), entry)
+    }
+  }
+
   notice = if rng.chance(0.6) { random_notice(edit rng, calendar, busy) } else { none }
   cents = staff.sum(((_, person)) => person.rostered() * person.rate.units / 60)
   roster = Roster {
@@ -111,6 +122,12 @@ fn random_person(edit rng: random.Rng, name: Str, calendar: Calendar, busy: Int)
   (text, person)
 }
 
+fn add_roles(edit rng: random.Rng, text: Str, person: Person) -> (Text, Person) {
+  roles = List.filled_by(rng.below(4), _ => random_role(edit rng))
+  names = roles.map(role => "\"{role.name}\"").join(", ")
+  ("\{\"roles\": [{names}], {text[1..]}", Person { ..person, roles })
+}
+
 // Divides a shift by the clock. Each part has to start within the week, and take some real time.
 fn random_parts(
   edit rng: random.Rng,
@@ -149,6 +166,21 @@ fn random_cover(edit rng: random.Rng, calendar: Calendar) -> (Text, List<Cover>)
   listed = if is_daily { "" } else { "\"days\": [{names}], " }
   time = "{clock_text(start)}-{if end == day { "24:00" } else { clock_text(end) }}"
   ("\{{listed}\"time\": \"{time}\", \"people\": {people}}", periods)
+}
+
+fn random_other_cover(
+  edit rng: random.Rng,
+  calendar: Calendar,
+  held: [Role],
+) -> (Text, List<Cover>) {
+  (text, periods) = random_cover(edit rng, calendar)
+  role: Role? = if rng.chance(0.8) { rng.choice(held) } else { none }
+  in_store = role is none or rng.chance(0.5)
+  listed = role.map(needed => "\"role\": \"{needed.name}\", ") else ""
+  (
+    "\{{listed}\"in_store\": {in_store}, {text[1..]}",
+    periods.map(period => Cover { ..period, role, in_store }),
+  )
 }
 
 fn random_notice(edit rng: random.Rng, calendar: Calendar, busy: Int) -> (Text, Notice) {

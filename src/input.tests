@@ -1,4 +1,5 @@
 import ./files
+import ./model
 
 const sample = """
   \{
@@ -81,18 +82,25 @@ test "a time zone makes a night longer when the clocks go back" {
   expect parse(source.replace("Sun 22", "Sat 22")).roster.staff[0].shifts[2].minutes() == 540
 }
 
-test "any file means what a plain calendar says that it does" (seed: Int) { check_is_read(seed) }
-
-test "so do the same 500 files in every run" {
-  for seed in 0..500 { check_is_read(seed) }
+test "any file means what a plain calendar says that it does" (seed: Int) {
+  check_is_read(seed, each(false, true))
 }
 
-fn check_is_read(seed: Int) {
-  file = files.random_file(seed)
+test "so do the same 500 files in every run" {
+  has_roles = each(false, true)
+  for seed in 0..500 { check_is_read(seed, has_roles) }
+}
+
+fn check_is_read(seed: Int, has_roles: Bool) {
+  file = files.random_file(seed, has_roles)
   found = parse(file.text).roster
 
   // Cover that begins after the eighth day can't reach any shift.
-  cover = file.roster.cover.filter(period => period.start < file.calendar.elapsed(8 * files.day))
+  periods = file.roster.cover.filter(period => period.start < file.calendar.elapsed(8 * files.day))
+
+  // A kind's periods are together, and spelled as the first is.
+  kinds = periods.group_by(period => model.kind_name(period).lower_ascii()).values()
+  cover = kinds.flat_map(kind => kind.map(period => Cover { ..period, role: kind[0].role }))
   expect found == Roster { ..file.roster, cover }
 }
 

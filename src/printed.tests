@@ -3,16 +3,24 @@ import server/scenarios { run_command }
 import ./files { Calendar, File, day }
 import ./main
 import ./model { length }
-import ./roster { Kept, Money, Person, Roster, Shift }
+import ./roster { Cover, Kept, Money, Person, Roster, Shift }
 
 test "the printed roster keeps the rules, and its figures add up" (seed: Int) with scenarios {
-  scenarios.run(main.main, autostart: false, () => check_printed(files.random_file(seed)))
+  file = files.random_file(seed, each(false, true))
+  scenarios.run(main.main, autostart: false, () => check_printed(file))
 }
 
 test "so it does for the same files in every run" with scenarios {
   set_time_limit(120s)
   scenarios.run(main.main, autostart: false, () => {
     for seed in 0..150 { check_printed(files.random_file(seed)) }
+  })
+}
+
+test "so it does for the same files with roles" with scenarios {
+  set_time_limit(120s)
+  scenarios.run(main.main, autostart: false, () => {
+    for seed in 0..100 { check_printed(files.random_file(seed, has_roles: true)) }
   })
 }
 
@@ -27,7 +35,7 @@ fn check_printed(file: File) {
   expect not model.passes_over_an_offer(roster, kept) and not model.cuts_for_nothing(roster, kept)
 
   expect parts[3][1..] == List.filled_by(kept.size, p => loss_row(roster, roster.staff[p], kept[p]))
-  check_gaps(file, if parts.size == 7 { parts[5] } else { [] })
+  check_cover_sections(file, kept, parts[4..parts.size - 1])
 
   unlimited = Roster { ..roster, budget: 0 }
   before = Money.units(model.cents_short(unlimited, model.uncut(roster)))
@@ -143,29 +151,63 @@ fn percent(part: Int, whole: Int) -> Text {
   Tenths.from_ratio(part * 100, whole, :half_up).map(share => "{share}%") else "-"
 }
 
-// The rows show every minute that was short, and no others. That's from when the store is first
-// closed or the first shift starts, until the week and its last shift have both ended. The files'
-// times are all multiples of 5 minutes.
-fn check_gaps(file: File, rows: [List<Text>]) {
-  shifts = file.roster.staff.flat_map(person => person.shifts)
-  uncut = model.uncut(file.roster)
-  var expected = List<(Int, Text)>(), printed = List<(Int, Text)>()
-  var has_begun = false
-  for time in 0..max(
-    file.calendar.elapsed(7 * day),
-    shifts.map(shift => Int(shift.end)).max() else 0,
-  ) by 5 {
-    periods = file.roster.cover.filter(cover => cover.start <= time < cover.end)
-    present = model.counted(file.roster, file.roster.cover[0], uncut, time)
-    missing = (periods.map(cover => cover.people).max() else 0) - present
-    if periods.is_empty() or shifts.any(shift => shift.start == time) { has_begun = true }
-    if has_begun and missing > 0 { expected.push((time, "{missing} too few")) }
-  }
+// `parts` has a title and then a table for each section that's printed.
+fn check_cover_sections(file: File, kept: [Kept], parts: [List<List<Text>>]) {
+  titles: List<Text> = [
+    "Registers that were already short",
+    "Other cover that was already short",
+    "Shifts kept for other cover",
+  ]
+  sections = Map.of(parts.chunks(2).list(), section => (section[0][0][0], section[1]))
+  expect sections.keys() == titles.filter(title => sections.has(title))
+  expect sections.size * 2 == parts.size and sections.all((_, rows) => not rows.is_empty())
+  tables = titles.map(title => sections.get(title) else List<List<Text>>())
 
+  roster = file.roster
+  registers = roster.cover.filter(cover => not model.is_other(cover))
+  expect read_gaps(file, tables[0]) == short_times(file, registers, [])
+  expect read_gaps(file, tables[1])
+    == model.other_cover(roster)
+      .flat_map(kind => short_times(file, kind, [model.kind_name(kind[0])]))
+
+  if model.cents_short(roster, kept) == 0 {
+    expect tables[2].is_empty()
+  } else {
+    expect tables[2].map(row => (row[0], read_period(file.calendar, row[1]), row[2]))
+      == model.held_shifts(roster, kept).map(((p, left, kinds)) => {
+        (roster.staff[p].name, (Int(left.start), Int(left.end)), kinds.join(", "))
+      })
+  }
+}
+
+// Returns the rest of a row for each time in its period. The files' times are all multiples of 5
+// minutes.
+fn read_gaps(file: File, rows: [List<Text>]) -> List<(Int, List<Text>)> {
+  var printed = List<(Int, List<Text>)>()
   for row in rows {
     (start, end) = read_period(file.calendar, row[0])
-    for time in start..end by 5 { printed.push((time, row[1])) }
+    for time in start..end by 5 { printed.push((time, copy row[1..])) }
   }
 
-  expect printed == expected
+  printed
+}
+
+// Returns the same for every time that one kind of cover was short. That's from when it's first not
+// needed or the first shift starts, until the week and its last shift have both ended.
+fn short_times(file: File, kind: [Cover], label: [Text]) -> List<(Int, List<Text>)> {
+  shifts = file.roster.staff.flat_map(person => person.shifts)
+  uncut = model.uncut(file.roster)
+  end = max(file.calendar.elapsed(7 * day), shifts.map(shift => Int(shift.end)).max() else 0)
+  var short = List<(Int, List<Text>)>(), has_begun = false
+  for time in 0..end by 5 {
+    periods = kind.filter(cover => cover.start <= time < cover.end)
+    missing = periods
+        .map(cover => cover.people - model.counted(file.roster, cover, uncut, time))
+        .max()
+      else 0
+    if periods.is_empty() or shifts.any(shift => shift.start == time) { has_begun = true }
+    if has_begun and missing > 0 { short.push((time, ["{missing} too few"] + label)) }
+  }
+
+  short
 }
