@@ -1,7 +1,7 @@
 #!/bin/sh
 # Judges many more weeks than the gate has time for, which takes about 8 minutes. README.md quotes
 # these figures, so change both if the search changes. The tests are added to a copy of the project,
-# since the gate would run a .tests file wherever it was.
+# since the gate would run a .tests file wherever it was. To run some, pass --only WORD.
 set -eu
 
 cd "$(dirname "$0")/.."
@@ -11,7 +11,7 @@ cp -R package.stet src examples "$copy"
 cd "$copy"
 
 cat > src/survey.tests <<'STET'
-import ./ordinary { even_week, open_week, protected_week, volunteers_week }
+import ./ordinary { even_week, hourly_week, open_week, protected_week, volunteers_week }
 
 // Returns in how many weeks the plan falls short of the best, and by how much at worst.
 fn misses(weeks: Int, miss: fn(Int) -> Int) -> (Int, Int) {
@@ -54,6 +54,41 @@ test "offers that weren't taken, in minutes, when others lose time too" {
   set_time_limit(10m)
   expect misses(100, seed => volunteers_week(seed).minutes_passed_over()) == (0, 0)
 }
+
+test "with roles, the largest saving when only cover is in the way" {
+  set_time_limit(10m)
+  expect misses(200, seed => open_week(seed, 12, true).saving_missed().units) == (1, 10)
+}
+
+test "with roles, the largest saving with guarantees and thresholds" {
+  set_time_limit(10m)
+  expect misses(200, seed => protected_week(seed, 12, true).saving_missed().units) == (0, 0)
+}
+
+test "with roles, the same in a store of 30 that's shaved by the hour" {
+  set_time_limit(10m)
+  expect misses(50, seed => hourly_week(seed).saving_missed().units) == (0, 0)
+}
+
+test "with roles, evenness at about 30%" {
+  set_time_limit(10m)
+  expect misses(100, seed => even_week(seed, 0.3, true).minutes_unfair()) == (0, 0)
+}
+
+test "with roles, evenness at about 60%" {
+  set_time_limit(10m)
+  expect misses(100, seed => even_week(seed, 0.6, true).minutes_unfair()) == (0, 0)
+}
+
+test "with roles, evenness at about 90%" {
+  set_time_limit(10m)
+  expect misses(100, seed => even_week(seed, 0.9, true).minutes_unfair()) == (3, 60)
+}
+
+test "with roles, offers that weren't taken" {
+  set_time_limit(10m)
+  expect misses(100, seed => volunteers_week(seed, true).minutes_passed_over()) == (1, 75)
+}
 STET
 
 cat >> src/plan.tests <<'STET'
@@ -68,6 +103,11 @@ test "10,000 small stores get the best of all plans, but for one" {
     check_with_offers(roster, model.all_plans(roster))
   }
 }
+
+test "with roles, 5,000 small stores get the best of all plans" {
+  set_time_limit(40m)
+  for seed in 0..5000 { check_is_best(small_store_with_roles(seed)) }
+}
 STET
 
-stet test --optimized src/survey.tests src/plan.tests
+stet test --optimized src/survey.tests src/plan.tests "$@"

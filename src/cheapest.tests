@@ -1,18 +1,21 @@
 // Finds the cheapest plan for a whole week, where there are far too many plans to list. It's exact,
 // and calls none of the library's code. It takes the shifts in the order that they start, and keeps
 // just the cheapest way to reach each pattern of cover in the hours ahead.
-import ./model { covers, length }
-import ./roster { Kept, Roster, Shift }
+import ./model { counts_toward, length }
+import ./roster { Cover, Kept, Roster, Shift }
 import ./samples
 
 // How many people there are in each of the next 64 steps. Bit t of item k is set if there are more
 // than k people in step t.
 type Heads = [u64; 3]
 
+// The heads for each of up to five kinds of cover.
+type Pattern = [Heads; 5]
+
 data Job { person: Int, index: Int, shift: Shift }
 
 // The cheapest way to a pattern: what's left of the latest shift, and the pattern before it.
-data Way { cost: Int, kept: Shift?, from: Heads }
+data Way { cost: Int, kept: Shift?, from: Pattern }
 
 // Each person costs their item of `rates`, and not their own rate. It ignores guarantees,
 // thresholds, offers and late pay. All times have to be multiples of the step.
@@ -24,7 +27,7 @@ pub fn cheapest_plan(roster: Roster, rates: [Int]) -> List<Kept> {
 
   jobs.sort_by(job => job.shift.start)
   start = Way { cost: 0, kept: none, from: nobody }
-  var layers: List<Map<Heads, Way>> = [Map.of_pairs([(nobody, start)])]
+  var layers: List<Map<Pattern, Way>> = [Map.of_pairs([(nobody, start)])]
   for at, job in jobs {
     layers.push(extend(layers[at], roster, jobs, at, rates[job.person]))
   }
@@ -39,41 +42,47 @@ pub fn cheapest_plan(roster: Roster, rates: [Int]) -> List<Kept> {
   plan
 }
 
-const nobody: Heads = [0, 0, 0]
+const nobody: Pattern = [[0; 3]; 5]
 
 // Tries every revision of one shift after each of the ways so far.
 fn extend(
-  ways: Map<Heads, Way>,
+  ways: Map<Pattern, Way>,
   roster: Roster,
   jobs: [Job],
   at: Int,
   rate: Int,
-) -> Map<Heads, Way> {
+) -> Map<Pattern, Way> {
   require length(jobs[at].shift) <= 64 * roster.step
 
   (person, shift) = (roster.staff[jobs[at].person], jobs[at].shift)
-  wanted = heads_from(shift.start, roster.step, time => needed(roster, jobs, time))
-  urgent = heads_from(shift.start, roster.step, time => {
-    needed(roster, jobs, time) - present(roster, jobs[at + 1..], time)
-  })
+  kinds = roster.cover.group_by(cover => model.kind_name(cover).lower_ascii()).values()
+  wanted = kinds.map(
+    kind => heads_from(shift.start, roster.step, time => needed(roster, kind, jobs, time))
+  )
+  urgent = kinds.map(kind => heads_from(shift.start, roster.step, time => {
+    needed(roster, kind, jobs, time) - present(roster, kind, jobs[at + 1..], time)
+  }))
 
   steps_to_next = jobs.get(at + 1).map(next => (next.shift.start - shift.start) / roster.step)
-  var best = Map<Heads, Way>()
+  var best = Map<Pattern, Way>()
   for kept in model.revisions(roster, shift) {
-    worked = heads_from(shift.start, roster.step, time => if covers(person, kept, time) {
-      1
-    } else {
-      0
-    })[0]
+    worked = kinds.map(
+      kind => heads_from(shift.start, roster.step, time => {
+        if counts_toward(kind[0], person, kept, time) { 1 } else { 0 }
+      })[0]
+    )
 
     for from, way in ways {
-      now: Heads = [from[0] | worked, from[1] | (from[0] & worked), from[2] | (from[1] & worked)]
-      if any k in 0..3 { (urgent[k] & ~now[k]) != 0 } { continue }
-
-      var ahead = nobody
-      if steps_to_next is some(steps) and steps < 64 {
-        for k in 0..3 { ahead[k] = (now[k] & wanted[k]) >> steps }
+      var ahead = nobody, is_short = false
+      for c in 0..kinds.size {
+        now = with_one_more(from[c], worked[c])
+        if any k in 0..3 { (urgent[c][k] & ~now[k]) != 0 } { is_short = true }
+        if steps_to_next is some(steps) and steps < 64 {
+          for k in 0..3 { ahead[c][k] = (now[k] & wanted[c][k]) >> steps }
+        }
       }
+
+      if is_short { continue }
 
       cost = way.cost + length(kept) * rate
       if best.get(ahead) is some(other) and other.cost <= cost { continue }
@@ -84,8 +93,12 @@ fn extend(
   best
 }
 
+fn with_one_more(heads: Heads, worked: u64) -> Heads {
+  [heads[0] | worked, heads[1] | (heads[0] & worked), heads[2] | (heads[1] & worked)]
+}
+
 fn heads_from(start: Int, step: Int, people_at: fn(Int) -> Int) -> Heads {
-  var heads = nobody
+  var heads: Heads = [0, 0, 0]
   for t in 0..64 {
     for k in 0..people_at(start + t * step) { heads[k] |= u64(1) << t }
   }
@@ -93,20 +106,21 @@ fn heads_from(start: Int, step: Int, people_at: fn(Int) -> Int) -> Heads {
   heads
 }
 
-// Registers that were already short need only those who were rostered.
-fn needed(roster: Roster, jobs: [Job], time: Int) -> Int {
-  periods = roster.cover.filter(cover => cover.start <= time < cover.end)
-  min(periods.map(cover => cover.people).max() else 0, present(roster, jobs, time))
+// A kind that was already short needs only those who were rostered.
+fn needed(roster: Roster, kind: [Cover], jobs: [Job], time: Int) -> Int {
+  periods = kind.filter(cover => cover.start <= time < cover.end)
+  min(periods.map(cover => cover.people).max() else 0, present(roster, kind, jobs, time))
 }
 
-fn present(roster: Roster, jobs: [Job], time: Int) -> Int {
-  jobs.count(job => covers(roster.staff[job.person], job.shift, time))
+fn present(roster: Roster, kind: [Cover], jobs: [Job], time: Int) -> Int {
+  jobs.count(job => counts_toward(kind[0], roster.staff[job.person], job.shift, time))
 }
 
 test "it costs the same as the cheapest of all plans, in a store that's small enough to list them" (
   seed: Int,
 ) {
   var roster = Roster { ..samples.random_store(seed, 4, 1, 60), step: 60, budget: 0 }
+  if each(false, true) { roster = samples.with_roles(roster, seed, 60) }
   roster.notice.late_pay = 0
   for edit person in roster.staff { (person.guaranteed, person.benefit_thresholds) = (0, []) }
 

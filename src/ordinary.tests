@@ -4,22 +4,42 @@ import random
 import ./cheapest { cheapest_plan }
 import ./model
 import ./plan { trim }
-import ./roster { Kept, Money, PastWeek, Roster }
-import ./samples { ordinary_week }
+import ./roster { Kept, Money, PastWeek, Person, Roster, Shift }
+import ./samples { ordinary_week, week_with_roles }
 
 pub data Puzzle { roster: Roster, best: List<Kept> }
 
 // Nothing but cover and the minimum length stands in the way of a saving.
-pub fn open_week(seed: Int, people: Int = 12) -> Puzzle {
-  roster = week_in_whole_cents(seed, people)
+pub fn open_week(seed: Int, people: Int = 12, has_roles: Bool = false) -> Puzzle {
+  roster = week_in_whole_cents(seed, people, has_roles)
   Puzzle { roster, best: cheapest_plan(roster, roster.staff.map(person => person.rate.units)) }
 }
+
+pub fn protected_week(seed: Int, people: Int = 12, has_roles: Bool = false) -> Puzzle {
+  with_protections(week_in_whole_cents(seed, people, has_roles), seed)
+}
+
+// The same for 30 people with roles, but all in whole hours. With smaller steps, finding the
+// cheapest plan can take more than 10 GB.
+pub fn hourly_week(seed: Int) -> Puzzle {
+  week = week_in_whole_cents(seed, 30, true)
+  staff = week.staff.map(person => Person {
+    ..person,
+    shifts: person.shifts.map(on_the_hour),
+    off_register: person.off_register.map(on_the_hour),
+  })
+
+  with_protections(Roster { ..week, staff, step: 60 }, seed)
+}
+
+fn on_the_hour(period: Shift) -> Shift { samples.shift(period.start / 60, period.end / 60) }
 
 // Some people are priced at a discount, and then guaranteed just what the cheapest plan at those
 // prices leaves them. A plan that keeps their guarantees earns at least as much discount, so if it
 // were cheaper at the real rates, it would have been cheaper at those prices too.
-pub fn protected_week(seed: Int, people: Int = 12) -> Puzzle {
-  var roster = week_in_whole_cents(seed, people), rng = random.new(seed)
+fn with_protections(take week: Roster, seed: Int) -> Puzzle {
+  var roster = week, rng = random.new(seed)
+  people = roster.staff.size
   discounts = roster.staff.map(_ => if rng.chance(0.4) { rng.between(100, 700) } else { 0 })
   best =
     cheapest_plan(roster, List.filled_by(people, p => roster.staff[p].rate.units - discounts[p]))
@@ -35,8 +55,10 @@ pub fn protected_week(seed: Int, people: Int = 12) -> Puzzle {
 // Picks a plan that makes about `depth` of the cuts that could be made. Its cost is the budget, and
 // recent weeks are set so that it leaves everyone with the same share lost. Any plan that's as even
 // takes no more from anyone, and so has to take just as much.
-pub fn even_week(seed: Int, depth: F64) -> Puzzle {
-  var roster = week_in_whole_cents(seed, 12), rng = random.new(seed), best = model.uncut(roster)
+pub fn even_week(seed: Int, depth: F64, has_roles: Bool = false) -> Puzzle {
+  var roster = week_in_whole_cents(seed, 12, has_roles)
+  var rng = random.new(seed)
+  var best = model.uncut(roster)
   deepest = cheapest_plan(roster, roster.staff.map(_ => rng.between(1, 100)))
   for p, own in deepest {
     for i, rest in own {
@@ -57,9 +79,9 @@ pub fn even_week(seed: Int, depth: F64) -> Puzzle {
 
 // A third of the staff offer just what one plan takes from them, so all their offers can be taken
 // at once. The budget needs the others to lose time too, which mustn't use up the cover for that.
-pub fn volunteers_week(seed: Int) -> Puzzle {
-  Puzzle { roster: even, best } = even_week(seed, 0.7)
-  var roster = Roster { ..week_in_whole_cents(seed, 12), budget: even.budget }
+pub fn volunteers_week(seed: Int, has_roles: Bool = false) -> Puzzle {
+  Puzzle { roster: even, best } = even_week(seed, 0.7, has_roles)
+  var roster = Roster { ..week_in_whole_cents(seed, 12, has_roles), budget: even.budget }
   for p in 0..4 {
     roster.staff[p].offered = model.minutes_lost(roster.staff[p], best[p])
   }
@@ -68,8 +90,8 @@ pub fn volunteers_week(seed: Int) -> Puzzle {
 }
 
 // A step of 15 minutes costs whole cents, so that rounding can't favor one plan over another.
-fn week_in_whole_cents(seed: Int, people: Int) -> Roster {
-  var roster = ordinary_week(seed, people)
+fn week_in_whole_cents(seed: Int, people: Int, has_roles: Bool) -> Roster {
+  var roster = if has_roles { week_with_roles(seed, people) } else { ordinary_week(seed, people) }
   for edit person in roster.staff { person.rate = Money.units(person.rate.units.round_up(4)) }
   roster
 }
@@ -121,4 +143,22 @@ test "a budget that's in reach is shared out as evenly as it can be" {
 test "every offer is taken in full before the others lose time" {
   set_time_limit(120s)
   expect volunteers_week(each(0..4)).minutes_passed_over() == 0
+}
+
+test "a week with roles gets the largest saving too" {
+  set_time_limit(120s)
+  seed = each(0..2)
+  expect open_week(seed, has_roles: true).saving_missed() == 0
+  expect protected_week(seed, has_roles: true).saving_missed() == 0
+  expect hourly_week(seed).saving_missed() == 0
+}
+
+test "its holders of roles take their even share" {
+  set_time_limit(120s)
+  expect even_week(each(0..2), each(0.3, 0.6), has_roles: true).minutes_unfair() == 0
+}
+
+test "its offers are taken in full" {
+  set_time_limit(120s)
+  expect volunteers_week(each(0..2), has_roles: true).minutes_passed_over() == 0
 }

@@ -160,6 +160,29 @@ pub fn ordinary_week(seed: Int, people: Int = 12) -> Roster {
   Roster { staff, cover: needs, budget: 0, minimum_shift: hours(4) }
 }
 
+// An ordinary week with three roles, each held by about half the staff. Nobody may be alone in the
+// evening, and about a quarter of the shifts end with two hours of stocking.
+pub fn week_with_roles(seed: Int, people: Int) -> Roster {
+  var roster = ordinary_week(seed, people), rng = random.new(~seed)
+  for edit person in roster.staff {
+    person = holding(person, ["keys", "alcohol", "first aid"].filter(_ => rng.chance(0.5)))
+    person.off_register = person.shifts
+      .filter(_ => rng.chance(0.25))
+      .map(whole => Shift { ..whole, start: whole.end - hours(2) })
+  }
+
+  for day in 0..7 {
+    roster.cover.extend([
+      in_store(role_cover(day * 24 + 6, day * 24 + 23, "keys")),
+      role_cover(day * 24 + 10, day * 24 + 22, "alcohol"),
+      in_store(role_cover(day * 24 + 8, day * 24 + 18, "first aid")),
+      in_store(cover(day * 24 + 19, day * 24 + 22, 2)),
+    ])
+  }
+
+  roster
+}
+
 // Gives a shift to someone who has had a night's rest, if there's anyone.
 fn hand_out(edit staff: List<Person>, next: Shift, edit rng: random.Rng) {
   rested = List.filled_by(staff.size, p => p).filter(p => {
