@@ -170,3 +170,20 @@ pub proof fn allows_less(draft: Draft, slot: Slot, smaller: Shift?, larger: Shif
   require rules.contains(smaller, larger)
   claim draft.allows(Change { slot, kept: smaller })
 }
+
+// If a kind of cover stops a shave at both ends, it stops the shave at one of them.
+pub proof fn stops_one_end(draft: Draft, kind: Kind, slot: Slot, left: Shift, rest: Shift) {
+  require is_in(draft.roster.value, slot) and draft.left(slot) == left
+  require rules.contains(left, rest) and draft.is_stopped_by(kind, Change { slot, kept: rest })
+
+  spec front = Change { slot, kept: Shift { ..left, start: rest.start } }
+  spec back = Change { slot, kept: Shift { ..left, end: rest.end } }
+  claim (left.start < rest.start and draft.is_stopped_by(kind, front))
+    or (rest.end < left.end and draft.is_stopped_by(kind, back))
+
+  prove draft.keeps_rights(front) and draft.keeps_rights(back)
+  prove every tally in draft.tallies {
+    draft.can_spare(tally, Change { slot, kept: rest })
+      == (draft.can_spare(tally, front) and draft.can_spare(tally, back))
+  }
+}

@@ -31,6 +31,8 @@ pub spec fn keeps_kind(roster: Roster, kind: Kind, kept: [Kept]) -> Bool {
 
 // The plan breaks this kind of cover. It may break other kinds of other cover, but no other rule.
 pub spec fn breaks_only_other_cover(roster: Roster, kept: [Kept], kind: Kind) -> Bool {
+  opaque
+
   kept.size == roster.staff.size
     and every p, person in roster.staff { keeps_rights(roster, person, kept[p]) }
     and keeps_kind(roster, on_register, kept)
