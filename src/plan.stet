@@ -29,6 +29,7 @@ pub fn trim(roster: Roster) -> Plan {
   // No cut breaks cover, a guarantee, a benefit threshold or the minimum length. No shift is
   // lengthened, moved or split, and none that has begun is changed.
   claim rules.keeps_rules(roster, result.kept)
+  claim not rules.sends_last_holder_home(roster, result.kept)
 
   // The saving is the removed minutes at each person's rate, less late change pay.
   claim result.losses.size == roster.staff.size
@@ -74,6 +75,7 @@ pub fn trim(roster: Roster) -> Plan {
   cost = pay.cost(roster)
   target = cost - roster.budget
   cuts = search.find_cuts(roster, target)
+  proof rules.keeps_a_holder(roster, cuts.kept)
 
   losses =
     List.filled_by(roster.staff.size, p => pay.loss(roster.staff[p], cuts.kept[p], roster.notice))

@@ -1,6 +1,6 @@
 // The rules that no cut may break, as the claims use them. None of this runs, and it shares no
 // helper with the code that it judges.
-import ./roster { Cover, Kept, Kind, Person, Roster, Shift, on_register }
+import ./roster { Cover, Kept, Kind, Person, Role, Roster, Shift, on_register }
 
 // `kept` has what's left of each person's shifts, in the order of the staff.
 pub spec fn keeps_rules(roster: Roster, kept: [Kept]) -> Bool {
@@ -97,6 +97,63 @@ pub spec fn covers(kind: Kind, person: Person, shift: Shift, minute: Int) -> Boo
     and (kind.role is none or any role in person.roles { kind.role == role.key })
     and (kind.in_store
       or every period in person.off_register { minute < period.start or period.end <= minute })
+}
+
+// The harm that roles are there to prevent: the store had someone who could lock up when that was
+// needed, and the cuts sent them all home.
+pub spec fn sends_last_holder_home(roster: Roster, kept: [Kept]) -> Bool {
+  require kept.size == roster.staff.size
+
+  any cover in roster.cover {
+    cover.in_store
+      and cover.people > 0
+      and cover.role is some(role)
+      and any minute in cover.start..cover.end {
+        had_holder(roster.staff, role, minute) and not has_holder(roster.staff, kept, role, minute)
+      }
+  }
+}
+
+spec fn had_holder(staff: [Person], role: Role, minute: Int) -> Bool {
+  any person in staff {
+    person.roles.any(own => own.key == role.key)
+      and person.shifts.any(shift => shift.start <= minute < shift.end)
+  }
+}
+
+spec fn has_holder(staff: [Person], kept: [Kept], role: Role, minute: Int) -> Bool {
+  require kept.size == staff.size
+
+  any p, person in staff {
+    person.roles.any(own => own.key == role.key)
+      and kept[p].any(rest => rest is some(shift) and shift.start <= minute < shift.end)
+  }
+}
+
+pub proof fn keeps_a_holder(roster: Roster, kept: [Kept]) {
+  require keeps_rules(roster, kept)
+  claim not sends_last_holder_home(roster, kept)
+
+  prove every cover in roster.cover {
+    every minute in cover.start..cover.end {
+      if cover.in_store
+          and cover.people > 0
+          and cover.role is some(role)
+          and had_holder(roster.staff, role, minute) {
+        has_holder(roster.staff, kept, role, minute)
+      }
+    }
+  } by {
+    if cover.role is some(role) { holders_are_counted(roster.staff, kept, role, minute) }
+  }
+}
+
+proof fn holders_are_counted(staff: [Person], kept: [Kept], role: Role, minute: Int) {
+  require kept.size == staff.size
+
+  spec kind = Kind { role: role.key, in_store: true }
+  claim if had_holder(staff, role, minute) { rostered_on(kind, staff, minute) > 0 }
+  claim if on_duty(kind, staff, kept, minute) > 0 { has_holder(staff, kept, role, minute) }
 }
 
 // Says whether `outer` has all the minutes of `inner`.
