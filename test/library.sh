@@ -10,7 +10,10 @@ cd "$user"
 stet new . tool empty
 stet add "$library" store/share_cut
 cat > src/main.stet <<'STET'
-import store/share_cut { Cover, Gap, History, Loss, Notice, Part, PastWeek, Person, Plan, Roster, Shift }
+import store/share_cut {
+  Cover, Gap, HeldShift, History, Kind, Loss, Notice, Part, PastWeek, Person, Plan, Role, Roster,
+  Shift, Shortage,
+}
 
 fn main() {
   ann = Person {
@@ -46,11 +49,24 @@ fn main() {
   credit: History = second.recent[0]
   parts: List<Part> = nia.parts(second.kept[0][0] else panic("her shift is only shaved"))
   Console.print("{credit.lost}/{credit.rostered} {parts.map(part => (part.start, part.end))}")
+
+  // Only Kay has keys, which are needed for an hour after she leaves.
+  kay = Person { ..ann, name: "Kay", roles: [Role("keys")] }
+  keys = Cover { start: 8 * 60, end: 15 * 60, people: 1, role: Role("Keys"), in_store: true }
+  week = Roster { staff: [ben, kay], cover: [keys], budget: 0, minimum_shift: 4 * 60 }
+  third = share_cut.trim(week)
+  shortage: Shortage = third.shortages[0]
+  held: HeldShift = third.held[0]
+  kind: Kind = held.kinds[0]
+  Console.print("{week.kind_name(shortage.kind)} {shortage.gaps.map(short => (short.start, short.end))}")
+  Console.print("{week.staff[held.person] == kay} {held.left.start}-{held.left.end} {kind == keys.kind()}")
 }
 STET
 
 stet build --dev -o caller
 printed=$(./caller)
 expected="60 7.50 7.50 0.00 360-420
-240/480 [(360, 780), (780, 810)]"
+240/480 [(360, 780), (780, 810)]
+Keys in store [(840, 900)]
+true 480-840 true"
 [ "$printed" = "$expected" ] || { echo "the caller printed '$printed'"; exit 1; }

@@ -25,6 +25,24 @@ expect_line '^Saving +12000\.00$'
 even=$(grep -Ec '^P[0-9]+ +40:00 +36:00 +4:00 ' out)
 [ "$even" = 200 ] || { echo "only $even of 200 people lost exactly a tenth"; exit 1; }
 
+# The same store with three roles that many hold, and one that only P0 does. P0 keeps every hour, so
+# 16 of the others lose one more step.
+kinds=
+for role in keys alcohol aid; do
+  kinds="$kinds"'{"time": "00:00-24:00", "people": 1, "role": "'$role'"},'
+  kinds="$kinds"'{"time": "00:00-24:00", "people": 2, "role": "'$role'", "in_store": true},'
+done
+kinds="$kinds"'{"time": "06:00-14:00", "people": 1, "role": "safe", "in_store": true},'
+sed -E -e 's/"cover": \[/&'"$kinds"'/' -e 's/"P0",/& "roles": ["safe"],/' \
+  -e 's/"P[0-9]*[1-4]",/& "roles": ["keys", "aid"],/g' \
+  -e 's/"P[0-9]*[5-8]",/& "roles": ["alcohol", "aid"],/g' large.json > roles.json
+
+"$PROGRAM" roles.json > out
+expect_line '^P0 +40:00 +40:00 '
+expect_line '^Sun 17 Jan 06:00-14:00 +1 too few +safe in store$'
+even=$(grep -Ec '^P[0-9]+ +40:00 +(36:00|35:45) ' out)
+[ "$even" = 199 ] || { echo "only $even of 199 people, with roles or not, lost their share"; exit 1; }
+
 # The same hours, with every shift in three parts. People joined throughout the last year, and lost
 # a tenth in each week since.
 awk 'BEGIN {
