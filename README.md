@@ -10,8 +10,8 @@ that it couldn't make. It's a library, with a small command that drives it.
 
 That prints [examples/corner-store.txt](examples/corner-store.txt). With no file, it reads standard
 input. It exits with 0 if the budget is met, 1 if it isn't, 2 for bad input and 3 if the output was
-lost. A store of 30 people takes a few seconds, and one of 200 up to fifteen. Shaving by the minute
-can take half a minute.
+lost. A store of 30 people takes a few seconds, with three roles or none, and one of 200 up to
+fifteen. Shaving by the minute can take half a minute, and a hundred kinds of cover about a minute.
 
 ## The roster file
 [examples/corner-store.json](examples/corner-store.json) is one to start from. Hours are written as
@@ -26,9 +26,12 @@ can take half a minute.
 | `step_minutes` | Optional. Shifts are shaved by multiples of this, which is 15 by default. |
 | `notice` | Optional. The staff are told of the cuts at the local time `given`. Time that's removed from a shift that starts less than `owed_hours` later is still paid at `late_pay_percent` of the rate. |
 | `cover` | A list. The registers need `people` during `time`, on the `days` that are listed, or else every day. |
+| `role` | Optional, in a cover entry. Only those who hold this role count toward it. |
+| `in_store` | Optional, in a cover entry. If it's `true`, time off the registers counts too. |
 | `staff` | A list of people, each with a `name`, an hourly `rate` and any of the fields below. |
+| `roles` | A list of the roles that they hold, such as `["keys", "alcohol"]`. |
 | `shifts` | Their shifts on the registers, such as `"mon 06:00-14:00"`. |
-| `off_register_shifts` | Their other work, such as stocking, which doesn't count as cover. |
+| `off_register_shifts` | Their other work, such as stocking, which counts only toward cover in the store. |
 | `guaranteed_hours` | They aren't cut below this. |
 | `benefit_thresholds` | A list of weekly hours. They aren't cut below any that they had reached. |
 | `volunteer_hours` | The most time off that they've volunteered for. |
@@ -42,6 +45,35 @@ touch, are refused.
 In the report, "This week" is the percentage of this week's hours that someone loses. "With recent"
 counts their recent weeks too, and is what's evened out.
 
+### Keyholders, and other cover
+This asks for a cashier, a keyholder anywhere in the store, someone on the registers who can sell
+alcohol, and two people in the store after dark:
+
+```json
+"cover": [
+  {"time": "14:00-22:00", "people": 1},
+  {"time": "14:00-22:00", "people": 1, "role": "keys", "in_store": true},
+  {"time": "17:00-22:00", "people": 1, "role": "alcohol"},
+  {"time": "20:00-22:00", "people": 2, "in_store": true}
+]
+```
+
+[examples/keyholders.json](examples/keyholders.json) has that for one day, with staff such as
+`{"name": "Ann", "roles": ["keys", "alcohol"], …}`. It prints
+[examples/keyholders.txt](examples/keyholders.txt).
+
+Entries with the same role, or none, and the same `in_store` are one kind of cover. Every kind but
+the first above is "other cover". Each kind is kept on its own, and outranks volunteers, the budget
+and evenness. One person counts toward all that they meet at once. Where a kind was already short,
+it loses nobody who counts toward it, but others may still be cut.
+
+Roles match as names do, so "Keys" is "keys". One that's listed twice counts once, and one that no
+entry needs is fine. A blank role is refused, and so is an entry whose role nobody holds.
+
+If some saving isn't made, "Shifts kept for other cover" shows where another keyholder would help.
+It lists each shift that could be shaved further or removed if it weren't for other cover, with
+every kind that such a cut would break.
+
 ### Newcomers
 Someone whose `recent_weeks` is shorter than the longest lacks the oldest weeks, and is credited
 with them. Each counts as rostered for their hours this week, before cuts. To find how much of that
@@ -51,12 +83,19 @@ down sets the percentage: the first of up to four, the second of five to eight, 
 nobody, it's 0%. The result is rounded to the nearest minute, with a half going up. The credit
 counts in evening out and in "With recent", and in no other column. A week away earns none.
 
+Keep the same number of weeks for everyone who was there. Only the longest lists set the credit, so
+if one person's list is longer than the rest and she lost nothing, a newcomer is credited at 0%.
+
 ### Short cover
 The report lists the times when the registers were already short. It starts at the week's first
-minute that needs no cover, or at the first shift if that's earlier, so a store that never closes
-isn't warned of the hours that last week's night shift covers. It goes up to the midnight that ends
-the seventh day, or to the end of the last shift if that's later. Short cover doesn't change the
-exit code.
+minute that needs no register cover, or at the first shift if that's earlier, so a store that never
+closes isn't warned of the hours that last week's night shift covers. It goes up to the midnight
+that ends the seventh day, or to the end of the last shift if that's later. Short cover doesn't
+change the exit code.
+
+Other cover that was already short has its own section, by kind and then by time. The limits are the
+same, and each kind starts at the first minute that needs none of that kind, or at the store's first
+shift if that's earlier.
 
 ## The library
 In your own project, run `stet add DIR store/share_cut`, where DIR is this folder. Then build a
@@ -78,11 +117,17 @@ test "two cashiers share a cut" {
 ```
 
 A `Shift` is a whole stretch of work. A person's `off_register` lists the time within their shifts
-that isn't cover, so register 06:00-12:00 and then stocking 12:00-14:00 is one shift of 06:00-14:00,
-with 12:00-14:00 in `off_register`. `person.parts(shift)` divides a shift, or what's left of it,
-into its parts. `recent_weeks` is a list of `PastWeek`, and the plan's `recent` has each person's
-total, with any credit. If the clocks change, set the roster's `week_end`, which is otherwise 168
-hours in.
+that's other work, so register 06:00-12:00 and then stocking 12:00-14:00 is one shift of
+06:00-14:00, with 12:00-14:00 in `off_register`. `person.parts(shift)` divides a shift, or what's
+left of it, into its parts. `recent_weeks` is a list of `PastWeek`, and the plan's `recent` has each
+person's total, with any credit. If the clocks change, set the roster's `week_end`, which is
+otherwise 168 hours in.
+
+For other cover, give a `Person` `roles: [Role("keys")]`, and a `Cover` `role: Role("keys")`,
+`in_store: true` or both. The plan's `shortages` has each kind of other cover that was already
+short, with its gaps, and its `held` has the shifts kept for other cover. `week.kind_name(kind)`
+writes one of the roster's kinds as the report does. The library doesn't refuse a role that nobody
+holds, and lists its cover as already short.
 
 The search (src/search.stet and its parts) only proposes changes. A draft (src/draft.stet) refuses
 any that would break the rules in src/rules.stet. The search's last pass (src/finish.stet) makes any
@@ -91,8 +136,10 @@ change that the rules in src/fairness.stet still call for.
 ## What's proved, and what's tested
 ### Proved
 These hold for every `Roster`, and the plan that `trim` returns for it:
-- No cut leaves the registers with fewer people than they need in any minute. Where they were
-  already short, they lose nobody. Time off the registers doesn't count as cover.
+- No cut leaves any kind of cover with fewer people than it needs in any minute. Where it was
+  already short, it loses nobody who counts toward it. People count only toward roles that they
+  hold, and time off the registers counts only toward cover in the store. So the last keyholder is
+  never sent home while one is needed in the store.
 - No cut takes anyone below their guaranteed hours, or below a benefit threshold that they had
   reached.
 - Each shift is kept, removed, or shaved by whole steps to one piece of itself that's at least the
@@ -103,8 +150,12 @@ These hold for every `Roster`, and the plan that `trim` returns for it:
 - In the plan's `recent`, each week that someone lacks counts as rostered for their hours this week.
   That time counts as lost at the percentage of one of the people with the longest list who lost
   time in those weeks, or at 0% if there's nobody. Nobody gets any other credit.
-- The plan's `gaps` have every minute that was already short within the limits under "Short cover",
-  and no other, and say how many people were missing.
+- The plan's `gaps` have every minute that the registers were already short within the limits under
+  "Short cover", and no other, and say how many people were missing. Its `shortages` have the same
+  for each kind of other cover.
+- If some saving isn't made, the plan's `held` has every shift where some further cut would break
+  other cover and no other rule, and no other shift. Each has just the kinds that such cuts would
+  break. If the budget is met, it's empty.
 - A roster that's within its budget isn't cut.
 - If some saving isn't made, no one shift could be cut further without breaking a rule above.
 - If anyone loses more than they volunteered for, no one shift of a volunteer's could be cut further
@@ -119,6 +170,8 @@ The proofs stop at these points:
   a better plan that moves several cuts at once, and they say nothing about evenness.
 - The budget is compared with the rounded cost less the rounded savings. That can differ from
   payroll by a cent for each person.
+- They compare roles by the keys that `Role` gives them. That "Keys" and "keys" get the same key is
+  only tested. So are the order of `shortages` and `held`, and that neither lists anything twice.
 - They begin with a `Roster` and end with a `Plan`, so they don't cover the file or the report.
 - It isn't proved that `trim` always ends. They assume that memory doesn't run out, and that Stet's
   libraries do what they claim.
@@ -126,7 +179,7 @@ The proofs stop at these points:
 ### Only tested
 **Which cuts are chosen.** The search is a heuristic, so a saving not made isn't proof that no plan
 could make it. The tests compare it with the best plan in made-up stores. `slow/survey.sh` gives
-these figures, and the gate runs a few of each kind, apart from the two marked *.
+these figures, and the gate runs a few of each kind, apart from those marked *.
 
 | Stores | What's compared | Missed the best | At worst |
 |-|-|-|-|
@@ -138,12 +191,26 @@ these figures, and the gate runs a few of each kind, apart from the two marked *
 | The same, with about 90% * | The most even plan | 10 of 100 | Someone lost 3:30 too much |
 | 12 people, whose offers aren't enough | Every offer taken in full | 0 of 100 | |
 
+Plans with roles come about as near. These weeks have three roles, each held by about half the
+staff, and need two people in the store in the evening. The small stores' other cover is random.
+
+| Stores with roles | What's compared | Missed the best | At worst |
+|-|-|-|-|
+| 3 to 5 people, with and without volunteers | Every possible plan | 0 of 5,000 | |
+| A week of 12 people | The largest saving | 1 of 200 | 0.10 less |
+| The same, with guarantees and thresholds | The largest saving | 0 of 200 | |
+| The same, with 30 people, shaved by the hour | The largest saving | 0 of 50 | |
+| 12 people, whose budget needs about 30% or 60% of the possible cuts | The most even plan | 0 of 200 | |
+| The same, with about 90% * | The most even plan | 3 of 100 | Someone lost 1:00 too much |
+| 12 people, whose offers aren't enough | Every offer taken in full | 1 of 100 | 1:15 of an offer wasn't taken |
+
 So evenness is least sure when the budget is barely in reach. The whole weeks are built so that the
 best plan is known (src/ordinary.tests), which sets their guarantees, offers and recent weeks. None
-has late pay, and a real week may be harder. No store in the table has a shift in parts, but the
-gate compares 100 small ones that do with every possible plan, and all get the best. It's also only
-tested that the order of the staff doesn't change the plan, and that an offer isn't held against a
-volunteer who loses more than it.
+has late pay, and a real week may be harder. No store in the first table has a shift in parts, but
+many in the second do, and the gate compares 100 more small ones that do with every possible plan,
+and all get the best. It's also only tested that holders of a role take their even share where cover
+can do without them, that the order of the staff doesn't change the plan, and that an offer isn't
+held against a volunteer who loses more than it.
 
 **Newcomers.** That their percentage is the one a quarter of the way down is tested against a plain
 model. That it counts in evening out is tested in made-up stores, where a newcomer has to lose just
@@ -155,12 +222,14 @@ budget. A volunteer keeps their time off as above. That's tested in made-up week
 people.
 
 **From the file to the report.** Made-up files go through the real command. A separate reader, with
-its own calendar, checks cover, hours, money, the gaps that were already there and the exit code on
-what's printed. That covers joining a file's periods into shifts, and dividing them into rows again.
-Those weeks include both of Chicago's clock changes, but no other zone's. That the command doesn't
-panic on a damaged file is only tested too.
+its own calendar, checks every kind of cover, hours, money, the gaps that were already there, the
+shifts kept for other cover and the exit code on what's printed. That covers joining a file's
+periods into shifts, and dividing them into rows again. Those weeks include both of Chicago's clock
+changes, but no other zone's. That the command refuses a role that nobody holds, and doesn't panic
+on a damaged file, is only tested too.
 
 ### Checked at run time
 The ranges of the numbers, the size of the staff, that one person's shifts don't overlap or touch,
 and that their `off_register` periods don't either and lie within those shifts, are checked as a
-`Roster` is built. The command refuses such a file, and a caller of the library gets a panic.
+`Roster` is built. So is that no role is blank. The command refuses such a file, and a caller of the
+library gets a panic.

@@ -3,6 +3,8 @@ import server/scenarios { CommandResult, run_command }
 
 const corner_store: [u8] = embed "../examples/corner-store.json"
 const corner_store_report: Str = embed "../examples/corner-store.txt"
+const keyholders: Str = embed "../examples/keyholders.json"
+const keyholders_report: Str = embed "../examples/keyholders.txt"
 
 const tight = """
   \{
@@ -26,6 +28,13 @@ fn with_tool(scene: fn()) {
 test "the example gives the report that's kept beside it" with scenarios {
   with_tool(() => {
     expect run_command("store.json") == CommandResult { stdout: corner_store_report }
+  })
+}
+
+test "so does the example with roles" with scenarios {
+  with_tool(() => {
+    expect run_command("", input: keyholders)
+      == CommandResult { exit_code: 1, stdout: keyholders_report }
   })
 }
 
