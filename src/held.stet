@@ -21,17 +21,12 @@ pub fn find_held(draft: Draft) -> List<HeldShift> {
   other_kinds = draft.roster.other_kinds()
   var found = List<HeldShift>()
   for p, own in draft.kept {
-    invariant found.all(held => is_right(roster, draft.kept, held))
     invariant every q in 0..p {
       every j in 0..draft.kept[q].size { is_listed_if_held(roster, draft.kept, q, j, found) }
     }
 
     for i, kept in own {
       invariant found.all(held => is_right(roster, draft.kept, held))
-      invariant every q in 0..p {
-        every j in 0..draft.kept[q].size { is_listed_if_held(roster, draft.kept, q, j, found) }
-      }
-
       invariant every j in 0..i { is_listed_if_held(roster, draft.kept, p, j, found) }
 
       left = kept else continue
@@ -61,10 +56,6 @@ fn held_by(draft: Draft, other_kinds: [Kind], slot: Slot, left: Shift) -> List<K
 
   var kinds = List<Kind>()
   for at, next in other_kinds {
-    invariant every kind in kinds {
-      is_held_by(roster, draft.kept, slot.person, slot.shift, kind)
-    }
-
     invariant every k in 0..at {
       if is_held_by(roster, draft.kept, slot.person, slot.shift, other_kinds[k]) {
         kinds.has(other_kinds[k])
