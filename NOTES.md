@@ -41,8 +41,8 @@ None.
 - An offer is a number of hours at any time in the week. A volunteer can lose more than that, but
   only on the same terms as everyone else. If taking their offer would lead to that, a fairer plan
   may leave the offer untaken, and give the spare cover to someone else's cut.
-- Offers are taken so as to save the most, and not to give the most time off. A volunteer may get two
-  hours with notice, where four hours with late pay would save no more.
+- Offers are taken so as to save the most, and not to give the most time off. A volunteer may get
+  two hours with notice, where four hours with late pay would save no more.
 - A shift that's already shorter than the minimum is kept whole or removed.
 - Someone who's rostered for less than their guarantee loses nothing, and is given nothing.
 - Where periods of one kind of cover overlap, the largest number applies. They don't add up.

@@ -181,7 +181,8 @@ pub fn covers(person: Person, kept: Shift?, time: Int) -> Bool {
 pub fn is_other(cover: Cover) -> Bool { cover.in_store or cover.role is not none }
 
 pub fn kind_name(cover: Cover) -> Text {
-  "{cover.role.map(role => "{role.name} ") else ""}{if cover.in_store { "in store" } else { "on register" }}"
+  prefix = cover.role.map(role => "{role.name} ") else ""
+  if cover.in_store { "{prefix}in store" } else { "{prefix}on register" }
 }
 
 // Returns the periods of each kind of other cover, in the order that the kinds first appear.
