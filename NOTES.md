@@ -1,7 +1,10 @@
 # Notes
 
 ## Open questions
-None.
+- Should a named time be taken even where that costs the volunteer a whole shift? Say that Cy and Di
+  share a register, the budget needs one of their shifts removed, and Cy names her last hour. Named
+  time goes first, so Di has to stay for that hour, and it's Cy's shift that's removed. With an
+  offer of one hour, the more even plan would be chosen.
 
 ## Rules that must always hold
 1. No cut leaves any kind of cover short, or shorter than it was, even if I volunteer.
@@ -11,7 +14,8 @@ None.
    shaved to less than the minimum, whatever its parts, and it's left alone once it has begun.
 4. The reported saving is the removed minutes at each person's rate, less late change pay, and
    whatever is still over the budget is reported.
-5. I don't lose time against my will while a volunteer's offer could still be taken.
+5. I don't lose time against my will while a volunteer's offer could still be taken. That includes
+   the times that I named myself.
 6. Nobody loses time against their will that the budget doesn't need, and what's lost is spread so
    as to even out the percentage lost over recent weeks.
 7. Weeks before I joined count as they did for my colleagues, so being new doesn't put me first in
@@ -19,6 +23,7 @@ None.
 8. I count only toward roles that I hold, and my time off the registers counts only toward cover in
    the store.
 9. Holding a role doesn't spare me my share of a cut where cover can do without me.
+10. If I name times, a cut outside them never counts as volunteered.
 
 ## Other rules that a user would notice
 - Volunteers come first, even if cutting someone else in their place would save more, or would spare
@@ -34,13 +39,22 @@ None.
   decides whether it has begun, and whether late pay is due.
 - The report gives each part of a shift its own row, and one that's gone shows "removed".
 - "Even" means that the largest percentage lost is as small as it can be, then the next largest,
-  and so on. Among plans that are equally even, the one with less late pay is preferred, and then
-  the one with fewer changes to shifts.
+  and so on. Among plans that are equally even, the one with less late pay is preferred. Then, if
+  anyone loses time against their will, it's the one that takes more named time, and last the one
+  with fewer changes to shifts.
 - The same input always gives the same plan, in whatever order it lists the staff. Between two
   people who are alike, the choice is arbitrary, and next week's history corrects for it.
-- An offer is a number of hours at any time in the week. A volunteer can lose more than that, but
-  only on the same terms as everyone else. If taking their offer would lead to that, a fairer plan
-  may leave the offer untaken, and give the spare cover to someone else's cut.
+- An offer is a number of hours at any time in the week, or all the rostered time within the times
+  that someone names. The two rank equally, and nobody can make both. A volunteer can lose more, but
+  only on the same terms as everyone else. If taking an offer of hours would lead to that, a fairer
+  plan may leave the offer untaken, and give the spare cover to someone else's cut.
+- A step or a removal that's only partly within someone's named times is against their will. So time
+  in the middle of a shift isn't taken first, since the time beyond it would have to go too. Once an
+  even share of the cut reaches it, it goes ahead of any other cut against someone's will. If
+  there's no other, only what the budget needs is taken.
+- A named time falls in this week, as a shift does, and doesn't repeat. So in a week that starts on
+  Monday, "mon 03:00-06:00" isn't the end of Sunday's night shift. One that the clocks skip offers
+  nothing, and isn't refused.
 - Offers are taken so as to save the most, and not to give the most time off. A volunteer may get
   two hours with notice, where four hours with late pay would save no more.
 - A shift that's already shorter than the minimum is kept whole or removed.
