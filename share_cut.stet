@@ -7,6 +7,7 @@ import ./src/pay
 import ./src/plan
 import ./src/roster
 import ./src/staffing
+import ./src/times
 
 // What goes in. src/roster.stet describes the fields.
 pub type Roster = roster.Roster
@@ -16,6 +17,7 @@ pub type Shifts = roster.Shifts
 pub type Shift = roster.Shift
 pub type Part = roster.Part
 pub type PastWeek = roster.PastWeek
+pub type Times = times.Times
 pub type Role = roster.Role
 pub type Cover = roster.Cover
 pub type Notice = roster.Notice

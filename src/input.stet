@@ -7,6 +7,7 @@ import ./roster {
   Budget, Cover, Kind, Length, Notice, PastWeek, Percent, Person, Rate, Role, Roster, Shift, Shifts,
   Staff, horizon,
 }
+import ./times { Times }
 import ./week { FirstDay, Period, Week, Weekday, hours_text, read_hours_and_minutes }
 
 pub data Input { roster: Roster, week: Week }
@@ -63,6 +64,7 @@ data PersonEntry {
   guaranteed_hours: WeekHours = Hours { minutes: 0 },
   benefit_thresholds: List<WeekHours> = [],
   volunteer_hours: WeekHours = Hours { minutes: 0 },
+  volunteer_times: List<ShiftEntry> = [],
   recent_weeks: List<PastWeekEntry> = [],
 }
 
@@ -112,6 +114,13 @@ ShiftEntry is FromText {
       period: try Period.read(try period),
     }
   }
+}
+
+// Returns none if the clocks skip all of it.
+fn ShiftEntry.in_week(self, week: Week) -> Shift? {
+  day = week.day_of(@day)
+  (start, end) = (week.minute_on(day, @period.start), week.minute_on(day, @period.end))
+  if start == end { none } else { Shift { start, end } }
 }
 
 fn NoticeEntry.to_notice(self, week: Week) -> Notice {
@@ -167,6 +176,9 @@ fn CoverEntry.to_cover(self, role: Role?, week: Week) -> List<Cover> {
 fn PersonEntry.to_person(self, week: Week) -> Person {
   (on_register, off_register) = (@to_shifts(@shifts, week), @to_shifts(@off_register_shifts, week))
   shifts = @checked(joined((on_register + off_register).sorted()))
+  if @volunteer_hours.minutes > 0 and not @volunteer_times.is_empty() {
+    fail @invalid("can't have both volunteer_times and volunteer_hours")
+  }
 
   Person {
     name: @name,
@@ -176,6 +188,7 @@ fn PersonEntry.to_person(self, week: Week) -> Person {
     guaranteed: @guaranteed_hours.minutes,
     benefit_thresholds: @benefit_thresholds.map(threshold => threshold.minutes),
     offered: @volunteer_hours.minutes,
+    offered_times: Times(@volunteer_times.filter_map(entry => entry.in_week(week))),
     recent_weeks: @recent_weeks.map(past => PastWeek {
       rostered: past.rostered.minutes,
       lost: past.lost.minutes,
@@ -208,10 +221,7 @@ fn PersonEntry.checked(self, take shifts: List<Shift>) -> Shifts {
 }
 
 fn PersonEntry.to_shift(self, entry: ShiftEntry, week: Week) -> Shift {
-  day = week.day_of(entry.day)
-  (start, end) = (week.minute_on(day, entry.period.start), week.minute_on(day, entry.period.end))
-  if start == end { fail @invalid("has a shift that the clocks skip: {entry}") }
-  Shift { start, end }
+  entry.in_week(week) else fail @invalid("has a shift that the clocks skip: {entry}")
 }
 
 fn PersonEntry.invalid(self, problem: Str) -> Invalid { Invalid { message: "{@name} {problem}" } }

@@ -180,8 +180,42 @@ test "a kind's first entry sets its place and its spelling, even if the clocks s
   expect parse(source).roster.cover.filter_map(cover => cover.role?.name) == ["KEYS", "Keys"]
 }
 
+// The sample, with these times in place of Ann's offer of hours.
+fn sample_naming(periods: Str) -> Text {
+  sample.replace(`"volunteer_hours": 2`, "\"volunteer_times\": [{periods}]")
+}
+
+test "named times offer the work within them, on the registers or off" {
+  periods = `"tue 00:00-24:00", "Sun 23:00-01:00", "tue 10:00-11:00", "fri 08:00-09:00"`
+  expect parse(sample_naming(periods)).roster.staff[0].minutes_offered() == 300
+}
+
+test "a time on the week's first morning doesn't name the end of its last night" {
+  expect parse(sample_naming(`"mon 03:00-06:00"`)).roster.staff[0].minutes_offered() == 0
+}
+
+test "a named time that the clocks skip offers nothing" {
+  source = sample_naming(`"sun 02:00-03:00"`)
+    .replace(`"2027-01-11"`, `"2027-03-08", "time_zone": "America/Chicago"`)
+  expect parse(source).roster.staff[0].minutes_offered() == 0
+}
+
+test "a badly written time is refused as a shift is" {
+  period = each(`"fri"`, `"13:00-18:00"`, `"fri 13:00-13:00"`, `"fri 13:00-25:00"`)
+  expect problem(`"volunteer_hours": 2`, "\"volunteer_times\": [{period}]")
+    == problem(`"Sun 22:00-06:00"`, period).replace("shifts", "volunteer_times")
+}
+
+test "nobody can offer both hours and times, but an empty list is no offer" {
+  expect problem(`"rate"`, `"volunteer_times": ["fri 08:00-09:00"], "rate"`)
+    == "Ann can't have both volunteer_times and volunteer_hours"
+  expect parse(sample.replace(`"rate"`, `"volunteer_times": [], "rate"`)).roster
+    == parse(sample).roster
+}
+
 test "a damaged file is read or refused, and never panics" (position: u16, new_byte: u8?) {
-  text: Text = if each(false, true) { sample_with(`"keys"`, keys_entry) } else { sample }
+  text: Text =
+    each("{sample}", sample_with(`"keys"`, keys_entry), sample_naming(`"sun 23:00-22:00"`))
   var source = copy text.bytes
   index = Int(position) % source.size
   if new_byte is some(byte) { source[index] = byte } else { source.truncate(index) }

@@ -83,7 +83,7 @@ fn loss_row(person: Person, loss: Loss, recent: History) -> List<Text> {
     hours_text(rostered),
     hours_text(rostered - loss.minutes),
     hours_text(loss.minutes),
-    hours_text(person.offered),
+    hours_text(person.minutes_offered()),
     percent(loss.minutes, rostered),
     percent(recent.lost + loss.minutes, recent.rostered + rostered),
     "{loss.late_pay}",

@@ -1,5 +1,6 @@
 // What the manager supplies: the week's shifts, the rules that protect them, and the budget.
 import unicode
+import ./times { Times }
 
 pub const minutes_per_day = 24 * 60
 
@@ -75,14 +76,23 @@ pub data Person {
   guaranteed: Minutes = 0,
   benefit_thresholds: List<Minutes> = [],
   offered: Minutes = 0,               // The most time off that they've volunteered for.
+  offered_times: Times = Times([]),   // Or they offer all their work in these times, and no other.
   recent_weeks: List<PastWeek> = [],  // The oldest is first.
   roles: List<Role> = [],
 }
-  where every period in off_register {
-    any shift in shifts { shift.start <= period.start and period.end <= shift.end }
-  }
+  where offered == 0 or offered_times.periods.is_empty(),
+    every period in off_register {
+      any shift in shifts { shift.start <= period.start and period.end <= shift.end }
+    }
 
 pub Person is Ordered
+
+pub fn Person.names_times(self) -> Bool { not @offered_times.periods.is_empty() }
+
+// Returns how much time off they've volunteered for, in either way.
+pub fn Person.minutes_offered(self) -> Int {
+  if @names_times() { @shifts.sum(shift => @offered_times.minutes_of(shift)) } else { @offered }
+}
 
 pub fn Person.is_off_register(self, minute: Int) -> Bool {
   @off_register.any(period => period.start <= minute < period.end)
