@@ -45,6 +45,10 @@ fn Search.overdue_on(self, slot: Slot) -> Change? {
   }
 
   if @is_short() { return @cut_from(slot, :imposed) }
+  if @person(slot.person).names_times() and @is_imposing() {
+    return @cut_from(slot, :offered) else @return_to(slot)
+  }
+
   is_sparing = not @is_imposed_on(slot.person) and @is_imposing()
   if is_sparing { @cut_from(slot, :offered) } else { @return_to(slot) }
 }

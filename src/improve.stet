@@ -12,6 +12,7 @@ data Rank {
   shortfall: Money,
   shares: List<Int>,  // The largest is first, so the worst off count before anyone else.
   late_pay: Money,
+  named_minutes_worked: Int,
   changes: Int,
 }
 
@@ -54,10 +55,16 @@ fn Search.rank(self) -> Rank {
   }
 
   prove @saving >= 0
-  minutes_taken_back = if @is_short() or @is_imposing() { @minutes_taken_back() } else { 0 }
+  (minutes_taken_back, named_minutes_worked) = if @needs_every_offer() {
+    (@minutes_taken_back(), @named_minutes_worked())
+  } else {
+    (0, 0)
+  }
+
   shares = List.filled_by(@losses.size, p => @share(p)).sorted_by(share => -share)
   late_pay = @losses.sum(loss => Money(loss.late_pay))
-  Rank { minutes_taken_back, shortfall: max(@target - @saving, 0), shares, late_pay, changes }
+  shortfall = max(@target - @saving, 0)
+  Rank { minutes_taken_back, shortfall, shares, late_pay, named_minutes_worked, changes }
 }
 
 // Lists the shifts that are worth trying to cut.
@@ -68,7 +75,7 @@ fn Search.open_slots(self, allowed: Consent) -> List<Slot> {
   var slots = List<Slot>()
   for p in @turns {
     person = @person(p)
-    if allowed == :offered and person.offered == 0 { continue }
+    if allowed == :offered and person.minutes_offered() == 0 { continue }
     for i, shift in person.shifts {
       if not pay.is_paid_anyway(shift, @draft.roster.notice) {
         slots.push(Slot { person: p, shift: i })

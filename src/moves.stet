@@ -1,8 +1,9 @@
 // The changes that can be made to one shift. It's for the draft to say which are allowed.
 import random
 import ./fairness
-import ./roster { Length, Roster, Shift }
+import ./roster { Length, Minutes, Roster, Shift }
 import ./rules
+import ./times { Times }
 
 // Returns what's left of a shift after a step is shaved from either end, or it's removed.
 pub fn cuts(shift: Shift, step: Length) -> List<Shift?> {
@@ -51,6 +52,44 @@ pub fn restored(shift: Shift, kept: Shift?, roster: Roster) -> List<Shift> {
   if rest.end < shift.end { longer.push(Shift { ..rest, end: rest.end + roster.step }) }
   longer
 }
+
+// Returns every way to give back part of a cut, so that just `cut` minutes are still shaved.
+pub fn restored_to(shift: Shift, kept: Shift?, cut: Minutes, roster: Roster) -> List<Shift> {
+  var ways = List<Shift>()
+  if cut > 0 and (cut % roster.step != 0 or shift.minutes() - cut < roster.minimum_shift) {
+    return ways
+  }
+
+  (most_front, most_back) = cut_ends(shift, kept)
+  for front in max(cut - most_back, 0)..min(cut, most_front) + 1 {
+    if front % roster.step == 0 {
+      ways.push(Shift { start: shift.start + front, end: shift.end - (cut - front) })
+    }
+  }
+
+  ways
+}
+
+// Returns what would be left of a shift if its cut went only as far as these times allow.
+pub fn within_times(shift: Shift, kept: Shift?, named: Times, roster: Roster) -> Shift? {
+  claim never panics
+
+  if named.has_cut(shift, kept) { return kept }
+  (most_front, most_back) = cut_ends(shift, kept)
+  spare = max(shift.minutes() - roster.minimum_shift, 0)
+  back = in_whole_steps(min(min(most_back, named.run_before(shift.end)), spare), roster.step)
+  front =
+    in_whole_steps(min(min(most_front, named.run_after(shift.start)), spare - back), roster.step)
+  Shift { start: shift.start + front, end: shift.end - back }
+}
+
+// Returns how far a cut reaches from the front of a shift, and from its back.
+fn cut_ends(shift: Shift, kept: Shift?) -> (Int, Int) {
+  rest = kept else return (shift.minutes(), shift.minutes())
+  (rest.start - shift.start, shift.end - rest.end)
+}
+
+fn in_whole_steps(minutes: Int, step: Length) -> Int { minutes - minutes % step }
 
 // Removes a shift, or shaves any number of steps from it, usually at just one end.
 pub fn random_revision(shift: Shift, roster: Roster, edit rng: random.Rng) -> Shift? {

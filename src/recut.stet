@@ -15,8 +15,12 @@ fn Search.recut(edit self, allowed: Consent) {
   loop {
     var has_changed = false
     for p in turns {
-      self = @with_less_waste(p) else continue
-      @settle(allowed)
+      var trial = @with_less_waste(p) else continue
+      trial.settle(allowed)
+
+      // Settling may take again the named time that the trial gave back, and so go round forever.
+      if @person(p).names_times() and trial.rank() >= @rank() { continue }
+      self = trial
       has_changed = true
     }
 
@@ -32,19 +36,30 @@ fn Search.with_less_waste(self, p: Size) -> Search? {
   Loss { minutes, late_pay, .. } = @losses[p]
   if minutes == 0 { return none }
 
-  var uncut = copy self
-  for i in 0..@person(p).shifts.size { uncut.restore(Slot { person: p, shift: i }) }
-  ways = uncut.ways_to_lose(p, minutes)
+  // Someone who has lost only named time may lose other named time in its place. If they've lost
+  // more, the named time stays cut, and only the rest is moved.
+  allowed: Consent = if @person(p).names_times() { @consent(p) } else { :imposed }
+  var start = copy self
+  for i, kept in @draft.kept[p] {
+    slot = Slot { person: p, shift: i }
+    match allowed {
+      :offered => start.restore(slot)
+      :imposed => _ = start.apply(Change { slot, kept: @left_willingly(Change { slot, kept }) })
+    }
+  }
+
+  ways = start.ways_to_lose(p, minutes, allowed)
 
   if ways[minutes] is some(way) {
-    trial = uncut.cut_by(p, way)
+    trial = start.cut_by(p, way)
     if trial.losses[p].late_pay < late_pay { return trial }
   }
 
   // A volunteer keeps their time off while it spares someone else, or the budget isn't met.
-  least = if @is_short() or @is_imposing() { @person(p).offered } else { 0 }
+  if allowed == :offered and @needs_every_offer() { return none }
+  least = if @needs_every_offer() { @person(p).offered } else { 0 }
   shorter = try best_saving(ways, least, minutes, @draft.roster.notice.late_pay)
-  trial = uncut.cut_by(p, shorter)
+  trial = start.cut_by(p, shorter)
   if not trial.is_short() or trial.saving > @saving { trial } else { none }
 }
 
@@ -61,9 +76,10 @@ spec fn are_for(ways: [Way?], shifts: Int) -> Bool {
   }
 }
 
-// For each number of minutes up to `most`, returns the way for a person who's uncut to lose just
-// that many, if there is one. It has the fewest minutes with late pay, and then the fewest changes.
-fn Search.ways_to_lose(self, p: Size, most: Minutes) -> List<Way?> {
+// For each number of minutes up to `most`, returns the way to cut a person further so that they
+// lose just that many in all, if there is one. It has the fewest minutes with late pay, and then
+// the fewest changes.
+fn Search.ways_to_lose(self, p: Size, most: Minutes, allowed: Consent) -> List<Way?> {
   proved require p < @losses.size
   claim never panics
   claim result.size == most + 1 and are_for(result, @person(p).shifts.size)
@@ -74,7 +90,7 @@ fn Search.ways_to_lose(self, p: Size, most: Minutes) -> List<Way?> {
     invariant ways.size == most + 1 and are_for(ways, i)
 
     var next: List<Way?> = List.filled(most + 1, none)
-    for kept in @revisions(Slot { person: p, shift: i }) {
+    for kept in @revisions(Slot { person: p, shift: i }, allowed) {
       invariant next.size == most + 1 and are_for(next, i + 1)
 
       cut = shift.minutes() - minutes_in(kept)
@@ -97,24 +113,25 @@ fn Search.ways_to_lose(self, p: Size, most: Minutes) -> List<Way?> {
   ways
 }
 
-// Lists a revision of each length that an uncut shift is allowed, shaved at one end if it can be.
-fn Search.revisions(self, slot: Slot) -> List<Shift?> {
+// Lists a revision of each length that a shift could be cut to, shaved at one end if it can be.
+fn Search.revisions(self, slot: Slot, allowed: Consent) -> List<Shift?> {
   proved require is_in(@draft.roster.value, slot)
   claim never panics
   claim every kept in result { minutes_in(kept) <= @draft.rostered(slot).minutes() }
 
-  shift = @draft.rostered(slot)
+  shift = @draft.left(slot) else return [none]
   var all: List<Shift?> = [none, shift], front = 0
   for steps in 1..=moves.spare_steps(shift, @draft.roster.value) {
     cut = steps * @draft.roster.step
-    if @draft.allows(Change { slot, kept: moves.without(shift, :front, cut) }) { front = cut }
+    if @may_make(Change { slot, kept: moves.without(shift, :front, cut) }, allowed) { front = cut }
 
     at_back = moves.without(shift, :back, cut)
     at_front_first = Shift { ..shift, start: shift.start + front, end: shift.end - (cut - front) }
-    all.push(if @draft.allows(Change { slot, kept: at_back }) { at_back } else { at_front_first })
+    is_back_free = @may_make(Change { slot, kept: at_back }, allowed)
+    all.push(if is_back_free { at_back } else { at_front_first })
   }
 
-  all.filter(kept => @draft.allows(Change { slot, kept }))
+  all.filter(kept => @may_make(Change { slot, kept }, allowed))
 }
 
 // Of the ways to lose at least `least` minutes and fewer than `limit`, returns one that saves most.

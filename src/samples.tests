@@ -1,6 +1,7 @@
 // Short ways for tests to write a roster, in hours from the start of the week.
 import random
 import ./roster { Budget, Cover, Minute, Money, Notice, PastWeek, Person, Role, Roster, Shift }
+import ./times { Times }
 
 pub fn hours(count: Int) -> Minute { count * 60 }
 
@@ -19,6 +20,10 @@ pub fn in_store(needs: Cover) -> Cover { Cover { ..needs, in_store: true } }
 
 pub fn holding(person: Person, roles: [Str]) -> Person {
   Person { ..person, roles: roles.map(role => Role(role)) }
+}
+
+pub fn naming(person: Person, periods: [Shift]) -> Person {
+  Person { ..person, offered: 0, offered_times: Times(periods) }
 }
 
 // Earns 10.00 an hour.

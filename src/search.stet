@@ -1,5 +1,5 @@
 // Chooses the cuts. It only proposes changes to a draft, which keeps the rules.
-part finish, improve, recut, squeeze
+part finish, improve, named, recut, squeeze
 
 import random
 import ./draft { Change, Draft, Slot, is_in }
@@ -55,8 +55,8 @@ type Search {
     @draft.roster == old @draft.roster and @target == old @target
   }
 
-// A loss is offered while it's within the time that its person volunteered, and imposed beyond
-// that.
+// A loss is offered while it's within the hours or the times that its person volunteered, and
+// imposed beyond that.
 type Consent = offered | imposed
 
 // A cut, and the share that it would leave its person with.
@@ -115,15 +115,31 @@ fn Search.share_after(self, p: Size, lost_now: Int) -> Int {
   Int(i128(@recent[p].lost + lost_now) * 1_000_000_000 / rostered)
 }
 
-fn Search.consent(self, p: Size, lost: Int) -> Consent {
-  if lost <= @person(p).offered { :offered } else { :imposed }
+fn Search.consent(self, p: Size) -> Consent {
+  if @is_imposed_on(p) { :imposed } else { :offered }
 }
 
-fn Search.is_within(self, allowed: Consent, p: Size, lost: Int) -> Bool {
-  allowed == :imposed or @consent(p, lost) == :offered
+fn Search.is_within(self, allowed: Consent, change: Change) -> Bool {
+  if allowed == :imposed { return true }
+  Change { slot, kept } = change
+  (p, left) = (slot.person, @draft.left(slot))
+  if not @person(p).names_times() {
+    return @losses[p].minutes + minutes_in(left) - minutes_in(kept) <= @person(p).offered
+  }
+
+  // A cut against their will may have reached named time that neither the budget nor anyone needs.
+  if left is some(rest) and not @is_short() and @is_cut_outside_times(slot) {
+    return @is_owed(slot, rest, kept)
+  }
+
+  @person(p).offered_times.has_cut(left, kept)
 }
 
-fn Search.is_imposed_on(self, p: Size) -> Bool { @consent(p, @losses[p].minutes) == :imposed }
+fn Search.is_imposed_on(self, p: Size) -> Bool {
+  person = @person(p)
+  if not person.names_times() { return @losses[p].minutes > person.offered }
+  any i in 0..person.shifts.size { @is_cut_outside_times(Slot { person: p, shift: i }) }
+}
 
 fn Search.is_imposing(self) -> Bool {
   claim result == fairness.is_imposing(@draft.roster.value, @draft.kept)
@@ -133,6 +149,8 @@ fn Search.is_imposing(self) -> Bool {
 
 fn Search.is_short(self) -> Bool { @saving < @target }
 
+fn Search.needs_every_offer(self) -> Bool { @is_short() or @is_imposing() }
+
 fn Search.costs_late_pay(self, shift: Shift) -> Bool {
   @draft.roster.notice.late_pay > 0 and pay.is_late(shift, @draft.roster.notice)
 }
@@ -141,15 +159,13 @@ fn Search.may_make(self, change: Change, allowed: Consent) -> Bool {
   proved require is_in(@draft.roster.value, change.slot)
   claim never panics
 
-  Change { slot, kept } = change
-  lost = @losses[slot.person].minutes + minutes_in(@draft.left(slot)) - minutes_in(kept)
-  @is_within(allowed, slot.person, lost) and @draft.allows(change)
+  @is_within(allowed, change) and @draft.allows(change)
 }
 
 // Counts the time off that volunteers had been granted, and no longer have.
 fn Search.minutes_taken_back(self) -> Int {
   var minutes = 0
-  for p, granted in @granted { minutes += max(granted - @losses[p].minutes, 0) }
+  for p, granted in @granted { minutes += max(granted - @minutes_volunteered(p), 0) }
   minutes
 }
 
@@ -186,14 +202,17 @@ fn Search.choose(edit self) {
   }
 }
 
-// Someone who loses more than they offered is on the same terms as everyone else. If they kept
-// their grant, it would count against the plans that spare them. Says whether any was dropped.
+// Someone who loses more hours than they offered is on the same terms as everyone else. If they
+// kept their grant, it would count against the plans that spare them. Named time stays granted,
+// since it has to go before any other. Says whether any grant was dropped.
 fn Search.drop_overrun_grants(edit self) -> Bool {
   claim never panics
 
   var has_dropped = false
   for p in 0..@granted.size {
-    if @granted[p] > 0 and @is_imposed_on(p) { (@granted[p], has_dropped) = (0, true) }
+    if @granted[p] > 0 and not @person(p).names_times() and @is_imposed_on(p) {
+      (@granted[p], has_dropped) = (0, true)
+    }
   }
 
   has_dropped
@@ -218,7 +237,10 @@ fn Search.settle(edit self, allowed: Consent) {
   claim never panics
 
   @cut_evenly(:offered)
-  if allowed == :imposed { @cut_evenly(:imposed) }
+  if allowed == :imposed and @is_short() {
+    @cut_evenly(:imposed)
+    @cut_evenly(:offered)  // Those cuts may have reached named time in the middle of a shift.
+  }
 
   // Time that's given back is cover for a volunteer, whose saving may let more be given back.
   while @give_back(:imposed) { @cut_evenly(:offered) }
@@ -252,15 +274,17 @@ fn Search.next_cut(self, turn: Size, allowed: Consent) -> Candidate? {
   claim if result is some(cut) { @knows(cut) }
 
   p = @turns[turn]
+  if allowed == :offered and @person(p).minutes_offered() == 0 { return none }
+
   var best: Change? = none, best_order = (0, false, 0)
   for i, shift in @person(p).shifts {
     rest = @draft.kept[p][i] else continue
     is_late = @costs_late_pay(shift)
     for kept in moves.cuts(rest, @draft.roster.step) {
-      lost = @losses[p].minutes + rest.minutes() - minutes_in(kept)
-      if not @is_within(allowed, p, lost) { continue }
-
       change = Change { slot: Slot { person: p, shift: i }, kept }
+      if not @is_within(allowed, change) { continue }
+
+      lost = @losses[p].minutes + rest.minutes() - minutes_in(kept)
       new_changes = moves.change_count(shift, kept) - moves.change_count(shift, rest)
       order = (lost, is_late, new_changes)
       if (best is none or order < best_order) and @draft.allows(change) {
@@ -284,7 +308,7 @@ fn Search.give_back(edit self, kind: Consent) -> Bool {
     invariant every entry in queue.items() { entry.1 < @turns.size }
 
     p = @turns[turn]
-    if @consent(p, @losses[p].minutes) != kind { continue }
+    if @consent(p) != kind { continue }
     @give(@next_return(p) else continue)
     queue.push((@share(p), turn), (a, b) => a > b)
     has_given = true
@@ -308,6 +332,26 @@ fn Search.next_return(self, p: Size) -> Change? {
 
 fn Search.return_to(self, slot: Slot) -> Change? {
   proved require is_in(@draft.roster.value, slot)
+  claim never panics
+  claim if result is some(change) { change.slot == slot and @draft.gives_back(change) }
+
+  least = try @least_return(slot)
+  if not @person(slot.person).names_times() { return least }
+  unowed = Change { slot, kept: try @shortest_unowed(slot) }
+  if @can_afford(unowed) { unowed } else { none }
+}
+
+fn Search.can_afford(self, change: Change) -> Bool {
+  p = change.slot.person
+  var kept = copy @draft.kept[p]
+  kept[change.slot.shift] = change.kept
+  loss = pay.loss(@person(p), kept, @draft.roster.notice)
+  @saving + loss.saving - @losses[p].saving >= @target
+}
+
+// Gives back as little of a shift as it can, named time or not, if that still meets the target.
+fn Search.least_return(self, slot: Slot) -> Change? {
+  proved require is_in(@draft.roster.value, slot)
   spec roster = @draft.roster.value
   spec spare = @spare()
   claim never panics
@@ -325,10 +369,7 @@ fn Search.return_to(self, slot: Slot) -> Change? {
         > spare
     }
 
-    var kept = copy @draft.kept[p]
-    kept[i] = longer
-    loss = pay.loss(@person(p), kept, @draft.roster.notice)
-    if @saving + loss.saving - @losses[p].saving >= @target { return Change { slot, kept: longer } }
+    if @can_afford(Change { slot, kept: longer }) { return Change { slot, kept: longer } }
   }
 
   prove every more: Shift? {

@@ -1,0 +1,88 @@
+// Someone who names their times can lose some time willingly and some against their will, even in
+// one shift. So it isn't enough to count what they lose, as it is for an offer of hours.
+part of search
+
+// Says whether the time between two revisions of a shift is owed to its volunteer: they named it,
+// and someone loses other time against their will. That leaves out the cut that reaches it from the
+// shift's end, which it can't replace.
+fn Search.is_owed(self, slot: Slot, longer: Shift, shorter: Shift?) -> Bool {
+  proved require is_in(@draft.roster.value, slot)
+  claim never panics
+
+  named = @person(slot.person).offered_times
+  if not named.has_cut(longer, shorter) { return false }
+  if @is_imposing_besides(slot) { return true }
+
+  rest = shorter else return false
+  shift = @draft.rostered(slot)
+  (longer.start < rest.start and not named.has_all(longer.end, shift.end))
+    or (rest.end < longer.end and not named.has_all(shift.start, longer.start))
+}
+
+fn Search.is_imposing_besides(self, slot: Slot) -> Bool {
+  (any i in 0..@person(slot.person).shifts.size {
+    i != slot.shift and @is_cut_outside_times(Slot { ..slot, shift: i })
+  }) or any p in 0..@losses.size { p != slot.person and @is_imposed_on(p) }
+}
+
+fn Search.is_cut_outside_times(self, slot: Slot) -> Bool {
+  not @person(slot.person).offered_times.has_cut(@draft.rostered(slot), @draft.left(slot))
+}
+
+// Returns what a change would leave of its shift, if none of it were against its volunteer's will.
+fn Search.left_willingly(self, change: Change) -> Shift? {
+  named = @person(change.slot.person).offered_times
+  moves.within_times(@draft.rostered(change.slot), change.kept, named, @draft.roster.value)
+}
+
+// Counts the time off that a person's offer has got them.
+fn Search.minutes_volunteered(self, p: Size) -> Int {
+  proved require p < @losses.size
+  claim never panics
+
+  if not @person(p).names_times() { return @losses[p].minutes }
+  var minutes = 0
+  for i, shift in @person(p).shifts {
+    left = @left_willingly(Change { slot: Slot { person: p, shift: i }, kept: @draft.kept[p][i] })
+    minutes += shift.minutes() - minutes_in(left)
+  }
+
+  minutes
+}
+
+fn Search.named_minutes_worked(self) -> Int {
+  claim never panics
+
+  var minutes = 0
+  for p, person in @draft.roster.staff {
+    if not person.names_times() { continue }
+    for kept in @draft.kept[p] {
+      if kept is some(rest) { minutes += person.offered_times.minutes_of(rest) }
+    }
+  }
+
+  minutes
+}
+
+// Returns the shortest way to give back time on a shift, other than time that's owed. Of those that
+// are as short, it's the one that leaves most of the offer taken.
+fn Search.shortest_unowed(self, slot: Slot) -> Shift? {
+  proved require is_in(@draft.roster.value, slot)
+  claim never panics
+
+  (shift, left) = (@draft.rostered(slot), @draft.left(slot))
+  if not @is_cut_outside_times(slot) and @is_imposing_besides(slot) { return none }
+
+  named = @person(slot.person).offered_times
+  for cut in reverse 0..shift.minutes() - minutes_in(left) {
+    ways = moves.restored_to(shift, left, cut, @draft.roster.value)
+      .filter(longer => not @is_owed(slot, longer, left))
+    best = ways.min_by(longer => {
+      (minutes_in(@left_willingly(Change { slot, kept: longer })), named.minutes_of(longer))
+    })
+
+    if best is some(longer) { return longer }
+  }
+
+  none
+}

@@ -1,0 +1,74 @@
+// The plans for volunteers who name their times.
+import ./plan { trim }
+import ./roster { Notice, PastWeek, Person, Roster, Shift }
+import ./samples { cashier, cover, hours, naming, shift, store }
+
+const ann = cashier("Ann", [shift(8, 16), shift(32, 40)])
+const ben = cashier("Ben", [shift(56, 64)])
+const cy = cashier("Cy", [shift(8, 16)])
+
+test "a volunteer's other cuts don't use up the hours that her named time needs" {
+  volunteer = Person { ..naming(ann, [shift(38, 40)]), guaranteed: hours(13) }
+  roster = store([volunteer, ben], [cover(32, 38, 1)], budget: each(0, 190))
+  expect trim(roster).kept[0][1] == shift(32, 38)
+}
+
+test "nor do they use up the length of her shift" {
+  roster = store([naming(cy, [shift(8, 10)])], [cover(10, 11, 1)], budget: each(0, 30))
+  expect trim(roster).kept == [[shift(10, 13)]]
+}
+
+test "nor does her cover go to someone else, once she loses more than she named" {
+  di = Person { ..cashier("Di", [shift(14, 22)]), rate: 20 }
+  roster = store([naming(ann, [shift(14, 16)]), di], [cover(8, 22, 1), cover(32, 35, 1)], 260)
+  expect trim(roster).kept == [[shift(8, 14), shift(32, 36)], [shift(14, 22)]]
+}
+
+test "her named time goes first even if it costs late pay, and her other time wouldn't" {
+  notice = Notice { given_at: 0, owed: 1440, late_pay: 50 }
+  roster = store([naming(ann, [shift(14, 16)])], [cover(32, 35, 1)], budget: 140)
+  expect trim(Roster { ..roster, notice }).kept == [[shift(8, 14), shift(32, 39)]]
+}
+
+// NOTES.md asks whether this is wanted.
+test "it goes first even if that makes hers the shift that's removed" {
+  volunteer = naming(cashier("Cy", [shift(8, 13)]), [shift(12, 13)])
+  di = cashier("Di", [shift(8, 13), shift(32, 40), shift(56, 64)])
+  expect trim(store([volunteer, di], [cover(8, 64, 1)], budget: 210)).kept[0] == [none]
+}
+
+test "if cover needs her at the time that she named, she's no volunteer at any other" {
+  roster = store([naming(ann, [shift(36, 40)]), ben], [cover(36, 40, 1)], budget: 210)
+  expect trim(roster).losses.map(loss => loss.minutes) == [120, 60]
+}
+
+test "naming most of a shift doesn't offer its removal" {
+  roster = store([naming(cy, [shift(9, 16)]), ben], [cover(56, 60, 1)], budget: 80)
+  expect trim(roster).kept == [[shift(8, 11)], [shift(56, 61)]]
+}
+
+test "a removed shift is given back between the two ends that she named" {
+  roster = store([naming(cy, [shift(8, 11), shift(13, 16)])], budget: 30)
+  rest = trim(roster).kept[0][0] else panic("the budget has room for three hours")
+  expect rest.minutes() == hours(3) and rest.start <= hours(11) and hours(13) <= rest.end
+}
+
+test "time in the middle of a shift doesn't put her first in line" {
+  recent_weeks: List<PastWeek> = [PastWeek { rostered: 480, lost: 480 }]
+  volunteer = Person { ..naming(cy, [shift(9, 15)]), recent_weeks }
+  other = Person { ..ben, recent_weeks: [PastWeek { rostered: 480 }] }
+  expect trim(store([volunteer, other], budget: 140)).losses.map(loss => loss.minutes) == [0, 120]
+}
+
+test "a cut that reaches such time takes only what the budget needs, if nobody else is cut" {
+  roster = store([naming(cy, [shift(9, 15)])], [cover(8, 9, 1)], budget: 60)
+  expect trim(roster).kept == [[shift(8, 14)]]
+}
+
+test "of two cuts that are as even, the one with more named time is chosen" {
+  day = each(0, 1)
+  end = hours(16 + day * 24)
+  volunteer = naming(ann, [Shift { start: end - 30, end }])
+  plan = trim(Roster { ..store([volunteer], budget: 150), step: 60 })
+  expect plan.kept[0][day]?.end == end - 60
+}
