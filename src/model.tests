@@ -18,7 +18,50 @@ pub fn all_minutes_lost(roster: Roster, kept: [Kept]) -> List<Int> {
 }
 
 pub fn is_imposing(roster: Roster, kept: [Kept]) -> Bool {
-  any p, person in roster.staff { minutes_lost(person, kept[p]) > person.offered }
+  any p, person in roster.staff { is_imposed_on(person, kept[p]) }
+}
+
+pub fn is_imposed_on(person: Person, kept: Kept) -> Bool {
+  minutes_lost(person, kept) - named_minutes_lost(person, kept) > person.offered
+}
+
+pub fn names_times(person: Person) -> Bool { person.offered_times.periods.size > 0 }
+
+pub fn minutes_offered(person: Person) -> Int {
+  person.offered + person.shifts.sum(shift => named_minutes(person, shift))
+}
+
+pub fn named_minutes_lost(person: Person, kept: Kept) -> Int {
+  person.shifts.sum(shift => named_minutes(person, shift))
+    - kept.sum(rest => named_minutes(person, rest))
+}
+
+fn named_minutes(person: Person, kept: Shift?) -> Int {
+  shift = kept else return 0
+  person.offered_times.periods.sum(period => {
+    Int(period.end).clamp(shift.start, shift.end) - Int(period.start).clamp(shift.start, shift.end)
+  })
+}
+
+// Says whether someone named all the time between two revisions of a shift.
+pub fn is_named(person: Person, longer: Shift?, shorter: Shift?) -> Bool {
+  contains(longer, shorter)
+    and named_minutes(person, longer) - named_minutes(person, shorter)
+      == length(longer) - length(shorter)
+}
+
+// For someone who names times, this is the most of their loss that they could have had without
+// losing any other time.
+pub fn minutes_granted(roster: Roster, person: Person, kept: Kept) -> Int {
+  if not names_times(person) { return minutes_lost(person, kept) }
+  var minutes = 0
+  for i, shift in person.shifts {
+    willing = revisions(roster, shift)
+      .filter(rest => contains(rest, kept[i]) and is_named(person, shift, rest))
+    minutes += willing.map(rest => length(shift) - length(rest)).max() else panic("one is uncut")
+  }
+
+  minutes
 }
 
 // Says whether `outer` has all the minutes of `inner`.
@@ -37,9 +80,9 @@ pub fn cuts_for_nothing(roster: Roster, kept: [Kept]) -> Bool {
   }
 }
 
-// Says whether each person loses at least their item of `minutes`.
+// Says whether each person is granted at least their item of `minutes`.
 pub fn takes_at_least(roster: Roster, kept: [Kept], minutes: [Int]) -> Bool {
-  every p, person in roster.staff { minutes_lost(person, kept[p]) >= minutes[p] }
+  every p, person in roster.staff { minutes_granted(roster, person, kept[p]) >= minutes[p] }
 }
 
 // Says whether someone loses time against their will, while more could be cut from a volunteer's
@@ -49,10 +92,11 @@ pub fn passes_over_an_offer(roster: Roster, kept: [Kept]) -> Bool {
   for p, person in roster.staff {
     spare = person.offered - minutes_lost(person, kept[p])
     for i, shift in person.shifts {
-      if spare <= 0 or is_paid_anyway(roster, shift) { continue }
+      if (spare <= 0 and not names_times(person)) or is_paid_anyway(roster, shift) { continue }
       for revision in revisions(roster, shift) {
         cut = length(kept[p][i]) - length(revision)
-        if not (0 < cut <= spare and contains(kept[p][i], revision)) { continue }
+        if not (0 < cut and contains(kept[p][i], revision)) { continue }
+        if cut > spare and not goes_first(roster, kept, p, i, revision) { continue }
 
         var other = copy kept
         other[p][i] = revision
@@ -62,6 +106,19 @@ pub fn passes_over_an_offer(roster: Roster, kept: [Kept]) -> Bool {
   }
 
   false
+}
+
+// Says whether a further cut takes only named time, while someone loses time against their will
+// that this cut doesn't depend on.
+pub fn goes_first(roster: Roster, kept: [Kept], p: Size, i: Size, shorter: Shift?) -> Bool {
+  (person, some(left)) = (roster.staff[p], kept[p][i]) else return false
+  if not is_named(person, left, shorter) { return false }
+
+  var undone = person.shifts[i], other = copy kept
+  if shorter?.start == left.start { undone.start = left.start }
+  if shorter?.end == left.end { undone.end = left.end }
+  other[p][i] = undone
+  is_imposing(roster, other)
 }
 
 // Lists all that may be left of a shift, if it's shaved in whole steps.
@@ -249,6 +306,9 @@ pub fn cut_wastefully(roster: Roster, kept: [Kept]) -> List<Text> {
   is_offer_needed = short > 0 or is_imposing(roster, kept)
   var names = List<Text>()
   for p, person in roster.staff {
+    // Their own shifts can't be cut just any way, so they're judged against every possible plan.
+    if names_times(person) { continue }
+
     lost = minutes_lost(person, kept[p])
     for own in ways_to_lose(roster, kept, p, at_most: lost) {
       var other = copy kept

@@ -3,7 +3,7 @@ import ./model
 import ./roster { Notice, PastWeek, Person, Shift }
 import ./samples {
   cashier, cover, holding, hours, in_parts, in_store, late_week, ordinary_week, random_store,
-  role_cover, shift, store, with_roles,
+  role_cover, shift, store, with_roles, with_times,
 }
 
 const ann = cashier("Ann", [shift(8, 16), shift(32, 40)])
@@ -200,6 +200,12 @@ test "the order in which the staff are listed doesn't change anyone's shifts" (s
   )
 }
 
+test "nor does the order change who gets the times that they named" (seed: Int) {
+  var roster = with_times(Roster { ..random_store(seed, 3, 2, 30), step: 30 }, seed, 30)
+  roster.staff.push(Person { ..roster.staff[0], name: "Twin" })
+  check_order_is_ignored(roster, seed)
+}
+
 test "nor does the order change an ordinary week" { check_order_is_ignored(ordinary_week(0), 0) }
 
 fn check_order_is_ignored(roster: Roster, seed: Int) {
@@ -222,6 +228,14 @@ test "no other revision of any one shift would do better" (
   check_each_shift(if each(false, true) { with_roles(mixed, seed, grain) } else { mixed })
 }
 
+test "nor would it where volunteers name their times" (seed: Int, people: Few, days: Few) {
+  grain = each(1, 30)
+  roster = with_times(Roster { ..random_store(seed, people, days, grain), step: 30 }, seed, grain)
+  check_each_shift(
+    if seed % 2 == 0 { roster } else { with_roles(in_parts(roster, seed, grain), seed, grain) }
+  )
+}
+
 fn check_each_shift(roster: Roster) {
   plan = trim(roster)
   expect model.keeps_hours(roster, plan.kept) and model.keeps_cover(roster, plan.kept)
@@ -241,7 +255,9 @@ fn check_each_shift(roster: Roster) {
         } else if model.contains(revision, left) {
           // Time is only kept from someone if the budget needs it, or if they offered it and it
           // spares someone else.
-          is_sparing = is_imposing and plan.losses[p].minutes <= person.offered
+          is_offered =
+            plan.losses[p].minutes <= person.offered or model.is_named(person, revision, left)
+          is_sparing = is_imposing and is_offered
           expect is_sparing or model.cents_short(roster, other) > plan.shortfall.units
         }
       }
@@ -260,6 +276,7 @@ fn check_further_cut(roster: Roster, plan: Plan, other: [Kept], p: Size, i: Size
   person = roster.staff[p]
   if model.is_imposing(roster, plan.kept) and not model.is_paid_anyway(roster, person.shifts[i]) {
     expect model.minutes_lost(person, other[p]) > person.offered
+    expect not model.goes_first(roster, plan.kept, p, i, other[p][i])
   }
 }
 
@@ -331,6 +348,14 @@ test "so it is when there are volunteers, but their offers aren't enough" {
   expect too_little >= 100
 }
 
+test "so it is when volunteers name their times" {
+  set_time_limit(120s)
+  for seed in 0..200 {
+    roster = small_store_with_times(seed)
+    check_with_offers(roster, model.all_plans(roster))
+  }
+}
+
 // Only those who stay within their offers have time off that a more even plan has to keep.
 test "an offer isn't held against a volunteer who loses more than it" {
   set_time_limit(120s)
@@ -385,6 +410,11 @@ fn small_store_with_roles(seed: Int) -> Roster {
   with_roles(if seed % 4 < 2 { in_parts(roster, seed, 20) } else { roster }, seed, 20)
 }
 
+// A third of them have roles.
+fn small_store_with_times(seed: Int) -> Roster {
+  with_times(if seed % 3 == 0 { small_store_with_roles(seed) } else { small_store(seed) }, seed, 30)
+}
+
 fn with_volunteers(seed: Int) -> Roster {
   var roster = small_store(seed)
   roster.staff[0].offered = hours(1 + seed % 3)
@@ -419,14 +449,17 @@ fn check_with_offers(roster: Roster, plans: [List<Kept>]) {
 }
 
 // Says whether `kept` is the best of the plans that give everyone their `granted` minutes off. If
-// the best takes more than someone offered, the choice is made again without their grant.
+// the best takes more hours than someone offered, the choice is made again without their grant.
 fn is_best_given(roster: Roster, kept: [Kept], plans: [List<Kept>], granted: [Int]) -> Bool {
   granting = plans.filter(other => model.takes_at_least(roster, other, granted))
   best = granting.map(other => model.score(roster, other)).min()
   for plan in granting.filter(other => model.score(roster, other) == best) {
     lost = model.all_minutes_lost(roster, plan)
-    held =
-      List.filled_by(lost.size, p => if lost[p] > roster.staff[p].offered { 0 } else { granted[p] })
+    held = List.filled_by(lost.size, p => {
+      person = roster.staff[p]
+      if lost[p] > person.offered and not model.names_times(person) { 0 } else { granted[p] }
+    })
+
     is_match = if held == granted { plan == kept } else { is_best_given(roster, kept, plans, held) }
     if is_match { return true }
   }

@@ -127,6 +127,27 @@ pub fn with_roles(take roster: Roster, seed: Int, grain: Int) -> Roster {
   mixed
 }
 
+// The same roster, but about half the staff name times, in place of any offer of hours. A period
+// may be at either end of a shift, in its middle or all around it, and needn't be whole steps.
+pub fn with_times(take roster: Roster, seed: Int, grain: Int) -> Roster {
+  var rng = random.new(seed ^ 0x5555), mixed = roster
+  for edit person in mixed.staff {
+    if rng.chance(0.4) { continue }
+    var periods = List<Shift>()
+    for whole in person.shifts {
+      for _ in 0..rng.below(3) {
+        start = whole.start + if rng.chance(0.4) { 0 } else { some_time(edit rng, 4, grain) }
+        end = start + grain + if rng.chance(0.4) { hours(8) } else { some_time(edit rng, 3, grain) }
+        periods.push(Shift { start, end })
+      }
+    }
+
+    person = naming(person, periods)
+  }
+
+  mixed
+}
+
 pub fn random_role(edit rng: random.Rng) -> Role {
   Role(["keys", "Keys", "alcohol", "ALCOHOL", "first aid"][rng.below(5)])
 }

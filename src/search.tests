@@ -48,3 +48,25 @@ test "recutting ends, and leaves no waste, whatever cuts it starts from" (seed: 
   expect search.overdue() is none
   expect model.cut_wastefully(roster, search.draft.kept) == []
 }
+
+// Named time that's taken and given back by turns would keep any of these going forever.
+test "with named times, each pass ends and passes over none, whatever cuts it starts from" (
+  seed: Int,
+) {
+  week = each(random_store(seed, 1, 1, 1), random_store(seed, 3, 2, 1), late_week(seed, 4))
+  var roster = samples.with_times(week, seed, each(1, 30)), rng = random.new(seed)
+  (roster.step, roster.minimum_shift) = each((30, 180), (120, 60))
+
+  var search = start(roster) else return
+  for slot in search.open_slots(:imposed) { search.try_cut(slot, :imposed, edit rng) }
+
+  var last = copy search
+  last.finish()
+  expect not model.passes_over_an_offer(roster, last.draft.kept)
+
+  search.settle(:imposed)
+  search.recut(:imposed)
+  expect search.overdue() is none
+  expect not model.passes_over_an_offer(roster, search.draft.kept)
+  expect model.cut_wastefully(roster, search.draft.kept) == []
+}
