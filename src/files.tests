@@ -2,7 +2,7 @@
 // and calls none of the code that reads a file or converts times.
 import random
 import ./roster { Cover, Money, Notice, PastWeek, Person, Role, Roster, Shift, horizon }
-import ./samples { random_role }
+import ./samples { naming, random_role }
 
 pub const day = 24 * 60
 
@@ -33,7 +33,7 @@ pub data File { text: Text, calendar: Calendar, roster: Roster }
 
 // Most shifts are around two nights in a row, so that they overlap. One is often the night that the
 // clocks change, or the last of the week.
-pub fn random_file(seed: Int, has_roles: Bool = false) -> File {
+pub fn random_file(seed: Int, has_roles: Bool = false, has_times: Bool = false) -> File {
   var rng = random.new(seed)
   calendar = Calendar { month: Month.all[rng.below(3)], offset: rng.below(7) }
   busy = [max(5 - calendar.offset, 0), 6, rng.below(7)][rng.below(3)]
@@ -48,6 +48,10 @@ pub fn random_file(seed: Int, has_roles: Bool = false) -> File {
       entry = random_other_cover(edit rng, calendar, held)
       cover.insert(rng.between(0, cover.size), entry)
     }
+  }
+
+  if has_times {
+    staff = staff.map(((text, person)) => add_times(edit rng, text, person, calendar, busy))
   }
 
   notice = if rng.chance(0.6) { random_notice(edit rng, calendar, busy) } else { none }
@@ -126,6 +130,28 @@ fn add_roles(edit rng: random.Rng, text: Str, person: Person) -> (Text, Person) 
   roles = List.filled_by(rng.below(4), _ => random_role(edit rng))
   names = roles.map(role => "\"{role.name}\"").join(", ")
   ("\{\"roles\": [{names}], {text[1..]}", Person { ..person, roles })
+}
+
+// Someone who offers hours gets an empty list.
+fn add_times(
+  edit rng: random.Rng,
+  text: Str,
+  person: Person,
+  calendar: Calendar,
+  busy: Int,
+) -> (Text, Person) {
+  var periods = List<Shift>(), entries = List<Text>()
+  for _ in 0..if person.offered > 0 { 0 } else { rng.below(5) } {
+    start = (busy * day + rng.between(-24, 60) * 30).floor_mod(7 * day)
+    end = start + rng.between(1, 96) * 10
+    entries.push("\"{calendar.weekday(start / day)} {clock_text(start)}-{clock_text(end)}\"")
+    if calendar.elapsed(start) < calendar.elapsed(end) {
+      periods.push(Shift { start: calendar.elapsed(start), end: calendar.elapsed(end) })
+    }
+  }
+
+  volunteer = if entries.is_empty() { person } else { naming(person, periods) }
+  ("\{\"volunteer_times\": [{entries.join(", ")}], {text[1..]}", volunteer)
 }
 
 // Divides a shift by the clock. Each part has to start within the week, and take some real time.

@@ -83,16 +83,16 @@ test "a time zone makes a night longer when the clocks go back" {
 }
 
 test "any file means what a plain calendar says that it does" (seed: Int) {
-  check_is_read(seed, each(false, true))
+  check_is_read(seed, each(false, true), each(false, true))
 }
 
 test "so do the same 500 files in every run" {
-  has_roles = each(false, true)
-  for seed in 0..500 { check_is_read(seed, has_roles) }
+  (has_roles, has_times) = each((false, false), (true, false), (false, true))
+  for seed in 0..500 { check_is_read(seed, has_roles, has_times) }
 }
 
-fn check_is_read(seed: Int, has_roles: Bool) {
-  file = files.random_file(seed, has_roles)
+fn check_is_read(seed: Int, has_roles: Bool, has_times: Bool) {
+  file = files.random_file(seed, has_roles, has_times)
   found = parse(file.text).roster
 
   // Cover that begins after the eighth day can't reach any shift.

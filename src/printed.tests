@@ -6,7 +6,7 @@ import ./model { length }
 import ./roster { Cover, Kept, Money, Person, Roster, Shift }
 
 test "the printed roster keeps the rules, and its figures add up" (seed: Int) with scenarios {
-  file = files.random_file(seed, each(false, true))
+  file = files.random_file(seed, each(false, true), each(false, true))
   scenarios.run(main.main, autostart: false, () => check_printed(file))
 }
 
@@ -21,6 +21,15 @@ test "so it does for the same files with roles" with scenarios {
   set_time_limit(120s)
   scenarios.run(main.main, autostart: false, () => {
     for seed in 0..100 { check_printed(files.random_file(seed, has_roles: true)) }
+  })
+}
+
+test "so it does for the same files with named times" with scenarios {
+  set_time_limit(120s)
+  scenarios.run(main.main, autostart: false, () => {
+    for seed in 0..100 {
+      check_printed(files.random_file(seed, seed % 2 == 0, has_times: true))
+    }
   })
 }
 
@@ -135,7 +144,7 @@ fn loss_row(roster: Roster, person: Person, kept: Kept) -> List<Text> {
     hours(was),
     hours(now),
     hours(was - now),
-    hours(person.offered),
+    hours(model.minutes_offered(person)),
     percent(was - now, was),
     percent(was - now + was_lost, was + was_rostered),
     "{Money.units(model.cents(person, still_paid))}",
