@@ -89,6 +89,42 @@ test "with roles, offers that weren't taken" {
   set_time_limit(10m)
   expect misses(100, seed => volunteers_week(seed, true).minutes_passed_over()) == (1, 75)
 }
+
+test "with times, offers that weren't taken" {
+  set_time_limit(10m)
+  expect misses(100, seed => volunteers_week(seed).with_times(seed, 1.0).minutes_passed_over())
+    == (0, 0)
+}
+
+test "with times, the same where volunteers lose more than they name" {
+  set_time_limit(10m)
+  expect misses(100, seed => even_week(seed, 0.6).with_times(seed, 0.5).minutes_passed_over())
+    == (0, 0)
+}
+
+test "with times, evenness at about 60%" {
+  set_time_limit(10m)
+  expect misses(100, seed => even_week(seed, 0.6).with_times(seed, 0.5).minutes_unfair())
+    == (0, 0)
+}
+
+test "with times and roles, offers that weren't taken" {
+  set_time_limit(10m)
+  expect misses(100, seed => volunteers_week(seed, true).with_times(seed, 1.0).minutes_passed_over())
+    == (0, 0)
+}
+
+test "with times and roles, the same where volunteers lose more than they name" {
+  set_time_limit(10m)
+  expect misses(100, seed => even_week(seed, 0.6, true).with_times(seed, 0.5).minutes_passed_over())
+    == (0, 0)
+}
+
+test "with times and roles, evenness at about 60%" {
+  set_time_limit(10m)
+  expect misses(100, seed => even_week(seed, 0.6, true).with_times(seed, 0.5).minutes_unfair())
+    == (0, 0)
+}
 STET
 
 cat >> src/plan.tests <<'STET'

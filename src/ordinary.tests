@@ -5,7 +5,7 @@ import ./cheapest { cheapest_plan }
 import ./model
 import ./plan { trim }
 import ./roster { Kept, Money, PastWeek, Person, Roster, Shift }
-import ./samples { ordinary_week, week_with_roles }
+import ./samples { naming, ordinary_week, week_with_roles }
 
 pub data Puzzle { roster: Roster, best: List<Kept> }
 
@@ -89,6 +89,29 @@ pub fn volunteers_week(seed: Int, has_roles: Bool = false) -> Puzzle {
   Puzzle { roster, best }
 }
 
+// The same third of the staff name the times that the best plan takes from some of their shifts, in
+// place of any offer of hours. With a `chance` of 1, that's all their shifts.
+pub fn Puzzle.with_times(self, seed: Int, chance: F64) -> Puzzle {
+  var roster = copy @roster, rng = random.new(seed)
+  for p in 0..4 {
+    var periods = List<Shift>()
+    for i, shift in roster.staff[p].shifts {
+      if rng.chance(chance) { periods.append(periods_cut(shift, @best[p][i])) }
+    }
+
+    roster.staff[p] = naming(roster.staff[p], periods)
+  }
+
+  Puzzle { roster, best: @best }
+}
+
+fn periods_cut(shift: Shift, kept: Shift?) -> List<Shift> {
+  rest = kept else return [shift]
+  [(shift.start, rest.start), (rest.end, shift.end)]
+    .filter(((start, end)) => start < end)
+    .map(((start, end)) => Shift { start, end })
+}
+
 // A step of 15 minutes costs whole cents, so that rounding can't favor one plan over another.
 fn week_in_whole_cents(seed: Int, people: Int, has_roles: Bool) -> Roster {
   var roster = if has_roles { week_with_roles(seed, people) } else { ordinary_week(seed, people) }
@@ -115,7 +138,18 @@ pub fn Puzzle.minutes_passed_over(self) -> Int {
   expect model.keeps_hours(@roster, @best) and model.keeps_cover(@roster, @best)
   result = trim(@roster)
   expect result.shortfall == 0 and model.is_imposing(@roster, result.kept)
-  List.filled_by(@best.size, p => max(@roster.staff[p].offered - result.losses[p].minutes, 0)).sum()
+  var minutes = 0
+  for p, person in @roster.staff {
+    taken = if model.names_times(person) {
+      model.named_minutes_lost(person, result.kept[p])
+    } else {
+      result.losses[p].minutes
+    }
+
+    minutes += max(model.minutes_offered(person) - taken, 0)
+  }
+
+  minutes
 }
 
 test "a budget that's out of reach gets the largest saving that cover allows" {
@@ -161,4 +195,16 @@ test "its holders of roles take their even share" {
 test "its offers are taken in full" {
   set_time_limit(120s)
   expect volunteers_week(each(0..2), has_roles: true).minutes_passed_over() == 0
+}
+
+test "named times are taken in full, with roles or none" {
+  set_time_limit(120s)
+  seed = each(0..2)
+  expect volunteers_week(seed, each(false, true)).with_times(seed, 1.0).minutes_passed_over() == 0
+}
+
+test "so they are when a volunteer's share is more, and the rest is shared out evenly" {
+  set_time_limit(120s)
+  week = even_week(0, 0.6, each(false, true)).with_times(0, 0.5)
+  expect week.minutes_passed_over() == 0 and week.minutes_unfair() == 0
 }
