@@ -3,6 +3,7 @@
 import ./pay { Loss, cents_saved }
 import ./roster { Kept, Person, Roster, Shift }
 import ./rules { contains, length_of }
+import ./times
 
 pub spec fn is_uncut(roster: Roster, kept: [Kept]) -> Bool {
   every p, person in roster.staff {
@@ -23,6 +24,12 @@ pub spec fn is_fair_to(roster: Roster, kept: [Kept], p: Int, i: Int, spare: Int)
   // No saving is reported as not made while it could be.
   if spare < 0 { return is_cut_to_the_limit(roster, kept, p, i) }
 
+  // Named time goes before any time that's lost unwillingly, even the volunteer's own.
+  if names_times(roster.staff[p]) {
+    return is_owed_time_taken(roster, kept, p, i)
+      and is_cut_needed_or_owed(roster, kept, p, i, spare)
+  }
+
   // While anyone loses time against their will, the volunteers get all that they can have.
   if is_imposing(roster, kept) and not is_imposed_on(roster.staff[p], kept[p]) {
     return is_offer_taken(roster, kept, p, i)
@@ -39,7 +46,7 @@ pub spec fn is_cut_to_the_limit(roster: Roster, kept: [Kept], p: Int, i: Int) ->
   every rest: Shift? { not can_cut(roster, kept, p, i, rest) }
 }
 
-// Nothing more could be cut from this shift within the time that its person volunteered.
+// Nothing more could be cut from this shift within the hours that its person volunteered.
 pub spec fn is_offer_taken(roster: Roster, kept: [Kept], p: Int, i: Int) -> Bool {
   require has_shift(roster, kept, p, i)
 
@@ -55,17 +62,81 @@ pub spec fn is_offer_taken(roster: Roster, kept: [Kept], p: Int, i: Int) -> Bool
 pub spec fn is_cut_needed(roster: Roster, kept: [Kept], p: Int, i: Int, spare: Int) -> Bool {
   require has_shift(roster, kept, p, i)
 
-  person = roster.staff[p]
+  every more: Shift? { not can_give_back(roster, kept, p, i, more, spare) }
+}
+
+// No more of this shift could be cut that's owed to its volunteer.
+pub spec fn is_owed_time_taken(roster: Roster, kept: [Kept], p: Int, i: Int) -> Bool {
+  require has_shift(roster, kept, p, i)
+
+  every rest: Shift? {
+    if can_cut(roster, kept, p, i, rest) { not is_owed(roster, kept, p, i, kept[p][i], rest) }
+  }
+}
+
+// Giving back any of this shift would cost more than `spare`, unless it's owed to its volunteer.
+pub spec fn is_cut_needed_or_owed(
+  roster: Roster,
+  kept: [Kept],
+  p: Int,
+  i: Int,
+  spare: Int,
+) -> Bool {
+  require has_shift(roster, kept, p, i)
+
   every more: Shift? {
-    if is_shorter(kept[p][i], more) and rules.is_fair_revision(roster, person.shifts[i], more) {
-      cents_saved(person, kept[p], roster.notice)
-          - cents_saved(person, kept[p].with_item_at(i, more), roster.notice)
-        > spare
+    if can_give_back(roster, kept, p, i, more, spare) {
+      is_owed(roster, kept, p, i, more, kept[p][i])
     }
   }
 }
 
-// Someone loses more time than they volunteered for.
+// The time between two revisions of a shift was all named, and time is lost unwillingly in another
+// shift, or at this one's other end. Time that's lost at the same end doesn't count, since it has
+// to go before the named time can.
+pub spec fn is_owed(
+  roster: Roster,
+  kept: [Kept],
+  p: Int,
+  i: Int,
+  longer: Shift?,
+  shorter: Shift?,
+) -> Bool {
+  require has_shift(roster, kept, p, i)
+
+  person = roster.staff[p]
+  if not is_named_cut(person, longer, shorter) { return false }
+  if is_imposing_besides(roster, kept, p, i) { return true }
+
+  (some(whole), some(rest)) = (longer, shorter) else return false
+  (whole.start < rest.start and not is_named(person, whole.end, person.shifts[i].end))
+    or (rest.end < whole.end and not is_named(person, person.shifts[i].start, whole.start))
+}
+
+pub spec fn is_imposing_besides(roster: Roster, kept: [Kept], p: Int, i: Int) -> Bool {
+  require has_shift(roster, kept, p, i)
+
+  volunteer = roster.staff[p]
+  (any j, shift in volunteer.shifts { j != i and not is_named_cut(volunteer, shift, kept[p][j]) })
+    or any q, person in roster.staff { q != p and is_imposed_on(person, kept[q]) }
+}
+
+pub spec fn names_times(person: Person) -> Bool { person.offered_times.periods.size > 0 }
+
+// They named every minute that's cut from `longer` to leave `shorter`.
+pub spec fn is_named_cut(person: Person, longer: Shift?, shorter: Shift?) -> Bool {
+  whole = longer else return true
+  rest = shorter else return is_named(person, whole.start, whole.end)
+  every minute in whole.start..whole.end {
+    rest.start <= minute < rest.end or times.is_during(person.offered_times.periods, minute)
+  }
+}
+
+pub spec fn is_named(person: Person, start: Int, end: Int) -> Bool {
+  every minute in start..end { times.is_during(person.offered_times.periods, minute) }
+}
+
+// Someone loses time that they didn't volunteer for.
 pub spec fn is_imposing(roster: Roster, kept: [Kept]) -> Bool {
   require kept.size == roster.staff.size
 
@@ -73,7 +144,8 @@ pub spec fn is_imposing(roster: Roster, kept: [Kept]) -> Bool {
 }
 
 pub spec fn is_imposed_on(person: Person, kept: Kept) -> Bool {
-  minutes_lost(person, kept) > person.offered
+  if not names_times(person) { return minutes_lost(person, kept) > person.offered }
+  any i, shift in person.shifts { i < kept.size and not is_named_cut(person, shift, kept[i]) }
 }
 
 pub spec fn minutes_lost(person: Person, kept: Kept) -> Int {
@@ -84,6 +156,24 @@ pub spec fn can_cut(roster: Roster, kept: [Kept], p: Int, i: Int, rest: Shift?) 
   require has_shift(roster, kept, p, i)
 
   is_shorter(rest, kept[p][i]) and rules.keeps_rules(roster, rules.revised(kept, p, i, rest))
+}
+
+pub spec fn can_give_back(
+  roster: Roster,
+  kept: [Kept],
+  p: Int,
+  i: Int,
+  more: Shift?,
+  spare: Int,
+) -> Bool {
+  require has_shift(roster, kept, p, i)
+
+  person = roster.staff[p]
+  is_shorter(kept[p][i], more)
+    and rules.is_fair_revision(roster, person.shifts[i], more)
+    and cents_saved(person, kept[p], roster.notice)
+        - cents_saved(person, kept[p].with_item_at(i, more), roster.notice)
+      <= spare
 }
 
 pub spec fn is_shorter(part: Shift?, whole: Shift?) -> Bool {

@@ -65,7 +65,13 @@ fn Search.cut_from(self, slot: Slot, allowed: Consent) -> Change? {
     fairness.is_cut_to_the_limit(roster, @draft.kept, p, i)
   }
 
-  claim if result is none { fairness.is_offer_taken(roster, @draft.kept, p, i) }
+  claim if result is none {
+    if @person(p).names_times() {
+      fairness.is_owed_time_taken(roster, @draft.kept, p, i)
+    } else {
+      fairness.is_offer_taken(roster, @draft.kept, p, i)
+    }
+  }
 
   left = try @draft.left(slot)
   cuts = moves.cuts(left, @draft.roster.step)
@@ -84,6 +90,21 @@ fn Search.cut_from(self, slot: Slot, allowed: Consent) -> Change? {
   } by {
     moves.first_step_is_fair(roster, @draft.rostered(slot), left, rest)
     draft.allows_less(@draft, slot, moves.first_step(left, rest, roster.step), rest)
+  }
+
+  // A cut at both ends starts at the back, but it may be only the front that's owed.
+  prove every rest: Shift {
+    if fairness.can_cut(roster, @draft.kept, p, i, rest) and left.start < rest.start {
+      left.start + roster.step <= rest.start
+        and @draft.allows(Change { slot, kept: Shift { ..left, start: left.start + roster.step } })
+    }
+  } by {
+    moves.first_step_is_fair(roster, @draft.rostered(slot), left, Shift {
+      ..left,
+      start: rest.start,
+    })
+
+    draft.allows_less(@draft, slot, Shift { ..left, start: left.start + roster.step }, rest)
   }
 
   none

@@ -55,6 +55,14 @@ pub fn restored(shift: Shift, kept: Shift?, roster: Roster) -> List<Shift> {
 
 // Returns every way to give back part of a cut, so that just `cut` minutes are still shaved.
 pub fn restored_to(shift: Shift, kept: Shift?, cut: Minutes, roster: Roster) -> List<Shift> {
+  proved require rules.is_fair_revision(roster, shift, kept)
+  proved require cut < shift.minutes() - rules.length_of(kept)
+  claim never panics
+  claim every longer in result { is_restored_to(shift, kept, cut, roster, longer) }
+  claim every more: Shift {
+    if is_restored_to(shift, kept, cut, roster, more) { result.has(more) }
+  }
+
   var ways = List<Shift>()
   if cut > 0 and (cut % roster.step != 0 or shift.minutes() - cut < roster.minimum_shift) {
     return ways
@@ -62,6 +70,12 @@ pub fn restored_to(shift: Shift, kept: Shift?, cut: Minutes, roster: Roster) -> 
 
   (most_front, most_back) = cut_ends(shift, kept)
   for front in max(cut - most_back, 0)..min(cut, most_front) + 1 {
+    invariant every more: Shift {
+      if is_restored_to(shift, kept, cut, roster, more) and more.start < shift.start + front {
+        ways.has(more)
+      }
+    }
+
     if front % roster.step == 0 {
       ways.push(Shift { start: shift.start + front, end: shift.end - (cut - front) })
     }
@@ -70,8 +84,21 @@ pub fn restored_to(shift: Shift, kept: Shift?, cut: Minutes, roster: Roster) -> 
   ways
 }
 
+pub spec fn is_restored_to(
+  shift: Shift,
+  kept: Shift?,
+  cut: Int,
+  roster: Roster,
+  more: Shift,
+) -> Bool {
+  rules.is_fair_revision(roster, shift, more)
+    and rules.contains(more, kept)
+    and more.minutes() == shift.minutes() - cut
+}
+
 // Returns what would be left of a shift if its cut went only as far as these times allow.
 pub fn within_times(shift: Shift, kept: Shift?, named: Times, roster: Roster) -> Shift? {
+  proved require rules.contains(shift, kept)
   claim never panics
 
   if named.has_cut(shift, kept) { return kept }

@@ -8,6 +8,8 @@ part of search
 fn Search.is_owed(self, slot: Slot, longer: Shift, shorter: Shift?) -> Bool {
   proved require is_in(@draft.roster.value, slot)
   claim never panics
+  claim result
+    == fairness.is_owed(@draft.roster.value, @draft.kept, slot.person, slot.shift, longer, shorter)
 
   named = @person(slot.person).offered_times
   if not named.has_cut(longer, shorter) { return false }
@@ -20,17 +22,32 @@ fn Search.is_owed(self, slot: Slot, longer: Shift, shorter: Shift?) -> Bool {
 }
 
 fn Search.is_imposing_besides(self, slot: Slot) -> Bool {
+  proved require is_in(@draft.roster.value, slot)
+  claim never panics
+  claim result
+    == fairness.is_imposing_besides(@draft.roster.value, @draft.kept, slot.person, slot.shift)
+
   (any i in 0..@person(slot.person).shifts.size {
     i != slot.shift and @is_cut_outside_times(Slot { ..slot, shift: i })
   }) or any p in 0..@losses.size { p != slot.person and @is_imposed_on(p) }
 }
 
 fn Search.is_cut_outside_times(self, slot: Slot) -> Bool {
+  proved require is_in(@draft.roster.value, slot)
+  claim never panics
+  claim result
+    == not fairness.is_named_cut(@person(slot.person), @draft.rostered(slot), @draft.left(slot))
+
   not @person(slot.person).offered_times.has_cut(@draft.rostered(slot), @draft.left(slot))
 }
 
 // Returns what a change would leave of its shift, if none of it were against its volunteer's will.
 fn Search.left_willingly(self, change: Change) -> Shift? {
+  proved require is_in(@draft.roster.value, change.slot)
+  proved require rules.contains(@draft.rostered(change.slot), change.kept)
+  claim never panics
+  claim rules.contains(@draft.rostered(change.slot), result)
+
   named = @person(change.slot.person).offered_times
   moves.within_times(@draft.rostered(change.slot), change.kept, named, @draft.roster.value)
 }
@@ -39,6 +56,7 @@ fn Search.left_willingly(self, change: Change) -> Shift? {
 fn Search.minutes_volunteered(self, p: Size) -> Int {
   proved require p < @losses.size
   claim never panics
+  claim result >= 0
 
   if not @person(p).names_times() { return @losses[p].minutes }
   var minutes = 0
@@ -55,8 +73,13 @@ fn Search.named_minutes_worked(self) -> Int {
 
   var minutes = 0
   for p, person in @draft.roster.staff {
+    invariant 0 <= minutes <= p * horizon * horizon
+
     if not person.names_times() { continue }
-    for kept in @draft.kept[p] {
+    proof fit_in_the_week(person.shifts)
+    for i, kept in @draft.kept[p] {
+      invariant 0 <= minutes <= (p * horizon + i) * horizon
+
       if kept is some(rest) { minutes += person.offered_times.minutes_of(rest) }
     }
   }
@@ -64,25 +87,65 @@ fn Search.named_minutes_worked(self) -> Int {
   minutes
 }
 
-// Returns the shortest way to give back time on a shift, other than time that's owed. Of those that
-// are as short, it's the one that leaves most of the offer taken.
+// Returns the shortest way to give back time on a shift, other than time that's owed.
 fn Search.shortest_unowed(self, slot: Slot) -> Shift? {
   proved require is_in(@draft.roster.value, slot)
   claim never panics
+  claim if result is some(longer) { @draft.gives_back(Change { slot, kept: longer }) }
+  claim every more: Shift {
+    if @is_unowed(slot, more) {
+      result is some(longer) and longer.minutes() <= more.minutes()
+    }
+  }
 
   (shift, left) = (@draft.rostered(slot), @draft.left(slot))
   if not @is_cut_outside_times(slot) and @is_imposing_besides(slot) { return none }
 
-  named = @person(slot.person).offered_times
   for cut in reverse 0..shift.minutes() - minutes_in(left) {
-    ways = moves.restored_to(shift, left, cut, @draft.roster.value)
-      .filter(longer => not @is_owed(slot, longer, left))
-    best = ways.min_by(longer => {
-      (minutes_in(@left_willingly(Change { slot, kept: longer })), named.minutes_of(longer))
-    })
+    invariant every more: Shift {
+      if @is_unowed(slot, more) { shift.minutes() - more.minutes() < cut }
+    }
 
-    if best is some(longer) { return longer }
+    ways = moves.restored_to(shift, left, cut, @draft.roster.value)
+    if @best_unowed(slot, ways) is some(longer) { return longer }
   }
 
   none
+}
+
+// Of the ways that give back time that isn't owed, returns the one that leaves most of the offer
+// taken.
+fn Search.best_unowed(self, slot: Slot, ways: [Shift]) -> Shift? {
+  proved require is_in(@draft.roster.value, slot)
+  proved require every longer in ways { rules.contains(@draft.rostered(slot), longer) }
+  claim never panics
+  claim if result is some(longer) {
+    ways.has(longer)
+  } else {
+    every longer in ways { not @is_unowed(slot, longer) }
+  }
+
+  named = @person(slot.person).offered_times
+  var best: Shift? = none, best_order = (0, 0)
+  for longer in ways {
+    if @is_owed(slot, longer, @draft.left(slot)) { continue }
+    order: (Int, Int) =
+      (minutes_in(@left_willingly(Change { slot, kept: longer })), named.minutes_of(longer))
+    if best is none or order < best_order { (best, best_order) = (longer, order) }
+  }
+
+  best
+}
+
+spec fn Search.is_unowed(self, slot: Slot, more: Shift) -> Bool {
+  @draft.gives_back(Change { slot, kept: more })
+    and fairness.is_shorter(@draft.left(slot), more)
+    and not fairness.is_owed(
+      @draft.roster.value,
+      @draft.kept,
+      slot.person,
+      slot.shift,
+      more,
+      @draft.left(slot),
+    )
 }

@@ -116,10 +116,16 @@ fn Search.share_after(self, p: Size, lost_now: Int) -> Int {
 }
 
 fn Search.consent(self, p: Size) -> Consent {
+  proved require p < @losses.size
+  claim never panics
+
   if @is_imposed_on(p) { :imposed } else { :offered }
 }
 
 fn Search.is_within(self, allowed: Consent, change: Change) -> Bool {
+  proved require is_in(@draft.roster.value, change.slot)
+  claim never panics
+
   if allowed == :imposed { return true }
   Change { slot, kept } = change
   (p, left) = (slot.person, @draft.left(slot))
@@ -136,6 +142,10 @@ fn Search.is_within(self, allowed: Consent, change: Change) -> Bool {
 }
 
 fn Search.is_imposed_on(self, p: Size) -> Bool {
+  proved require p < @losses.size
+  claim never panics
+  claim result == fairness.is_imposed_on(@person(p), @draft.kept[p])
+
   person = @person(p)
   if not person.names_times() { return @losses[p].minutes > person.offered }
   any i in 0..person.shifts.size { @is_cut_outside_times(Slot { person: p, shift: i }) }
@@ -334,14 +344,39 @@ fn Search.return_to(self, slot: Slot) -> Change? {
   proved require is_in(@draft.roster.value, slot)
   claim never panics
   claim if result is some(change) { change.slot == slot and @draft.gives_back(change) }
+  spec roster = @draft.roster.value
+  spec p = slot.person
+  spec i = slot.shift
+  claim if result is none {
+    fairness.is_cut_needed_or_owed(roster, @draft.kept, p, i, @spare())
+  }
+
+  claim if result is none and not @person(p).names_times() {
+    fairness.is_cut_needed(roster, @draft.kept, p, i, @spare())
+  }
 
   least = try @least_return(slot)
   if not @person(slot.person).names_times() { return least }
   unowed = Change { slot, kept: try @shortest_unowed(slot) }
-  if @can_afford(unowed) { unowed } else { none }
+  if @can_afford(unowed) { return unowed }
+
+  prove every more: Shift? {
+    if fairness.can_give_back(roster, @draft.kept, p, i, more, @spare()) {
+      rules.length_of(more) < rules.length_of(unowed.kept)
+    }
+  } by {
+    if rules.length_of(unowed.kept) <= rules.length_of(more) {
+      pay.longer_saves_less(@person(p), @draft.kept[p], i, unowed.kept, more, roster.notice)
+    }
+  }
+
+  none
 }
 
 fn Search.can_afford(self, change: Change) -> Bool {
+  proved require @draft.gives_back(change)
+  claim never panics
+
   p = change.slot.person
   var kept = copy @draft.kept[p]
   kept[change.slot.shift] = change.kept

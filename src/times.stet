@@ -1,15 +1,31 @@
 // The times that a volunteer would like off.
-import ./roster { Minute, Minutes, Shift, Shifts }
+import ./roster { Minute, Minutes, Shift, Shifts, fit_in_the_week }
 
 // A set of the week's minutes.
 pub type Times { pub readonly periods: Shifts }
 
 pub Times is Ordered
 
+pub spec fn is_during(periods: [Shift], minute: Int) -> Bool {
+  any period in periods { period.start <= minute < period.end }
+}
+
 // The periods may be in any order, and may overlap or touch.
 pub fn Times.new(periods: [Shift]) -> Times {
+  claim never panics
+  claim every minute: Int {
+    is_during(result.periods, minute) == is_during(periods, minute)
+  }
+
   var merged = List<Shift>()
-  for period in periods.sorted_by(given => given.start) {
+  in_order = periods.sorted_by(given => given.start)
+  for at, period in in_order {
+    invariant every i in 1..merged.size { merged[i - 1].end < merged[i].start }
+    invariant every done in merged { at > 0 and done.start <= in_order[at - 1].start }
+    invariant every minute: Int {
+      is_during(merged, minute) == is_during(in_order[..at], minute)
+    }
+
     if edit merged.last() is some(latest) and period.start <= latest.end {
       latest.end = max(latest.end, period.end)
     } else {
@@ -21,7 +37,10 @@ pub fn Times.new(periods: [Shift]) -> Times {
 }
 
 // Counts the minutes of a shift that are within these times.
-pub fn Times.minutes_of(self, shift: Shift) -> Int {
+pub fn Times.minutes_of(self, shift: Shift) -> Minutes {
+  claim never panics
+
+  proof fit_in_the_week(@periods)
   @periods.sum(period => max(min(period.end, shift.end) - max(period.start, shift.start), 0))
 }
 
@@ -34,6 +53,11 @@ pub fn Times.has_cut(self, longer: Shift?, shorter: Shift?) -> Bool {
 }
 
 pub fn Times.has_all(self, start: Minute, end: Minute) -> Bool {
+  claim result == every minute in start..end { is_during(@periods, minute) }
+
+  // The periods don't touch, so one of them has to have it all.
+  proof roster.are_in_order(@periods)
+  prove every period in @periods { not is_during(@periods, period.end) }
   end <= start or @periods.any(period => period.start <= start and end <= period.end)
 }
 
