@@ -201,3 +201,47 @@ pub proof fn adds_up(roster: Roster, kept: [Kept], losses: [Loss]) {
 
   claim losses.sum(loss => loss.saving).units == total_saved(roster, kept)
 }
+
+// The harm that naming times mustn't do. Someone who names them and loses any other minute hasn't
+// volunteered it: the budget needs that minute, and nobody else's offer could still be taken.
+pub spec fn respects_named_times(roster: Roster, kept: [Kept], spare: Int) -> Bool {
+  every p, person in roster.staff {
+    every i, shift in person.shifts {
+      has_shift(roster, kept, p, i) and every minute in shift.start..shift.end {
+        if names_times(person)
+            and not times.is_during(person.offered_times.periods, minute)
+            and not is_worked(kept[p][i], minute) {
+          are_other_offers_taken(roster, kept, p)
+            and (spare < 0 or every more: Shift? {
+              if is_worked(more, minute) { not can_give_back(roster, kept, p, i, more, spare) }
+            })
+        }
+      }
+    }
+  }
+}
+
+spec fn is_worked(kept: Shift?, minute: Int) -> Bool {
+  kept is some(rest) and rest.start <= minute < rest.end
+}
+
+spec fn are_other_offers_taken(roster: Roster, kept: [Kept], p: Int) -> Bool {
+  every q, other in roster.staff {
+    every j in 0..other.shifts.size {
+      q == p
+        or (has_shift(roster, kept, q, j)
+          and if names_times(other) {
+            every rest: Shift? {
+              if can_cut(roster, kept, q, j, rest) { not is_named_cut(other, kept[q][j], rest) }
+            }
+          } else {
+            is_offer_taken(roster, kept, q, j)
+          })
+    }
+  }
+}
+
+pub proof fn fair_respects_named_times(roster: Roster, kept: [Kept], spare: Int) {
+  require is_uncut(roster, kept) or is_fair(roster, kept, spare)
+  claim respects_named_times(roster, kept, spare)
+}

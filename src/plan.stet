@@ -65,12 +65,11 @@ pub fn trim(roster: Roster) -> Plan {
   // made.
   claim if result.cost <= roster.budget { fairness.is_uncut(roster, result.kept) }
   claim if result.cost > roster.budget {
-    fairness.is_fair(
-      roster,
-      result.kept,
-      roster.budget.units - result.cost.units + result.saving.units,
-    )
+    fairness.is_fair(roster, result.kept, cents_spare(roster, result))
   }
+
+  // A cut outside the times that someone names never counts as volunteered.
+  claim fairness.respects_named_times(roster, result.kept, cents_spare(roster, result))
 
   cost = pay.cost(roster)
   target = cost - roster.budget
@@ -81,9 +80,14 @@ pub fn trim(roster: Roster) -> Plan {
     List.filled_by(roster.staff.size, p => pay.loss(roster.staff[p], cuts.kept[p], roster.notice))
   saving = losses.sum(loss => Money(loss.saving))
   proof fairness.adds_up(roster, cuts.kept, losses)
+  proof fairness.fair_respects_named_times(roster, cuts.kept, saving.units - target.units)
   shortfall = if saving < target { target - saving } else { 0 }
   recent = history.histories(roster.staff)
   (gaps, shortages) = (staffing.find_gaps(roster, on_register), staffing.find_shortages(roster))
   held: List<HeldShift> = if shortfall > 0 { find_held(cuts) } else { [] }
   Plan { kept: cuts.kept, losses, recent, cost, saving, shortfall, gaps, shortages, held }
+}
+
+spec fn cents_spare(roster: Roster, plan: Plan) -> Int {
+  roster.budget.units - plan.cost.units + plan.saving.units
 }
