@@ -12,7 +12,7 @@ stet add "$library" store/share_cut
 cat > src/main.stet <<'STET'
 import store/share_cut {
   Cover, Gap, HeldShift, History, Kind, Loss, Notice, Part, PastWeek, Person, Plan, Role, Roster,
-  Shift, Shortage,
+  Shift, Shortage, Times,
 }
 
 fn main() {
@@ -60,6 +60,12 @@ fn main() {
   kind: Kind = held.kinds[0]
   Console.print("{week.kind_name(shortage.kind)} {shortage.gaps.map(short => (short.start, short.end))}")
   Console.print("{week.staff[held.person] == kay} {held.left.start}-{held.left.end} {kind == keys.kind()}")
+
+  // Ann would like a late start, and her two periods overlap.
+  morning = Times([Shift { start: 7 * 60, end: 9 * 60 }, Shift { start: 0, end: 8 * 60 }])
+  sleeper = Person { ..ann, offered_times: morning }
+  fourth = share_cut.trim(Roster { staff: [sleeper, nia], cover: [], budget: 195, minimum_shift: 4 * 60 })
+  Console.print("{sleeper.minutes_offered()} {fourth.kept[0] == [Shift { start: 9 * 60, end: 14 * 60 }]}")
 }
 STET
 
@@ -68,5 +74,6 @@ printed=$(./caller)
 expected="60 7.50 7.50 0.00 360-420
 240/480 [(360, 780), (780, 810)]
 Keys in store [(840, 900)]
-true 480-840 true"
+true 480-840 true
+180 true"
 [ "$printed" = "$expected" ] || { echo "the caller printed '$printed'"; exit 1; }

@@ -43,6 +43,17 @@ expect_line '^Sun 17 Jan 06:00-14:00 +1 too few +safe in store$'
 even=$(grep -Ec '^P[0-9]+ +40:00 +(36:00|35:45) ' out)
 [ "$even" = 199 ] || { echo "only $even of 199 people, with roles or not, lost their share"; exit 1; }
 
+# The first store again, where everyone names 13:00-14:00 on every day. That's the end of the 50
+# early shifts, whose people each lose those five hours. The other 150 share what's left.
+times=$(printf '"%s 13:00-14:00",' mon tue wed thu fri sat sun)
+sed -e 's/"rate"/"volunteer_times": ['"${times%,}"'], &/g' large.json > times.json
+
+"$PROGRAM" times.json > out
+early=$(grep -Ec ' 06:00-13:00 .* 06:00-14:00$' out)
+[ "$early" = 250 ] || { echo "only $early of 250 early shifts lost just their named hour"; exit 1; }
+even=$(grep -Ec '^P[0-9]+ +40:00 +(36:15|36:30) ' out)
+[ "$even" = 150 ] || { echo "only $even of the other 150 people lost their share"; exit 1; }
+
 # The same hours, with every shift in three parts. People joined throughout the last year, and lost
 # a tenth in each week since.
 awk 'BEGIN {
