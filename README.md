@@ -35,6 +35,7 @@ fifteen. Shaving by the minute can take half a minute, and a hundred kinds of co
 | `guaranteed_hours` | They aren't cut below this. |
 | `benefit_thresholds` | A list of weekly hours. They aren't cut below any that they had reached. |
 | `volunteer_hours` | The most time off that they've volunteered for. |
+| `volunteer_times` | A list of the times that they'd like off, written as shifts are. It's refused if `volunteer_hours` is above 0 too, unless it's empty. |
 | `recent_weeks` | A list, oldest first, of the hours that they were first `rostered` for, and the hours of those `lost`. The report's Was and Lost columns give next week's entry. List a week away with 0 rostered. |
 
 Register and off-register periods that touch, such as `"mon 06:00-12:00"` and then
@@ -44,6 +45,23 @@ touch, are refused.
 
 In the report, "This week" is the percentage of this week's hours that someone loses. "With recent"
 counts their recent weeks too, and is what's evened out.
+
+### Named times
+Ann would gladly leave at one on Friday, or have Wednesday off:
+
+```json
+{"name": "Ann", "rate": 16, "shifts": ["mon 08:00-17:00", "wed 08:00-14:00", "fri 08:00-17:00"],
+ "volunteer_times": ["fri 13:00-18:00", "wed 00:00-24:00"]}
+```
+
+She offers all her rostered time within those periods, on or off the registers, and no other, so her
+Offered column shows 10:00. Time where periods overlap counts once, and one with no work in it is
+fine. Her named time goes before anyone loses time against their will, and that includes her own
+Monday. Otherwise it's like an offer of hours, and ranks equally with one. Only what the budget
+needs is taken, in whole steps and with any late pay, and it counts as lost in evening out.
+
+A shift is never split, so a period should reach one of its ends. If Ann named only 13:00-16:00, the
+hour after it would be against her will, and she'd lose it only as her share of the cut.
 
 ### Keyholders, and other cover
 This asks for a cashier, a keyholder anywhere in the store, someone on the registers who can sell
@@ -123,6 +141,9 @@ left of it, into its parts. `recent_weeks` is a list of `PastWeek`, and the plan
 person's total, with any credit. If the clocks change, set the roster's `week_end`, which is
 otherwise 168 hours in.
 
+A volunteer has either `offered` minutes or `offered_times: Times([Shift { start: 0, end: 540 }])`,
+whose periods may overlap and come in any order. `person.minutes_offered()` is the Offered column.
+
 For other cover, give a `Person` `roles: [Role("keys")]`, and a `Cover` `role: Role("keys")`,
 `in_store: true` or both. The plan's `shortages` has each kind of other cover that was already
 short, with its gaps, and its `held` has the shifts kept for other cover. `week.kind_name(kind)`
@@ -158,15 +179,19 @@ These hold for every `Roster`, and the plan that `trim` returns for it:
   break. If the budget is met, it's empty.
 - A roster that's within its budget isn't cut.
 - If some saving isn't made, no one shift could be cut further without breaking a rule above.
-- If anyone loses more than they volunteered for, no one shift of a volunteer's could be cut further
-  within their offer.
+- If anyone loses time that they didn't volunteer, no one shift of a volunteer's could be cut
+  further within their offer. That holds for named times even if it's the volunteer who loses other
+  time, unless the only such loss is in the same shift, and had to go before the named time could.
 - Giving back time on any one shift, in whole steps and to at least the minimum length, would leave
-  the roster over its budget. The exception is a volunteer within their offer, whose time off is
-  kept while anyone else loses time against their will.
+  the roster over its budget. The exception is the time off of a volunteer who's within their offer
+  of hours, or time that was named. That's kept while other time is lost against someone's will.
+- A cut outside someone's named times never counts as volunteered. If they lose any such minute, no
+  one shift of another volunteer's could be cut further within their offer, and that minute couldn't
+  be given back within the budget.
 - `trim` never panics.
 
 The proofs stop at these points:
-- The three about further cuts and giving time back change one shift at a time. They don't rule out
+- The four about further cuts and giving time back change one shift at a time. They don't rule out
   a better plan that moves several cuts at once, and they say nothing about evenness.
 - The budget is compared with the rounded cost less the rounded savings. That can differ from
   payroll by a cent for each person.
@@ -204,13 +229,24 @@ staff, and need two people in the store in the evening. The small stores' other 
 | The same, with about 90% * | The most even plan | 3 of 100 | Someone lost 1:00 too much |
 | 12 people, whose offers aren't enough | Every offer taken in full | 1 of 100 | 1:15 of an offer wasn't taken |
 
+So do plans with named times. In the small stores, those are random, and a third have roles. Half
+of the weeks have roles, and in each a third of the staff name times.
+
+| Stores with named times | What's compared | Missed the best | At worst |
+|-|-|-|-|
+| 3 to 5 people, some of whom offer hours | Every possible plan | 4 of 10,000 | The worst off lost 43.8%, not 33.0% |
+| 12 people, whose offers aren't enough | Every offer taken in full | 0 of 1,000 | |
+| 12 people, where volunteers name only part of their share | Every offer taken in full | 0 of 1,000 | |
+| The same | The most even plan | 1 of 1,000 | Someone lost 0:30 too much |
+
 So evenness is least sure when the budget is barely in reach. The whole weeks are built so that the
 best plan is known (src/ordinary.tests), which sets their guarantees, offers and recent weeks. None
 has late pay, and a real week may be harder. No store in the first table has a shift in parts, but
 many in the second do, and the gate compares 100 more small ones that do with every possible plan,
 and all get the best. It's also only tested that holders of a role take their even share where cover
-can do without them, that the order of the staff doesn't change the plan, and that an offer isn't
-held against a volunteer who loses more than it.
+can do without them, that the order of the staff doesn't change the plan, that an offer of hours
+isn't held against a volunteer who loses more than it, and that cuts against someone's will don't
+use up the cover or the hours that a named time needs.
 
 **Newcomers.** That their percentage is the one a quarter of the way down is tested against a plain
 model. That it counts in evening out is tested in made-up stores, where a newcomer has to lose just
@@ -219,17 +255,17 @@ what her colleagues do.
 **Late pay isn't wasted.** Nobody's own shifts could be cut another way, with everyone else's as
 they are, so that they lose the same time for less late pay, or lose less time and still meet the
 budget. A volunteer keeps their time off as above. That's tested in made-up weeks of up to 30
-people.
+people. For someone who names times, it's tested in the small stores above, and in two of 30.
 
 **From the file to the report.** Made-up files go through the real command. A separate reader, with
 its own calendar, checks every kind of cover, hours, money, the gaps that were already there, the
 shifts kept for other cover and the exit code on what's printed. That covers joining a file's
-periods into shifts, and dividing them into rows again. Those weeks include both of Chicago's clock
-changes, but no other zone's. That the command refuses a role that nobody holds, and doesn't panic
-on a damaged file, is only tested too.
+periods into shifts, dividing them into rows again, and the Offered column. Those weeks include both
+of Chicago's clock changes, but no other zone's. That the command refuses a role that nobody holds
+or a badly written period, and doesn't panic on a damaged file, is only tested too.
 
 ### Checked at run time
 The ranges of the numbers, the size of the staff, that one person's shifts don't overlap or touch,
 and that their `off_register` periods don't either and lie within those shifts, are checked as a
-`Roster` is built. So is that no role is blank. The command refuses such a file, and a caller of the
-library gets a panic.
+`Roster` is built. So is that no role is blank, and that nobody offers both hours and times. The
+command refuses such a file, and a caller of the library gets a panic.

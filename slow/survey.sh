@@ -1,5 +1,5 @@
 #!/bin/sh
-# Judges many more weeks than the gate has time for, which takes about 8 minutes. README.md quotes
+# Judges many more weeks than the gate has time for, which takes about 12 minutes. README.md quotes
 # these figures, so change both if the search changes. The tests are added to a copy of the project,
 # since the gate would run a .tests file wherever it was. To run some, pass --only WORD.
 set -eu
@@ -92,37 +92,37 @@ test "with roles, offers that weren't taken" {
 
 test "with times, offers that weren't taken" {
   set_time_limit(10m)
-  expect misses(100, seed => volunteers_week(seed).with_times(seed, 1.0).minutes_passed_over())
+  expect misses(500, seed => volunteers_week(seed).with_times(seed, 1.0).minutes_passed_over())
     == (0, 0)
 }
 
 test "with times, the same where volunteers lose more than they name" {
   set_time_limit(10m)
-  expect misses(100, seed => even_week(seed, 0.6).with_times(seed, 0.5).minutes_passed_over())
+  expect misses(500, seed => even_week(seed, 0.6).with_times(seed, 0.5).minutes_passed_over())
     == (0, 0)
 }
 
 test "with times, evenness at about 60%" {
   set_time_limit(10m)
-  expect misses(100, seed => even_week(seed, 0.6).with_times(seed, 0.5).minutes_unfair())
-    == (0, 0)
+  expect misses(500, seed => even_week(seed, 0.6).with_times(seed, 0.5).minutes_unfair())
+    == (1, 30)
 }
 
 test "with times and roles, offers that weren't taken" {
   set_time_limit(10m)
-  expect misses(100, seed => volunteers_week(seed, true).with_times(seed, 1.0).minutes_passed_over())
+  expect misses(500, seed => volunteers_week(seed, true).with_times(seed, 1.0).minutes_passed_over())
     == (0, 0)
 }
 
 test "with times and roles, the same where volunteers lose more than they name" {
   set_time_limit(10m)
-  expect misses(100, seed => even_week(seed, 0.6, true).with_times(seed, 0.5).minutes_passed_over())
+  expect misses(500, seed => even_week(seed, 0.6, true).with_times(seed, 0.5).minutes_passed_over())
     == (0, 0)
 }
 
 test "with times and roles, evenness at about 60%" {
   set_time_limit(10m)
-  expect misses(100, seed => even_week(seed, 0.6, true).with_times(seed, 0.5).minutes_unfair())
+  expect misses(500, seed => even_week(seed, 0.6, true).with_times(seed, 0.5).minutes_unfair())
     == (0, 0)
 }
 STET
@@ -143,6 +143,16 @@ test "10,000 small stores get the best of all plans, but for one" {
 test "with roles, 5,000 small stores get the best of all plans" {
   set_time_limit(40m)
   for seed in 0..5000 { check_is_best(small_store_with_roles(seed)) }
+}
+
+// These four are less even. In store 1406, the worst off loses 43.8%, where 33.0% is possible.
+test "with times, 10,000 small stores get the best of all plans, but for four" {
+  set_time_limit(40m)
+  for seed in 0..10_000 {
+    if [1406, 4543, 7523, 8730].has(seed) { continue }
+    roster = small_store_with_times(seed)
+    check_with_offers(roster, model.all_plans(roster))
+  }
 }
 STET
 
