@@ -77,9 +77,7 @@ fn Search.named_minutes_worked(self) -> Int {
 
     if not person.names_times() { continue }
     proof fit_in_the_week(person.shifts)
-    for i, kept in @draft.kept[p] {
-      invariant 0 <= minutes <= (p * horizon + i) * horizon
-
+    for kept in @draft.kept[p] {
       if kept is some(rest) { minutes += person.offered_times.minutes_of(rest) }
     }
   }

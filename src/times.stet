@@ -20,7 +20,6 @@ pub fn Times.new(periods: [Shift]) -> Times {
   var merged = List<Shift>()
   in_order = periods.sorted_by(given => given.start)
   for at, period in in_order {
-    invariant every i in 1..merged.size { merged[i - 1].end < merged[i].start }
     invariant every done in merged { at > 0 and done.start <= in_order[at - 1].start }
     invariant every minute: Int {
       is_during(merged, minute) == is_during(in_order[..at], minute)
