@@ -1,5 +1,5 @@
 #!/bin/sh
-# Judges many more weeks than the gate has time for, which takes about 12 minutes. README.md quotes
+# Judges many more weeks than the gate has time for, which takes about 9 minutes. README.md quotes
 # these figures, so change both if the search changes. The tests are added to a copy of the project,
 # since the gate would run a .tests file wherever it was. To run some, pass --only WORD.
 set -eu
