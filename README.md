@@ -178,21 +178,26 @@ These hold for every `Roster`, and the plan that `trim` returns for it:
   other cover and no other rule, and no other shift. Each has just the kinds that such cuts would
   break. If the budget is met, it's empty.
 - A roster that's within its budget isn't cut.
-- If some saving isn't made, no one shift could be cut further without breaking a rule above.
-- If anyone loses time that they didn't volunteer, no one shift of a volunteer's could be cut
-  further within their offer. That holds for named times even if it's the volunteer who loses other
-  time, unless the only such loss is in the same shift, and had to go before the named time could.
-- Giving back time on any one shift, in whole steps and to at least the minimum length, would leave
-  the roster over its budget. The exception is the time off of a volunteer who's within their offer
-  of hours, or time that was named. That's kept while other time is lost against someone's will.
-- A cut outside someone's named times never counts as volunteered. If they lose any such minute, no
-  one shift of another volunteer's could be cut further within their offer, and that minute couldn't
-  be given back within the budget.
 - `trim` never panics.
 
+For the rules on which cuts are chosen, just this much is proved. Each point is about changing one
+shift of the finished plan, while the others stay as they are:
+- **The cuts don't stop early.** If some saving isn't made, no shift could be cut further
+  without breaking a rule above.
+- **Volunteers go first.** If anyone loses time against their will, no volunteer's shift could be
+  cut further within their offer. "Anyone" includes the volunteer. The exception is where the only
+  such loss is in that same shift, and the further cut would carry on from it.
+- **Only what the budget needs is taken.** Giving back time on a shift, in whole steps and to at
+  least the minimum length, would leave the roster over its budget. The exception is volunteered
+  time off, which is kept while other time is lost against someone's will.
+- **A cut outside someone's named times never counts as volunteered.** If they lose such a minute,
+  it couldn't be given back within the budget, and no other volunteer's shift could be cut further
+  within their offer. That they bear only their share of such cuts is only tested.
+
 The proofs stop at these points:
-- The four about further cuts and giving time back change one shift at a time. They don't rule out
-  a better plan that moves several cuts at once, and they say nothing about evenness.
+- Those four points say nothing about evenness, and don't rule out a better plan that moves a cut to
+  another shift, or to the other end of the same one. So named time may go untaken while its
+  volunteer loses other time, above all if it doesn't reach an end of the shift.
 - The budget is compared with the rounded cost less the rounded savings. That can differ from
   payroll by a cent for each person.
 - They compare roles by the keys that `Role` gives them. That "Keys" and "keys" get the same key is
