@@ -63,3 +63,86 @@ starts on Monday, and the minimum shift is 4 hours unless it's given.
    with no loss, and has no shifts. Ann lists three in which she lost 2 of 18 hours, and Nia is new.
    Both have 18 hours, and Nia loses all of a 4-hour cut. The owner has settled this rule, but the
    report gives no warning.
+
+## 2027-01-07, a second review, at 036ab98
+
+### What was tried
+The first review looked mostly at named times, so this one looked at offers of hours and evenness.
+- 3,000 made-up weeks of 4 to 12 people with offers of hours, each compared with the same week when
+  only offers may be cut. That found bug 1. Where the offers were enough, nobody else was cut.
+- About 14,000 stores of 3 to 200 people with no cover, some with late pay, guarantees and recent
+  weeks. The largest percentage lost was compared with the least possible. That found bug 2.
+- 3,000 stores with odd steps, minimum shifts, rates and late pay. None panicked or failed to end.
+- 300 files with no named times print just what they did before the ticket, and as fast.
+- Twelve weeks in a row in 20 stores, each report giving the next file's `recent_weeks`. With a cut
+  of 10%, nobody lost more than 11.1% in all.
+- The library from another project, with no staff, the same person twice, and extreme rates, shifts
+  and notice. Links, pipes, a byte order mark, a full disk, and the report fed back in. The edges of
+  the notice period, and a week in which the clocks skip a day. Nothing was wrong.
+- 200 people who all volunteer, with late pay, took 6 s, or 14 s when shaved by the minute.
+
+### Bug 1: an offer of hours is passed over, and someone else loses his week, because he costs more
+```json
+{"week_starts": "2027-01-11", "budget": 170, "minimum_shift_hours": 4,
+ "cover": [{"days": ["mon"], "time": "08:00-16:00", "people": 1},
+           {"days": ["tue"], "time": "08:00-12:00", "people": 1}],
+ "staff": [
+   {"name": "Ann", "rate": 15, "shifts": ["mon 08:00-16:00", "tue 08:00-13:00"],
+    "volunteer_hours": 4},
+   {"name": "Ben", "rate": 16, "shifts": ["mon 12:00-16:00"]}]}
+```
+
+**The right answer** has Ann leave at 12:00 on both days, keeps Ben's shift and reports 14.00 not
+saved. SPEC.md takes volunteers first, and NOTES.md says that this holds "even if cutting someone
+else in their place would save more". It lets "a fairer plan" leave an offer untaken, but the
+program's plan is less fair, since its worst off loses 100% and not 38.5%.
+
+**The program** takes only 1:00 of Ann's four hours, and removes Ben's only shift. That saves 4.00
+more, and still misses the budget by 10.00. It's the plan that it makes with no offer at all. With a
+budget of 183 it does the same, and exits with 0.
+
+It gives the right answer if Ann offers 5 hours, or names `"mon 12:00-16:00"`, though the two kinds
+of offer should rank equally. At least 6 of the 3,000 weeks left an offer untaken for a plan that
+saved more and was less even. All six were still over their budgets.
+
+### Bug 2: with short shifts, one of four people loses twice what her equal does
+```json
+{"week_starts": "2027-01-11", "budget": 432, "minimum_shift_hours": 4, "cover": [],
+ "staff": [
+  {"name": "Ann", "rate": 15, "shifts": ["tue 08:00-12:00", "wed 08:00-11:00", "sun 08:00-11:00"]},
+  {"name": "Ben", "rate": 15, "shifts": ["mon 08:00-12:00", "wed 08:00-12:00", "sat 08:00-13:00"]},
+  {"name": "Cy", "rate": 15, "shifts": ["mon 08:00-11:00", "thu 08:00-11:00", "sun 08:00-12:00"]},
+  {"name": "Di", "rate": 15, "shifts": ["mon 08:00-12:00", "wed 08:00-12:00", "sat 08:00-11:00"]}]}
+```
+
+**The right answer** costs nobody more than 40%. Removing one four-hour shift from each saves just
+what the program's plan does. NOTES.md accepts a plan that's "nearly the best" while README.md says
+how often that happens. For 3 to 5 people, README.md says 1 in 10,000, at worst 29.6% for 28.5%.
+
+**The program** takes 6:00 from Cy, which is 60%, and 3:00 from Ann, who has the same hours. Ben
+loses 30.8% and Di 27.3%. It exits with 0.
+
+In these stores, everyone has 2 to 4 shifts at one rate, and the cut is 5% to 35%. There's no cover,
+guarantee, offer or late pay. The table counts those where the worst off lost more than they had to.
+
+| Shifts, in hours | Minimum | 3 to 5 people | 12 people |
+|-|-|-|-|
+| 3, 4 or 5 | 4 | 51 of 2,000, and 12 by over 5 points | 19 of 200 |
+| 4, 4.5, 5 or 6 | 4 | 24 of 2,000 | 6 of 200 |
+| 3, 4 or 5 | 3 | 5 of 2,000 | 1 of 200 |
+| 4, 5, 6, 7 or 8 | 4 | 0 of 2,000 | 0 of 200 |
+
+### For the owner to decide
+The documents allow each of these, and the first review doesn't list them.
+
+1. **A budget that's out of reach can cost someone his week for four cents.** In bug 1's file, take
+   away Ann's offer and pay Ben 15.01. He loses 100%, so that 10.00 isn't saved in place of 10.04.
+2. **"mon 9:00-5:00" is a shift of 20 hours, with no warning.** Give Ann that, meaning nine to five,
+   and Ben 16 hours, both at 15. The week should fit a budget of 360, but Ben loses 5:15.
+3. **A notice that's `given` as a date alone counts from that day's first minute.** With
+   `"2027-01-11"`, 24 hours owed and a budget of 0, Monday's 08:00 shift is removed, and Tuesday's
+   is removed with no late pay. If the staff were told at noon, the first had begun and the second
+   was late. README.md doesn't say that the time can be left out.
+4. **Unpaid breaks could cost someone her benefits.** Someone with 32 hours and a threshold of 30 is
+   cut to exactly 30:00. NOTES.md says that there are no unpaid breaks, but README.md doesn't tell a
+   store that has them to raise its thresholds and guarantees.
