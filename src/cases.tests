@@ -863,3 +863,15 @@ test "a volunteer with both times and hours is refused" with scenarios {
   stderr = "share-cut: Ann can't have both volunteer_times and volunteer_hours\n"
   check_command(input, CommandResult { exit_code: 2, stderr })
 }
+
+test "nine to five isn't read as a shift of 20 hours" with scenarios {
+  input = """
+    \{"week_starts": "2027-01-11", "budget": 360, "minimum_shift_hours": 4,
+     "cover": [], "staff": [
+      \{"name": "Ann", "rate": 15, "shifts": ["mon 9:00-5:00"]},
+      \{"name": "Ben", "rate": 15, "shifts": ["wed 08:00-16:00", "thu 08:00-16:00"]}]}
+    """
+  stderr = `share-cut: "staff[0].shifts[0]": would run overnight, since times use the 24-hour `
+    + "clock: write 17:00 for 5 pm, or 05:00 for 5 am\n"
+  check_command(input, CommandResult { exit_code: 2, stderr })
+}
