@@ -206,6 +206,36 @@ test "a badly written time is refused as a shift is" {
     == problem(`"Sun 22:00-06:00"`, period).replace("shifts", "volunteer_times")
 }
 
+// Returns where each kind of period is in the sample, and what's wrong once it's this one.
+fn problems_with(period: Str) -> List<(Text, Text)> {
+  named = "\"volunteer_times\": [\"thu {period}\"]"
+  [
+    ("staff[0].shifts[1]", problem("mon 06:00-14:00", "thu {period}")),
+    ("staff[0].off_register_shifts[0]", problem("tue 09:00-12:00", "thu {period}")),
+    ("cover[0].time", problem("00:00-06:00", period)),
+    ("staff[0].volunteer_times[0]", problem(`"volunteer_hours": 2`, named)),
+  ]
+}
+
+test "no day's work that's written by the 12-hour clock is read as running overnight" {
+  from = each(1..13)
+  start = each("{from}:59", "{from.zero_pad(2)}:30")
+  for to in 1..=min(from, 9) {
+    for (place, message) in problems_with("{start}-{to}:15") {
+      expect message.starts_with("\"{place}\": ") and message.contains("24-hour")
+    }
+  }
+}
+
+test "every other way to write two hours is read" {
+  (from, to) = (each(0..24), each(0..24))
+  var periods: List<Text> = ["{from}:00-{to.zero_pad(2)}:15"]
+  if from >= 13 or to >= from or to == 0 { periods.push("{from}:00-{to}:15") }
+  for period in periods {
+    expect problems_with(period).all(((_, message)) => message == "nothing")
+  }
+}
+
 test "nobody can offer both hours and times, but an empty list is no offer" {
   expect problem(`"rate"`, `"volunteer_times": ["fri 08:00-09:00"], "rate"`)
     == "Ann can't have both volunteer_times and volunteer_hours"
