@@ -17,6 +17,11 @@ fifteen. Shaving by the minute can take half a minute, and a hundred kinds of co
 [examples/corner-store.json](examples/corner-store.json) is one to start from. Hours are written as
 `7.5` or `"7:30"`. A period that ends before it starts, such as `22:00-06:00`, runs overnight.
 
+Times use the 24-hour clock. So that `9:00-5:00` isn't taken for 20 hours, a period is refused if it
+starts before 13:00, runs overnight, and writes its end's hour as a single digit from 1 to 9. That
+goes for both kinds of shift, cover and named times. Write `9:00-17:00`, or `09:00-05:00` if it does
+run overnight. `22:00-6:00` and `6:00-14:30` are fine. `2:00-10:00` is still read as the morning.
+
 | Field | Meaning |
 |-|-|
 | `week_starts` | The date of the week's first day, which can be any weekday. |

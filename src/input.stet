@@ -53,18 +53,24 @@ data RosterFile is Json {
 
 data NoticeEntry { given: zone.LocalTime, owed_hours: Hours, late_pay_percent: Percent }
 
-data CoverEntry { days: Days?, time: Period, people: Size, role: Name?, in_store: Bool = false }
+data CoverEntry {
+  days: Days?,
+  time: ClearPeriod,
+  people: Size,
+  role: Name?,
+  in_store: Bool = false,
+}
 
 data PersonEntry {
   name: Name,
   rate: Rate,
   roles: List<Name> = [],
-  shifts: List<ShiftEntry> = [],
-  off_register_shifts: List<ShiftEntry> = [],
+  shifts: List<ClearShiftEntry> = [],
+  off_register_shifts: List<ClearShiftEntry> = [],
   guaranteed_hours: WeekHours = Hours { minutes: 0 },
   benefit_thresholds: List<WeekHours> = [],
   volunteer_hours: WeekHours = Hours { minutes: 0 },
-  volunteer_times: List<ShiftEntry> = [],
+  volunteer_times: List<ClearShiftEntry> = [],
   recent_weeks: List<PastWeekEntry> = [],
 }
 
@@ -75,6 +81,14 @@ type Name = Text where not it.is_blank(), "can't be blank"
 type Days = List<Weekday> where not it.is_empty(), "needs a day, or leave it out for every day"
 type WeekHours = Hours where it.minutes <= 168 * 60, "can't be more than the 168 hours of a week"
 type ShiftHours = WeekHours where it.minutes > 0, "must be more than 0"
+
+type ClearPeriod = Period
+  where not it.looks_12_hour,
+    "would run overnight, since times use the 24-hour clock: write 17:00 for 5 pm, or 05:00 for 5 am"
+
+type ClearShiftEntry = ShiftEntry
+  where not it.period.looks_12_hour,
+    "would run overnight, since times use the 24-hour clock: write 17:00 for 5 pm, or 05:00 for 5 am"
 
 // Written as 7.5 or "7:30".
 data Hours { minutes: u32 }

@@ -10,7 +10,11 @@ pub type Weekday = mon | tue | wed | thu | fri | sat | sun
 type ClockTime = Int where 0 <= it < 2 * minutes_per_day
 
 // A part of a day, such as 06:00-14:00, 22:00-06:00 or 00:00-24:00.
-pub data Period { start: ClockTime, end: ClockTime }
+pub data Period {
+  start: ClockTime,
+  end: ClockTime,
+  looks_12_hour: Bool = false,  // It runs overnight, but is written like 9:00-5:00.
+}
 
 pub Period is Shown {
   fn text(self) -> Text {
@@ -23,10 +27,13 @@ pub Period is FromText {
   misfit = "must be two different times, such as 06:00-14:00"
 
   fn read(text: Str) -> Period? {
-    (from, to) = text.cut('-')
-    (start, end) = (try read_clock(from), try read_clock(try to))
+    (from, some(to)) = text.cut('-') else return none
+    (start, end) = (try read_clock(from), try read_clock(to))
     if start == end or start == minutes_per_day { return none }
-    Period { start, end: if end < start { end + minutes_per_day } else { end } }
+    if start < end { return Period { start, end } }
+
+    looks_12_hour = start < 13 * 60 and to.bytes is ['1'..='9', ':', ..]
+    Period { start, end: end + minutes_per_day, looks_12_hour }
   }
 }
 
