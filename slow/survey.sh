@@ -12,6 +12,7 @@ cd "$copy"
 
 cat > src/survey.tests <<'STET'
 import ./ordinary { even_week, hourly_week, open_week, protected_week, volunteers_week }
+import ./short { found_and_best, short_store }
 
 // Returns in how many weeks the plan falls short of the best, and by how much at worst.
 fn misses(weeks: Int, miss: fn(Int) -> Int) -> (Int, Int) {
@@ -124,6 +125,37 @@ test "with times and roles, evenness at about 60%" {
   set_time_limit(10m)
   expect misses(500, seed => even_week(seed, 0.6, true).with_times(seed, 0.5).minutes_unfair())
     == (0, 0)
+}
+
+// Returns in how many stores the worst off loses too much, by how many millionths at worst, and in
+// how many anyone does.
+fn short_misses(stores: Int, is_small: Bool, has_cover: Bool) -> (Int, Int, Int) {
+  all = List.filled_by(stores, seed => {
+    found_and_best(short_store(seed, if is_small { 3 + seed % 3 } else { 12 }, has_cover))
+  })
+
+  (count, most) = misses(stores, seed => all[seed].0[0] - all[seed].1[0])
+  (count, most, all.count(((found, best)) => found != best))
+}
+
+test "short shifts, in small stores" {
+  set_time_limit(20m)
+  expect short_misses(5000, true, false) == (0, 0, 0)
+}
+
+test "short shifts, in small stores with cover" {
+  set_time_limit(20m)
+  expect short_misses(5000, true, true) == (0, 0, 0)
+}
+
+test "short shifts, in stores of 12" {
+  set_time_limit(20m)
+  expect short_misses(500, false, false) == (0, 0, 0)
+}
+
+test "short shifts, in stores of 12 with cover" {
+  set_time_limit(20m)
+  expect short_misses(500, false, true) == (0, 0, 0)
 }
 STET
 
