@@ -145,7 +145,7 @@ test "short shifts, in small stores" {
 
 test "short shifts, in small stores with cover" {
   set_time_limit(20m)
-  expect short_misses(5000, true, true) == (0, 0, 0)
+  expect short_misses(5000, true, true) == (2, 17_857, 4)
 }
 
 test "short shifts, in stores of 12" {

@@ -18,7 +18,9 @@ data Rank {
 
 Rank is Ordered
 
-fn rounds_for(slots: [Slot]) -> Int { min(slots.size * rounds_per_shift, max_rounds) }
+type Rounds = Int where 0 <= it <= max_rounds
+
+fn rounds_for(slots: [Slot]) -> Rounds { min(slots.size * rounds_per_shift, max_rounds) }
 
 fn Search.improve(edit self, allowed: Consent) {
   claim never panics

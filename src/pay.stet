@@ -45,13 +45,18 @@ pub fn loss(person: Person, kept: Kept, notice: Notice) -> Loss {
     if is_late(shift, notice) { late_minutes += removed }
   }
 
-  // The subtraction comes before the rounding, or a larger cut could seem to save a cent less.
-  still_paid = late_minutes * notice.late_pay
   Loss {
     minutes,
-    late_pay: pay_for(still_paid, person.rate),
-    saving: pay_for(minutes * 100 - still_paid, person.rate),
+    late_pay: pay_for(late_minutes * notice.late_pay, person.rate),
+    saving: saving_on(minutes, late_minutes, person.rate, notice),
   }
+}
+
+// The subtraction comes before the rounding, or a larger cut could seem to save a cent less.
+pub fn saving_on(minutes: Minutes, late_minutes: Minutes, rate: Rate, notice: Notice) -> Wages {
+  proved require late_minutes <= minutes
+
+  pay_for(minutes * 100 - late_minutes * notice.late_pay, rate)
 }
 
 // The time is in hundredths of a minute, so that a percentage of it is exact.

@@ -40,14 +40,7 @@ fn Search.with_less_waste(self, p: Size) -> Search? {
   // more, the named time stays cut, and only the rest is moved.
   allowed: Consent = if @person(p).names_times() { @consent(p) } else { :imposed }
   var start = copy self
-  for i, kept in @draft.kept[p] {
-    slot = Slot { person: p, shift: i }
-    match allowed {
-      :offered => start.restore(slot)
-      :imposed => _ = start.apply(Change { slot, kept: @left_willingly(Change { slot, kept }) })
-    }
-  }
-
+  for i in 0..@person(p).shifts.size { start.make_room(Slot { person: p, shift: i }, allowed) }
   ways = start.ways_to_lose(p, minutes, allowed)
 
   if ways[minutes] is some(way) {
@@ -61,6 +54,19 @@ fn Search.with_less_waste(self, p: Size) -> Search? {
   shorter = try best_saving(ways, least, minutes, @draft.roster.notice.late_pay)
   trial = start.cut_by(p, shorter)
   if not trial.is_short() or trial.saving > @saving { trial } else { none }
+}
+
+// Gives a shift back, so that it can be cut another way. Named time stays cut if other time may be.
+fn Search.make_room(edit self, slot: Slot, allowed: Consent) {
+  proved require is_in(@draft.roster.value, slot)
+  claim never panics
+
+  match allowed {
+    :offered => @restore(slot)
+    :imposed => {
+      _ = @apply(Change { slot, kept: @left_willingly(Change { slot, kept: @draft.left(slot) }) })
+    }
+  }
 }
 
 spec fn Search.has_same_job(self, other: Search) -> Bool {
@@ -135,7 +141,7 @@ fn Search.revisions(self, slot: Slot, allowed: Consent) -> List<Shift?> {
 }
 
 // Of the ways to lose at least `least` minutes and fewer than `limit`, returns one that saves most.
-fn best_saving(ways: [Way?], least: Minutes, limit: Minutes, late_pay: Percent) -> Way? {
+fn best_saving(ways: [Way?], least: Minutes, limit: Size, late_pay: Percent) -> Way? {
   claim if result is some(way) { ways.has(way) }
 
   var best: Way? = none, most_unpaid = 0
@@ -154,9 +160,15 @@ fn Search.cut_by(self, p: Size, way: Way) -> Search {
   claim result.has_same_job(self)
 
   var trial = copy self
-  for i, kept in way.kept {
-    _ = trial.apply(Change { slot: Slot { person: p, shift: i }, kept })
-  }
-
+  trial.follow(p, way)
   trial
+}
+
+fn Search.follow(edit self, p: Size, way: Way) {
+  proved require p < @losses.size and way.kept.size == @person(p).shifts.size
+  claim never panics
+
+  for i, kept in way.kept {
+    _ = @apply(Change { slot: Slot { person: p, shift: i }, kept })
+  }
 }

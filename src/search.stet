@@ -1,12 +1,12 @@
 // Chooses the cuts. It only proposes changes to a draft, which keeps the rules.
-part finish, improve, named, recut, squeeze
+part finish, improve, level, named, recut, squeeze
 
 import random
 import ./draft { Change, Draft, Slot, is_in }
 import ./fairness
 import ./history { History }
 import ./moves { Portion }
-import ./pay { Loss }
+import ./pay { Loss, Wages }
 import ./roster {
   Kept, Minutes, Money, Percent, Person, Rate, Roster, Shift, fit_in_the_week, horizon, minutes_in,
 }
@@ -233,11 +233,14 @@ fn Search.run(edit self, allowed: Consent) {
 
   @settle(allowed)
   if @is_short() {
-    @squeeze(allowed)
+    slots = @open_slots(allowed)
+    var rng = random.new(0)
+    @squeeze(slots, allowed, @whole_aim(), rounds_for(slots), edit rng)
     @settle(allowed)
   }
 
   @improve(allowed)
+  @level(allowed)
   @recut(allowed)
 }
 

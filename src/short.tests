@@ -100,13 +100,13 @@ test "so do stores of 12" {
   expect found == best
 }
 
-test "each of four loses one shift, where that's more even than any shaving" {
+test "nobody loses over 40%, where one shift from each of four would do" {
   staff = [
     mornings("Ann", [(1, 4), (2, 3), (6, 3)]),
     mornings("Ben", [(0, 4), (2, 4), (5, 5)]),
     mornings("Cy", [(0, 3), (3, 3), (6, 4)]),
     mornings("Di", [(0, 4), (2, 4), (5, 3)]),
   ]
-  plan = trim(Roster { ..store(staff, budget: 432), minimum_shift: hours(4) })
-  expect plan.losses.map(loss => loss.minutes) == [240, 240, 240, 240]
+  (found, best) = found_and_best(Roster { ..store(staff, budget: 432), minimum_shift: hours(4) })
+  expect found[0] == 400_000 and found == best
 }

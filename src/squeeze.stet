@@ -5,21 +5,35 @@ part of search
 
 const max_rivals = 4  // With more than this, a trial is less likely to hit on the right order.
 
-// Stops as soon as the target is met, and never ends with less saved than it began with.
-fn Search.squeeze(edit self, allowed: Consent) {
+// A saving to look for, and the most minutes that each person may lose for it.
+data Aim { saving: Money, most_lost: List<Minutes> }
+
+fn Search.whole_aim(self) -> Aim {
+  Aim { saving: @target, most_lost: List.filled(@losses.size, horizon) }
+}
+
+// Stops as soon as the aim is met, and never ends with less saved than it began with.
+fn Search.squeeze(
+  edit self,
+  slots: [Slot],
+  allowed: Consent,
+  aim: Aim,
+  rounds: Rounds,
+  edit rng: random.Rng,
+) {
+  proved require @has_all(slots) and aim.most_lost.size == @losses.size
   claim never panics
 
-  slots = @open_slots(allowed)
-  rounds = rounds_for(slots)
+  if slots.is_empty() { return }
   top_rate = @draft.roster.staff.map(person => person.rate).max() else return
-  var rng = random.new(0), best = copy self
+  var best = copy self
   for round in 0..rounds {
-    if not @is_short() { return }
+    if @saving >= aim.saving { return }
 
     tolerance = Money.units(rng.between(0, most_to_give_up(top_rate, round * 100 / rounds)))
     group = @related(slots, edit rng)
     (before, saving) = (@snapshot(group), @saving)
-    @cut_again(group, allowed, edit rng)
+    @cut_again(group, allowed, aim, edit rng)
     if @saving < saving - tolerance or @minutes_taken_back() > 0 { @put_back(before) }
     if @saving > best.saving { best = copy self }
   }
@@ -74,19 +88,27 @@ fn add_new(edit group: List<Slot>, slots: [Slot]) {
 
 // The portions of all the shifts are cut in one random order, and not a shift at a time, since the
 // best plan often takes the front of one shift and the back of its rival.
-fn Search.cut_again(edit self, group: [Slot], allowed: Consent, edit rng: random.Rng) {
-  proved require @has_all(group)
+fn Search.cut_again(edit self, group: [Slot], allowed: Consent, aim: Aim, edit rng: random.Rng) {
+  proved require @has_all(group) and aim.most_lost.size == @losses.size
   claim never panics
 
   for slot in group { @restore(slot) }
 
   var order = group.flat_map(slot => Portion.all.map(portion => (slot, portion)))
   rng.shuffle(edit order)
-  for (slot, portion) in order { @cut_deepest(slot, portion, allowed) }
+  for (slot, portion) in order {
+    @cut_deepest(slot, portion, allowed, aim.most_lost[slot.person])
+  }
 }
 
 // Cuts as much from one portion of a shift as it can, which it finds by halving.
-fn Search.cut_deepest(edit self, slot: Slot, portion: Portion, allowed: Consent) {
+fn Search.cut_deepest(
+  edit self,
+  slot: Slot,
+  portion: Portion,
+  allowed: Consent,
+  most_lost: Minutes,
+) {
   proved require is_in(@draft.roster.value, slot)
   claim never panics
 
@@ -96,7 +118,8 @@ fn Search.cut_deepest(edit self, slot: Slot, portion: Portion, allowed: Consent)
   while low < high {
     steps = (low + high + 1) / 2
     change = Change { slot, kept: moves.without(rest, portion, steps * @draft.roster.step) }
-    if @may_make(change, allowed) { low = steps } else { high = steps - 1 }
+    lost = @losses[slot.person].minutes + rest.minutes() - minutes_in(change.kept)
+    if lost <= most_lost and @may_make(change, allowed) { low = steps } else { high = steps - 1 }
   }
 
   if low > 0 {
