@@ -11,6 +11,7 @@ cp -R package.stet src examples "$copy"
 cd "$copy"
 
 cat > src/survey.tests <<'STET'
+import ./offers
 import ./ordinary { even_week, hourly_week, open_week, protected_week, volunteers_week }
 import ./short { found_and_best, short_store }
 
@@ -125,6 +126,15 @@ test "with times and roles, evenness at about 60%" {
   set_time_limit(10m)
   expect misses(500, seed => even_week(seed, 0.6, true).with_times(seed, 0.5).minutes_unfair())
     == (0, 0)
+}
+
+fn stores_where(stores: Int, is_wrong: fn(Int) -> Bool) -> List<Int> {
+  List.filled_by(stores, seed => seed).filter(is_wrong)
+}
+
+test "offers of hours that are passed over to save more" {
+  set_time_limit(20m)
+  expect stores_where(5000, seed => offers.passes_over_to_save(offers.tight_store(seed))) == []
 }
 
 // Returns in how many stores the worst off loses too much, by how many millionths at worst, and in

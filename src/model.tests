@@ -85,6 +85,42 @@ pub fn takes_at_least(roster: Roster, kept: [Kept], minutes: [Int]) -> Bool {
   every p, person in roster.staff { minutes_granted(roster, person, kept[p]) >= minutes[p] }
 }
 
+// Returns how much of each person's offer a plan takes.
+pub fn offers_taken(roster: Roster, kept: [Kept]) -> List<Int> {
+  List.filled_by(kept.size, p => {
+    min(minutes_granted(roster, roster.staff[p], kept[p]), minutes_offered(roster.staff[p]))
+  })
+}
+
+// Returns the plans that have the best score.
+pub fn best_of(roster: Roster, plans: [List<Kept>]) -> List<List<Kept>> {
+  best = plans.map(kept => score(roster, kept)).min()
+  plans.filter(kept => score(roster, kept) == best)
+}
+
+// Lists the plans that `kept` beats only by saving more. Each is the best way to take more of one
+// volunteer's offer, which she could have had willingly, and no less of anyone else's.
+pub fn outsaved(roster: Roster, kept: [Kept], plans: [List<Kept>]) -> List<List<Kept>> {
+  var found = List<List<Kept>>()
+  if not is_imposing(roster, kept) { return found }
+
+  (taken, (short, shares, _)) = (offers_taken(roster, kept), score(roster, kept))
+  rivals = plans.filter(other => takes_at_least(roster, other, taken) and not cuts_for_nothing(roster, other))
+  for p, person in roster.staff {
+    willing = rivals.filter(other => not is_imposed_on(person, other[p]))
+    for minutes in Set.of(willing.map(other => minutes_lost(person, other[p]))) {
+      if minutes <= taken[p] { continue }
+      taking = rivals.filter(other => minutes_granted(roster, person, other[p]) >= minutes)
+      for other in best_of(roster, taking) {
+        (other_short, other_shares, _) = score(roster, other)
+        if other_short > short and other_shares <= shares { found.push(other) }
+      }
+    }
+  }
+
+  found
+}
+
 // Says whether someone loses time against their will, while more could be cut from a volunteer's
 // shift within their offer.
 pub fn passes_over_an_offer(roster: Roster, kept: [Kept]) -> Bool {
