@@ -15,7 +15,7 @@
 4. The reported saving is the removed minutes at each person's rate, less late change pay, and
    whatever is still over the budget is reported.
 5. I don't lose time against my will while a volunteer's offer could still be taken. That includes
-   the times that I named myself.
+   the times that I named myself. Nobody's offer is passed over just because my hours save more.
 6. Nobody loses time against their will that the budget doesn't need, and what's lost is spread so
    as to even out the percentage lost over recent weeks.
 7. Weeks before I joined count as they did for my colleagues, so being new doesn't put me first in
@@ -47,7 +47,8 @@
 - An offer is a number of hours at any time in the week, or all the rostered time within the times
   that someone names. The two rank equally, and nobody can make both. A volunteer can lose more, but
   only on the same terms as everyone else. If taking an offer of hours would lead to that, a fairer
-  plan may leave the offer untaken, and give the spare cover to someone else's cut.
+  plan may leave the offer untaken, and give the spare cover to someone else's cut. That goes for each
+  part of each offer: none is left untaken just to save more, even if that would meet the budget.
 - A step or a removal that's only partly within someone's named times is against their will. So time
   in the middle of a shift isn't taken first, since the time beyond it would have to go too. Once an
   even share of the cut reaches it, it goes ahead of any other cut against someone's will. If

@@ -28,11 +28,23 @@ fn Search.improve(edit self, allowed: Consent) {
   // If the target is still out of reach, `squeeze` has used half the time, and left little to gain.
   slots = @open_slots(allowed)
   rounds = if @is_short() { rounds_for(slots) / 2 } else { rounds_for(slots) }
+  @improve_around(slots, rounds, allowed)
+}
+
+// Each trial starts from one of the shifts in `focus`.
+fn Search.improve_around(edit self, focus: [Slot], rounds: Rounds, allowed: Consent) {
+  proved require @has_all(focus)
+  claim never panics
+
+  slots = @open_slots(allowed)
+  if focus.is_empty() { return }
   var rng = random.new(0), best = @rank()
   for _ in 0..rounds {
+    invariant @has_all(slots) and @has_all(focus)
+
     // A worse trial is undone, since copying the draft would copy its count of every minute.
     before = @snapshot(slots)
-    @shake(slots, allowed, edit rng)
+    @shake(focus[rng.below(focus.size)], slots, allowed, edit rng)
     @settle(allowed)
     rank = @rank()
     if rank <= best {
@@ -63,10 +75,16 @@ fn Search.rank(self) -> Rank {
     (0, 0)
   }
 
-  shares = List.filled_by(@losses.size, p => @share(p)).sorted_by(share => -share)
+  shares = @shares()
   late_pay = @losses.sum(loss => Money(loss.late_pay))
   shortfall = max(@target - @saving, 0)
   Rank { minutes_taken_back, shortfall, shares, late_pay, named_minutes_worked, changes }
+}
+
+fn Search.shares(self) -> List<Int> {
+  claim never panics
+
+  List.filled_by(@losses.size, p => @share(p)).sorted_by(share => -share)
 }
 
 // Lists the shifts that are worth trying to cut.
@@ -90,23 +108,27 @@ fn Search.open_slots(self, allowed: Consent) -> List<Slot> {
 
 // Restores one shift, and some of those that compete with it for cover or for its person's hours.
 // Then it tries a random cut on that shift, and perhaps on some of the others.
-fn Search.shake(edit self, slots: [Slot], allowed: Consent, edit rng: random.Rng) {
-  proved require slots.size > 0 and @has_all(slots)
+fn Search.shake(edit self, chosen: Slot, slots: [Slot], allowed: Consent, edit rng: random.Rng) {
+  proved require is_in(@draft.roster.value, chosen) and @has_all(slots)
   claim never panics
 
-  chosen = slots[rng.below(slots.size)]
-  shift = @draft.rostered(chosen)
-  rivals = slots.filter(slot => {
-    slot.person == chosen.person or moves.overlap(@draft.rostered(slot), shift)
-  })
-
-  prove rivals.has(chosen) and @has_all(rivals)
+  rivals = @rivals(slots, chosen)
+  if rivals.is_empty() { return }
   @restore(chosen)
   for _ in 0..rng.below(6) { @restore(rivals[rng.below(rivals.size)]) }
   for _ in 0..rng.below(3) { @restore(slots[rng.below(slots.size)]) }
 
   @try_cut(chosen, allowed, edit rng)
   while rng.chance(0.5) { @try_cut(rivals[rng.below(rivals.size)], allowed, edit rng) }
+}
+
+fn Search.rivals(self, slots: [Slot], chosen: Slot) -> List<Slot> {
+  proved require is_in(@draft.roster.value, chosen) and @has_all(slots)
+  claim never panics
+  claim @has_all(result) and result.size <= slots.size
+
+  shift = @draft.rostered(chosen)
+  slots.filter(slot => slot.person == chosen.person or moves.overlap(@draft.rostered(slot), shift))
 }
 
 fn Search.try_cut(edit self, slot: Slot, allowed: Consent, edit rng: random.Rng) {

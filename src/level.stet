@@ -83,6 +83,8 @@ fn Search.cut_within(
   aim = Aim { saving: @saving_to_match(), most_lost }
   var trial = copy self
   for p in @turns {
+    invariant trial.has_same_job(self)
+
     if @share(p) > limits[p] { trial.save_most(p, most_lost[p], allowed) }
   }
 

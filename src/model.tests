@@ -85,10 +85,20 @@ pub fn takes_at_least(roster: Roster, kept: [Kept], minutes: [Int]) -> Bool {
   every p, person in roster.staff { minutes_granted(roster, person, kept[p]) >= minutes[p] }
 }
 
-// Returns how much of each person's offer a plan takes.
+// Returns the most of each person's cuts that they could have had without going beyond their offer.
 pub fn offers_taken(roster: Roster, kept: [Kept]) -> List<Int> {
   List.filled_by(kept.size, p => {
-    min(minutes_granted(roster, roster.staff[p], kept[p]), minutes_offered(roster.staff[p]))
+    person = roster.staff[p]
+    if names_times(person) { return minutes_granted(roster, person, kept[p]) }
+
+    var totals: List<Int> = [0]
+    for i, shift in person.shifts {
+      smaller = revisions(roster, shift).filter(rest => contains(rest, kept[p][i]))
+      sums = totals.flat_map(total => smaller.map(rest => total + length(shift) - length(rest)))
+      totals = Set.of(sums).keys()
+    }
+
+    totals.filter(total => total <= person.offered).max() else panic("one is 0")
   })
 }
 
@@ -105,7 +115,9 @@ pub fn outsaved(roster: Roster, kept: [Kept], plans: [List<Kept>]) -> List<List<
   if not is_imposing(roster, kept) { return found }
 
   (taken, (short, shares, _)) = (offers_taken(roster, kept), score(roster, kept))
-  rivals = plans.filter(other => takes_at_least(roster, other, taken) and not cuts_for_nothing(roster, other))
+  rivals = plans.filter(
+    other => takes_at_least(roster, other, taken) and not cuts_for_nothing(roster, other)
+  )
   for p, person in roster.staff {
     willing = rivals.filter(other => not is_imposed_on(person, other[p]))
     for minutes in Set.of(willing.map(other => minutes_lost(person, other[p]))) {

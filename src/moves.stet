@@ -131,6 +131,11 @@ pub fn random_revision(shift: Shift, roster: Roster, edit rng: random.Rng) -> Sh
 
 pub fn overlap(a: Shift, b: Shift) -> Bool { a.start < b.end and b.start < a.end }
 
+pub fn contains(outer: Shift?, inner: Shift?) -> Bool {
+  part = inner else return true
+  outer is some(whole) and whole.start <= part.start and part.end <= whole.end
+}
+
 // Counts the ends of a shift that have moved. A removal is one change too.
 pub fn change_count(shift: Shift, kept: Shift?) -> Int {
   rest = kept else return 1

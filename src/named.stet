@@ -53,14 +53,15 @@ fn Search.left_willingly(self, change: Change) -> Shift? {
 }
 
 // Counts the time off that a person's offer has got them.
-fn Search.minutes_volunteered(self, p: Size) -> Int {
+fn Search.minutes_volunteered(self, p: Size) -> Minutes {
   proved require p < @losses.size
   claim never panics
-  claim result >= 0
 
-  if not @person(p).names_times() { return @losses[p].minutes }
+  if not @person(p).names_times() { return min(@losses[p].minutes, @person(p).offered) }
   var minutes = 0
   for i, shift in @person(p).shifts {
+    invariant 0 <= minutes <= if i == 0 { 0 } else { @person(p).shifts[i - 1].end }
+
     left = @left_willingly(Change { slot: Slot { person: p, shift: i }, kept: @draft.kept[p][i] })
     minutes += shift.minutes() - minutes_in(left)
   }

@@ -356,7 +356,8 @@ test "so it is when volunteers name their times" {
   }
 }
 
-// Only those who stay within their offers have time off that a more even plan has to keep.
+// Only those who stay within their offers have time off that a more even plan has to keep. One that
+// passes over an offer to save more is no rival.
 test "an offer isn't held against a volunteer who loses more than it" {
   set_time_limit(120s)
   for seed in 0..150 {
@@ -367,8 +368,11 @@ test "an offer isn't held against a volunteer who loses more than it" {
     lost = model.all_minutes_lost(roster, kept)
     willing =
       List.filled_by(lost.size, p => if lost[p] <= roster.staff[p].offered { lost[p] } else { 0 })
-    rivals = model.all_plans(roster).filter(other => {
-      model.takes_at_least(roster, other, willing) and not model.passes_over_an_offer(roster, other)
+    plans = model.all_plans(roster)
+    rivals = plans.filter(other => {
+      model.takes_at_least(roster, other, willing)
+        and not model.passes_over_an_offer(roster, other)
+        and model.outsaved(roster, other, plans).is_empty()
     })
 
     expect model.score(roster, kept) == rivals.map(other => model.score(roster, other)).min()
@@ -443,26 +447,61 @@ fn check_with_offers(roster: Roster, plans: [List<Kept>]) {
   )
   expect fair.has(kept)
   grants = offered.filter(other => model.score(roster, other) == best_offered)
-  expect grants.any(
-    grant => is_best_given(roster, kept, fair, model.all_minutes_lost(roster, grant))
-  )
+  expect grants.any(grant => {
+    granted = model.all_minutes_lost(roster, grant)
+    granting = fair.filter(other => model.takes_at_least(roster, other, granted))
+    model.best_of(roster, granting).any(first => follows(roster, kept, fair, first, granted))
+  })
+
+  expect model.outsaved(roster, kept, plans) == []
 }
 
-// Says whether `kept` is the best of the plans that give everyone their `granted` minutes off. If
-// the best takes more hours than someone offered, the choice is made again without their grant.
-fn is_best_given(roster: Roster, kept: [Kept], plans: [List<Kept>], granted: [Int]) -> Bool {
-  granting = plans.filter(other => model.takes_at_least(roster, other, granted))
-  best = granting.map(other => model.score(roster, other)).min()
-  for plan in granting.filter(other => model.score(roster, other) == best) {
-    lost = model.all_minutes_lost(roster, plan)
-    held = List.filled_by(lost.size, p => {
-      person = roster.staff[p]
-      if lost[p] > person.offered and not model.names_times(person) { 0 } else { granted[p] }
-    })
+// Says whether `kept` follows from `first`, the best plan that gives everyone their `granted`
+// minutes off.
+fn follows(
+  roster: Roster,
+  kept: [Kept],
+  plans: [List<Kept>],
+  first: [Kept],
+  granted: [Int],
+) -> Bool {
+  allowed = plans.filter(other => may_replace(roster, first, granted, other))
+  follows_from_waivers(roster, kept, allowed, first, granted, plans)
+}
 
-    is_match = if held == granted { plan == kept } else { is_best_given(roster, kept, plans, held) }
-    if is_match { return true }
-  }
+// Another plan may give less time off only if it's more even, or is as even and saves no more.
+fn may_replace(roster: Roster, plan: [Kept], granted: [Int], other: [Kept]) -> Bool {
+  (was, now) = (model.score(roster, plan), model.score(roster, other))
+  model.takes_at_least(roster, other, granted) or (now.1, -now.0) <= (was.1, -was.0)
+}
 
-  false
+// If `plan` takes more hours than someone offered, the choice is made again without their grant.
+fn follows_from_waivers(
+  roster: Roster,
+  kept: [Kept],
+  allowed: [List<Kept>],
+  plan: [Kept],
+  granted: [Int],
+  plans: [List<Kept>],
+) -> Bool {
+  held = List.filled_by(granted.size, p => {
+    person = roster.staff[p]
+    if model.is_imposed_on(person, plan[p]) and not model.names_times(person) {
+      0
+    } else {
+      granted[p]
+    }
+  })
+
+  if held == granted { return follows_from_reclaims(roster, kept, plans, plan) }
+  granting = allowed.filter(other => model.takes_at_least(roster, other, held))
+  model.best_of(roster, granting)
+    .any(next => follows_from_waivers(roster, kept, allowed, next, held, plans))
+}
+
+// A plan gives way to any that it beats only by saving more.
+fn follows_from_reclaims(roster: Roster, kept: [Kept], plans: [List<Kept>], plan: [Kept]) -> Bool {
+  plan == kept
+    or model.outsaved(roster, plan, plans)
+      .any(next => follows_from_reclaims(roster, kept, plans, next))
 }

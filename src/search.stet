@@ -1,5 +1,5 @@
 // Chooses the cuts. It only proposes changes to a draft, which keeps the rules.
-part finish, improve, level, named, recut, squeeze
+part finish, grants, improve, level, named, reclaim, recut, squeeze
 
 import random
 import ./draft { Change, Draft, Slot, is_in }
@@ -41,9 +41,11 @@ type Search {
   turns: List<Size>,   // Positions in the staff, in the order that the search visits them.
   losses: List<Loss>,  // These two are kept up to date by `apply`.
   saving: Money = 0,
-  granted: List<Minutes> = [],  // What volunteers got before others were cut, and have to keep.
+  granted: List<Minutes>,  // What volunteers got before others were cut, and have to keep.
+  waiver: Waiver? = none,
 }
-  claim @losses.size == @draft.roster.staff.size and @granted.size <= @losses.size
+  claim @losses.size == @draft.roster.staff.size and @granted.size == @losses.size
+  claim if @waiver is some(waiver) { waiver.granted.size == @losses.size }
   claim @recent.size == @losses.size
   claim every p in @turns { p < @losses.size }
   claim every p, person in @draft.roster.staff {
@@ -79,7 +81,8 @@ fn Search.new(roster: Roster, target: Target) -> Search {
     pay.uncut_saves_nothing(person, uncut.kept[p], roster.notice)
   }
 
-  Search { draft: uncut, target, recent, turns: turns_of(roster.staff), losses }
+  granted: List<Minutes> = List.filled(losses.size, 0)
+  Search { draft: uncut, target, recent, turns: turns_of(roster.staff), losses, granted }
 }
 
 // Orders people by their shifts first, so that the plan doesn't depend on how the staff are listed.
@@ -172,13 +175,6 @@ fn Search.may_make(self, change: Change, allowed: Consent) -> Bool {
   @is_within(allowed, change) and @draft.allows(change)
 }
 
-// Counts the time off that volunteers had been granted, and no longer have.
-fn Search.minutes_taken_back(self) -> Int {
-  var minutes = 0
-  for p, granted in @granted { minutes += max(granted - @minutes_volunteered(p), 0) }
-  minutes
-}
-
 // Makes the change if the draft allows it, and says whether it did.
 fn Search.apply(edit self, change: Change) -> Bool {
   proved require is_in(@draft.roster.value, change.slot)
@@ -206,26 +202,10 @@ fn Search.choose(edit self) {
 
   @run(:offered)
   if @is_short() {
-    @granted = @losses.map(loss => loss.minutes)
+    @grant()
     @run(:imposed)
-    while @drop_overrun_grants() { @run(:imposed) }
+    @waive()
   }
-}
-
-// Someone who loses more hours than they offered is on the same terms as everyone else. If they
-// kept their grant, it would count against the plans that spare them. Named time stays granted,
-// since it has to go before any other. Says whether any grant was dropped.
-fn Search.drop_overrun_grants(edit self) -> Bool {
-  claim never panics
-
-  var has_dropped = false
-  for p in 0..@granted.size {
-    if @granted[p] > 0 and not @person(p).names_times() and @is_imposed_on(p) {
-      (@granted[p], has_dropped) = (0, true)
-    }
-  }
-
-  has_dropped
 }
 
 fn Search.run(edit self, allowed: Consent) {
