@@ -137,6 +137,18 @@ test "offers of hours that are passed over to save more" {
   expect stores_where(5000, seed => offers.passes_over_to_save(offers.tight_store(seed))) == []
 }
 
+test "named times that are passed over to save more" {
+  set_time_limit(20m)
+  expect stores_where(5000, seed => offers.passes_over_to_save(offers.tight_store_with_times(seed)))
+    == []
+}
+
+test "named times that put someone first in line to lose a shift" {
+  set_time_limit(20m)
+  expect stores_where(5000, seed => offers.puts_first_in_line(offers.tight_store_with_times(seed)))
+    == []
+}
+
 // Returns in how many stores the worst off loses too much, by how many millionths at worst, and in
 // how many anyone does.
 fn short_misses(stores: Int, is_small: Bool, has_cover: Bool) -> (Int, Int, Int) {

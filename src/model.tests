@@ -1,5 +1,6 @@
 // A slow and obvious reading of the spec, which calls none of the library's code.
 import ./roster { Cover, Kept, PastWeek, Person, Roster, Shift }
+import ./times { Times }
 
 pub fn length(kept: Shift?) -> Int {
   if kept is some(shift) { shift.end - shift.start } else { 0 }
@@ -100,6 +101,30 @@ pub fn offers_taken(roster: Roster, kept: [Kept]) -> List<Int> {
 
     totals.filter(total => total <= person.offered).max() else panic("one is 0")
   })
+}
+
+// Lists the shifts that someone loses whole, and named only part of.
+pub fn overrun_shifts(person: Person, kept: Kept) -> List<Int> {
+  List.filled_by(kept.size, i => i).filter(i => {
+    kept[i] is none and 0 < named_minutes(person, person.shifts[i]) < length(person.shifts[i])
+  })
+}
+
+// The same roster, but with no time named by this person within this period.
+pub fn without_naming(roster: Roster, p: Size, period: Shift) -> Roster {
+  var other = copy roster, periods = List<Shift>()
+  for named in roster.staff[p].offered_times.periods {
+    if named.start < period.start { periods.push(Shift { ..named, end: min(named.end, period.start) }) }
+    if named.end > period.end { periods.push(Shift { ..named, start: max(named.start, period.end) }) }
+  }
+
+  other.staff[p].offered_times = Times(periods)
+  other
+}
+
+// Returns the plans that pass over no offer, and cut no shift that's paid anyway.
+pub fn fair_plans(roster: Roster, plans: [List<Kept>]) -> List<List<Kept>> {
+  plans.filter(kept => not passes_over_an_offer(roster, kept) and not cuts_for_nothing(roster, kept))
 }
 
 // Returns the plans that have the best score.

@@ -441,10 +441,7 @@ fn check_with_offers(roster: Roster, plans: [List<Kept>]) {
 
   // Otherwise they're granted the time off of one of their own best plans, and the plan is chosen
   // from those that pass over no offer and cut no shift that's paid anyway.
-  fair = plans.filter(
-    other => not model.passes_over_an_offer(roster, other)
-      and not model.cuts_for_nothing(roster, other)
-  )
+  fair = model.fair_plans(roster, plans)
   expect fair.has(kept)
   grants = offered.filter(other => model.score(roster, other) == best_offered)
   expect grants.any(grant => {
