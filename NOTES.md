@@ -1,10 +1,10 @@
 # Notes
 
 ## Open questions
-- Should a named time be taken even where that costs the volunteer a whole shift? Say that Cy and Di
-  share a register, the budget needs one of their shifts removed, and Cy names her last hour. Named
-  time goes first, so Di has to stay for that hour, and it's Cy's shift that's removed. With an
-  offer of one hour, the more even plan would be chosen.
+- Rules 5 and 11 can clash. Say that Cy and Di share a register, Cy names her last hour, and the
+  budget is out of reach. Removing Di's shift would save more, but be no more even. The offer isn't
+  passed over just to save more, so Cy's shift is removed, though with no offer it would be Di's.
+  Should Cy be spared there too?
 
 ## Rules that must always hold
 1. No cut leaves any kind of cover short, or shorter than it was, even if I volunteer.
@@ -24,6 +24,7 @@
    the store.
 9. Holding a role doesn't spare me my share of a cut where cover can do without me.
 10. If I name times, a cut outside them never counts as volunteered.
+11. Naming part of a shift never puts me first in line to lose all of it.
 
 ## Other rules that a user would notice
 - Volunteers come first, even if cutting someone else in their place would save more, or would spare
@@ -49,6 +50,10 @@
   only on the same terms as everyone else. If taking an offer of hours would lead to that, a fairer
   plan may leave the offer untaken, and give the spare cover to someone else's cut. That goes for each
   part of each offer: none is left untaken just to save more, even if that would meet the budget.
+- Where the plan that takes a named time removes that whole shift, partly against its volunteer's
+  will, a more even plan that comes as near the budget wins, even if it leaves that time untaken. So
+  does one that's as even, with the same saving and late pay, and takes less from her. Her named time in other
+  shifts still goes first.
 - A step or a removal that's only partly within someone's named times is against their will. So time
   in the middle of a shift isn't taken first, since the time beyond it would have to go too. Once an
   even share of the cut reaches it, it goes ahead of any other cut against someone's will. If

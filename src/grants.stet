@@ -10,7 +10,10 @@ Standing is Ordered
 
 // The smaller grants that will do, for a plan that stands no higher than the one that kept them
 // all.
-data Waiver { granted: List<Minutes>, bar: Standing }
+data Waiver { grants: List<Grant>, bar: Standing }
+
+// Time off that one person has to keep, not counting named time in the shifts that are `waived`.
+data Grant { minutes: Minutes, waived: List<Size> = [] }
 
 fn Search.standing(self) -> Standing { Standing { shares: @shares(), saving: @saving_to_match() } }
 
@@ -34,19 +37,31 @@ fn Search.has_overrun_hours(self, p: Size) -> Bool {
 fn Search.minutes_taken_back(self) -> Int {
   claim never panics
 
-  minutes = @minutes_short_of(@granted)
+  var minutes = 0
+  for p, granted in @granted {
+    if granted > 0 { minutes += max(granted - @minutes_volunteered(p), 0) }
+  }
+
   if minutes > 0 and @waiver is some(waiver) and @standing() <= waiver.bar {
-    return @minutes_short_of(waiver.granted)
+    minutes = 0
+    for p, grant in waiver.grants {
+      minutes += max(grant.minutes - @minutes_volunteered(p, grant.waived), 0)
+    }
   }
 
   minutes
 }
 
-fn Search.minutes_short_of(self, grants: [Minutes]) -> Int {
-  proved require grants.size <= @losses.size
+// Counts what's lost by those whose named time would have cost them a whole shift.
+fn Search.minutes_lost_if_waived(self) -> Int {
+  claim never panics
 
+  waiver = @waiver else return 0
   var minutes = 0
-  for p, granted in grants { minutes += max(granted - @minutes_volunteered(p), 0) }
+  for p, grant in waiver.grants {
+    if not grant.waived.is_empty() { minutes += @losses[p].minutes }
+  }
+
   minutes
 }
 
@@ -55,10 +70,12 @@ fn Search.waive(edit self) {
   claim never panics
 
   bar = @standing()
-  var granted = copy @granted
-  while @without_overrun(granted) is some(fewer) {
-    granted = fewer
-    @waiver = Waiver { granted, bar }
+  var grants = @granted.map(minutes => Grant { minutes })
+  loop {
+    smaller = List.filled_by(grants.size, p => @without_overrun(p, grants[p]))
+    if smaller == grants { break }
+    grants = smaller
+    @waiver = Waiver { grants, bar }
     @run(:imposed)
   }
 
@@ -69,16 +86,18 @@ fn Search.waive(edit self) {
 }
 
 // Someone who loses more hours than they offered is on the same terms as everyone else. If they
-// kept their grant, it would count against the plans that spare them. Named time stays granted,
-// since it has to go before any other. Returns none if there's no such grant.
-fn Search.without_overrun(self, grants: [Minutes]) -> List<Minutes>? {
-  proved require grants.size == @losses.size
+// kept their grant, it would count against the plans that spare them. The same goes for a shift
+// that's removed, where only part of it was named. Other named time stays granted.
+fn Search.without_overrun(self, p: Size, grant: Grant) -> Grant {
+  proved require p < @losses.size
   claim never panics
-  claim if result is some(fewer) { fewer.size == @losses.size }
 
-  fewer: List<Minutes> = List.filled_by(grants.size, p => {
-    if @has_overrun_hours(p) { 0 } else { grants[p] }
-  })
+  if @has_overrun_hours(p) { return Grant { minutes: 0 } }
+  var waived = copy grant.waived
+  for i, shift in @person(p).shifts {
+    named = @person(p).offered_times.minutes_of(shift)
+    if @draft.kept[p][i] is none and 0 < named < shift.minutes() { waived.push_unique(i) }
+  }
 
-  if fewer == grants { none } else { fewer }
+  Grant { minutes: min(grant.minutes, @minutes_volunteered(p, waived)), waived }
 }

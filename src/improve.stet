@@ -12,6 +12,7 @@ data Rank {
   shortfall: Money,
   shares: List<Int>,  // The largest is first, so the worst off count before anyone else.
   late_pay: Money,
+  minutes_lost_if_waived: Int,  // Or the next would make theirs the shift that's removed.
   named_minutes_worked: Int,
   changes: Int,
 }
@@ -78,7 +79,15 @@ fn Search.rank(self) -> Rank {
   shares = @shares()
   late_pay = @losses.sum(loss => Money(loss.late_pay))
   shortfall = max(@target - @saving, 0)
-  Rank { minutes_taken_back, shortfall, shares, late_pay, named_minutes_worked, changes }
+  Rank {
+    minutes_taken_back,
+    shortfall,
+    shares,
+    late_pay,
+    minutes_lost_if_waived: @minutes_lost_if_waived(),
+    named_minutes_worked,
+    changes,
+  }
 }
 
 fn Search.shares(self) -> List<Int> {

@@ -114,8 +114,13 @@ pub fn overrun_shifts(person: Person, kept: Kept) -> List<Int> {
 pub fn without_naming(roster: Roster, p: Size, period: Shift) -> Roster {
   var other = copy roster, periods = List<Shift>()
   for named in roster.staff[p].offered_times.periods {
-    if named.start < period.start { periods.push(Shift { ..named, end: min(named.end, period.start) }) }
-    if named.end > period.end { periods.push(Shift { ..named, start: max(named.start, period.end) }) }
+    if named.start < period.start {
+      periods.push(Shift { ..named, end: min(named.end, period.start) })
+    }
+
+    if named.end > period.end {
+      periods.push(Shift { ..named, start: max(named.start, period.end) })
+    }
   }
 
   other.staff[p].offered_times = Times(periods)
@@ -124,7 +129,9 @@ pub fn without_naming(roster: Roster, p: Size, period: Shift) -> Roster {
 
 // Returns the plans that pass over no offer, and cut no shift that's paid anyway.
 pub fn fair_plans(roster: Roster, plans: [List<Kept>]) -> List<List<Kept>> {
-  plans.filter(kept => not passes_over_an_offer(roster, kept) and not cuts_for_nothing(roster, kept))
+  plans.filter(
+    kept => not passes_over_an_offer(roster, kept) and not cuts_for_nothing(roster, kept)
+  )
 }
 
 // Returns the plans that have the best score.

@@ -52,8 +52,9 @@ fn Search.left_willingly(self, change: Change) -> Shift? {
   moves.within_times(@draft.rostered(change.slot), change.kept, named, @draft.roster.value)
 }
 
-// Counts the time off that a person's offer has got them.
-fn Search.minutes_volunteered(self, p: Size) -> Minutes {
+// Counts the time off that a person's offer has got them, leaving out named time in the shifts
+// that are `waived`.
+fn Search.minutes_volunteered(self, p: Size, waived: [Size] = []) -> Minutes {
   proved require p < @losses.size
   claim never panics
 
@@ -62,6 +63,7 @@ fn Search.minutes_volunteered(self, p: Size) -> Minutes {
   for i, shift in @person(p).shifts {
     invariant 0 <= minutes <= if i == 0 { 0 } else { @person(p).shifts[i - 1].end }
 
+    if waived.has(i) { continue }
     left = @left_willingly(Change { slot: Slot { person: p, shift: i }, kept: @draft.kept[p][i] })
     minutes += shift.minutes() - minutes_in(left)
   }

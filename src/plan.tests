@@ -463,7 +463,7 @@ fn follows(
   granted: [Int],
 ) -> Bool {
   allowed = plans.filter(other => may_replace(roster, first, granted, other))
-  follows_from_waivers(roster, kept, allowed, first, granted, plans)
+  follows_from_waivers(roster, roster, kept, allowed, first, granted, plans)
 }
 
 // Another plan may give less time off only if it's more even, or is as even and saves no more.
@@ -472,28 +472,41 @@ fn may_replace(roster: Roster, plan: [Kept], granted: [Int], other: [Kept]) -> B
   model.takes_at_least(roster, other, granted) or (now.1, -now.0) <= (was.1, -was.0)
 }
 
-// If `plan` takes more hours than someone offered, the choice is made again without their grant.
+// If `plan` takes more hours than someone offered, or all of a shift that they named part of, the
+// choice is made again without that grant. `counted` has only the named times that still count.
 fn follows_from_waivers(
   roster: Roster,
+  counted: Roster,
   kept: [Kept],
   allowed: [List<Kept>],
   plan: [Kept],
   granted: [Int],
   plans: [List<Kept>],
 ) -> Bool {
+  var fewer = copy counted
+  for p, person in roster.staff {
+    for i in model.overrun_shifts(person, plan[p]) {
+      fewer = model.without_naming(fewer, p, person.shifts[i])
+    }
+  }
+
+  taken = model.offers_taken(fewer, plan)
   held = List.filled_by(granted.size, p => {
     person = roster.staff[p]
     if model.is_imposed_on(person, plan[p]) and not model.names_times(person) {
       0
     } else {
-      granted[p]
+      min(granted[p], taken[p])
     }
   })
 
-  if held == granted { return follows_from_reclaims(roster, kept, plans, plan) }
-  granting = allowed.filter(other => model.takes_at_least(roster, other, held))
+  if held == granted and fewer == counted {
+    return follows_from_reclaims(roster, kept, plans, plan)
+  }
+
+  granting = allowed.filter(other => model.takes_at_least(fewer, other, held))
   model.best_of(roster, granting)
-    .any(next => follows_from_waivers(roster, kept, allowed, next, held, plans))
+    .any(next => follows_from_waivers(roster, fewer, kept, allowed, next, held, plans))
 }
 
 // A plan gives way to any that it beats only by saving more.

@@ -45,7 +45,7 @@ type Search {
   waiver: Waiver? = none,
 }
   claim @losses.size == @draft.roster.staff.size and @granted.size == @losses.size
-  claim if @waiver is some(waiver) { waiver.granted.size == @losses.size }
+  claim if @waiver is some(waiver) { waiver.grants.size == @losses.size }
   claim @recent.size == @losses.size
   claim every p in @turns { p < @losses.size }
   claim every p, person in @draft.roster.staff {

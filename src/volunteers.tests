@@ -31,11 +31,34 @@ test "her named time goes first even if it costs late pay, and her other time wo
   expect trim(Roster { ..roster, notice }).kept == [[shift(8, 14), shift(32, 39)]]
 }
 
-// NOTES.md asks whether this is wanted.
-test "it goes first even if that makes hers the shift that's removed" {
+test "it's left untaken if it would make hers the shift that's removed, and that's less even" {
   volunteer = naming(cashier("Cy", [shift(8, 13)]), [shift(12, 13)])
   di = cashier("Di", [shift(8, 13), shift(32, 40), shift(56, 64)])
-  expect trim(store([volunteer, di], [cover(8, 64, 1)], budget: 210)).kept[0] == [none]
+  expect trim(store([volunteer, di], [cover(8, 64, 1)], budget: 210)).kept
+    == [[shift(8, 13)], [none, shift(32, 40), shift(56, 64)]]
+}
+
+test "nor does it single her out from someone who's alike" {
+  (name, other) = each(("Cy", "Di"), ("Di", "Cy"))
+  volunteer = naming(cashier(name, [shift(8, 13)]), [each(shift(12, 13), shift(10, 11))])
+  roster = store([volunteer, cashier(other, [shift(8, 13)])], [cover(8, 13, 1)], budget: 50)
+  expect trim(roster).kept == [[shift(8, 13)], [none]]
+}
+
+test "the more even plan wins, and not the one that saves most" {
+  volunteer = naming(cashier("Cy", [shift(8, 13), shift(32, 37)]), [shift(12, 13)])
+  di = cashier("Di", [shift(8, 13), shift(32, 40), shift(56, 64)])
+  eli = Person { ..cashier("Eli", [shift(8, 13)]), rate: 11 }
+  plan = trim(store([volunteer, di, eli], [cover(8, 64, 2)]))
+  expect plan.losses.map(loss => loss.minutes) == [0, 300, 0]
+}
+
+test "her named time in another shift still goes first" {
+  volunteer = naming(cashier("Cy", [shift(8, 13), shift(32, 37)]), [shift(12, 13), shift(36, 37)])
+  di = cashier("Di", [shift(8, 13), shift(56, 64), shift(80, 88)])
+  eli = cashier("Eli", [shift(36, 48)])
+  plan = trim(store([volunteer, di, eli], [cover(8, 88, 1)], budget: 370))
+  expect plan.losses.map(loss => loss.minutes) == [60, 300, 0]
 }
 
 test "if cover needs her at the time that she named, she's no volunteer at any other" {
