@@ -149,6 +149,11 @@ test "named times that put someone first in line to lose a shift" {
     == []
 }
 
+test "named times that move the cut elsewhere" {
+  set_time_limit(20m)
+  expect stores_where(5000, seed => offers.moves_the_cut(offers.store_with_a_middle(seed))) == []
+}
+
 // Returns in how many stores the worst off loses too much, by how many millionths at worst, and in
 // how many anyone does.
 fn short_misses(stores: Int, is_small: Bool, has_cover: Bool) -> (Int, Int, Int) {

@@ -3,8 +3,8 @@
 import random
 import ./model
 import ./plan { trim }
-import ./roster { Money, Person, Roster, Shift }
-import ./samples { cashier, cover, hours, naming, shift, store }
+import ./roster { Kept, Money, Person, Roster, Shift }
+import ./samples { cashier, cover, hours, naming, random_store, shift, store }
 
 // Three people compete for the spare cover on two days, and the budget is often out of reach.
 pub fn tight_store(seed: Int) -> Roster {
@@ -90,4 +90,58 @@ pub fn puts_first_in_line(roster: Roster) -> Bool {
 test "naming part of a shift puts nobody first in line to lose all of it" {
   set_time_limit(120s)
   expect not puts_first_in_line(tight_store_with_times(each(0..100)))
+}
+
+// The first of three names an hour or two in the middle of her first shift. The others may offer
+// hours, and there may be guarantees and late pay.
+pub fn store_with_a_middle(seed: Int) -> Roster {
+  var roster = if seed % 2 == 0 { tight_store(seed) } else { random_store(seed, 3, 2, 60) }
+  var rng = random.new(~seed)
+  start = hours(9) + 30 * rng.between(0, 6)
+  named = Shift { start, end: start + 30 * rng.between(2, 4) }
+  shifts: List<Shift> = [shift(8, 15), shift(32, rng.between(35, 38))]
+  roster.staff[0] = Person { ..naming(roster.staff[0], [named]), shifts, off_register: [] }
+
+  cents = roster.staff.sum(person => person.rostered() * person.rate.units / 60)
+  Roster { ..roster, budget: Money.units(cents * rng.between(60, 98) / 100), step: 60 }
+}
+
+// Says whether she works all of that time, though without naming it she'd lose more than lies
+// between it and an end, and some plan cuts it from that end. That plan has to give the others as
+// much of their offers and take nothing that isn't needed, and the best such plan mustn't remove
+// her shift.
+pub fn moves_the_cut(roster: Roster) -> Bool {
+  person = roster.staff[0]
+  (whole, named) = (person.shifts[0], person.offered_times.periods[0])
+  if model.named_minutes_lost(person, trim(roster).kept[0]) > 0 { return false }
+
+  unnamed = trim(model.without_naming(roster, 0, whole)).kept
+  (share, taken) = (model.minutes_lost(person, unnamed[0]), model.offers_taken(roster, unnamed))
+  reaching = model.all_plans(roster).filter(kept => {
+    rest = kept[0][0] else return true
+    (share > whole.end - named.end and rest.end < named.end)
+      or (share > named.start - whole.start and rest.start > named.start)
+  })
+
+  fair =
+    model.fair_plans(roster, reaching.filter(kept => model.takes_at_least(roster, kept, taken)))
+  best = model.best_of(roster, fair)
+  not best.is_empty() and best.all(kept => kept[0][0] is not none and is_needed(roster, kept))
+}
+
+// Says whether the budget needs all that the first shift loses against its person's will.
+fn is_needed(roster: Roster, kept: [Kept]) -> Bool {
+  (person, left) = (roster.staff[0], kept[0][0])
+  model.revisions(roster, person.shifts[0]).all(more => {
+    var other = copy kept
+    other[0][0] = more
+    not model.contains(more, left)
+      or model.is_named(person, more, left)
+      or model.cents_short(roster, other) > 0
+  })
+}
+
+test "a share that would reach named time in the middle of a shift starts from that end" {
+  set_time_limit(120s)
+  expect not moves_the_cut(store_with_a_middle(each(0..100)))
 }
