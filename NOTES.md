@@ -55,9 +55,17 @@
   does one that's as even, with the same saving and late pay, and takes less from her. Her named time in other
   shifts still goes first.
 - A step or a removal that's only partly within someone's named times is against their will. So time
-  in the middle of a shift isn't taken first, since the time beyond it would have to go too. Once an
-  even share of the cut reaches it, it goes ahead of any other cut against someone's will. If
-  there's no other, only what the budget needs is taken.
+  in the middle of a shift isn't taken first, since the time beyond it would have to go too. But if,
+  without naming it, she'd lose more against her will than lies between it and an end of the shift,
+  her cut starts at that end, where cover, her hours, the minimum length and the other offers allow.
+  That comes before late pay, evenness and a larger saving, as any offer does. A smaller share stops
+  short of it, unless reaching it is at least as even.
+- Once a cut reaches such time, it goes ahead of any other cut against someone's will. If there's no
+  other, only what the budget needs is taken. So two people who reach theirs both get all of it.
+- Such times are reached one at a time, the nearest to an end first, and shares are worked out again
+  after each. Another isn't reached for someone whose only unwilling loss is on the way to the ones
+  that she has. If either end would do, it's the one that takes more named time, then the one that
+  comes nearer the budget, and then the nearer end.
 - A named time falls in this week, as a shift does, and doesn't repeat. So in a week that starts on
   Monday, "mon 03:00-06:00" isn't the end of Sunday's night shift. One that the clocks skip offers
   nothing, and isn't refused.

@@ -3,7 +3,7 @@
 // the sake of a more even plan, and never just for a larger saving.
 part of search
 
-// Leaving an offer untaken has to lower this: the plan is more even, or as even and saves no more.
+// Leaving an offer untaken mustn't raise this: the plan is more even, or as even and saves no more.
 data Standing { shares: List<Int>, saving: Money }
 
 Standing is Ordered
@@ -69,20 +69,51 @@ fn Search.minutes_lost_if_waived(self) -> Int {
 fn Search.waive(edit self) {
   claim never panics
 
-  bar = @standing()
+  (bar, most_rounds) = (@standing(), @most_rounds)
   var grants = @granted.map(minutes => Grant { minutes })
   loop {
     smaller = List.filled_by(grants.size, p => @without_overrun(p, grants[p]))
     if smaller == grants { break }
     grants = smaller
     @waiver = Waiver { grants, bar }
+
+    // Each run may remove other shifts with named time, so a large roster's runs get shorter.
+    if grants.any(grant => not grant.waived.is_empty()) {
+      @most_rounds = max(@most_rounds / 3, max_rounds / 10)
+    }
+
     @run(:imposed)
   }
 
   if @waiver is none { return }
-  @waiver = none
+  (@waiver, @most_rounds) = (none, most_rounds)
   @grant()
   @reclaim()
+}
+
+// Restores a shift and removes the rival that hurts least, if that's better. Random trials would
+// miss some of these in a large store.
+fn Search.pass_on_removal(edit self, slot: Slot) {
+  proved require is_in(@draft.roster.value, slot)
+  claim never panics
+
+  var trial = copy self
+  trial.restore(slot)
+  rivals = @overlapping(@open_slots(:imposed), slot).filter(other => {
+    @draft.left(other) is not none and trial.draft.allows(Change { slot: other, kept: none })
+  })
+
+  rival = rivals.min_by(other => @share_without(other)) else return
+  _ = trial.apply(Change { slot: rival, kept: none })
+  trial.settle(:imposed)
+  if trial.rank() < @rank() { self = trial }
+}
+
+fn Search.share_without(self, slot: Slot) -> Int {
+  proved require is_in(@draft.roster.value, slot)
+  claim never panics
+
+  @share_after(slot.person, @losses[slot.person].minutes + minutes_in(@draft.left(slot)))
 }
 
 // Someone who loses more hours than they offered is on the same terms as everyone else. If they
@@ -100,4 +131,10 @@ fn Search.without_overrun(self, p: Size, grant: Grant) -> Grant {
   }
 
   Grant { minutes: min(grant.minutes, @minutes_volunteered(p, waived)), waived }
+}
+
+fn Search.is_waived(self, slot: Slot) -> Bool {
+  proved require slot.person < @losses.size
+
+  @waiver is some(waiver) and waiver.grants[slot.person].waived.has(slot.shift)
 }

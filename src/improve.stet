@@ -21,14 +21,16 @@ Rank is Ordered
 
 type Rounds = Int where 0 <= it <= max_rounds
 
-fn rounds_for(slots: [Slot]) -> Rounds { min(slots.size * rounds_per_shift, max_rounds) }
+fn Search.rounds_for(self, slots: [Slot]) -> Rounds {
+  min(slots.size * rounds_per_shift, @most_rounds)
+}
 
 fn Search.improve(edit self, allowed: Consent) {
   claim never panics
 
   // If the target is still out of reach, `squeeze` has used half the time, and left little to gain.
   slots = @open_slots(allowed)
-  rounds = if @is_short() { rounds_for(slots) / 2 } else { rounds_for(slots) }
+  rounds = if @is_short() { @rounds_for(slots) / 2 } else { @rounds_for(slots) }
   @improve_around(slots, rounds, allowed)
 }
 
@@ -71,7 +73,7 @@ fn Search.rank(self) -> Rank {
 
   prove @saving >= 0
   (minutes_taken_back, named_minutes_worked) = if @needs_every_offer() {
-    (@minutes_taken_back(), @named_minutes_worked())
+    (@minutes_taken_back(), if @ignores_middles { 0 } else { @named_minutes_worked() })
   } else {
     (0, 0)
   }

@@ -81,21 +81,22 @@ fn Search.cut_within(
 
   most_lost = List.filled_by(limits.size, p => @most_within(p, limits[p], allowed))
   aim = Aim { saving: @saving_to_match(), most_lost }
+  slots = @open_slots(allowed)
   var trial = copy self
-  for p in @turns {
+  for slot in slots {
     invariant trial.has_same_job(self)
 
-    if @share(p) > limits[p] { trial.save_most(p, most_lost[p], allowed) }
+    if @share(slot.person) > limits[slot.person] { trial.make_room(slot, allowed) }
   }
 
-  for p in @turns {
+  // Those who are spared go last, so that the others can use the cover that they give up.
+  for p in @turns.sorted_by(p => @share(p) > limits[p]) {
     if trial.saving < aim.saving and trial.losses[p].saving < most_saved(outcomes[p], limits[p]) {
       trial.save_most(p, most_lost[p], allowed)
     }
   }
 
-  slots = @open_slots(allowed)
-  trial.squeeze(slots, allowed, aim, rounds_for(slots) / 2 / max_failures, edit rng)
+  trial.squeeze(slots, allowed, aim, @rounds_for(slots) / 2 / max_failures, edit rng)
   trial.settle(allowed)
   trial
 }
@@ -115,8 +116,7 @@ fn Search.outcomes_within(self, share: Int, allowed: Consent) -> List<List<Outco
   claim never panics
   claim result.size == @losses.size
 
-  var uncut = copy self
-  for slot in @open_slots(allowed) { uncut.make_room(slot, allowed) }
+  uncut = @with_room(allowed)
   List.filled_by(@losses.size, p => {
     ways = uncut.ways_to_lose(p, @most_within(p, share, allowed), allowed)
     var outcomes = List<Outcome>()

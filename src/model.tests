@@ -103,6 +103,31 @@ pub fn offers_taken(roster: Roster, kept: [Kept]) -> List<Int> {
   })
 }
 
+// Says whether `other` takes as much named time from each shift where `kept` shaves into its
+// middle.
+pub fn keeps_middles(roster: Roster, kept: [Kept], other: [Kept]) -> Bool {
+  middles_shaved(roster, kept).all(((p, i)) => {
+    named_minutes(roster.staff[p], other[p][i]) <= named_minutes(roster.staff[p], kept[p][i])
+  })
+}
+
+// Lists each person and shift where a shave goes through other time, and on into named time.
+pub fn middles_shaved(roster: Roster, kept: [Kept]) -> List<(Size, Size)> {
+  var found = List<(Size, Size)>()
+  for p, person in roster.staff {
+    for i, shift in person.shifts {
+      rest = kept[p][i] else continue
+      is_shaved = person.offered_times.periods.any(named => {
+        shift.start < named.start < rest.start or rest.end < named.end < shift.end
+      })
+
+      if is_shaved { found.push((p, i)) }
+    }
+  }
+
+  found
+}
+
 // Lists the shifts that someone loses whole, and named only part of.
 pub fn overrun_shifts(person: Person, kept: Kept) -> List<Int> {
   List.filled_by(kept.size, i => i).filter(i => {
@@ -148,7 +173,9 @@ pub fn outsaved(roster: Roster, kept: [Kept], plans: [List<Kept>]) -> List<List<
 
   (taken, (short, shares, _)) = (offers_taken(roster, kept), score(roster, kept))
   rivals = plans.filter(
-    other => takes_at_least(roster, other, taken) and not cuts_for_nothing(roster, other)
+    other => takes_at_least(roster, other, taken)
+      and keeps_middles(roster, kept, other)
+      and not cuts_for_nothing(roster, other)
   )
   for p, person in roster.staff {
     willing = rivals.filter(other => not is_imposed_on(person, other[p]))

@@ -28,6 +28,25 @@ pub fn without(shift: Shift, portion: Portion, minutes: Int) -> Shift? {
   }
 }
 
+// Returns the time that `without` takes.
+pub fn end_of(shift: Shift, portion: Portion, minutes: Int) -> Shift {
+  match portion {
+    :front => Shift { ..shift, end: shift.start + minutes }
+    :back => Shift { ..shift, start: shift.end - minutes }
+    :whole => shift
+  }
+}
+
+// Returns what's left of a shift without a period, which doesn't lie in its middle.
+pub fn outside(shift: Shift, period: Shift) -> Shift? {
+  if shift.start < period.start { return Shift { ..shift, end: min(shift.end, period.start) } }
+  if period.end < shift.end {
+    return Shift { ..shift, start: max(shift.start, period.end) }
+  }
+
+  none
+}
+
 // Returns the ways to give back as little as possible of a shift that has been cut.
 pub fn restored(shift: Shift, kept: Shift?, roster: Roster) -> List<Shift> {
   proved require rules.is_fair_revision(roster, shift, kept)

@@ -48,7 +48,7 @@ fn Search.left_willingly(self, change: Change) -> Shift? {
   claim never panics
   claim rules.contains(@draft.rostered(change.slot), result)
 
-  named = @person(change.slot.person).offered_times
+  named = @first_times[change.slot.person]
   moves.within_times(@draft.rostered(change.slot), change.kept, named, @draft.roster.value)
 }
 

@@ -68,8 +68,10 @@ pub fn puts_first_in_line(roster: Roster) -> Bool {
     for i in model.overrun_shifts(person, kept[p]) {
       unnamed = model.without_naming(roster, p, person.shifts[i])
       taken = model.offers_taken(unnamed, kept)
-      rivals = model.fair_plans(roster, model.all_plans(roster))
-        .filter(other => model.takes_at_least(unnamed, other, taken))
+      rivals = model.fair_plans(roster, model.all_plans(roster)).filter(
+        other => model.takes_at_least(unnamed, other, taken)
+          and model.keeps_middles(roster, kept, other)
+      )
       for other in model.best_of(roster, rivals) {
         rival = model.score(roster, other)
         is_spared = model.minutes_lost(person, other[p]) < model.minutes_lost(person, kept[p])
@@ -125,8 +127,13 @@ pub fn moves_the_cut(roster: Roster) -> Bool {
 
   fair =
     model.fair_plans(roster, reaching.filter(kept => model.takes_at_least(roster, kept, taken)))
+  is_possible = fair.any(kept => {
+    willing = model.offers_taken(roster, kept)
+    every p, minutes in taken { willing[p] >= minutes }
+  })
+
   best = model.best_of(roster, fair)
-  not best.is_empty() and best.all(kept => kept[0][0] is not none and is_needed(roster, kept))
+  is_possible and best.all(kept => kept[0][0] is not none and is_needed(roster, kept))
 }
 
 // Says whether the budget needs all that the first shift loses against its person's will.

@@ -444,13 +444,24 @@ fn check_with_offers(roster: Roster, plans: [List<Kept>]) {
   fair = model.fair_plans(roster, plans)
   expect fair.has(kept)
   grants = offered.filter(other => model.score(roster, other) == best_offered)
-  expect grants.any(grant => {
+  expect is_best_with_middles(roster, kept, fair) or grants.any(grant => {
     granted = model.all_minutes_lost(roster, grant)
     granting = fair.filter(other => model.takes_at_least(roster, other, granted))
     model.best_of(roster, granting).any(first => follows(roster, kept, fair, first, granted))
   })
 
   expect model.outsaved(roster, kept, plans) == []
+}
+
+// A shave into named time in the middle of a shift comes before evenness. Whether it was due is
+// judged in src/offers.tests.
+fn is_best_with_middles(roster: Roster, kept: [Kept], plans: [List<Kept>]) -> Bool {
+  if model.middles_shaved(roster, kept).is_empty() { return false }
+  taken = model.offers_taken(roster, kept)
+  rivals = plans.filter(
+    other => model.keeps_middles(roster, kept, other) and model.takes_at_least(roster, other, taken)
+  )
+  model.best_of(roster, rivals).has(kept)
 }
 
 // Says whether `kept` follows from `first`, the best plan that gives everyone their `granted`

@@ -61,12 +61,20 @@ fn Search.make_room(edit self, slot: Slot, allowed: Consent) {
   proved require is_in(@draft.roster.value, slot)
   claim never panics
 
-  match allowed {
-    :offered => @restore(slot)
-    :imposed => {
-      _ = @apply(Change { slot, kept: @left_willingly(Change { slot, kept: @draft.left(slot) }) })
-    }
+  if allowed == :offered or @is_waived(slot) {
+    @restore(slot)
+  } else {
+    _ = @apply(Change { slot, kept: @left_willingly(Change { slot, kept: @draft.left(slot) }) })
   }
+}
+
+fn Search.with_room(self, allowed: Consent) -> Search {
+  claim never panics
+  claim result.has_same_job(self)
+
+  var other = copy self
+  for slot in @open_slots(allowed) { other.make_room(slot, allowed) }
+  other
 }
 
 spec fn Search.has_same_job(self, other: Search) -> Bool {

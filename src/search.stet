@@ -1,5 +1,5 @@
 // Chooses the cuts. It only proposes changes to a draft, which keeps the rules.
-part finish, grants, improve, level, named, reclaim, recut, squeeze
+part finish, grants, improve, level, middles, named, reclaim, recut, squeeze
 
 import random
 import ./draft { Change, Draft, Slot, is_in }
@@ -11,6 +11,7 @@ import ./roster {
   Kept, Minutes, Money, Percent, Person, Rate, Roster, Shift, fit_in_the_week, horizon, minutes_in,
 }
 import ./rules
+import ./times { Times }
 
 // Returns a draft that saves at least `target`, or else as much as the search could find.
 pub fn find_cuts(roster: Roster, target: Money) -> Draft {
@@ -43,10 +44,13 @@ type Search {
   saving: Money = 0,
   granted: List<Minutes>,  // What volunteers got before others were cut, and have to keep.
   waiver: Waiver? = none,
+  first_times: List<Times>,  // Each person's named times, and the shaves chosen to reach them.
+  ignores_middles: Bool = false,  // Named time that those don't reach is cut like any other.
+  most_rounds: Rounds = max_rounds,  // For one run. It's less where there are more runs.
 }
   claim @losses.size == @draft.roster.staff.size and @granted.size == @losses.size
   claim if @waiver is some(waiver) { waiver.grants.size == @losses.size }
-  claim @recent.size == @losses.size
+  claim @recent.size == @losses.size and @first_times.size == @losses.size
   claim every p in @turns { p < @losses.size }
   claim every p, person in @draft.roster.staff {
     @losses[p].minutes == fairness.minutes_lost(person, @draft.kept[p])
@@ -82,7 +86,16 @@ fn Search.new(roster: Roster, target: Target) -> Search {
   }
 
   granted: List<Minutes> = List.filled(losses.size, 0)
-  Search { draft: uncut, target, recent, turns: turns_of(roster.staff), losses, granted }
+  first_times = roster.staff.map(person => person.offered_times)
+  Search {
+    draft: uncut,
+    target,
+    recent,
+    turns: turns_of(roster.staff),
+    losses,
+    granted,
+    first_times,
+  }
 }
 
 // Orders people by their shifts first, so that the plan doesn't depend on how the staff are listed.
@@ -203,8 +216,7 @@ fn Search.choose(edit self) {
   @run(:offered)
   if @is_short() {
     @grant()
-    @run(:imposed)
-    @waive()
+    @impose()
   }
 }
 
@@ -215,11 +227,15 @@ fn Search.run(edit self, allowed: Consent) {
   if @is_short() {
     slots = @open_slots(allowed)
     var rng = random.new(0)
-    @squeeze(slots, allowed, @whole_aim(), rounds_for(slots), edit rng)
+    @squeeze(slots, allowed, @aim_for(@target), @rounds_for(slots), edit rng)
     @settle(allowed)
   }
 
   @improve(allowed)
+  for slot in @open_slots(:offered) {
+    if @is_waived(slot) and @draft.left(slot) is none { @pass_on_removal(slot) }
+  }
+
   @level(allowed)
   @recut(allowed)
 }
@@ -245,6 +261,8 @@ fn Search.cut_evenly(edit self, allowed: Consent) {
   claim never panics
 
   takes_all = allowed == :offered and @is_imposing()
+  if not (takes_all or @is_short()) { return }
+
   var queue = Heap<Candidate>()
   for turn in 0..@turns.size {
     if @next_cut(turn, allowed) is some(cut) { queue.push(cut, Candidate.goes_before) }
@@ -267,6 +285,18 @@ fn Search.next_cut(self, turn: Size, allowed: Consent) -> Candidate? {
   claim if result is some(cut) { @knows(cut) }
 
   p = @turns[turn]
+  (change, lost) = try @gentlest_cut(p, allowed)
+  Candidate { change, share: @share_after(p, lost), turn }
+}
+
+// Returns the cut, and the minutes that its person would then have lost.
+fn Search.gentlest_cut(self, p: Size, allowed: Consent) -> (Change, Int)? {
+  proved require p < @losses.size
+  claim never panics
+  claim if result is some((change, lost)) {
+    is_in(@draft.roster.value, change.slot) and 0 <= lost <= 2 * horizon
+  }
+
   if allowed == :offered and @person(p).minutes_offered() == 0 { return none }
 
   var best: Change? = none, best_order = (0, false, 0)
@@ -276,6 +306,7 @@ fn Search.next_cut(self, turn: Size, allowed: Consent) -> Candidate? {
     for kept in moves.cuts(rest, @draft.roster.step) {
       change = Change { slot: Slot { person: p, shift: i }, kept }
       if not @is_within(allowed, change) { continue }
+      if allowed == :offered and @ignores_middles_of(p) and @keeps_first_times(change) { continue }
 
       lost = @losses[p].minutes + rest.minutes() - minutes_in(kept)
       new_changes = moves.change_count(shift, kept) - moves.change_count(shift, rest)
@@ -286,7 +317,7 @@ fn Search.next_cut(self, turn: Size, allowed: Consent) -> Candidate? {
     }
   }
 
-  Candidate { change: try best, share: @share_after(p, best_order.0), turn }
+  (try best, best_order.0)
 }
 
 // Removing a whole shift can overshoot the target. This returns the time that isn't needed to the
@@ -297,12 +328,21 @@ fn Search.give_back(edit self, kind: Consent) -> Bool {
   var queue = Heap<(Int, Size)>(), has_given = false
   for turn, p in @turns { queue.push((@share(p), turn), (a, b) => a > b) }
 
-  while queue.pop((a, b) => a > b) is some((_, turn)) {
+  while queue.pop((a, b) => a > b) is some((share, turn)) {
     invariant every entry in queue.items() { entry.1 < @turns.size }
 
     p = @turns[turn]
     if @consent(p) != kind { continue }
-    @give(@next_return(p) else continue)
+
+    // A shave that reaches named time is the last to be given back, so it's queued again below any
+    // share.
+    is_last = share < 0 or not @has_reached(p)
+    change = @next_return(p, is_last) else {
+      if not is_last { queue.push((-1, turn), (a, b) => a > b) }
+      continue
+    }
+
+    @give(change)
     queue.push((@share(p), turn), (a, b) => a > b)
     has_given = true
   }
@@ -311,13 +351,16 @@ fn Search.give_back(edit self, kind: Consent) -> Bool {
 }
 
 // Returns a way to give this person some time back that still meets the target.
-fn Search.next_return(self, p: Size) -> Change? {
+fn Search.next_return(self, p: Size, may_be_first_time: Bool) -> Change? {
   proved require p < @losses.size
   claim never panics
   claim if result is some(change) { @draft.gives_back(change) }
 
   for i in 0..@person(p).shifts.size {
-    if @return_to(Slot { person: p, shift: i }) is some(change) { return change }
+    slot = Slot { person: p, shift: i }
+    if @ignores_middles_of(p) and @return_ignoring_middles(slot) is some(change) { return change }
+    change = @return_to(slot) else continue
+    if may_be_first_time or @keeps_first_times(change) { return change }
   }
 
   none

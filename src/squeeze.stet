@@ -8,8 +8,8 @@ const max_rivals = 4  // With more than this, a trial is less likely to hit on t
 // A saving to look for, and the most minutes that each person may lose for it.
 data Aim { saving: Money, most_lost: List<Minutes> }
 
-fn Search.whole_aim(self) -> Aim {
-  Aim { saving: @target, most_lost: List.filled(@losses.size, horizon) }
+fn Search.aim_for(self, saving: Money) -> Aim {
+  Aim { saving, most_lost: List.filled(@losses.size, horizon) }
 }
 
 // Stops as soon as the aim is met, and never ends with less saved than it began with.
@@ -71,7 +71,7 @@ fn Search.related(self, slots: [Slot], edit rng: random.Rng) -> List<Slot> {
 }
 
 fn Search.overlapping(self, slots: [Slot], chosen: Slot) -> List<Slot> {
-  proved require @has_all(slots) and slots.has(chosen)
+  proved require @has_all(slots) and is_in(@draft.roster.value, chosen)
   claim never panics
   claim every slot in result { slots.has(slot) }
 

@@ -1,7 +1,7 @@
 // The plans for volunteers who name their times.
 import ./pay { Loss }
 import ./plan { trim }
-import ./roster { Money, Notice, PastWeek, Person, Roster, Shift }
+import ./roster { Budget, Money, Notice, PastWeek, Person, Roster, Shift }
 import ./samples { cashier, cover, hours, naming, shift, store }
 
 const ann = cashier("Ann", [shift(8, 16), shift(32, 40)])
@@ -53,6 +53,16 @@ test "the more even plan wins, and not the one that saves most" {
   expect plan.losses.map(loss => loss.minutes) == [0, 300, 0]
 }
 
+test "in a store of 30, nobody loses a shift for naming its last quarter of an hour" {
+  set_time_limit(120s)
+  days = List.filled_by(7, day => shift(day * 24 + 8, day * 24 + 12))
+  named = days[..2].map(whole => Shift { ..whole, start: whole.end - 15 })
+  staff = List.filled_by(15, p => naming(cashier("C{p}", days[..2]), named))
+    + List.filled_by(15, p => cashier("D{p}", days))
+  expect trim(store(staff, [cover(0, 168, 15)], budget: 15 * 280)).losses.map(loss => loss.minutes)
+    == List.filled_by(30, p => hours(if p < 15 { 0 } else { 8 }))
+}
+
 test "her named time in another shift still goes first" {
   volunteer = naming(cashier("Cy", [shift(8, 13), shift(32, 37)]), [shift(12, 13), shift(36, 37)])
   di = cashier("Di", [shift(8, 13), shift(56, 64), shift(80, 88)])
@@ -87,6 +97,52 @@ test "time in the middle of a shift doesn't put her first in line" {
 test "a cut that reaches such time takes only what the budget needs, if nobody else is cut" {
   roster = store([naming(cy, [shift(9, 15)])], [cover(8, 9, 1)], budget: 60)
   expect trim(roster).kept == [[shift(8, 14)]]
+}
+
+// She can only leave early on her first day, and names two hours that end an hour before that
+// shift.
+fn with_a_middle(budget: Budget) -> Roster {
+  staff = [naming(ann, [shift(13, 15)]), cashier("Di", [shift(56, 64), shift(80, 88)])]
+  store(staff, [cover(8, 9, 1), cover(32, 40, 1)], budget)
+}
+
+test "her cut goes on through such time only if her share is more than lies before it" {
+  expect trim(with_a_middle(305)).losses.map(loss => loss.minutes) == [45, 45]
+  expect trim(with_a_middle(300)).losses.map(loss => loss.minutes) == [45, 75]
+  expect trim(with_a_middle(295)).losses.map(loss => loss.minutes) == [150, 0]
+  expect trim(with_a_middle(280)).losses.map(loss => loss.minutes) == [180, 60]
+}
+
+test "it starts at that end even if that costs late pay" {
+  notice = Notice { given_at: 0, owed: 1440, late_pay: 50 }
+  roster = store([naming(ann, [shift(13, 15)])], [cover(32, 35, 1)], budget: 135)
+  expect trim(Roster { ..roster, notice }).kept == [[shift(8, 13), shift(32, 39)]]
+}
+
+test "it starts at the farther end if cover needs her at the nearer one" {
+  named = each(shift(9, 14), shift(8, 14))
+  roster = store([naming(ann, [named]), ben], [cover(8, 9, 1)], budget: 195)
+  expect trim(roster).kept == [[Shift { start: 480, end: 690 }, shift(32, 40)], [shift(56, 64)]]
+}
+
+test "it doesn't take the cover that another volunteer's offer needs" {
+  di = naming(cashier("Di", [shift(15, 20)]), [shift(15, 16)])
+  roster = store([naming(ann, [shift(13, 15)]), di], [cover(8, 35, 1)], budget: 170)
+  expect trim(roster).kept == [[shift(8, 16), shift(32, 37)], [shift(16, 20)]]
+}
+
+test "nor is it passed over for someone whose hours save more" {
+  di = Person { ..cashier("Di", [shift(13, 20)]), rate: 11 }
+  roster = store([naming(ann, [shift(13, 15)]), di], [cover(8, 35, 1)])
+  expect trim(roster).kept == [[shift(8, 13), shift(32, 35)], [shift(13, 20)]]
+}
+
+test "someone who names the middle of every shift gets as many as her share reaches" {
+  days = List.filled_by(4, day => shift(day * 24 + 8, day * 24 + 16))
+  named = days.map(whole => Shift { start: whole.end - hours(3), end: whole.end - 30 })
+  plan = trim(store([naming(cashier("Cy", days), named), cashier("Di", days)], budget: 540))
+  expect plan.losses.map(loss => loss.minutes) == [360, 240]
+  expect plan.kept[0].count(rest => rest.map(left => left.end % hours(24)) == hours(13)) == 2
 }
 
 test "of two cuts that are as even, the one with more named time is chosen" {

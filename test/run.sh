@@ -44,15 +44,18 @@ even=$(grep -Ec '^P[0-9]+ +40:00 +(36:00|35:45) ' out)
 [ "$even" = 199 ] || { echo "only $even of 199 people, with roles or not, lost their share"; exit 1; }
 
 # The first store again, where everyone names 13:00-14:00 on every day. That's the end of the 50
-# early shifts, whose people each lose those five hours. The other 150 share what's left.
+# early shifts, whose people each lose those five hours. For the 50 who start at 10:00, it's three
+# hours in, which is less than their share, so each gets one. The other 100 share what's left.
 times=$(printf '"%s 13:00-14:00",' mon tue wed thu fri sat sun)
 sed -e 's/"rate"/"volunteer_times": ['"${times%,}"'], &/g' large.json > times.json
 
 "$PROGRAM" times.json > out
 early=$(grep -Ec ' 06:00-13:00 .* 06:00-14:00$' out)
 [ "$early" = 250 ] || { echo "only $early of 250 early shifts lost just their named hour"; exit 1; }
-even=$(grep -Ec '^P[0-9]+ +40:00 +(36:15|36:30) ' out)
-[ "$even" = 150 ] || { echo "only $even of the other 150 people lost their share"; exit 1; }
+late=$(grep -Ec ' 14:00-18:00 .* 10:00-18:00$' out)
+[ "$late" = 50 ] || { echo "$late shifts, and not 50, were cut as far as their named hour"; exit 1; }
+even=$(grep -Ec '^P[0-9]+ +40:00 +36:30 ' out)
+[ "$even" = 100 ] || { echo "only $even of the other 100 people lost their share"; exit 1; }
 
 # The same hours, with every shift in three parts. People joined throughout the last year, and lost
 # a tenth in each week since.
