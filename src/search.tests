@@ -13,6 +13,13 @@ test "the search leaves nothing for its last pass to do" (seed: Int) {
   expect search.overdue() is none
 }
 
+test "the volunteers' run takes nothing that wasn't offered" (seed: Int) {
+  roster = Roster { ..late_week(seed, 6), budget: 0 }
+  var search = start(roster) else return
+  search.run(:offered)
+  expect not model.is_imposing(roster, search.draft.kept)
+}
+
 // That the last pass ends isn't proved, so this gives it as much work as it can have.
 test "the last pass ends, and leaves a fair plan, whatever cuts it starts from" (seed: Int) {
   roster = random_store(seed, 6, 3, 1)
