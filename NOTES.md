@@ -5,6 +5,11 @@
   budget is out of reach. Removing Di's shift would save more, but be no more even. The offer isn't
   passed over just to save more, so Cy's shift is removed, though with no offer it would be Di's.
   Should Cy be spared there too?
+- If either of their shifts would do just as well, it's Di's that's removed, so that naming can't be
+  what singles Cy out. Should that choice be arbitrary instead, as it is when nobody names a time?
+- A cut starts at the end that reaches named time "where the other rules allow". The budget isn't
+  counted as one of those, since offers come before saving more. So, like named time at a shift's
+  end, this can miss a budget that's otherwise in reach. Is that wanted?
 
 ## Rules that must always hold
 1. No cut leaves any kind of cover short, or shorter than it was, even if I volunteer.

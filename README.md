@@ -65,8 +65,15 @@ fine. Her named time goes before anyone loses time against their will, and that 
 Monday. Otherwise it's like an offer of hours, and ranks equally with one. Only what the budget
 needs is taken, in whole steps and with any late pay, and it counts as lost in evening out.
 
-A shift is never split, so a period should reach one of its ends. If Ann named only 13:00-16:00, the
-hour after it would be against her will, and she'd lose it only as her share of the cut.
+A shift is never split, so time in its middle can't go first. If Ann named only 13:00-16:00, the
+hour after it would be against her will. But if she'd lose more than that hour anyway, her cut
+starts at 17:00 on Friday, where the other rules allow. Her named time then goes before any further
+cut against anyone's will.
+
+Naming part of a shift doesn't put her first in line to lose all of it. Where the plan that takes her
+time would remove the whole shift, a more even plan that comes as near the budget wins, even if it
+leaves that offer untaken. An offer of hours can be left untaken for a more even plan too. Neither
+kind is passed over just to save more, even if that would meet the budget.
 
 ### Keyholders, and other cover
 This asks for a cashier, a keyholder anywhere in the store, someone on the registers who can sell
@@ -201,8 +208,9 @@ shift of the finished plan, while the others stay as they are:
 
 The proofs stop at these points:
 - Those four points say nothing about evenness, and don't rule out a better plan that moves a cut to
-  another shift, or to the other end of the same one. So named time may go untaken while its
-  volunteer loses other time, above all if it doesn't reach an end of the shift.
+  another shift, or to the other end of the same one. So it's only tested that a cut starts at the
+  end that reaches named time, that naming part of a shift doesn't cost all of it, and that an offer
+  doesn't lose its cover to a cut that saves more.
 - The budget is compared with the rounded cost less the rounded savings. That can differ from
   payroll by a cent for each person.
 - They compare roles by the keys that `Role` gives them. That "Keys" and "keys" get the same key is
@@ -218,12 +226,12 @@ these figures, and the gate runs a few of each kind, apart from those marked *.
 
 | Stores | What's compared | Missed the best | At worst |
 |-|-|-|-|
-| 3 to 5 people, with and without volunteers | Every possible plan | 1 of 10,000 | The worst off lost 29.6%, not 28.5% |
+| 3 to 5 people, with and without volunteers | Every possible plan | 0 of 10,000 | |
 | A week of 12 people | The largest saving | 1 of 200 | 0.36 less |
 | The same, with guarantees and thresholds | The largest saving | 0 of 200 | |
-| The same, with 30 people * | The largest saving | 1 of 50 | 25.63 less |
+| The same, with 30 people * | The largest saving | 1 of 50 | 18.52 less |
 | 12 people, whose budget needs about 30% or 60% of the possible cuts | The most even plan | 0 of 200 | |
-| The same, with about 90% * | The most even plan | 10 of 100 | Someone lost 3:30 too much |
+| The same, with about 90% * | The most even plan | 3 of 100 | Someone lost 3:00 too much |
 | 12 people, whose offers aren't enough | Every offer taken in full | 0 of 100 | |
 
 Plans with roles come about as near. These weeks have three roles, each held by about half the
@@ -236,7 +244,7 @@ staff, and need two people in the store in the evening. The small stores' other 
 | The same, with guarantees and thresholds | The largest saving | 0 of 200 | |
 | The same, with 30 people, shaved by the hour | The largest saving | 0 of 50 | |
 | 12 people, whose budget needs about 30% or 60% of the possible cuts | The most even plan | 0 of 200 | |
-| The same, with about 90% * | The most even plan | 3 of 100 | Someone lost 1:00 too much |
+| The same, with about 90% * | The most even plan | 1 of 100 | Someone lost 0:15 too much |
 | 12 people, whose offers aren't enough | Every offer taken in full | 1 of 100 | 1:15 of an offer wasn't taken |
 
 So do plans with named times. In the small stores, those are random, and a third have roles. Half
@@ -244,10 +252,31 @@ of the weeks have roles, and in each a third of the staff name times.
 
 | Stores with named times | What's compared | Missed the best | At worst |
 |-|-|-|-|
-| 3 to 5 people, some of whom offer hours | Every possible plan | 4 of 10,000 | The worst off lost 43.8%, not 33.0% |
-| 12 people, whose offers aren't enough | Every offer taken in full | 0 of 1,000 | |
+| 3 to 5 people, some of whom offer hours | Every possible plan | 0 of 10,000 | |
+| 12 people, whose offers aren't enough | Every offer taken in full | 3 of 1,000 | Each was rightly left untaken, since it would have cost a whole shift |
 | 12 people, where volunteers name only part of their share | Every offer taken in full | 0 of 1,000 | |
-| The same | The most even plan | 1 of 1,000 | Someone lost 0:30 too much |
+| The same | The most even plan | 0 of 1,000 | |
+
+Shifts near the minimum length can mostly only be removed whole. In these stores, everyone has 2 to
+4 shifts of 3 to 5 hours, the minimum is 4, and the cut is 5% to 35%. With cover, one cashier is
+needed each morning. Each is compared with its most even plan.
+
+| Stores with short shifts | The worst off lost more than necessary | At worst | Anyone did |
+|-|-|-|-|
+| 3 to 5 people | 0 of 5,000 | | 0 |
+| The same, with cover | 1 of 5,000 | 0.3 percentage points more | 3 |
+| 12 people | 0 of 500 | | 0 |
+| The same, with cover | 0 of 500 | | 0 |
+
+The rules on when an offer is left untaken, or reached in mid-shift, are checked against every
+possible plan in stores of three. Most have little spare cover, and many a budget that's out of
+reach. In a large store the search gives each offer less time, and may miss more often.
+
+| What mustn't happen | Happened |
+|-|-|
+| An offer of hours, or a named time, is passed over just to save more | 0 of 10,000 |
+| Someone loses a whole shift for naming part of it, where a more even plan comes as near the budget | 0 of 5,000 |
+| Her share would reach named time in mid-shift, but her cut takes none of it | 1 of 5,000 |
 
 So evenness is least sure when the budget is barely in reach. The whole weeks are built so that the
 best plan is known (src/ordinary.tests), which sets their guarantees, offers and recent weeks. None

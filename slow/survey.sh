@@ -1,5 +1,5 @@
 #!/bin/sh
-# Judges many more weeks than the gate has time for, which takes about 9 minutes. README.md quotes
+# Judges many more weeks than the gate has time for, which takes about 14 minutes. README.md quotes
 # these figures, so change both if the search changes. The tests are added to a copy of the project,
 # since the gate would run a .tests file wherever it was. To run some, pass --only WORD.
 set -eu
@@ -34,7 +34,7 @@ test "the largest saving, in cents, with guarantees and thresholds" {
 
 test "the same in a store of 30" {
   set_time_limit(10m)
-  expect misses(50, seed => protected_week(seed, 30).saving_missed().units) == (1, 2563)
+  expect misses(50, seed => protected_week(seed, 30).saving_missed().units) == (1, 1852)
 }
 
 test "evenness, in minutes, when the budget needs about 30% of the cuts that could be made" {
@@ -49,7 +49,7 @@ test "evenness, in minutes, when it needs about 60%" {
 
 test "evenness, in minutes, when it needs about 90%" {
   set_time_limit(10m)
-  expect misses(100, seed => even_week(seed, 0.9).minutes_unfair()) == (10, 210)
+  expect misses(100, seed => even_week(seed, 0.9).minutes_unfair()) == (3, 180)
 }
 
 test "offers that weren't taken, in minutes, when others lose time too" {
@@ -84,7 +84,7 @@ test "with roles, evenness at about 60%" {
 
 test "with roles, evenness at about 90%" {
   set_time_limit(10m)
-  expect misses(100, seed => even_week(seed, 0.9, true).minutes_unfair()) == (3, 60)
+  expect misses(100, seed => even_week(seed, 0.9, true).minutes_unfair()) == (1, 15)
 }
 
 test "with roles, offers that weren't taken" {
@@ -92,10 +92,11 @@ test "with roles, offers that weren't taken" {
   expect misses(100, seed => volunteers_week(seed, true).minutes_passed_over()) == (1, 75)
 }
 
+// In week 69, taking the time would remove its whole shift, and the plan without it is more even.
 test "with times, offers that weren't taken" {
   set_time_limit(10m)
   expect misses(500, seed => volunteers_week(seed).with_times(seed, 1.0).minutes_passed_over())
-    == (0, 0)
+    == (1, 30)
 }
 
 test "with times, the same where volunteers lose more than they name" {
@@ -107,13 +108,14 @@ test "with times, the same where volunteers lose more than they name" {
 test "with times, evenness at about 60%" {
   set_time_limit(10m)
   expect misses(500, seed => even_week(seed, 0.6).with_times(seed, 0.5).minutes_unfair())
-    == (1, 30)
+    == (0, 0)
 }
 
+// Weeks 40 and 349 are like week 69 above.
 test "with times and roles, offers that weren't taken" {
   set_time_limit(10m)
   expect misses(500, seed => volunteers_week(seed, true).with_times(seed, 1.0).minutes_passed_over())
-    == (0, 0)
+    == (2, 240)
 }
 
 test "with times and roles, the same where volunteers lose more than they name" {
@@ -151,7 +153,7 @@ test "named times that put someone first in line to lose a shift" {
 
 test "named times that move the cut elsewhere" {
   set_time_limit(20m)
-  expect stores_where(5000, seed => offers.moves_the_cut(offers.store_with_a_middle(seed))) == []
+  expect stores_where(5000, seed => offers.moves_the_cut(offers.store_with_a_middle(seed))) == [789]
 }
 
 // Returns in how many stores the worst off loses too much, by how many millionths at worst, and in
@@ -172,7 +174,7 @@ test "short shifts, in small stores" {
 
 test "short shifts, in small stores with cover" {
   set_time_limit(20m)
-  expect short_misses(5000, true, true) == (2, 17_857, 4)
+  expect short_misses(5000, true, true) == (1, 3268, 3)
 }
 
 test "short shifts, in stores of 12" {
@@ -188,11 +190,9 @@ STET
 
 cat >> src/plan.tests <<'STET'
 
-// In store 8730, the worst off loses 29.6%, where 28.5% is possible.
-test "10,000 small stores get the best of all plans, but for one" {
+test "10,000 small stores get the best of all plans" {
   set_time_limit(40m)
   for seed in 0..10_000 {
-    if seed == 8730 { continue }
     check_is_best(small_store(seed))
     roster = with_volunteers(seed)
     check_with_offers(roster, model.all_plans(roster))
@@ -204,11 +204,9 @@ test "with roles, 5,000 small stores get the best of all plans" {
   for seed in 0..5000 { check_is_best(small_store_with_roles(seed)) }
 }
 
-// These four are less even. In store 1406, the worst off loses 43.8%, where 33.0% is possible.
-test "with times, 10,000 small stores get the best of all plans, but for four" {
+test "with times, 10,000 small stores get the best of all plans" {
   set_time_limit(40m)
   for seed in 0..10_000 {
-    if [1406, 4543, 7523, 8730].has(seed) { continue }
     roster = small_store_with_times(seed)
     check_with_offers(roster, model.all_plans(roster))
   }
