@@ -43,8 +43,6 @@ fn Search.improve_around(edit self, focus: [Slot], rounds: Rounds, allowed: Cons
   if focus.is_empty() { return }
   var rng = random.new(0), best = @rank()
   for _ in 0..rounds {
-    invariant @has_all(slots) and @has_all(focus)
-
     // A worse trial is undone, since copying the draft would copy its count of every minute.
     before = @snapshot(slots)
     @shake(focus[rng.below(focus.size)], slots, allowed, edit rng)

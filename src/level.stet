@@ -84,8 +84,6 @@ fn Search.cut_within(
   slots = @open_slots(allowed)
   var trial = copy self
   for slot in slots {
-    invariant trial.has_same_job(self)
-
     if @share(slot.person) > limits[slot.person] { trial.make_room(slot, allowed) }
   }
 

@@ -38,6 +38,8 @@ pub fn loss(person: Person, kept: Kept, notice: Notice) -> Loss {
   for i, shift in person.shifts {
     invariant 0 <= late_minutes <= minutes <= person.shifts[..i].sum(done => done.end - done.start)
     invariant minutes <= if i == 0 { 0 } else { person.shifts[i - 1].end }
+
+    // This is the sum that `is_priced` takes late pay on.
     invariant late_minutes == range_list(0, i).sum(j => removed_late(person, kept, j, notice))
 
     removed = shift.minutes() - minutes_in(kept[i])
