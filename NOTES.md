@@ -1,16 +1,5 @@
 # Notes
 
-## Open questions
-- Rules 5 and 11 can clash. Say that Cy and Di share a register, Cy names her last hour, and the
-  budget is out of reach. Removing Di's shift would save more, but be no more even. The offer isn't
-  passed over just to save more, so Cy's shift is removed, though with no offer it would be Di's.
-  Should Cy be spared there too?
-- If either of their shifts would do just as well, it's Di's that's removed, so that naming can't be
-  what singles Cy out. Should that choice be arbitrary instead, as it is when nobody names a time?
-- A cut starts at the end that reaches named time "where the other rules allow". The budget isn't
-  counted as one of those, since offers come before saving more. So, like named time at a shift's
-  end, this can miss a budget that's otherwise in reach. Is that wanted?
-
 ## Rules that must always hold
 1. No cut leaves any kind of cover short, or shorter than it was, even if I volunteer.
 2. No cut takes me below my guaranteed hours, or below a benefit threshold that I had reached,
@@ -29,9 +18,14 @@
    the store.
 9. Holding a role doesn't spare me my share of a cut where cover can do without me.
 10. If I name times, a cut outside them never counts as volunteered.
-11. Naming part of a shift never puts me first in line to lose all of it.
+11. Naming part of a shift never puts me first in line to lose all of it. The one exception comes
+    from rule 5: if removing someone else's shift would save more but be no more even, my offer is
+    taken and my shift is removed.
 
 ## Other rules that a user would notice
+- If removing either of two shifts would do just as well, the one that was partly named is spared.
+- The budget isn't among the rules that can keep a cut from starting at the end that reaches named
+  time. So reaching that time can miss a budget that's otherwise in reach.
 - Volunteers come first, even if cutting someone else in their place would save more, or would spare
   a third person. The budget comes next, and then evenness. So a budget that's barely in reach, or
   out of it, falls harder on those whose hours save the most.

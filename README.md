@@ -73,7 +73,9 @@ cut against anyone's will.
 Naming part of a shift doesn't put her first in line to lose all of it. Where the plan that takes her
 time would remove the whole shift, a more even plan that comes as near the budget wins, even if it
 leaves that offer untaken. An offer of hours can be left untaken for a more even plan too. Neither
-kind is passed over just to save more, even if that would meet the budget.
+kind is passed over just to save more, even if that would meet the budget. That makes one exception:
+if removing a colleague's shift would save more but be no more even, it's her shift that's removed,
+though with no offer it would have been the colleague's.
 
 ### Keyholders, and other cover
 This asks for a cashier, a keyholder anywhere in the store, someone on the registers who can sell
