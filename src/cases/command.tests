@@ -7,3 +7,10 @@ pub fn check_command(input: Str, expected: CommandResult) {
     expect run_command("", input: input) == expected
   })
 }
+
+// Passes the input as a named file, and not on standard input.
+pub fn check_file(input: Str, expected: CommandResult) {
+  scenarios.run(main.main, autostart: false, files: [("store.json", input)], () => {
+    expect run_command("store.json") == expected
+  })
+}

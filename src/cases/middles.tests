@@ -69,3 +69,39 @@ test "nor does naming time that stops a minute short of the end" with scenarios 
     """
   check_command(input, CommandResult { stdout })
 }
+
+test "reaching named time in the middle of a shift can miss a budget that's in reach"
+    with scenarios {
+  input = """
+    \{"week_starts": "2027-01-11", "budget": 180, "minimum_shift_hours": 4, "step_minutes": 60,
+     "cover": [
+      \{"days": ["mon"], "time": "08:00-16:00", "people": 1},
+      \{"days": ["tue"], "time": "08:00-12:00", "people": 1}],
+     "staff": [
+      \{"name": "Ann", "rate": 15, "shifts": ["mon 08:00-16:00", "tue 08:00-14:00"],
+       "volunteer_times": ["mon 12:00-15:00"]},
+      \{"name": "Ben", "rate": 16, "shifts": ["mon 12:00-16:00"]}]}
+    """
+  stdout = """
+    Revised roster for the week of 2027-01-11
+
+    Name  Shift                   Was
+    Ann   Mon 11 Jan 08:00-12:00  Mon 11 Jan 08:00-16:00
+          Tue 12 Jan 08:00-12:00  Tue 12 Jan 08:00-14:00
+    Ben   Mon 11 Jan 12:00-16:00
+
+    Hours lost
+
+    Name    Was   Now  Lost  Offered  This week  With recent  Late pay  Saving
+    Ann   14:00  8:00  6:00     3:00      42.9%        42.9%      0.00   90.00
+    Ben    4:00  4:00  0:00     0:00       0.0%         0.0%      0.00    0.00
+
+    Cost before      274.00
+    Saving            90.00
+    Cost now         184.00
+    Budget           180.00
+    Saving not made    4.00
+
+    """
+  check_command(input, CommandResult { exit_code: 1, stdout })
+}

@@ -232,3 +232,35 @@ test "a volunteer with both times and hours is refused" with scenarios {
   stderr = "share-cut: Ann can't have both volunteer_times and volunteer_hours\n"
   check_command(input, CommandResult { exit_code: 2, stderr })
 }
+
+test "a period that starts before midnight names the end of the week's last night" with scenarios {
+  input = """
+    \{"week_starts": "2027-01-11", "budget": 195, "minimum_shift_hours": 4,
+     "cover": [],
+     "staff": [
+      \{"name": "Ann", "rate": 15, "shifts": ["sun 22:00-06:00"],
+       "volunteer_times": ["sun 23:59-06:00"]},
+      \{"name": "Ben", "rate": 15, "shifts": ["tue 08:00-16:00"]}]}
+    """
+  stdout = """
+    Revised roster for the week of 2027-01-11
+
+    Name  Shift                   Was
+    Ann   Sun 17 Jan 22:00-03:00  Sun 17 Jan 22:00-06:00
+    Ben   Tue 12 Jan 08:00-16:00
+
+    Hours lost
+
+    Name   Was   Now  Lost  Offered  This week  With recent  Late pay  Saving
+    Ann   8:00  5:00  3:00     6:01      37.5%        37.5%      0.00   45.00
+    Ben   8:00  8:00  0:00     0:00       0.0%         0.0%      0.00    0.00
+
+    Cost before      240.00
+    Saving            45.00
+    Cost now         195.00
+    Budget           195.00
+    Saving not made    0.00
+
+    """
+  check_command(input, CommandResult { stdout })
+}

@@ -73,3 +73,71 @@ test "nor does naming an hour cost her a shift that recent weeks would spare" wi
     """
   check_command(input, CommandResult { stdout })
 }
+
+test "if either shift would do just as well, the one that was partly named is spared"
+    with scenarios {
+  input = """
+    \{"week_starts": "2027-01-11", "budget": 90, "minimum_shift_hours": 4, "step_minutes": 60,
+     "cover": [
+      \{"days": ["mon"], "time": "08:00-14:00", "people": 1}],
+     "staff": [
+      \{"name": "Cy", "rate": 15, "shifts": ["mon 08:00-14:00"],
+       "volunteer_times": ["mon 13:00-14:00"]},
+      \{"name": "Di", "rate": 15, "shifts": ["mon 08:00-14:00"]}]}
+    """
+  stdout = """
+    Revised roster for the week of 2027-01-11
+
+    Name  Shift                   Was
+    Cy    Mon 11 Jan 08:00-14:00
+    Di    removed                 Mon 11 Jan 08:00-14:00
+
+    Hours lost
+
+    Name   Was   Now  Lost  Offered  This week  With recent  Late pay  Saving
+    Cy    6:00  6:00  0:00     1:00       0.0%         0.0%      0.00    0.00
+    Di    6:00  0:00  6:00     0:00     100.0%       100.0%      0.00   90.00
+
+    Cost before      180.00
+    Saving            90.00
+    Cost now          90.00
+    Budget            90.00
+    Saving not made    0.00
+
+    """
+  check_command(input, CommandResult { stdout })
+}
+
+test "a partly named shift is removed if sparing it would save more and be no more even"
+    with scenarios {
+  input = """
+    \{"week_starts": "2027-01-11", "budget": 80, "minimum_shift_hours": 4, "step_minutes": 60,
+     "cover": [
+      \{"days": ["mon"], "time": "08:00-14:00", "people": 1}],
+     "staff": [
+      \{"name": "Cy", "rate": 15, "shifts": ["mon 08:00-14:00"],
+       "volunteer_times": ["mon 13:00-14:00"]},
+      \{"name": "Di", "rate": 16, "shifts": ["mon 08:00-14:00"]}]}
+    """
+  stdout = """
+    Revised roster for the week of 2027-01-11
+
+    Name  Shift                   Was
+    Cy    removed                 Mon 11 Jan 08:00-14:00
+    Di    Mon 11 Jan 08:00-14:00
+
+    Hours lost
+
+    Name   Was   Now  Lost  Offered  This week  With recent  Late pay  Saving
+    Cy    6:00  0:00  6:00     1:00     100.0%       100.0%      0.00   90.00
+    Di    6:00  6:00  0:00     0:00       0.0%         0.0%      0.00    0.00
+
+    Cost before      186.00
+    Saving            90.00
+    Cost now          96.00
+    Budget            80.00
+    Saving not made   16.00
+
+    """
+  check_command(input, CommandResult { exit_code: 1, stdout })
+}
