@@ -55,7 +55,7 @@ data NoticeEntry { given: zone.LocalTime, owed_hours: Hours, late_pay_percent: P
 
 data CoverEntry {
   days: Days?,
-  time: ClearPeriod,
+  time: Clear<Period>,
   people: Size,
   role: Name?,
   in_store: Bool = false,
@@ -65,12 +65,12 @@ data PersonEntry {
   name: Name,
   rate: Rate,
   roles: List<Name> = [],
-  shifts: List<ClearShiftEntry> = [],
-  off_register_shifts: List<ClearShiftEntry> = [],
+  shifts: List<Clear<ShiftEntry>> = [],
+  off_register_shifts: List<Clear<ShiftEntry>> = [],
   guaranteed_hours: WeekHours = Hours { minutes: 0 },
   benefit_thresholds: List<WeekHours> = [],
   volunteer_hours: WeekHours = Hours { minutes: 0 },
-  volunteer_times: List<ClearShiftEntry> = [],
+  volunteer_times: List<Clear<ShiftEntry>> = [],
   recent_weeks: List<PastWeekEntry> = [],
 }
 
@@ -82,13 +82,29 @@ type Days = List<Weekday> where not it.is_empty(), "needs a day, or leave it out
 type WeekHours = Hours where it.minutes <= 168 * 60, "can't be more than the 168 hours of a week"
 type ShiftHours = WeekHours where it.minutes > 0, "must be more than 0"
 
-type ClearPeriod = Period
-  where not it.looks_12_hour,
-    "would run overnight, since times use the 24-hour clock: write 17:00 for 5 pm, or 05:00 for 5 am"
+// A period or a shift that can't have been meant by the 12-hour clock, as 9:00-5:00 could.
+data Clear<T> { value: T }
 
-type ClearShiftEntry = ShiftEntry
-  where not it.period.looks_12_hour,
-    "would run overnight, since times use the 24-hour clock: write 17:00 for 5 pm, or 05:00 for 5 am"
+Clear<T: HasPeriod + Plain> is StandIn {
+  rejection = "would run overnight, since times use the 24-hour clock: "
+    + "write 17:00 for 5 pm, or 05:00 for 5 am"
+
+  fn stand_in(self) -> T { @value }
+
+  fn from_stand_in(take value: T) -> Clear<T>? {
+    if value.as_period().looks_12_hour { none } else { Clear { value } }
+  }
+}
+
+trait HasPeriod { as_period(self) -> Period uses nothing }
+
+Period is HasPeriod {
+  fn as_period(self) -> Period { self }
+}
+
+ShiftEntry is HasPeriod {
+  fn as_period(self) -> Period { @period }
+}
 
 // Written as 7.5 or "7:30".
 data Hours { minutes: u32 }
@@ -177,8 +193,8 @@ fn CoverEntry.to_cover(self, role: Role?, week: Week) -> List<Cover> {
   var periods = List<Cover>()
   for day in -1..=7 {
     if @days is some(days) and not days.has(week.weekday(day)) { continue }
-    start = max(week.minute_on(day, @time.start), 0)
-    end = min(week.minute_on(day, @time.end), horizon)
+    start = max(week.minute_on(day, @time.value.start), 0)
+    end = min(week.minute_on(day, @time.value.end), horizon)
     if start < end {
       periods.push(Cover { start, end, people: @people, role, in_store: @in_store })
     }
@@ -202,7 +218,7 @@ fn PersonEntry.to_person(self, week: Week) -> Person {
     guaranteed: @guaranteed_hours.minutes,
     benefit_thresholds: @benefit_thresholds.map(threshold => threshold.minutes),
     offered: @volunteer_hours.minutes,
-    offered_times: Times(@volunteer_times.filter_map(entry => entry.in_week(week))),
+    offered_times: Times(@volunteer_times.filter_map(entry => entry.value.in_week(week))),
     recent_weeks: @recent_weeks.map(past => PastWeek {
       rostered: past.rostered.minutes,
       lost: past.lost.minutes,
@@ -212,8 +228,8 @@ fn PersonEntry.to_person(self, week: Week) -> Person {
 }
 
 // Two periods of the same kind may not even touch.
-fn PersonEntry.to_shifts(self, entries: [ShiftEntry], week: Week) -> Shifts {
-  @checked(entries.map(entry => @to_shift(entry, week)).sorted())
+fn PersonEntry.to_shifts(self, entries: [Clear<ShiftEntry>], week: Week) -> Shifts {
+  @checked(entries.map(entry => @to_shift(entry.value, week)).sorted())
 }
 
 // Periods that touch are the parts of one shift. Any that overlap are left as they are.
