@@ -2,7 +2,7 @@
 // and calls none of the code that reads a file or converts times.
 import random
 import ./roster { Cover, Money, Notice, PastWeek, Person, Role, Roster, Shift, horizon }
-import ./samples { naming, random_role }
+import ./samples { naming, part_of_cost, random_role }
 
 pub const day = 24 * 60
 
@@ -55,11 +55,11 @@ pub fn random_file(seed: Int, has_roles: Bool = false, has_times: Bool = false) 
   }
 
   notice = if rng.chance(0.6) { random_notice(edit rng, calendar, busy) } else { none }
-  cents = staff.sum(((_, person)) => person.rostered() * person.rate.units / 60)
+  people = staff.map(entry => entry.1)
   roster = Roster {
-    staff: staff.map(entry => entry.1),
+    staff: people,
     cover: cover.flat_map(entry => entry.1),
-    budget: Money.units(cents * rng.between(30, 105) / 100),
+    budget: part_of_cost(people, rng.between(30, 105)),
     minimum_shift: rng.between(4, 16) * 15,
     step: [15, 20, 30, 60][rng.below(4)],
     notice: notice.map(entry => entry.1) else Notice { given_at: 0 },

@@ -4,7 +4,7 @@ import random
 import ./model
 import ./plan { trim }
 import ./roster { Kept, Money, Person, Roster, Shift }
-import ./samples { cashier, cover, hours, naming, random_store, shift, store }
+import ./samples { cashier, cover, hours, naming, part_of_cost, random_store, shift, store }
 
 // Three people compete for the spare cover on two days, and the budget is often out of reach.
 pub fn tight_store(seed: Int) -> Roster {
@@ -25,8 +25,7 @@ pub fn tight_store(seed: Int) -> Roster {
 
   needs =
     List.filled_by(2, day => cover(day * 24 + 8, day * 24 + rng.between(11, 16), rng.between(1, 2)))
-  cents = staff.sum(person => person.rostered() * person.rate.units / 60)
-  Roster { ..store(staff, needs, Money.units(cents * rng.between(45, 85) / 100)), step: 60 }
+  Roster { ..store(staff, needs, part_of_cost(staff, rng.between(45, 85))), step: 60 }
 }
 
 pub fn passes_over_to_save(roster: Roster) -> Bool {
@@ -104,8 +103,7 @@ pub fn store_with_a_middle(seed: Int) -> Roster {
   shifts: List<Shift> = [shift(8, 15), shift(32, rng.between(35, 38))]
   roster.staff[0] = Person { ..naming(roster.staff[0], [named]), shifts, off_register: [] }
 
-  cents = roster.staff.sum(person => person.rostered() * person.rate.units / 60)
-  Roster { ..roster, budget: Money.units(cents * rng.between(60, 98) / 100), step: 60 }
+  Roster { ..roster, budget: part_of_cost(roster.staff, rng.between(60, 98)), step: 60 }
 }
 
 // Says whether she works all of that time, though without naming it she'd lose more than lies

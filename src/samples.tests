@@ -36,6 +36,12 @@ pub fn store(staff: [Person], needs: [Cover] = [], budget: Budget = 0) -> Roster
   Roster { staff: copy staff, cover: copy needs, budget, minimum_shift: hours(3) }
 }
 
+// Returns a budget that's this percentage of what the staff's shifts cost.
+pub fn part_of_cost(staff: [Person], percent: Int) -> Budget {
+  cents = staff.sum(person => person.rostered() * person.rate.units / 60)
+  Money.units(cents * percent / 100)
+}
+
 // Makes up a roster whose shifts overlap a lot, and whose times are multiples of `grain` minutes.
 pub fn random_store(seed: Int, people: Int, days: Int, grain: Int) -> Roster {
   var rng = random.new(seed), needs = List<Cover>()
@@ -46,14 +52,13 @@ pub fn random_store(seed: Int, people: Int, days: Int, grain: Int) -> Roster {
     needs.push(Cover { start, end: start + hours(2), people: rng.below(3) })
   }
 
-  cents = staff.sum(person => person.rostered() * person.rate.units / 60)
   notice = Notice {
     given_at: if rng.chance(0.2) { hours(10) } else { 0 },
     owed: u32(hours(rng.below(3) * 12)),
     late_pay: [0, 33, 50, 100][rng.below(4)],
   }
 
-  Roster { ..store(staff, needs, Money.units(cents * rng.between(55, 100) / 100)), notice }
+  Roster { ..store(staff, needs, part_of_cost(staff, rng.between(55, 100))), notice }
 }
 
 fn random_person(edit rng: random.Rng, name: Str, days: Int, grain: Int) -> Person {
@@ -223,11 +228,10 @@ fn hand_out(edit staff: List<Person>, next: Shift, edit rng: random.Rng) {
 pub fn late_week(seed: Int, people: Int) -> Roster {
   var rng = random.new(seed)
   staff = List.filled_by(people, p => part_timer(edit rng, "P{p}"))
-  cents = staff.sum(person => person.rostered() * person.rate.units / 60)
   Roster {
     staff,
     cover: List.filled_by(7, day => cover(day * 24 + 6, day * 24 + 23, 1 + people / 20)),
-    budget: Money.units(cents * rng.between(70, 95) / 100),
+    budget: part_of_cost(staff, rng.between(70, 95)),
     minimum_shift: hours(4),
     step: 30,
     notice: Notice { given_at: 0, owed: u32(hours(72)), late_pay: [25, 50, 75][rng.below(3)] },

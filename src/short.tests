@@ -2,8 +2,8 @@
 import random
 import ./model
 import ./plan { trim }
-import ./roster { Kept, Money, Person, Roster }
-import ./samples { cashier, cover, hours, shift, store }
+import ./roster { Person, Roster }
+import ./samples { cashier, cover, hours, part_of_cost, shift, store }
 
 // Each of `days` is a day of the week, and how many hours are worked from 08:00.
 fn mornings(name: Str, days: [(Int, Int)]) -> Person {
@@ -22,8 +22,7 @@ pub fn short_store(seed: Int, people: Int, has_cover: Bool) -> Roster {
 
   needs =
     List.filled_by(if has_cover { 7 } else { 0 }, day => cover(day * 24 + 8, day * 24 + 11, 1))
-  cents = staff.sum(person => person.rostered() * person.rate.units / 60)
-  budget = Money.units(cents * rng.between(65, 95) / 100)
+  budget = part_of_cost(staff, rng.between(65, 95))
   Roster { ..store(staff, needs, budget), minimum_shift: hours(4) }
 }
 
