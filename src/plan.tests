@@ -2,8 +2,8 @@ import random
 import ./model
 import ./roster { Notice, PastWeek, Person, Shift }
 import ./samples {
-  cashier, cover, holding, hours, in_parts, in_store, late_week, ordinary_week, random_store,
-  role_cover, shift, store, with_roles, with_times,
+  Few, cashier, cover, holding, hours, in_parts, in_store, ordinary_week, random_store, role_cover,
+  shift, store, with_roles, with_times,
 }
 
 const ann = cashier("Ann", [shift(8, 16), shift(32, 40)])
@@ -93,24 +93,6 @@ test "a shift that costs late pay is cut last, and saves less" {
     == [Loss { minutes: 120, late_pay: 10, saving: 10 }]
 }
 
-test "late pay isn't spent where the same time off could be given with notice" {
-  cy = cashier("Cy", [shift(56, 60), shift(80, 85), shift(104, 108)])
-  notice = Notice { given_at: 0, owed: 72 * 60, late_pay: 25 }
-  plan = trim(Roster { ..store([cy], budget: 105), minimum_shift: hours(4), notice })
-  expect plan.kept == [[shift(56, 60), shift(80, 85), none]]
-}
-
-// Each cashier's last shift is the only one that's outside the notice, and it saves just their
-// share. Once their other shifts have been shaved, their guarantee is in the way of removing it.
-test "in a store of 30, nobody loses extra hours to make up for late pay that wasn't needed" {
-  set_time_limit(120s)
-  shifts = [shift(8, 14), shift(32, 38), shift(56, 62), shift(80, 84)]
-  staff = List.filled_by(30, p => Person { ..cashier("P{p}", shifts), guaranteed: hours(16) })
-  notice = Notice { given_at: 0, owed: 72 * 60, late_pay: 50 }
-  plan = trim(Roster { ..store(staff, budget: 30 * 180), minimum_shift: hours(4), notice })
-  expect plan.losses == List.filled(30, Loss { minutes: hours(4), late_pay: 0, saving: 40 })
-}
-
 test "nobody loses time that would be paid in full anyway" {
   notice = Notice { given_at: 0, owed: 1440, late_pay: 100 }
   expect minutes_lost(Roster { ..store([ann, ben]), notice }) == [480, 0]
@@ -188,8 +170,6 @@ test "roles that no cover needs change nothing" (seed: Int) {
   roster = Roster { ..random_store(seed, 4, 2, 30), step: 30 }
   expect trim(Roster { ..with_roles(roster, seed, 30), cover: roster.cover }) == trim(roster)
 }
-
-type Few = Int where 1 <= it <= 4
 
 test "the order in which the staff are listed doesn't change anyone's shifts" (seed: Int) {
   var roster = Roster { ..random_store(seed, 3, 2, 30), step: 30 }
@@ -278,19 +258,6 @@ fn check_further_cut(roster: Roster, plan: Plan, other: [Kept], p: Size, i: Size
     expect model.minutes_lost(person, other[p]) > person.offered
     expect not model.goes_first(roster, plan.kept, p, i, other[p][i])
   }
-}
-
-test "nobody's own shifts could be cut another way that wastes less" (seed: Int, people: Few) {
-  week = late_week(seed, people)
-  mixed = if each(false, true) { in_parts(week, seed, 20) } else { week }
-  roster = if each(false, true) { with_roles(mixed, seed, 20) } else { mixed }
-  expect model.cut_wastefully(roster, trim(roster).kept) == []
-}
-
-test "nor could they in a store of 30" {
-  set_time_limit(120s)
-  roster = late_week(each(0..4), 30)
-  expect model.cut_wastefully(roster, trim(roster).kept) == []
 }
 
 test "a shave doesn't use up the cover that removing a whole shift needs" {

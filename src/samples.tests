@@ -3,6 +3,9 @@ import random
 import ./roster { Budget, Cover, Minute, Money, Notice, PastWeek, Person, Role, Roster, Shift }
 import ./times { Times }
 
+// A number of people or days, for a test to draw.
+pub type Few = Int where 1 <= it <= 4
+
 pub fn hours(count: Int) -> Minute { count * 60 }
 
 pub fn shift(from: Int, to: Int) -> Shift { Shift { start: hours(from), end: hours(to) } }

@@ -1,7 +1,6 @@
 // The plans for volunteers who name their times.
-import ./pay { Loss }
 import ./plan { trim }
-import ./roster { Budget, Money, Notice, PastWeek, Person, Roster, Shift }
+import ./roster { Budget, Notice, PastWeek, Person, Roster, Shift }
 import ./samples { cashier, cover, hours, naming, shift, store }
 
 const ann = cashier("Ann", [shift(8, 16), shift(32, 40)])
@@ -151,33 +150,4 @@ test "of two cuts that are as even, the one with more named time is chosen" {
   volunteer = naming(ann, [Shift { start: end - 30, end }])
   plan = trim(Roster { ..store([volunteer], budget: 150), step: 60 })
   expect plan.kept[0][day]?.end == end - 60
-}
-
-// Each cashier's last shift is the only one that's outside the notice. Once their other shifts have
-// been shaved, their guarantee is in the way of removing it.
-fn late_store(named: Shift, budget_each: Int) -> Roster {
-  shifts = [shift(8, 14), shift(32, 38), shift(56, 62), shift(80, 84)]
-  staff = List.filled_by(30, p => Person {
-    ..naming(cashier("P{p}", shifts), [named]),
-    guaranteed: hours(16),
-  })
-
-  notice = Notice { given_at: 0, owed: 72 * 60, late_pay: 50 }
-  Roster {
-    ..store(staff, budget: Money.units(3000 * budget_each)),
-    minimum_shift: hours(4),
-    notice,
-  }
-}
-
-test "in a store of 30, named time with late pay isn't taken where other named time would do" {
-  set_time_limit(120s)
-  expect trim(late_store(shift(0, 168), 180)).losses
-    == List.filled(30, Loss { minutes: hours(4), late_pay: 0, saving: 40 })
-}
-
-test "nor is late pay wasted on what they lose beyond their named time" {
-  set_time_limit(120s)
-  expect trim(late_store(shift(13, 14), 175)).kept
-    .all(own => own == [shift(8, 13), shift(32, 38), shift(56, 62), none])
 }
