@@ -195,7 +195,7 @@ test "10,000 small stores get the best of all plans" {
   for seed in 0..10_000 {
     check_is_best(small_store(seed))
     roster = with_volunteers(seed)
-    check_with_offers(roster, model.all_plans(roster))
+    offer_model.check_with_offers(roster, trim(roster).kept, model.all_plans(roster))
   }
 }
 
@@ -208,7 +208,7 @@ test "with times, 10,000 small stores get the best of all plans" {
   set_time_limit(40m)
   for seed in 0..10_000 {
     roster = small_store_with_times(seed)
-    check_with_offers(roster, model.all_plans(roster))
+    offer_model.check_with_offers(roster, trim(roster).kept, model.all_plans(roster))
   }
 }
 STET

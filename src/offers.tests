@@ -1,7 +1,7 @@
 // The harms that an offer mustn't lead to, in stores that are small enough to list every plan. The
 // search isn't sure to find the best plan, so these try the same stores in every run.
 import random
-import ./model
+import ./offer_model
 import ./plan { trim }
 import ./roster { Kept, Money, Person, Roster, Shift }
 import ./samples { cashier, cover, hours, naming, part_of_cost, random_store, shift, store }
@@ -29,7 +29,7 @@ pub fn tight_store(seed: Int) -> Roster {
 }
 
 pub fn passes_over_to_save(roster: Roster) -> Bool {
-  not model.outsaved(roster, trim(roster).kept, model.all_plans(roster)).is_empty()
+  offer_model.passes_over_to_save(roster, trim(roster).kept)
 }
 
 test "nobody's offer is passed over just because someone else's hours save more" {
@@ -58,34 +58,8 @@ test "nor is anyone's named time" {
   expect not passes_over_to_save(tight_store_with_times(each(0..100)))
 }
 
-// Says whether someone loses all of a shift that she named part of, where the plan that's best
-// without that offer comes as near the budget, and is more even, or as good and spares her.
 pub fn puts_first_in_line(roster: Roster) -> Bool {
-  kept = trim(roster).kept
-  score = model.score(roster, kept)
-  for p, person in roster.staff {
-    for i in model.overrun_shifts(person, kept[p]) {
-      unnamed = model.without_naming(roster, p, person.shifts[i])
-      taken = model.offers_taken(unnamed, kept)
-      rivals = model.fair_plans(roster, model.all_plans(roster)).filter(
-        other => model.takes_at_least(unnamed, other, taken)
-          and model.keeps_middles(roster, kept, other)
-      )
-      for other in model.best_of(roster, rivals) {
-        rival = model.score(roster, other)
-        is_spared = model.minutes_lost(person, other[p]) < model.minutes_lost(person, kept[p])
-          and every q, colleague in roster.staff {
-            model.overrun_shifts(colleague, other[q]).is_empty()
-          }
-
-        if rival.0 <= score.0 and (rival.1 < score.1 or (rival == score and is_spared)) {
-          return true
-        }
-      }
-    }
-  }
-
-  false
+  offer_model.puts_first_in_line(roster, trim(roster).kept)
 }
 
 test "naming part of a shift puts nobody first in line to lose all of it" {
@@ -106,44 +80,9 @@ pub fn store_with_a_middle(seed: Int) -> Roster {
   Roster { ..roster, budget: part_of_cost(roster.staff, rng.between(60, 98)), step: 60 }
 }
 
-// Says whether she works all of that time, though without naming it she'd lose more than lies
-// between it and an end, and some plan cuts it from that end. That plan has to give the others as
-// much of their offers and take nothing that isn't needed, and the best such plan mustn't remove
-// her shift.
 pub fn moves_the_cut(roster: Roster) -> Bool {
-  person = roster.staff[0]
-  (whole, named) = (person.shifts[0], person.offered_times.periods[0])
-  if model.named_minutes_lost(person, trim(roster).kept[0]) > 0 { return false }
-
-  unnamed = trim(model.without_naming(roster, 0, whole)).kept
-  (share, taken) = (model.minutes_lost(person, unnamed[0]), model.offers_taken(roster, unnamed))
-  reaching = model.all_plans(roster).filter(kept => {
-    rest = kept[0][0] else return true
-    (share > whole.end - named.end and rest.end < named.end)
-      or (share > named.start - whole.start and rest.start > named.start)
-  })
-
-  fair =
-    model.fair_plans(roster, reaching.filter(kept => model.takes_at_least(roster, kept, taken)))
-  is_possible = fair.any(kept => {
-    willing = model.offers_taken(roster, kept)
-    every p, minutes in taken { willing[p] >= minutes }
-  })
-
-  best = model.best_of(roster, fair)
-  is_possible and best.all(kept => kept[0][0] is not none and is_needed(roster, kept))
-}
-
-// Says whether the budget needs all that the first shift loses against its person's will.
-fn is_needed(roster: Roster, kept: [Kept]) -> Bool {
-  (person, left) = (roster.staff[0], kept[0][0])
-  model.revisions(roster, person.shifts[0]).all(more => {
-    var other = copy kept
-    other[0][0] = more
-    not model.contains(more, left)
-      or model.is_named(person, more, left)
-      or model.cents_short(roster, other) > 0
-  })
+  unnamed = offer_model.without_naming(roster, 0, roster.staff[0].shifts[0])
+  offer_model.moves_the_cut(roster, trim(roster).kept, trim(unnamed).kept)
 }
 
 test "a share that would reach named time in the middle of a shift starts from that end" {

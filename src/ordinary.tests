@@ -3,6 +3,7 @@
 import random
 import ./cheapest { cheapest_plan }
 import ./model
+import ./offer_model
 import ./plan { trim }
 import ./roster { Kept, Money, PastWeek, Person, Roster, Shift }
 import ./samples { naming, ordinary_week, week_with_roles }
@@ -137,16 +138,16 @@ pub fn Puzzle.minutes_unfair(self) -> Int {
 pub fn Puzzle.minutes_passed_over(self) -> Int {
   expect model.keeps_hours(@roster, @best) and model.keeps_cover(@roster, @best)
   result = trim(@roster)
-  expect result.shortfall == 0 and model.is_imposing(@roster, result.kept)
+  expect result.shortfall == 0 and offer_model.is_imposing(@roster, result.kept)
   var minutes = 0
   for p, person in @roster.staff {
-    taken = if model.names_times(person) {
-      model.named_minutes_lost(person, result.kept[p])
+    taken = if offer_model.names_times(person) {
+      offer_model.named_minutes_lost(person, result.kept[p])
     } else {
       result.losses[p].minutes
     }
 
-    minutes += max(model.minutes_offered(person) - taken, 0)
+    minutes += max(offer_model.minutes_offered(person) - taken, 0)
   }
 
   minutes

@@ -1,5 +1,6 @@
 import random
 import ./model
+import ./offer_model
 import ./roster { Notice, PastWeek, Person, Shift }
 import ./samples {
   Few, cashier, cover, holding, hours, in_parts, in_store, ordinary_week, random_store, role_cover,
@@ -221,7 +222,7 @@ fn check_each_shift(roster: Roster) {
   expect model.keeps_hours(roster, plan.kept) and model.keeps_cover(roster, plan.kept)
   expect plan.shortfall.units == model.cents_short(roster, plan.kept)
 
-  is_imposing = model.is_imposing(roster, plan.kept)
+  is_imposing = offer_model.is_imposing(roster, plan.kept)
   for p, person in roster.staff {
     for i, rostered in person.shifts {
       (left, revisions) = (plan.kept[p][i], model.revisions(roster, rostered))
@@ -236,7 +237,7 @@ fn check_each_shift(roster: Roster) {
           // Time is only kept from someone if the budget needs it, or if they offered it and it
           // spares someone else.
           is_offered =
-            plan.losses[p].minutes <= person.offered or model.is_named(person, revision, left)
+            plan.losses[p].minutes <= person.offered or offer_model.is_named(person, revision, left)
           is_sparing = is_imposing and is_offered
           expect is_sparing or model.cents_short(roster, other) > plan.shortfall.units
         }
@@ -254,9 +255,10 @@ fn check_further_cut(roster: Roster, plan: Plan, other: [Kept], p: Size, i: Size
 
   // No offer is passed over while someone loses time against their will, unless it saves nothing.
   person = roster.staff[p]
-  if model.is_imposing(roster, plan.kept) and not model.is_paid_anyway(roster, person.shifts[i]) {
+  if offer_model.is_imposing(roster, plan.kept)
+      and not model.is_paid_anyway(roster, person.shifts[i]) {
     expect model.minutes_lost(person, other[p]) > person.offered
-    expect not model.goes_first(roster, plan.kept, p, i, other[p][i])
+    expect not offer_model.goes_first(roster, plan.kept, p, i, other[p][i])
   }
 }
 
@@ -306,8 +308,10 @@ test "so it is when there are volunteers, but their offers aren't enough" {
   for seed in 0..200 {
     roster = with_volunteers(seed)
     plans = model.all_plans(roster)
-    check_with_offers(roster, plans)
-    if plans.all(kept => model.is_imposing(roster, kept) or model.cents_short(roster, kept) > 0) {
+    offer_model.check_with_offers(roster, trim(roster).kept, plans)
+    if plans.all(
+      kept => offer_model.is_imposing(roster, kept) or model.cents_short(roster, kept) > 0
+    ) {
       too_little += 1
     }
   }
@@ -319,7 +323,7 @@ test "so it is when volunteers name their times" {
   set_time_limit(120s)
   for seed in 0..200 {
     roster = small_store_with_times(seed)
-    check_with_offers(roster, model.all_plans(roster))
+    offer_model.check_with_offers(roster, trim(roster).kept, model.all_plans(roster))
   }
 }
 
@@ -330,16 +334,16 @@ test "an offer isn't held against a volunteer who loses more than it" {
   for seed in 0..150 {
     roster = crowded_store(seed)
     kept = trim(roster).kept
-    if not model.is_imposing(roster, kept) { continue }
+    if not offer_model.is_imposing(roster, kept) { continue }
 
     lost = model.all_minutes_lost(roster, kept)
     willing =
       List.filled_by(lost.size, p => if lost[p] <= roster.staff[p].offered { lost[p] } else { 0 })
     plans = model.all_plans(roster)
     rivals = plans.filter(other => {
-      model.takes_at_least(roster, other, willing)
-        and not model.passes_over_an_offer(roster, other)
-        and model.outsaved(roster, other, plans).is_empty()
+      offer_model.takes_at_least(roster, other, willing)
+        and not offer_model.passes_over_an_offer(roster, other)
+        and offer_model.outsaved(roster, other, plans).is_empty()
     })
 
     expect model.score(roster, kept) == rivals.map(other => model.score(roster, other)).min()
@@ -363,7 +367,7 @@ fn crowded_store(seed: Int) -> Roster {
 fn check_is_best(take given: Roster) {
   var roster = given
   plans = model.all_plans(roster)
-  check_with_offers(roster, plans)
+  offer_model.check_with_offers(roster, trim(roster).kept, plans)
 
   for edit person in roster.staff { person.offered = 0 }
   expect model.score(roster, trim(roster).kept)
@@ -391,105 +395,4 @@ fn with_volunteers(seed: Int) -> Roster {
   roster.staff[0].offered = hours(1 + seed % 3)
   roster.staff[1].offered = hours(seed % 5)
   roster
-}
-
-fn check_with_offers(roster: Roster, plans: [List<Kept>]) {
-  kept = trim(roster).kept
-  score = model.score(roster, kept)
-  offered = plans.filter(other => not model.is_imposing(roster, other))
-  best_offered =
-    offered.map(other => model.score(roster, other)).min() else panic("one cuts nothing")
-
-  // If the volunteers can meet the budget by themselves, they do.
-  if best_offered.0 == 0 {
-    expect score == best_offered and not model.is_imposing(roster, kept)
-    return
-  }
-
-  // Otherwise they're granted the time off of one of their own best plans, and the plan is chosen
-  // from those that pass over no offer and cut no shift that's paid anyway.
-  fair = model.fair_plans(roster, plans)
-  expect fair.has(kept)
-  grants = offered.filter(other => model.score(roster, other) == best_offered)
-  expect is_best_with_middles(roster, kept, fair) or grants.any(grant => {
-    granted = model.all_minutes_lost(roster, grant)
-    granting = fair.filter(other => model.takes_at_least(roster, other, granted))
-    model.best_of(roster, granting).any(first => follows(roster, kept, fair, first, granted))
-  })
-
-  expect model.outsaved(roster, kept, plans) == []
-}
-
-// A shave into named time in the middle of a shift comes before evenness. Whether it was due is
-// judged in src/offers.tests.
-fn is_best_with_middles(roster: Roster, kept: [Kept], plans: [List<Kept>]) -> Bool {
-  if model.middles_shaved(roster, kept).is_empty() { return false }
-  taken = model.offers_taken(roster, kept)
-  rivals = plans.filter(
-    other => model.keeps_middles(roster, kept, other) and model.takes_at_least(roster, other, taken)
-  )
-  model.best_of(roster, rivals).has(kept)
-}
-
-// Says whether `kept` follows from `first`, the best plan that gives everyone their `granted`
-// minutes off.
-fn follows(
-  roster: Roster,
-  kept: [Kept],
-  plans: [List<Kept>],
-  first: [Kept],
-  granted: [Int],
-) -> Bool {
-  allowed = plans.filter(other => may_replace(roster, first, granted, other))
-  follows_from_waivers(roster, roster, kept, allowed, first, granted, plans)
-}
-
-// Another plan may give less time off only if it's more even, or is as even and saves no more.
-fn may_replace(roster: Roster, plan: [Kept], granted: [Int], other: [Kept]) -> Bool {
-  (was, now) = (model.score(roster, plan), model.score(roster, other))
-  model.takes_at_least(roster, other, granted) or (now.1, -now.0) <= (was.1, -was.0)
-}
-
-// If `plan` takes more hours than someone offered, or all of a shift that they named part of, the
-// choice is made again without that grant. `counted` has only the named times that still count.
-fn follows_from_waivers(
-  roster: Roster,
-  counted: Roster,
-  kept: [Kept],
-  allowed: [List<Kept>],
-  plan: [Kept],
-  granted: [Int],
-  plans: [List<Kept>],
-) -> Bool {
-  var fewer = copy counted
-  for p, person in roster.staff {
-    for i in model.overrun_shifts(person, plan[p]) {
-      fewer = model.without_naming(fewer, p, person.shifts[i])
-    }
-  }
-
-  taken = model.offers_taken(fewer, plan)
-  held = List.filled_by(granted.size, p => {
-    person = roster.staff[p]
-    if model.is_imposed_on(person, plan[p]) and not model.names_times(person) {
-      0
-    } else {
-      min(granted[p], taken[p])
-    }
-  })
-
-  if held == granted and fewer == counted {
-    return follows_from_reclaims(roster, kept, plans, plan)
-  }
-
-  granting = allowed.filter(other => model.takes_at_least(fewer, other, held))
-  model.best_of(roster, granting)
-    .any(next => follows_from_waivers(roster, fewer, kept, allowed, next, held, plans))
-}
-
-// A plan gives way to any that it beats only by saving more.
-fn follows_from_reclaims(roster: Roster, kept: [Kept], plans: [List<Kept>], plan: [Kept]) -> Bool {
-  plan == kept
-    or model.outsaved(roster, plan, plans)
-      .any(next => follows_from_reclaims(roster, kept, plans, next))
 }

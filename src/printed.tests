@@ -3,6 +3,7 @@ import server/scenarios { run_command }
 import ./files { Calendar, File, day }
 import ./main
 import ./model { length }
+import ./offer_model
 import ./roster { Cover, Kept, Money, Person, Roster, Shift }
 
 test "the printed roster keeps the rules, and its figures add up" (seed: Int) with scenarios {
@@ -41,7 +42,8 @@ fn check_printed(file: File) {
 
   kept = read_shifts(file, parts[1][1..])
   expect model.keeps_cover(roster, kept) and model.keeps_hours(roster, kept)
-  expect not model.passes_over_an_offer(roster, kept) and not model.cuts_for_nothing(roster, kept)
+  expect not offer_model.passes_over_an_offer(roster, kept)
+    and not model.cuts_for_nothing(roster, kept)
 
   expect parts[3][1..] == List.filled_by(kept.size, p => loss_row(roster, roster.staff[p], kept[p]))
   check_cover_sections(file, kept, parts[4..parts.size - 1])
@@ -144,7 +146,7 @@ fn loss_row(roster: Roster, person: Person, kept: Kept) -> List<Text> {
     hours(was),
     hours(now),
     hours(was - now),
-    hours(model.minutes_offered(person)),
+    hours(offer_model.minutes_offered(person)),
     percent(was - now, was),
     percent(was - now + was_lost, was + was_rostered),
     "{Money.units(model.cents(person, still_paid))}",

@@ -1,4 +1,6 @@
 import ./model
+import ./waste_model
+import ./offer_model
 import ./samples { late_week, ordinary_week, random_store }
 
 // Returns none if the roster is within its budget.
@@ -17,7 +19,7 @@ test "the volunteers' run takes nothing that wasn't offered" (seed: Int) {
   roster = Roster { ..late_week(seed, 6), budget: 0 }
   var search = start(roster) else return
   search.run(:offered)
-  expect not model.is_imposing(roster, search.draft.kept)
+  expect not offer_model.is_imposing(roster, search.draft.kept)
 }
 
 // That the last pass ends isn't proved, so this gives it as much work as it can have.
@@ -28,7 +30,7 @@ test "the last pass ends, and leaves a fair plan, whatever cuts it starts from" 
   for slot in search.open_slots(:imposed) { search.try_cut(slot, :imposed, edit rng) }
 
   search.finish()
-  expect not model.passes_over_an_offer(roster, search.draft.kept)
+  expect not offer_model.passes_over_an_offer(roster, search.draft.kept)
   expect search.is_short() == (model.cents_short(roster, search.draft.kept) > 0)
 }
 
@@ -53,7 +55,7 @@ test "recutting ends, and leaves no waste, whatever cuts it starts from" (seed: 
   search.settle(:imposed)
   search.recut(:imposed)
   expect search.overdue() is none
-  expect model.cut_wastefully(roster, search.draft.kept) == []
+  expect waste_model.cut_wastefully(roster, search.draft.kept) == []
 }
 
 // Named time that's taken and given back by turns would keep any of these going forever.
@@ -69,11 +71,11 @@ test "with named times, each pass ends and passes over none, whatever cuts it st
 
   var last = copy search
   last.finish()
-  expect not model.passes_over_an_offer(roster, last.draft.kept)
+  expect not offer_model.passes_over_an_offer(roster, last.draft.kept)
 
   search.settle(:imposed)
   search.recut(:imposed)
   expect search.overdue() is none
-  expect not model.passes_over_an_offer(roster, search.draft.kept)
-  expect model.cut_wastefully(roster, search.draft.kept) == []
+  expect not offer_model.passes_over_an_offer(roster, search.draft.kept)
+  expect waste_model.cut_wastefully(roster, search.draft.kept) == []
 }

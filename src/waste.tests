@@ -1,5 +1,5 @@
 // Late pay isn't wasted, and nobody loses extra time to make up for it.
-import ./model
+import ./waste_model
 import ./pay { Loss }
 import ./plan { trim }
 import ./roster { Money, Notice, Person, Roster, Shift }
@@ -51,11 +51,11 @@ test "nobody's own shifts could be cut another way that wastes less" (seed: Int,
   week = late_week(seed, people)
   mixed = if each(false, true) { in_parts(week, seed, 20) } else { week }
   roster = if each(false, true) { with_roles(mixed, seed, 20) } else { mixed }
-  expect model.cut_wastefully(roster, trim(roster).kept) == []
+  expect waste_model.cut_wastefully(roster, trim(roster).kept) == []
 }
 
 test "nor could they in a store of 30" {
   set_time_limit(120s)
   roster = late_week(each(0..4), 30)
-  expect model.cut_wastefully(roster, trim(roster).kept) == []
+  expect waste_model.cut_wastefully(roster, trim(roster).kept) == []
 }
