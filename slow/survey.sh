@@ -11,9 +11,17 @@ cp -R package.stet src examples "$copy"
 cd "$copy"
 
 cat > src/survey.tests <<'STET'
+import ./model
+import ./offer_model { check_with_offers }
 import ./offers
 import ./ordinary { even_week, hourly_week, open_week, protected_week, volunteers_week }
+import ./plan { trim }
 import ./short { found_and_best, short_store }
+import ./small { check_is_best }
+import ./small_stores {
+  small_store, small_store_with_hours, small_store_with_roles, small_store_with_times,
+  store_with_a_middle, tight_store, tight_store_with_times,
+}
 
 // Returns in how many weeks the plan falls short of the best, and by how much at worst.
 fn misses(weeks: Int, miss: fn(Int) -> Int) -> (Int, Int) {
@@ -136,24 +144,24 @@ fn stores_where(stores: Int, is_wrong: fn(Int) -> Bool) -> List<Int> {
 
 test "offers of hours that are passed over to save more" {
   set_time_limit(20m)
-  expect stores_where(5000, seed => offers.passes_over_to_save(offers.tight_store(seed))) == []
+  expect stores_where(5000, seed => offers.passes_over_to_save(tight_store(seed))) == []
 }
 
 test "named times that are passed over to save more" {
   set_time_limit(20m)
-  expect stores_where(5000, seed => offers.passes_over_to_save(offers.tight_store_with_times(seed)))
+  expect stores_where(5000, seed => offers.passes_over_to_save(tight_store_with_times(seed)))
     == []
 }
 
 test "named times that put someone first in line to lose a shift" {
   set_time_limit(20m)
-  expect stores_where(5000, seed => offers.puts_first_in_line(offers.tight_store_with_times(seed)))
+  expect stores_where(5000, seed => offers.puts_first_in_line(tight_store_with_times(seed)))
     == []
 }
 
 test "named times that move the cut elsewhere" {
   set_time_limit(20m)
-  expect stores_where(5000, seed => offers.moves_the_cut(offers.store_with_a_middle(seed))) == [789]
+  expect stores_where(5000, seed => offers.moves_the_cut(store_with_a_middle(seed))) == [789]
 }
 
 // Returns in how many stores the worst off loses too much, by how many millionths at worst, and in
@@ -186,16 +194,13 @@ test "short shifts, in stores of 12 with cover" {
   set_time_limit(20m)
   expect short_misses(500, false, true) == (0, 0, 0)
 }
-STET
-
-cat >> src/plan.tests <<'STET'
 
 test "10,000 small stores get the best of all plans" {
   set_time_limit(40m)
   for seed in 0..10_000 {
     check_is_best(small_store(seed))
-    roster = with_volunteers(seed)
-    offer_model.check_with_offers(roster, trim(roster).kept, model.all_plans(roster))
+    roster = small_store_with_hours(seed)
+    check_with_offers(roster, trim(roster).kept, model.all_plans(roster))
   }
 }
 
@@ -208,9 +213,9 @@ test "with times, 10,000 small stores get the best of all plans" {
   set_time_limit(40m)
   for seed in 0..10_000 {
     roster = small_store_with_times(seed)
-    offer_model.check_with_offers(roster, trim(roster).kept, model.all_plans(roster))
+    check_with_offers(roster, trim(roster).kept, model.all_plans(roster))
   }
 }
 STET
 
-stet test --optimized src/survey.tests src/plan.tests "$@"
+stet test --optimized src/survey.tests "$@"

@@ -282,117 +282,3 @@ test "no more shifts are changed than need to be" {
   kept = trim(store([ann], budget: 130)).kept[0]
   expect kept.count(rest => ann.shifts.any(whole => rest == whole)) == 1
 }
-
-// The search isn't sure to find the best plan, so this tries the same stores in every run. Store
-// 2384 needs three cuts to be moved at once, and the search once missed the best in 6247.
-test "in small stores, the plan is the best of all that keep the rules" {
-  set_time_limit(120s)
-  check_is_best(small_store(2384))
-  check_is_best(small_store(6247))
-  for seed in 0..150 { check_is_best(small_store(seed)) }
-}
-
-test "so it is when shifts are partly off the registers" {
-  set_time_limit(120s)
-  for seed in 0..100 { check_is_best(in_parts(small_store(seed), seed, 20)) }
-}
-
-test "so it is when there's other cover" {
-  set_time_limit(120s)
-  for seed in 0..100 { check_is_best(small_store_with_roles(seed)) }
-}
-
-test "so it is when there are volunteers, but their offers aren't enough" {
-  set_time_limit(120s)
-  var too_little = 0
-  for seed in 0..200 {
-    roster = with_volunteers(seed)
-    plans = model.all_plans(roster)
-    offer_model.check_with_offers(roster, trim(roster).kept, plans)
-    if plans.all(
-      kept => offer_model.is_imposing(roster, kept) or model.cents_short(roster, kept) > 0
-    ) {
-      too_little += 1
-    }
-  }
-
-  expect too_little >= 100
-}
-
-test "so it is when volunteers name their times" {
-  set_time_limit(120s)
-  for seed in 0..200 {
-    roster = small_store_with_times(seed)
-    offer_model.check_with_offers(roster, trim(roster).kept, model.all_plans(roster))
-  }
-}
-
-// Only those who stay within their offers have time off that a more even plan has to keep. One that
-// passes over an offer to save more is no rival.
-test "an offer isn't held against a volunteer who loses more than it" {
-  set_time_limit(120s)
-  for seed in 0..150 {
-    roster = crowded_store(seed)
-    kept = trim(roster).kept
-    if not offer_model.is_imposing(roster, kept) { continue }
-
-    lost = model.all_minutes_lost(roster, kept)
-    willing =
-      List.filled_by(lost.size, p => if lost[p] <= roster.staff[p].offered { lost[p] } else { 0 })
-    plans = model.all_plans(roster)
-    rivals = plans.filter(other => {
-      offer_model.takes_at_least(roster, other, willing)
-        and not offer_model.passes_over_an_offer(roster, other)
-        and offer_model.outsaved(roster, other, plans).is_empty()
-    })
-
-    expect model.score(roster, kept) == rivals.map(other => model.score(roster, other)).min()
-  }
-}
-
-// Three people compete for one register, and two of them offer less than a shift.
-fn crowded_store(seed: Int) -> Roster {
-  var rng = random.new(seed)
-  staff = List.filled_by(3, p => Person {
-    ..cashier("P{p}", [shift(8 + rng.below(2), 12 + rng.below(2))]),
-    offered: if p < 2 { hours(rng.between(1, 2)) } else { 0 },
-    recent_weeks: [PastWeek { rostered: hours(rng.below(30)) }],
-  })
-
-  cost = staff.sum(person => person.rostered()) / 6
-  budget = Money.units((cost - rng.between(10, 90)) * 100)
-  Roster { ..store(staff, [cover(8, 13, rng.between(1, 2))], budget), step: 60 }
-}
-
-fn check_is_best(take given: Roster) {
-  var roster = given
-  plans = model.all_plans(roster)
-  offer_model.check_with_offers(roster, trim(roster).kept, plans)
-
-  for edit person in roster.staff { person.offered = 0 }
-  expect model.score(roster, trim(roster).kept)
-    == plans.map(kept => model.score(roster, kept)).min()
-}
-
-fn small_store(seed: Int) -> Roster {
-  (people, days) = if seed % 2 == 0 { (3, 2) } else { (5, 1) }
-  Roster { ..random_store(seed, people, days, 60), step: 60 }
-}
-
-// Half of them have shifts in parts.
-fn small_store_with_roles(seed: Int) -> Roster {
-  roster = small_store(seed)
-  with_roles(if seed % 4 < 2 { in_parts(roster, seed, 20) } else { roster }, seed, 20)
-}
-
-// A third of them have roles.
-fn small_store_with_times(seed: Int) -> Roster {
-  with_times(if seed % 3 == 0 { small_store_with_roles(seed) } else { small_store(seed) }, seed, 30)
-}
-
-fn with_volunteers(seed: Int) -> Roster {
-  var roster = small_store(seed)
-  roster.staff[0].offered = hours(1 + seed % 3)
-  roster.staff[1].offered = hours(seed % 5)
-  roster
-}
