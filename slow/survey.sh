@@ -40,7 +40,7 @@ test "the largest saving, in cents, with guarantees and thresholds" {
   expect misses(200, seed => protected_week(seed).saving_missed().units) == (0, 0)
 }
 
-test "the same in a store of 30" {
+test "the largest saving, in cents, with guarantees and thresholds in a store of 30" {
   set_time_limit(10m)
   expect misses(50, seed => protected_week(seed, 30).saving_missed().units) == (1, 1852)
 }
@@ -75,7 +75,7 @@ test "with roles, the largest saving with guarantees and thresholds" {
   expect misses(200, seed => protected_week(seed, 12, true).saving_missed().units) == (0, 0)
 }
 
-test "with roles, the same in a store of 30 that's shaved by the hour" {
+test "with roles, the largest saving in a store of 30 that's shaved by the hour" {
   set_time_limit(10m)
   expect misses(50, seed => hourly_week(seed).saving_missed().units) == (0, 0)
 }
@@ -107,7 +107,7 @@ test "with times, offers that weren't taken" {
     == (1, 30)
 }
 
-test "with times, the same where volunteers lose more than they name" {
+test "with times, offers that weren't taken where volunteers lose more than they name" {
   set_time_limit(10m)
   expect misses(500, seed => even_week(seed, 0.6).with_times(seed, 0.5).minutes_passed_over())
     == (0, 0)
@@ -126,7 +126,7 @@ test "with times and roles, offers that weren't taken" {
     == (2, 240)
 }
 
-test "with times and roles, the same where volunteers lose more than they name" {
+test "with times and roles, offers that weren't taken where volunteers lose more than they name" {
   set_time_limit(10m)
   expect misses(500, seed => even_week(seed, 0.6, true).with_times(seed, 0.5).minutes_passed_over())
     == (0, 0)

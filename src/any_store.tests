@@ -46,13 +46,15 @@ test "the order in which the staff are listed doesn't change anyone's shifts" (s
   )
 }
 
-test "nor does the order change who gets the times that they named" (seed: Int) {
+test "the order of the staff doesn't change who gets the times that they named" (seed: Int) {
   var roster = with_times(Roster { ..random_store(seed, 3, 2, 30), step: 30 }, seed, 30)
   roster.staff.push(Person { ..roster.staff[0], name: "Twin" })
   check_order_is_ignored(roster, seed)
 }
 
-test "nor does the order change an ordinary week" { check_order_is_ignored(ordinary_week(0), 0) }
+test "the order of the staff doesn't change an ordinary week's plan" {
+  check_order_is_ignored(ordinary_week(0), 0)
+}
 
 fn check_order_is_ignored(roster: Roster, seed: Int) {
   var rng = random.new(seed), order = List.filled_by(roster.staff.size, p => p)
@@ -74,7 +76,11 @@ test "no other revision of any one shift would do better" (
   check_each_shift(if each(false, true) { with_roles(mixed, seed, grain) } else { mixed })
 }
 
-test "nor would it where volunteers name their times" (seed: Int, people: Few, days: Few) {
+test "with named times, no other revision of any one shift would do better" (
+  seed: Int,
+  people: Few,
+  days: Few,
+) {
   grain = each(1, 30)
   roster = with_times(Roster { ..random_store(seed, people, days, grain), step: 30 }, seed, grain)
   check_each_shift(

@@ -116,9 +116,7 @@ fn present(roster: Roster, kind: [Cover], jobs: [Job], time: Int) -> Int {
   jobs.count(job => counts_toward(kind[0], roster.staff[job.person], job.shift, time))
 }
 
-test "it costs the same as the cheapest of all plans, in a store that's small enough to list them" (
-  seed: Int,
-) {
+test "no plan for a small store costs less than cheapest_plan's" (seed: Int) {
   var roster = Roster { ..samples.random_store(seed, 4, 1, 60), step: 60, budget: 0 }
   if each(false, true) { roster = samples.with_roles(roster, seed, 60) }
   roster.notice.late_pay = 0

@@ -27,7 +27,7 @@ test "a shift that has begun is left alone" {
   expect draft.allows(keep(1, none))
 }
 
-test "so is one that would be paid in full anyway" {
+test "a shift that would be paid in full anyway is left alone" {
   notice = Notice { given_at: 0, owed: u32(hours(12)), late_pay: 100 }
   draft = Draft(Roster { ..store([ann, ben]), notice })
   expect not draft.allows(keep(0, shift(8, 15))) and not draft.allows(keep(0, none))

@@ -60,7 +60,7 @@ test "any plan lists the shifts that trying every further cut finds" (seed: Int)
   check_held(seed)
 }
 
-test "so do the same 100 in every run" {
+test "100 fixed stores list the shifts that trying every further cut finds" {
   set_time_limit(120s)
   for seed in 0..100 { check_held(seed) }
 }

@@ -26,7 +26,7 @@ fn check_credit(seed: Int) {
 
 test "any staff are credited as the model says" (seed: Int) { check_credit(seed) }
 
-test "so are the same 2,000 in every run" {
+test "2,000 fixed lists of staff are credited as the model says" {
   for seed in 0..2000 { check_credit(seed) }
 }
 

@@ -86,7 +86,7 @@ test "any file means what a plain calendar says that it does" (seed: Int) {
   check_is_read(seed, each(false, true), each(false, true))
 }
 
-test "so do the same 500 files in every run" {
+test "500 fixed files mean what a plain calendar says that they do" {
   (has_roles, has_times) = each((false, false), (true, false), (false, true))
   for seed in 0..500 { check_is_read(seed, has_roles, has_times) }
 }

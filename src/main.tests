@@ -31,7 +31,7 @@ test "the example gives the report that's kept beside it" with scenarios {
   })
 }
 
-test "so does the example with roles" with scenarios {
+test "the example with roles gives the report that's kept beside it" with scenarios {
   with_tool(() => {
     expect run_command("", input: keyholders)
       == CommandResult { exit_code: 1, stdout: keyholders_report }

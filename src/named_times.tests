@@ -13,38 +13,38 @@ test "a volunteer's other cuts don't use up the hours that her named time needs"
   expect trim(roster).kept[0][1] == shift(32, 38)
 }
 
-test "nor do they use up the length of her shift" {
+test "a volunteer's other cuts don't leave her shift too short to shave her named time" {
   roster = store([naming(cy, [shift(8, 10)])], [cover(10, 11, 1)], budget: each(0, 30))
   expect trim(roster).kept == [[shift(10, 13)]]
 }
 
-test "nor does her cover go to someone else, once she loses more than she named" {
+test "a volunteer who loses more than she named keeps the cover that her named time needs" {
   di = Person { ..cashier("Di", [shift(14, 22)]), rate: 20 }
   roster = store([naming(ann, [shift(14, 16)]), di], [cover(8, 22, 1), cover(32, 35, 1)], 260)
   expect trim(roster).kept == [[shift(8, 14), shift(32, 36)], [shift(14, 22)]]
 }
 
-test "her named time goes first even if it costs late pay, and her other time wouldn't" {
+test "named time goes first even if it costs late pay, and other time wouldn't" {
   notice = Notice { given_at: 0, owed: 1440, late_pay: 50 }
   roster = store([naming(ann, [shift(14, 16)])], [cover(32, 35, 1)], budget: 140)
   expect trim(Roster { ..roster, notice }).kept == [[shift(8, 14), shift(32, 39)]]
 }
 
-test "it's left untaken if it would make hers the shift that's removed, and that's less even" {
+test "named time is left untaken if taking it would remove its whole shift, and be less even" {
   volunteer = naming(cashier("Cy", [shift(8, 13)]), [shift(12, 13)])
   di = cashier("Di", [shift(8, 13), shift(32, 40), shift(56, 64)])
   expect trim(store([volunteer, di], [cover(8, 64, 1)], budget: 210)).kept
     == [[shift(8, 13)], [none, shift(32, 40), shift(56, 64)]]
 }
 
-test "nor does it single her out from someone who's alike" {
+test "naming part of a shift doesn't single a volunteer out from someone who's alike" {
   (name, other) = each(("Cy", "Di"), ("Di", "Cy"))
   volunteer = naming(cashier(name, [shift(8, 13)]), [each(shift(12, 13), shift(10, 11))])
   roster = store([volunteer, cashier(other, [shift(8, 13)])], [cover(8, 13, 1)], budget: 50)
   expect trim(roster).kept == [[shift(8, 13)], [none]]
 }
 
-test "the more even plan wins, and not the one that saves most" {
+test "a partly named shift is spared by the more even plan, and not the one that saves most" {
   volunteer = naming(cashier("Cy", [shift(8, 13), shift(32, 37)]), [shift(12, 13)])
   di = cashier("Di", [shift(8, 13), shift(32, 40), shift(56, 64)])
   eli = Person { ..cashier("Eli", [shift(8, 13)]), rate: 11 }
@@ -62,7 +62,7 @@ test "in a store of 30, nobody loses a shift for naming its last quarter of an h
     == List.filled_by(30, p => hours(if p < 15 { 0 } else { 8 }))
 }
 
-test "her named time in another shift still goes first" {
+test "where a partly named shift is spared, named time in another shift still goes first" {
   volunteer = naming(cashier("Cy", [shift(8, 13), shift(32, 37)]), [shift(12, 13), shift(36, 37)])
   di = cashier("Di", [shift(8, 13), shift(56, 64), shift(80, 88)])
   eli = cashier("Eli", [shift(36, 48)])
@@ -93,7 +93,7 @@ test "time in the middle of a shift doesn't put her first in line" {
   expect trim(store([volunteer, other], budget: 140)).losses.map(loss => loss.minutes) == [0, 120]
 }
 
-test "a cut that reaches such time takes only what the budget needs, if nobody else is cut" {
+test "a cut into time named in mid-shift takes only what the budget needs, if nobody else is cut" {
   roster = store([naming(cy, [shift(9, 15)])], [cover(8, 9, 1)], budget: 60)
   expect trim(roster).kept == [[shift(8, 14)]]
 }
@@ -105,32 +105,32 @@ fn with_a_middle(budget: Budget) -> Roster {
   store(staff, [cover(8, 9, 1), cover(32, 40, 1)], budget)
 }
 
-test "her cut goes on through such time only if her share is more than lies before it" {
+test "a cut goes on through time named in mid-shift only if her share is more than lies before it" {
   expect trim(with_a_middle(305)).losses.map(loss => loss.minutes) == [45, 45]
   expect trim(with_a_middle(300)).losses.map(loss => loss.minutes) == [45, 75]
   expect trim(with_a_middle(295)).losses.map(loss => loss.minutes) == [150, 0]
   expect trim(with_a_middle(280)).losses.map(loss => loss.minutes) == [180, 60]
 }
 
-test "it starts at that end even if that costs late pay" {
+test "a cut starts at the end that reaches named time, even if that costs late pay" {
   notice = Notice { given_at: 0, owed: 1440, late_pay: 50 }
   roster = store([naming(ann, [shift(13, 15)])], [cover(32, 35, 1)], budget: 135)
   expect trim(Roster { ..roster, notice }).kept == [[shift(8, 13), shift(32, 39)]]
 }
 
-test "it starts at the farther end if cover needs her at the nearer one" {
+test "a cut reaches named time from the farther end, if cover needs her at the nearer one" {
   named = each(shift(9, 14), shift(8, 14))
   roster = store([naming(ann, [named]), ben], [cover(8, 9, 1)], budget: 195)
   expect trim(roster).kept == [[Shift { start: 480, end: 690 }, shift(32, 40)], [shift(56, 64)]]
 }
 
-test "it doesn't take the cover that another volunteer's offer needs" {
+test "reaching time named in mid-shift doesn't take the cover that another offer needs" {
   di = naming(cashier("Di", [shift(15, 20)]), [shift(15, 16)])
   roster = store([naming(ann, [shift(13, 15)]), di], [cover(8, 35, 1)], budget: 170)
   expect trim(roster).kept == [[shift(8, 16), shift(32, 37)], [shift(16, 20)]]
 }
 
-test "nor is it passed over for someone whose hours save more" {
+test "time named in mid-shift isn't passed over for someone whose hours save more" {
   di = Person { ..cashier("Di", [shift(13, 20)]), rate: 11 }
   roster = store([naming(ann, [shift(13, 15)]), di], [cover(8, 35, 1)])
   expect trim(roster).kept == [[shift(8, 13), shift(32, 35)], [shift(13, 20)]]

@@ -15,7 +15,7 @@ test "nobody's offer is passed over just because someone else's hours save more"
   expect not passes_over_to_save(tight_store(each(0..150)))
 }
 
-test "nor is anyone's named time" {
+test "nobody's named time is passed over just because someone else's hours save more" {
   set_time_limit(120s)
   expect not passes_over_to_save(tight_store_with_times(each(0..100)))
 }

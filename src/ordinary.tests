@@ -158,7 +158,7 @@ test "a budget that's out of reach gets the largest saving that cover allows" {
   expect open_week(each(0..6)).saving_missed() == 0
 }
 
-test "it gets the largest saving that guarantees and thresholds allow" {
+test "a budget that's out of reach gets the largest saving that guarantees and thresholds allow" {
   set_time_limit(120s)
   expect protected_week(each(0..6)).saving_missed() == 0
 }
@@ -188,12 +188,12 @@ test "a week with roles gets the largest saving too" {
   expect hourly_week(seed).saving_missed() == 0
 }
 
-test "its holders of roles take their even share" {
+test "in a week with roles, their holders take their even share" {
   set_time_limit(120s)
   expect even_week(each(0..2), each(0.3, 0.6), has_roles: true).minutes_unfair() == 0
 }
 
-test "its offers are taken in full" {
+test "in a week with roles, every offer is taken in full" {
   set_time_limit(120s)
   expect volunteers_week(each(0..2), has_roles: true).minutes_passed_over() == 0
 }
@@ -204,7 +204,7 @@ test "named times are taken in full, with roles or none" {
   expect volunteers_week(seed, each(false, true)).with_times(seed, 1.0).minutes_passed_over() == 0
 }
 
-test "so they are when a volunteer's share is more, and the rest is shared out evenly" {
+test "named times are taken in full when a volunteer's share is more, and the rest is even" {
   set_time_limit(120s)
   week = even_week(0, 0.6, each(false, true)).with_times(0, 0.5)
   expect week.minutes_passed_over() == 0 and week.minutes_unfair() == 0

@@ -133,7 +133,7 @@ test "offering an hour doesn't cost a volunteer a whole shift" {
 }
 
 // One of the two who share Monday's register has to lose that shift, and it's all that Cy has.
-test "nor does it make them the one whose shift is removed" {
+test "offering an hour doesn't make a volunteer the one whose shift is removed" {
   cy = Person { ..cashier("Cy", [shift(8, 13)]), offered: each(0, 60) }
   di = cashier("Di", [shift(8, 13), shift(32, 40), shift(56, 64)])
   roster = store([cy, di], [cover(8, 64, 1)], budget: 210)

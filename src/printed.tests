@@ -11,21 +11,21 @@ test "the printed roster keeps the rules, and its figures add up" (seed: Int) wi
   scenarios.run(main.main, autostart: false, () => check_printed(file))
 }
 
-test "so it does for the same files in every run" with scenarios {
+test "the reports for 150 fixed files keep the rules and add up" with scenarios {
   set_time_limit(120s)
   scenarios.run(main.main, autostart: false, () => {
     for seed in 0..150 { check_printed(files.random_file(seed)) }
   })
 }
 
-test "so it does for the same files with roles" with scenarios {
+test "the reports for 100 fixed files with roles keep the rules and add up" with scenarios {
   set_time_limit(120s)
   scenarios.run(main.main, autostart: false, () => {
     for seed in 0..100 { check_printed(files.random_file(seed, has_roles: true)) }
   })
 }
 
-test "so it does for the same files with named times" with scenarios {
+test "the reports for 100 fixed files with named times keep the rules and add up" with scenarios {
   set_time_limit(120s)
   scenarios.run(main.main, autostart: false, () => {
     for seed in 0..100 {

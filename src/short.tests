@@ -93,7 +93,7 @@ test "small stores with short shifts get the most even plan" {
   expect found == best
 }
 
-test "so do stores of 12" {
+test "stores of 12 with short shifts get the most even plan" {
   set_time_limit(120s)
   (found, best) = found_and_best(short_store(each(0..5), 12, each(false, true)))
   expect found == best

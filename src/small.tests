@@ -27,17 +27,17 @@ test "in small stores, the plan is the best of all that keep the rules" {
   for seed in 0..150 { check_is_best(small_store(seed)) }
 }
 
-test "so it is when shifts are partly off the registers" {
+test "small stores get the best plan when shifts are partly off the registers" {
   set_time_limit(120s)
   for seed in 0..100 { check_is_best(in_parts(small_store(seed), seed, 20)) }
 }
 
-test "so it is when there's other cover" {
+test "small stores get the best plan when there's other cover" {
   set_time_limit(120s)
   for seed in 0..100 { check_is_best(small_store_with_roles(seed)) }
 }
 
-test "so it is when there are volunteers, but their offers aren't enough" {
+test "small stores get the best plan when there are volunteers, but their offers aren't enough" {
   set_time_limit(120s)
   var too_little = 0
   for seed in 0..200 {
@@ -52,7 +52,7 @@ test "so it is when there are volunteers, but their offers aren't enough" {
   expect too_little >= 100
 }
 
-test "so it is when volunteers name their times" {
+test "small stores get the best plan when volunteers name their times" {
   set_time_limit(120s)
   for seed in 0..200 {
     roster = small_store_with_times(seed)

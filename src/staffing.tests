@@ -20,7 +20,7 @@ test "gaps start at the first minute that needs no cover, or at the first shift 
   expect register_gaps(store([], [cover(0, 30, 1), cover(32, 40, 2)])) == [gap(32, 40, 2)]
 }
 
-test "they stop at the end of the week, or of the last shift if that's later" {
+test "gaps stop at the end of the week, or of the last shift if that's later" {
   night = [cashier("Cy", [shift(166, 174)])]
   expect register_gaps(store(staff, [cover(160, 180, 1)])) == [gap(160, 168, 1)]
   expect register_gaps(Roster { ..store(staff, [cover(160, 180, 1)]), week_end: hours(169) })

@@ -41,7 +41,7 @@ test "in a store of 30, named time with late pay isn't taken where other named t
     == List.filled(30, Loss { minutes: hours(4), late_pay: 0, saving: 40 })
 }
 
-test "nor is late pay wasted on what they lose beyond their named time" {
+test "in a store of 30, late pay isn't wasted on what's lost beyond named time" {
   set_time_limit(120s)
   expect trim(late_store([shift(13, 14)], 175)).kept
     .all(own => own == [shift(8, 13), shift(32, 38), shift(56, 62), none])
@@ -54,7 +54,7 @@ test "nobody's own shifts could be cut another way that wastes less" (seed: Int,
   expect waste_model.cut_wastefully(roster, trim(roster).kept) == []
 }
 
-test "nor could they in a store of 30" {
+test "in a store of 30, nobody's own shifts could be cut another way that wastes less" {
   set_time_limit(120s)
   roster = late_week(each(0..4), 30)
   expect waste_model.cut_wastefully(roster, trim(roster).kept) == []

@@ -36,7 +36,7 @@ test "naming time in the middle of a shift doesn't move the cut to another day" 
   check_command(input, CommandResult { stdout })
 }
 
-test "nor does naming time that stops a minute short of the end" with scenarios {
+test "naming time that stops a minute short of a shift's end doesn't move the cut" with scenarios {
   input = """
     \{"week_starts": "2027-01-11", "budget": 390, "minimum_shift_hours": 4,
      "cover": [\{"days": ["tue"], "time": "16:00-24:00", "people": 1}, \{"days": ["thu"],

@@ -35,7 +35,7 @@ test "an offer of hours isn't passed over because someone else's hours save more
   check_command(input, CommandResult { exit_code: 1, stdout })
 }
 
-test "nor is it passed over where that would meet the budget" with scenarios {
+test "an offer of hours isn't passed over even where that would meet the budget" with scenarios {
   input = """
     \{"week_starts": "2027-01-11", "budget": 183, "minimum_shift_hours": 4,
      "cover": [\{"days": ["mon"], "time": "08:00-16:00", "people": 1}, \{"days": ["tue"],

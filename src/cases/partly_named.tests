@@ -42,7 +42,8 @@ test "naming half an hour doesn't cost a volunteer her whole week" with scenario
   check_command(input, CommandResult { stdout })
 }
 
-test "nor does naming an hour cost her a shift that recent weeks would spare" with scenarios {
+test "naming an hour doesn't cost a volunteer a shift that recent weeks would spare"
+    with scenarios {
   input = """
     \{"week_starts": "2027-01-11", "minimum_shift_hours": 4, "budget": 90,
      "cover": [\{"days": ["mon"], "time": "08:00-14:00", "people": 1}], "staff": [
