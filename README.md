@@ -164,8 +164,8 @@ short, with its gaps, and its `held` has the shifts kept for other cover. `week.
 writes one of the roster's kinds as the report does. The library doesn't refuse a role that nobody
 holds, and lists its cover as already short.
 
-The search (src/search.stet and its parts) only proposes changes. A draft (src/draft.stet) refuses
-any that would break the rules in src/rules.stet. The search's last pass (src/finish.stet) makes any
+The search (src/search/) only proposes changes. A draft (src/draft.stet) refuses
+any that would break the rules in src/rules.stet. The search's last pass (src/search/finish.stet) makes any
 change that the rules in src/fairness.stet still call for.
 
 ## What's proved, and what's tested

@@ -5,7 +5,7 @@ import ./history { History }
 import ./pay { Loss }
 import ./roster { Kept, Money, Roster, horizon, on_register }
 import ./rules
-import ./search
+import ./search/search
 import ./staffing { Gap, Shortage }
 
 // `kept`, `losses` and `recent` are in the order of the staff.

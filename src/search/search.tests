@@ -1,7 +1,7 @@
-import ./model
-import ./waste_model
-import ./offer_model
-import ./samples { late_week, ordinary_week, random_store }
+import ../model
+import ../offer_model
+import ../waste_model
+import ../samples { late_week, ordinary_week, random_store }
 
 // Returns none if the roster is within its budget.
 fn start(roster: Roster) -> Search? {

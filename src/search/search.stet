@@ -2,16 +2,16 @@
 part finish, grants, improve, level, middles, named, reclaim, recut, squeeze
 
 import random
-import ./draft { Change, Draft, Slot, is_in }
-import ./fairness
-import ./history { History }
-import ./moves { Portion }
-import ./pay { Loss, Wages }
-import ./roster {
+import ../draft { Change, Draft, Slot, is_in }
+import ../fairness
+import ../history { History }
+import ../moves { Portion }
+import ../pay { Loss, Wages }
+import ../roster {
   Kept, Minutes, Money, Percent, Person, Rate, Roster, Shift, fit_in_the_week, horizon, minutes_in,
 }
-import ./rules
-import ./times { Times }
+import ../rules
+import ../times { Times }
 
 // Returns a draft that saves at least `target`, or else as much as the search could find.
 pub fn find_cuts(roster: Roster, target: Money) -> Draft {
