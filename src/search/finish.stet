@@ -10,8 +10,6 @@ fn Search.finish(edit self) {
   while @overdue() is some(change) { _ = @apply(change) }
 }
 
-spec fn Search.spare(self) -> Int { @saving.units - @target.units }
-
 spec fn Search.is_fair(self) -> Bool {
   fairness.is_fair(@draft.roster.value, @draft.kept, @spare())
 }

@@ -187,20 +187,6 @@ fn Search.has_reached(self, p: Size) -> Bool {
   @first_times[p] != @person(p).offered_times
 }
 
-// Returns a way to give back some of a shift, as if time in its middle hadn't been named.
-fn Search.return_ignoring_middles(self, slot: Slot) -> Change? {
-  proved require is_in(@draft.roster.value, slot)
-  claim never panics
-  claim if result is some(change) { @draft.gives_back(change) }
-
-  for longer in moves.restored(@draft.rostered(slot), @draft.left(slot), @draft.roster.value) {
-    change = Change { slot, kept: longer }
-    if @keeps_first_times(change) and @can_afford(change) { return change }
-  }
-
-  none
-}
-
 fn Search.ignores_middles_of(self, p: Size) -> Bool {
   proved require p < @losses.size
 

@@ -77,10 +77,6 @@ fn Search.with_room(self, allowed: Consent) -> Search {
   other
 }
 
-spec fn Search.has_same_job(self, other: Search) -> Bool {
-  @draft.roster == other.draft.roster and @target == other.target
-}
-
 // Says whether each way is for this many shifts, and has counts that can't overflow.
 spec fn are_for(ways: [Way?], shifts: Int) -> Bool {
   every lost, found in ways {
