@@ -3,19 +3,12 @@
 // the sake of a more even plan, and never just for a larger saving.
 part of search
 
-// Leaving an offer untaken mustn't raise this: the plan is more even, or as even and saves no more.
-data Standing { shares: List<Int>, saving: Money }
-
-Standing is Ordered
-
 // The smaller grants that will do, for a plan that stands no higher than the one that kept them
 // all.
 data Waiver { grants: List<Grant>, bar: Standing }
 
 // Time off that one person has to keep, not counting named time in the shifts that are `waived`.
 data Grant { minutes: Minutes, waived: List<Size> = [] }
-
-fn Search.standing(self) -> Standing { Standing { shares: @shares(), saving: @saving_to_match() } }
 
 // Grants each volunteer the time off that they have now. Hours that only came with a cut against
 // their will add nothing to a grant, or that cut would keep another volunteer from her offer.

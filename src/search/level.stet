@@ -33,8 +33,6 @@ fn Search.level(edit self, allowed: Consent) {
   }
 }
 
-fn Search.saving_to_match(self) -> Money { min(@saving, @target) }
-
 // Returns the largest share that each person may have, unless those couldn't save enough. Anyone
 // else who's as badly off may stay so, and the rest have to be below the share that's spared.
 fn Search.limits_that_spare(

@@ -66,59 +66,3 @@ fn Search.granting_more(self, slot: Slot, minutes: Minutes) -> Search? {
 
   none
 }
-
-// Makes a change, and then gives the volunteers their grants again, as they had them in `before` if
-// it can. Says whether it could do both.
-fn Search.cut_first(edit self, change: Change, before: Search) -> Bool {
-  proved require is_in(@draft.roster.value, change.slot) and @has_same_job(before)
-  claim never panics
-
-  if not @apply(change) { return false }
-  for earlier in before.snapshot(@open_slots(:offered)) {
-    p = earlier.slot.person
-    if p != change.slot.person and @minutes_volunteered(p) < @granted[p] { @cut_further(earlier) }
-  }
-
-  for p in copy @turns {
-    if not @take_offer(p, @granted[p]) { return false }
-  }
-
-  true
-}
-
-// Cuts a volunteer within their offer until they have this much time off, and says whether it
-// could.
-fn Search.take_offer(edit self, p: Size, minutes: Int) -> Bool {
-  proved require p < @losses.size
-  claim never panics
-
-  while @minutes_volunteered(p) < minutes {
-    _ = @apply(@gentlest_cut(p, :offered)?.0 else return false)
-  }
-
-  true
-}
-
-fn Search.changed_since(self, before: Search) -> List<Slot> {
-  proved require @has_same_job(before)
-  claim never panics
-  claim @has_all(result)
-
-  @open_slots(:imposed).filter(slot => @draft.left(slot) != before.draft.left(slot))
-}
-
-// Makes the rest of an earlier plan's cuts where they're still allowed, and settles.
-fn Search.cut_as(edit self, before: Search) {
-  proved require @has_same_job(before)
-  claim never panics
-
-  for earlier in before.snapshot(@open_slots(:imposed)) { @cut_further(earlier) }
-  @settle(:imposed)
-}
-
-fn Search.cut_further(edit self, change: Change) {
-  proved require is_in(@draft.roster.value, change.slot)
-  claim never panics
-
-  if moves.contains(@draft.left(change.slot), change.kept) { _ = @apply(change) }
-}

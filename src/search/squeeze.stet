@@ -70,15 +70,6 @@ fn Search.related(self, slots: [Slot], edit rng: random.Rng) -> List<Slot> {
   }
 }
 
-fn Search.overlapping(self, slots: [Slot], chosen: Slot) -> List<Slot> {
-  proved require @has_all(slots) and is_in(@draft.roster.value, chosen)
-  claim never panics
-  claim every slot in result { slots.has(slot) }
-
-  shift = @draft.rostered(chosen)
-  slots.filter(slot => moves.overlap(@draft.rostered(slot), shift))
-}
-
 fn add_new(edit group: List<Slot>, slots: [Slot]) {
   claim group.size >= old group.size
   claim every slot in group { (old group).has(slot) or slots.has(slot) }
@@ -125,24 +116,4 @@ fn Search.cut_deepest(
   if low > 0 {
     _ = @apply(Change { slot, kept: moves.without(rest, portion, low * @draft.roster.step) })
   }
-}
-
-// Returns the changes that would bring these shifts back to how they are now.
-fn Search.snapshot(self, group: [Slot]) -> List<Change> {
-  proved require @has_all(group)
-  claim never panics
-  claim every change in result { is_in(@draft.roster.value, change.slot) }
-
-  var changes = List<Change>()
-  for slot in group { changes.push(Change { slot, kept: @draft.left(slot) }) }
-  changes
-}
-
-// The shifts are all restored first, so that the draft has no reason to refuse any of the changes.
-fn Search.put_back(edit self, changes: [Change]) {
-  proved require every change in changes { is_in(@draft.roster.value, change.slot) }
-  claim never panics
-
-  for change in changes { @restore(change.slot) }
-  for change in changes { _ = @apply(change) }
 }
