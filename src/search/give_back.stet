@@ -17,7 +17,7 @@ fn Search.give_back(edit self, kind: Consent) -> Bool {
 
     // A shave that reaches named time is the last to be given back, so it's queued again below any
     // share.
-    is_last = share < 0 or not @has_reached(p)
+    is_last = share < 0 or not @has_reached_middle(p)
     change = @next_return(p, is_last) else {
       if not is_last { queue.push((-1, turn), (a, b) => a > b) }
       continue
@@ -32,7 +32,7 @@ fn Search.give_back(edit self, kind: Consent) -> Bool {
 }
 
 // Returns a way to give this person some time back that still meets the target.
-fn Search.next_return(self, p: Size, may_be_first_time: Bool) -> Change? {
+fn Search.next_return(self, p: Size, may_be_grantable: Bool) -> Change? {
   proved require p < @losses.size
   claim never panics
   claim if result is some(change) { @draft.gives_back(change) }
@@ -41,7 +41,7 @@ fn Search.next_return(self, p: Size, may_be_first_time: Bool) -> Change? {
     slot = Slot { person: p, shift: i }
     if @ignores_middles_of(p) and @return_ignoring_middles(slot) is some(change) { return change }
     change = @return_to(slot) else continue
-    if may_be_first_time or @keeps_first_times(change) { return change }
+    if may_be_grantable or @keeps_grantable(change) { return change }
   }
 
   none
@@ -55,7 +55,7 @@ fn Search.return_ignoring_middles(self, slot: Slot) -> Change? {
 
   for longer in moves.restored(@draft.rostered(slot), @draft.left(slot), @draft.roster.value) {
     change = Change { slot, kept: longer }
-    if @keeps_first_times(change) and @can_afford(change) { return change }
+    if @keeps_grantable(change) and @can_afford(change) { return change }
   }
 
   none

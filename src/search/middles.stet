@@ -117,7 +117,7 @@ fn Search.is_due(self, approach: Approach) -> Bool {
 
   p = approach.slot.person
   @draft.left(approach.slot) is not none
-    and @losses[p].minutes > @minutes_volunteered(p)
+    and @losses[p].minutes > @minutes_grantable(p)
     and @losses[p].minutes - @named_minutes_reached(p) > approach.gap
 }
 
@@ -130,7 +130,7 @@ fn Search.named_minutes_reached(self, p: Size) -> Int {
   named = @person(p).offered_times
   var minutes = 0
   for i, shift in @person(p).shifts {
-    left = @left_willingly(Change { slot: Slot { person: p, shift: i }, kept: @draft.kept[p][i] })
+    left = @left_by_grantable_cut(Slot { person: p, shift: i })
     minutes += named.minutes_of(shift) - (left.map(rest => named.minutes_of(rest)) else 0)
   }
 
@@ -155,14 +155,14 @@ fn Search.reaching(self, approach: Approach, rounds: Rounds) -> Search? {
 
     var trial = copy room
     if not trial.cut_first(change, self) { continue }
-    trial.first_times[p] = Times(@first_times[p].periods + [shaved])
-    trial.granted[p] = trial.minutes_volunteered(p)
+    trial.grantable_times[p] = Times(@grantable_times[p].periods + [shaved])
+    trial.granted[p] = trial.minutes_grantable(p)
     trial.cut_as(self)
     trial.improve_around([slot], rounds, :imposed)
 
     // The budget may need only some of it, or none once a whole shift is removed. Then it's no
     // reason to prefer a plan that misses the budget.
-    trial.granted[p] = trial.minutes_volunteered(p)
+    trial.granted[p] = trial.minutes_grantable(p)
     if trial.is_short() and not @is_short() and @draft.allows(change) { return none }
     is_reached = moves.contains(moves.without(shift, portion, gap + 1), trial.draft.left(slot))
     return if is_reached and trial.minutes_taken_back() == 0 { trial } else { none }
@@ -171,20 +171,10 @@ fn Search.reaching(self, approach: Approach, rounds: Rounds) -> Search? {
   none
 }
 
-// Says whether a change leaves its person just as much of the time that they lose first.
-fn Search.keeps_first_times(self, change: Change) -> Bool {
-  proved require is_in(@draft.roster.value, change.slot)
-  proved require rules.contains(@draft.rostered(change.slot), change.kept)
-  claim never panics
-
-  now = Change { ..change, kept: @draft.left(change.slot) }
-  minutes_in(@left_willingly(change)) == minutes_in(@left_willingly(now))
-}
-
-fn Search.has_reached(self, p: Size) -> Bool {
+fn Search.has_reached_middle(self, p: Size) -> Bool {
   proved require p < @losses.size
 
-  @first_times[p] != @person(p).offered_times
+  @grantable_times[p] != @person(p).offered_times
 }
 
 fn Search.ignores_middles_of(self, p: Size) -> Bool {

@@ -41,36 +41,6 @@ fn Search.is_cut_outside_times(self, slot: Slot) -> Bool {
   not @person(slot.person).offered_times.has_cut(@draft.rostered(slot), @draft.left(slot))
 }
 
-// Returns what a change would leave of its shift, if none of it were against its volunteer's will.
-fn Search.left_willingly(self, change: Change) -> Shift? {
-  proved require is_in(@draft.roster.value, change.slot)
-  proved require rules.contains(@draft.rostered(change.slot), change.kept)
-  claim never panics
-  claim rules.contains(@draft.rostered(change.slot), result)
-
-  named = @first_times[change.slot.person]
-  moves.within_times(@draft.rostered(change.slot), change.kept, named, @draft.roster.value)
-}
-
-// Counts the time off that a person's offer has got them, leaving out named time in the shifts
-// that are `waived`.
-fn Search.minutes_volunteered(self, p: Size, waived: [Size] = []) -> Minutes {
-  proved require p < @losses.size
-  claim never panics
-
-  if not @person(p).names_times() { return min(@losses[p].minutes, @person(p).offered) }
-  var minutes = 0
-  for i, shift in @person(p).shifts {
-    invariant 0 <= minutes <= if i == 0 { 0 } else { @person(p).shifts[i - 1].end }
-
-    if waived.has(i) { continue }
-    left = @left_willingly(Change { slot: Slot { person: p, shift: i }, kept: @draft.kept[p][i] })
-    minutes += shift.minutes() - minutes_in(left)
-  }
-
-  minutes
-}
-
 fn Search.named_minutes_worked(self) -> Int {
   claim never panics
 
@@ -131,7 +101,7 @@ fn Search.best_unowed(self, slot: Slot, ways: [Shift]) -> Shift? {
   for longer in ways {
     if @is_owed(slot, longer, @draft.left(slot)) { continue }
     order: (Int, Int) =
-      (minutes_in(@left_willingly(Change { slot, kept: longer })), named.minutes_of(longer))
+      (minutes_in(@left_by_grantable_part(slot, longer)), named.minutes_of(longer))
     if best is none or order < best_order { (best, best_order) = (longer, order) }
   }
 

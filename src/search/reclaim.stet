@@ -43,13 +43,11 @@ fn Search.granting_more(self, slot: Slot, minutes: Minutes) -> Search? {
   claim if result is some(other) { other.has_same_job(self) }
 
   (p, rest) = (slot.person, try @draft.left(slot))
-  if @minutes_volunteered(p) >= @person(p).minutes_offered() and not @has_reached(p) { return none }
-  left = if @person(p).names_times() {
-    try @left_willingly(Change { slot, kept: rest })
-  } else {
-    rest
+  if @minutes_grantable(p) >= @person(p).minutes_offered() and not @has_reached_middle(p) {
+    return none
   }
 
+  left = if @person(p).names_times() { try @left_by_grantable_cut(slot) } else { rest }
   for kept in moves.cuts(left, @draft.roster.step) {
     if @person(p).names_times() and not @person(p).offered_times.has_cut(left, kept) { continue }
 
@@ -57,7 +55,7 @@ fn Search.granting_more(self, slot: Slot, minutes: Minutes) -> Search? {
     var trial = @with_room(:imposed)
     if not (trial.is_within(:offered, change) and trial.cut_first(change, self)) { continue }
     _ = trial.take_offer(p, @granted[p] + minutes)
-    trial.granted[p] = min(trial.minutes_volunteered(p), @granted[p] + minutes)
+    trial.granted[p] = min(trial.minutes_grantable(p), @granted[p] + minutes)
     if trial.granted[p] <= @granted[p] { continue }
 
     trial.cut_as(self)

@@ -79,7 +79,7 @@ fn Search.gentlest_cut(self, p: Size, allowed: Consent) -> (Change, Int)? {
     for kept in moves.cuts(rest, @draft.roster.step) {
       change = Change { slot: Slot { person: p, shift: i }, kept }
       if not @is_within(allowed, change) { continue }
-      if allowed == :offered and @ignores_middles_of(p) and @keeps_first_times(change) { continue }
+      if allowed == :offered and @ignores_middles_of(p) and @keeps_grantable(change) { continue }
 
       lost = @losses[p].minutes + rest.minutes() - minutes_in(kept)
       new_changes = moves.change_count(shift, kept) - moves.change_count(shift, rest)

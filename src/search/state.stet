@@ -12,13 +12,13 @@ type Search {
   saving: Money = 0,
   granted: List<Minutes>,  // What volunteers got before others were cut, and have to keep.
   waiver: Waiver? = none,
-  first_times: List<Times>,  // Each person's named times, and the shaves chosen to reach them.
-  ignores_middles: Bool = false,  // Named time that those don't reach is cut like any other.
+  grantable_times: List<Times>,      // Named times, and the unwilling shaves chosen to reach them.
+  ignores_middles: Bool = false,     // Named time that those don't reach is cut like any other.
   most_rounds: Rounds = max_rounds,  // For one run. It's less where there are more runs.
 }
   claim @losses.size == @draft.roster.staff.size and @granted.size == @losses.size
   claim if @waiver is some(waiver) { waiver.grants.size == @losses.size }
-  claim @recent.size == @losses.size and @first_times.size == @losses.size
+  claim @recent.size == @losses.size and @grantable_times.size == @losses.size
   claim every p in @turns { p < @losses.size }
   claim every p, person in @draft.roster.staff {
     @losses[p].minutes == fairness.minutes_lost(person, @draft.kept[p])
@@ -47,7 +47,7 @@ fn Search.new(roster: Roster, target: Target) -> Search {
   }
 
   granted: List<Minutes> = List.filled(losses.size, 0)
-  first_times = roster.staff.map(person => person.offered_times)
+  grantable_times = roster.staff.map(person => person.offered_times)
   Search {
     draft: uncut,
     target,
@@ -55,7 +55,7 @@ fn Search.new(roster: Roster, target: Target) -> Search {
     turns: turns_of(roster.staff),
     losses,
     granted,
-    first_times,
+    grantable_times,
   }
 }
 

@@ -28,7 +28,8 @@ fn Search.put_back(edit self, changes: [Change]) {
   for change in changes { _ = @apply(change) }
 }
 
-// Gives a shift back, so that it can be cut another way. Named time stays cut if other time may be.
+// Gives a shift back, so that it can be cut another way. Its grantable time stays cut if other
+// time may be, unless the shift is waived.
 fn Search.make_room(edit self, slot: Slot, allowed: Consent) {
   proved require is_in(@draft.roster.value, slot)
   claim never panics
@@ -36,7 +37,7 @@ fn Search.make_room(edit self, slot: Slot, allowed: Consent) {
   if allowed == :offered or @is_waived(slot) {
     @restore(slot)
   } else {
-    _ = @apply(Change { slot, kept: @left_willingly(Change { slot, kept: @draft.left(slot) }) })
+    _ = @apply(Change { slot, kept: @left_by_grantable_cut(slot) })
   }
 }
 
@@ -58,7 +59,7 @@ fn Search.cut_first(edit self, change: Change, before: Search) -> Bool {
   if not @apply(change) { return false }
   for earlier in before.snapshot(@open_slots(:offered)) {
     p = earlier.slot.person
-    if p != change.slot.person and @minutes_volunteered(p) < @granted[p] { @cut_further(earlier) }
+    if p != change.slot.person and @minutes_grantable(p) < @granted[p] { @cut_further(earlier) }
   }
 
   for p in copy @turns {
@@ -74,7 +75,7 @@ fn Search.take_offer(edit self, p: Size, minutes: Int) -> Bool {
   proved require p < @losses.size
   claim never panics
 
-  while @minutes_volunteered(p) < minutes {
+  while @minutes_grantable(p) < minutes {
     _ = @apply(@gentlest_cut(p, :offered)?.0 else return false)
   }
 
