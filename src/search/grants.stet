@@ -1,22 +1,20 @@
 // The time off that volunteers get before others are cut is granted, and a later plan has to keep
-// it. But keeping a grant can cost its volunteer much more than she offered. Then it's waived, for
-// the sake of a more even plan, and never just for a larger saving.
+// it. Otherwise a cut that saves more could take the cover that an offer needs.
 part of search
 
-// The smaller grants that will do, for a plan that stands no higher than the one that kept them
-// all.
-data Waiver { grants: List<Grant>, bar: Standing }
-
-// Time off that one person has to keep, not counting named time in the shifts that are `waived`.
-data Grant { minutes: Minutes, waived: List<Size> = [] }
+// The time off that one person has to keep.
+data Grant {
+  minutes: Minutes,         // As `minutes_grantable` counts them.
+  waived: List<Size> = [],  // Their shifts whose named time doesn't count toward that.
+}
 
 // Grants each volunteer the time off that they have now. Hours that only came with a cut against
 // their will add nothing to a grant, or that cut would keep another volunteer from her offer.
 fn Search.grant(edit self) {
   claim never panics
 
-  @granted = List.filled_by(@losses.size, p => {
-    if @has_overrun_hours(p) { @granted[p] } else { @minutes_grantable(p) }
+  @grants = List.filled_by(@losses.size, p => {
+    if @has_overrun_hours(p) { @grants[p] } else { Grant { minutes: @minutes_grantable(p) } }
   })
 }
 
@@ -79,29 +77,23 @@ fn Search.keeps_grantable(self, change: Change) -> Bool {
 fn Search.minutes_taken_back(self) -> Int {
   claim never panics
 
-  var minutes = 0
-  for p, granted in @granted {
-    if granted > 0 { minutes += max(granted - @minutes_grantable(p), 0) }
+  missing = @minutes_missing(@grants)
+  if missing > 0 and @waiver is some(waiver) and @standing() <= waiver.bar {
+    return @minutes_missing(waiver.grants)
   }
 
-  if minutes > 0 and @waiver is some(waiver) and @standing() <= waiver.bar {
-    minutes = 0
-    for p, grant in waiver.grants {
-      minutes += max(grant.minutes - @minutes_grantable(p, grant.waived), 0)
-    }
-  }
-
-  minutes
+  missing
 }
 
-// Counts what's lost by those whose named time would have cost them a whole shift.
-fn Search.minutes_lost_if_waived(self) -> Int {
+fn Search.minutes_missing(self, grants: [Grant]) -> Int {
+  proved require grants.size == @losses.size
   claim never panics
 
-  waiver = @waiver else return 0
   var minutes = 0
-  for p, grant in waiver.grants {
-    if not grant.waived.is_empty() { minutes += @losses[p].minutes }
+  for p, grant in grants {
+    if grant.minutes > 0 {
+      minutes += max(grant.minutes - @minutes_grantable(p, grant.waived), 0)
+    }
   }
 
   minutes
@@ -112,7 +104,7 @@ fn Search.waive(edit self) {
   claim never panics
 
   (bar, most_rounds) = (@standing(), @most_rounds)
-  var grants = @granted.map(minutes => Grant { minutes })
+  var grants = copy @grants
   loop {
     smaller = List.filled_by(grants.size, p => @without_overrun(p, grants[p]))
     if smaller == grants { break }
@@ -131,52 +123,4 @@ fn Search.waive(edit self) {
   (@waiver, @most_rounds) = (none, most_rounds)
   @grant()
   @reclaim()
-}
-
-// Restores a shift and removes the rival that hurts least, if that's better. Random trials would
-// miss some of these in a large store.
-fn Search.pass_on_removal(edit self, slot: Slot) {
-  proved require is_in(@draft.roster.value, slot)
-  claim never panics
-
-  var trial = copy self
-  trial.restore(slot)
-  rivals = @overlapping(@open_slots(:imposed), slot).filter(other => {
-    @draft.left(other) is not none and trial.draft.allows(Change { slot: other, kept: none })
-  })
-
-  rival = rivals.min_by(other => @share_without(other)) else return
-  _ = trial.apply(Change { slot: rival, kept: none })
-  trial.settle(:imposed)
-  if trial.rank() < @rank() { self = trial }
-}
-
-fn Search.share_without(self, slot: Slot) -> Int {
-  proved require is_in(@draft.roster.value, slot)
-  claim never panics
-
-  @share_after(slot.person, @losses[slot.person].minutes + minutes_in(@draft.left(slot)))
-}
-
-// Someone who loses more hours than they offered is on the same terms as everyone else. If they
-// kept their grant, it would count against the plans that spare them. The same goes for a shift
-// that's removed, where only part of it was named. Other named time stays granted.
-fn Search.without_overrun(self, p: Size, grant: Grant) -> Grant {
-  proved require p < @losses.size
-  claim never panics
-
-  if @has_overrun_hours(p) { return Grant { minutes: 0 } }
-  var waived = copy grant.waived
-  for i, shift in @person(p).shifts {
-    named = @person(p).offered_times.minutes_of(shift)
-    if @draft.kept[p][i] is none and 0 < named < shift.minutes() { waived.push_unique(i) }
-  }
-
-  Grant { minutes: min(grant.minutes, @minutes_grantable(p, waived)), waived }
-}
-
-fn Search.is_waived(self, slot: Slot) -> Bool {
-  proved require slot.person < @losses.size
-
-  @waiver is some(waiver) and waiver.grants[slot.person].waived.has(slot.shift)
 }

@@ -156,13 +156,13 @@ fn Search.reaching(self, approach: Approach, rounds: Rounds) -> Search? {
     var trial = copy room
     if not trial.cut_first(change, self) { continue }
     trial.grantable_times[p] = Times(@grantable_times[p].periods + [shaved])
-    trial.granted[p] = trial.minutes_grantable(p)
+    trial.grants[p].minutes = trial.minutes_grantable(p)
     trial.cut_as(self)
     trial.improve_around([slot], rounds, :imposed)
 
     // The budget may need only some of it, or none once a whole shift is removed. Then it's no
     // reason to prefer a plan that misses the budget.
-    trial.granted[p] = trial.minutes_grantable(p)
+    trial.grants[p].minutes = trial.minutes_grantable(p)
     if trial.is_short() and not @is_short() and @draft.allows(change) { return none }
     is_reached = moves.contains(moves.without(shift, portion, gap + 1), trial.draft.left(slot))
     return if is_reached and trial.minutes_taken_back() == 0 { trial } else { none }

@@ -7,7 +7,10 @@ data Rank {
   shortfall: Money,
   shares: List<Int>,  // The largest is first, so the worst off count before anyone else.
   late_pay: Money,
-  minutes_lost_if_waived: Int,  // Or the next would make theirs the shift that's removed.
+
+  // Removing a partly named shift takes its named time too, so `named_minutes_worked` would prefer
+  // that to removing a colleague's. This comes first, and gives such a tie to the volunteer.
+  minutes_lost_by_waived: Int,
   named_minutes_worked: Int,
   changes: Int,
 }
@@ -42,13 +45,15 @@ fn Search.rank(self) -> Rank {
     shortfall,
     shares,
     late_pay,
-    minutes_lost_if_waived: @minutes_lost_if_waived(),
+    minutes_lost_by_waived: @minutes_lost_by_waived(),
     named_minutes_worked,
     changes,
   }
 }
 
-// Leaving an offer untaken mustn't raise this: the plan is more even, or as even and saves no more.
+// Decides whether an offer may be left untaken, which is allowed for evenness but not for money.
+// The plan without it mustn't have a higher standing than the plan with it. So it has to be more
+// even, or else be just as even and save no more.
 data Standing { shares: List<Int>, saving: Money }
 
 Standing is Ordered

@@ -54,9 +54,9 @@ fn Search.granting_more(self, slot: Slot, minutes: Minutes) -> Search? {
     change = Change { slot, kept }
     var trial = @with_room(:imposed)
     if not (trial.is_within(:offered, change) and trial.cut_first(change, self)) { continue }
-    _ = trial.take_offer(p, @granted[p] + minutes)
-    trial.granted[p] = min(trial.minutes_grantable(p), @granted[p] + minutes)
-    if trial.granted[p] <= @granted[p] { continue }
+    _ = trial.take_offer(p, @grants[p].minutes + minutes)
+    trial.grants[p].minutes = min(trial.minutes_grantable(p), @grants[p].minutes + minutes)
+    if trial.grants[p].minutes <= @grants[p].minutes { continue }
 
     trial.cut_as(self)
     return trial

@@ -10,13 +10,13 @@ type Search {
   turns: List<Size>,   // Positions in the staff, in the order that the search visits them.
   losses: List<Loss>,  // These two are kept up to date by `apply`.
   saving: Money = 0,
-  granted: List<Minutes>,  // What volunteers got before others were cut, and have to keep.
+  grants: List<Grant>,  // What volunteers got before others were cut, and have to keep.
   waiver: Waiver? = none,
   grantable_times: List<Times>,      // Named times, and the unwilling shaves chosen to reach them.
   ignores_middles: Bool = false,     // Named time that those don't reach is cut like any other.
   most_rounds: Rounds = max_rounds,  // For one run. It's less where there are more runs.
 }
-  claim @losses.size == @draft.roster.staff.size and @granted.size == @losses.size
+  claim @losses.size == @draft.roster.staff.size and @grants.size == @losses.size
   claim if @waiver is some(waiver) { waiver.grants.size == @losses.size }
   claim @recent.size == @losses.size and @grantable_times.size == @losses.size
   claim every p in @turns { p < @losses.size }
@@ -46,7 +46,7 @@ fn Search.new(roster: Roster, target: Target) -> Search {
     pay.uncut_saves_nothing(person, uncut.kept[p], roster.notice)
   }
 
-  granted: List<Minutes> = List.filled(losses.size, 0)
+  grants = List.filled(losses.size, Grant { minutes: 0 })
   grantable_times = roster.staff.map(person => person.offered_times)
   Search {
     draft: uncut,
@@ -54,7 +54,7 @@ fn Search.new(roster: Roster, target: Target) -> Search {
     recent,
     turns: turns_of(roster.staff),
     losses,
-    granted,
+    grants,
     grantable_times,
   }
 }

@@ -59,11 +59,13 @@ fn Search.cut_first(edit self, change: Change, before: Search) -> Bool {
   if not @apply(change) { return false }
   for earlier in before.snapshot(@open_slots(:offered)) {
     p = earlier.slot.person
-    if p != change.slot.person and @minutes_grantable(p) < @granted[p] { @cut_further(earlier) }
+    if p != change.slot.person and @minutes_grantable(p) < @grants[p].minutes {
+      @cut_further(earlier)
+    }
   }
 
   for p in copy @turns {
-    if not @take_offer(p, @granted[p]) { return false }
+    if not @take_offer(p, @grants[p].minutes) { return false }
   }
 
   true
