@@ -2,24 +2,26 @@
 part of search
 
 // Gives time back to the people with one kind of loss, the largest share first, and says whether
-// there was any.
+// there was any. A shave that reaches named time is the last to be given back, so someone who has
+// nothing else to get back is put off until the queue is empty.
 fn Search.give_back(edit self, kind: Consent) -> Bool {
   claim never panics
 
-  var queue = Heap<(Int, Size)>(), has_given = false
+  var queue = Heap<(Int, Size)>(), put_off = Heap<Size>(), has_given = false
   for turn, p in @turns { queue.push((@share(p), turn), (a, b) => a > b) }
 
-  while queue.pop((a, b) => a > b) is some((share, turn)) {
+  loop {
     invariant every entry in queue.items() { entry.1 < @turns.size }
+    invariant every waiting in put_off.items() { waiting < @turns.size }
 
+    queued = queue.pop((a, b) => a > b)?.1
+    turn = queued else put_off.pop((a, b) => a > b) else break
     p = @turns[turn]
     if @consent(p) != kind { continue }
 
-    // A shave that reaches named time is the last to be given back, so it's queued again below any
-    // share.
-    is_last = share < 0 or not @has_reached_middle(p)
-    change = @next_return(p, is_last) else {
-      if not is_last { queue.push((-1, turn), (a, b) => a > b) }
+    may_put_off = queued is not none and @has_reached_middle(p)
+    change = @next_return(p, may_be_grantable: not may_put_off) else {
+      if may_put_off { put_off.push(turn, (a, b) => a > b) }
       continue
     }
 

@@ -40,21 +40,23 @@ fn Search.approaches(self) -> List<Approach> {
     rest = @draft.left(slot) else continue
     for named in @person(slot.person).offered_times.periods {
       if not moves.overlap(named, rest) { continue }
-      found.extend(uncut.approach(slot, :back, shift.end - named.end, shift.end - named.start))
-      found.extend(uncut.approach(slot, :front, named.start - shift.start, named.end - shift.start))
+      back = uncut.approach(slot, :back, shift.end - named.end, shift.end - named.start)
+      front = uncut.approach(slot, :front, named.start - shift.start, named.end - shift.start)
+      if back is some(approach) { found.push(approach) }
+      if front is some(approach) { found.push(approach) }
     }
   }
 
   found.sorted_by(approach => (approach.gap, -approach.deepest))
 }
 
-// The named time lies from `near` to `far` minutes in from this end. The list has at most one item.
-fn Search.approach(self, slot: Slot, portion: Portion, near: Int, far: Int) -> List<Approach> {
+// The named time lies from `near` to `far` minutes in from this end.
+fn Search.approach(self, slot: Slot, portion: Portion, near: Int, far: Int) -> Approach? {
   proved require is_in(@draft.roster.value, slot)
   claim never panics
-  claim result.size <= 1 and every approach in result { @fits(approach) }
+  claim if result is some(approach) { @fits(approach) }
 
-  if near <= 0 { return [] }
+  if near <= 0 { return none }
   (shift, step) = (@draft.rostered(slot), @draft.roster.step)
   for steps in reverse 1..moves.spare_steps(shift, @draft.roster.value) + 1 {
     depth = steps * step
@@ -63,11 +65,11 @@ fn Search.approach(self, slot: Slot, portion: Portion, near: Int, far: Int) -> L
     // Only the step that first reaches the named time may go beyond it.
     if depth > far and depth - step > near { continue }
     if @draft.allows(Change { slot, kept: moves.without(shift, portion, depth) }) {
-      return [Approach { slot, portion, gap: near, deepest: depth }]
+      return Approach { slot, portion, gap: near, deepest: depth }
     }
   }
 
-  []
+  none
 }
 
 spec fn Search.fits(self, approach: Approach) -> Bool {
