@@ -111,9 +111,8 @@ fn Search.waive(edit self) {
     grants = smaller
     @waiver = Waiver { grants, bar }
 
-    // Each run may remove other shifts with named time, so a large roster's runs get shorter.
     if grants.any(grant => not grant.waived.is_empty()) {
-      @most_rounds = max(@most_rounds / 3, max_rounds / 10)
+      @most_rounds = max(@most_rounds / rerun_speedup, min_rerun_rounds)
     }
 
     @run(:imposed)

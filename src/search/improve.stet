@@ -3,15 +3,6 @@
 // keeps the result unless it's worse.
 part of search
 
-const rounds_per_shift = 400
-const max_rounds = 30_000  // This bounds the time that a large roster takes.
-
-type Rounds = Int where 0 <= it <= max_rounds
-
-fn Search.rounds_for(self, slots: [Slot]) -> Rounds {
-  min(slots.size * rounds_per_shift, @most_rounds)
-}
-
 fn Search.improve(edit self, allowed: Consent) {
   claim never panics
 

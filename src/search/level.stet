@@ -92,7 +92,7 @@ fn Search.cut_within(
     }
   }
 
-  trial.squeeze(slots, allowed, aim, @rounds_for(slots) / 2 / max_failures, edit rng)
+  trial.squeeze(slots, allowed, aim, @rounds_for(slots) / level_speedup, edit rng)
   trial.settle(allowed)
   trial
 }

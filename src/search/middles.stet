@@ -15,7 +15,7 @@ fn Search.impose(edit self) {
     // A cut that touches named time has to take it all, so the search would steer around it. What
     // she'd lose without naming it has to be found with that rule set aside.
     var trial = copy self
-    (trial.ignores_middles, trial.most_rounds) = (true, max_rounds / 3)
+    (trial.ignores_middles, trial.most_rounds) = (true, max_rounds_with_middles)
     trial.run(:imposed)
     trial.waive()
     if trial.reach_all(approaches) {
@@ -82,7 +82,7 @@ fn Search.reach_all(edit self, approaches: [Approach]) -> Bool {
   proved require approaches.size > 0 and every approach in approaches { @fits(approach) }
   claim never panics
 
-  rounds = min(2 * rounds_per_shift, max_rounds / 4 / approaches.size)
+  rounds = min(max_rounds_per_approach, rounds_for_all_approaches / approaches.size)
   var waiting = copy approaches, has_reached = false
   while waiting.find_where(approach => @is_due(approach)) is some(at) {
     invariant every approach in waiting { @fits(approach) }

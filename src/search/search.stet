@@ -1,6 +1,6 @@
 // Chooses the cuts. It only proposes changes to a draft, which keeps the rules.
 part finish, give_back, improve, level, middles, reclaim, recut, settle, squeeze
-part grants, named, rank, slots, state, undo, waiver, ways
+part grants, named, rank, rounds, slots, state, undo, waiver, ways
 
 import random
 import ../draft { Change, Draft, Slot, is_in }
