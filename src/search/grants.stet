@@ -98,28 +98,3 @@ fn Search.minutes_missing(self, grants: [Grant]) -> Int {
 
   minutes
 }
-
-// Looks for a more even plan without the grants that cost their volunteers more than they offered.
-fn Search.waive(edit self) {
-  claim never panics
-
-  (bar, most_rounds) = (@standing(), @most_rounds)
-  var grants = copy @grants
-  loop {
-    smaller = List.filled_by(grants.size, p => @without_overrun(p, grants[p]))
-    if smaller == grants { break }
-    grants = smaller
-    @waiver = Waiver { grants, bar }
-
-    if grants.any(grant => not grant.waived.is_empty()) {
-      @most_rounds = max(@most_rounds / rerun_speedup, min_rerun_rounds)
-    }
-
-    @run(:imposed)
-  }
-
-  if @waiver is none { return }
-  (@waiver, @most_rounds) = (none, most_rounds)
-  @grant()
-  @reclaim()
-}

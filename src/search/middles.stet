@@ -6,28 +6,6 @@ part of search
 // `deepest` minutes long if it takes all of that time that the rules allow.
 data Approach { slot: Slot, portion: Portion, gap: Minutes, deepest: Minutes }
 
-// Cuts people against their will, given the plan that takes only offers.
-fn Search.impose(edit self) {
-  claim never panics
-
-  approaches = @approaches()
-  if not approaches.is_empty() {
-    // A cut that touches named time has to take it all, so the search would steer around it. What
-    // she'd lose without naming it has to be found with that rule set aside.
-    var trial = copy self
-    (trial.ignores_middles, trial.most_rounds) = (true, max_rounds_with_middles)
-    trial.run(:imposed)
-    trial.waive()
-    if trial.reach_all(approaches) {
-      self = trial
-      @ignores_middles = false
-    }
-  }
-
-  @run(:imposed)
-  @waive()
-}
-
 // The shortest gap is first, and then the most named time.
 fn Search.approaches(self) -> List<Approach> {
   claim never panics

@@ -1,4 +1,6 @@
-// Chooses the cuts. It only proposes changes to a draft, which keeps the rules.
+// Chooses the cuts. It only proposes changes to a draft, which keeps the rules. This file has
+// the stages in their order. The parts on the first line do their work, and those on the second
+// have what they share.
 part finish, give_back, improve, level, middles, reclaim, recut, settle, squeeze
 part grants, named, rank, rounds, slots, state, undo, waiver, ways
 
@@ -39,12 +41,68 @@ fn Search.choose(edit self) {
   claim never panics
 
   @run(:offered)
-  if @is_short() {
+  if not @is_short() { return }
+
+  @grant()
+  if @reach_middles() { @most_rounds = max_rounds_with_middles }
+  @impose()
+}
+
+// Shaves into named time in the middle of a shift, wherever its volunteer would lose that much
+// anyway, and grants it. Says whether it did, and otherwise changes nothing.
+fn Search.reach_middles(edit self) -> Bool {
+  claim never panics
+
+  approaches = @approaches()
+  if approaches.is_empty() { return false }
+
+  // A cut that touches named time has to take it all, so the search would steer around it. What
+  // she'd lose without naming it has to be found with that rule set aside.
+  var trial = copy self
+  (trial.ignores_middles, trial.most_rounds) = (true, max_rounds_with_middles)
+  trial.impose()
+  if not trial.reach_all(approaches) { return false }
+
+  self = trial
+  @ignores_middles = false
+  true
+}
+
+// Cuts people against their will. If a grant is waived on the way, it then takes again any offer
+// that was passed over just to save more.
+fn Search.impose(edit self) {
+  claim never panics
+
+  @run(:imposed)
+  if @waive() {
     @grant()
-    @impose()
+    @reclaim()
   }
 }
 
+// Runs again without the grants that cost their volunteers more than they offered, until there are
+// no more of those. Says whether there were any.
+fn Search.waive(edit self) -> Bool {
+  claim never panics
+
+  most_rounds = @most_rounds
+  var waiver = Waiver { grants: @grants, bar: @standing() }, has_waived = false
+  while @widened(waiver) is some(wider) {
+    (waiver, has_waived) = (wider, true)
+    if waiver.has_shifts() {
+      @most_rounds = max(@most_rounds / rerun_speedup, min_rerun_rounds)
+    }
+
+    @waiver = waiver
+    @run(:imposed)
+  }
+
+  (@waiver, @most_rounds) = (none, most_rounds)
+  has_waived
+}
+
+// Makes each pass once: it cuts evenly, looks for any saving that's still needed, makes the plan
+// more even in three ways, and last looks for wasted late pay.
 fn Search.run(edit self, allowed: Consent) {
   claim never panics
 
@@ -57,10 +115,7 @@ fn Search.run(edit self, allowed: Consent) {
   }
 
   @improve(allowed)
-  for slot in @open_slots(:offered) {
-    if @is_waived(slot) and @draft.left(slot) is none { @pass_on_removal(slot) }
-  }
-
+  @pass_on_removals()
   @level(allowed)
   @recut(allowed)
 }

@@ -6,6 +6,18 @@ part of search
 // below `bar`, which is that of the plan that kept them in full.
 data Waiver { grants: List<Grant>, bar: Standing }
 
+fn Waiver.has_shifts(self) -> Bool { @grants.any(grant => not grant.waived.is_empty()) }
+
+// Adds the grants that this draft overruns to a waiver. Returns none if it has them all.
+fn Search.widened(self, waiver: Waiver) -> Waiver? {
+  proved require waiver.grants.size == @losses.size
+  claim never panics
+  claim if result is some(wider) { wider.grants.size == @losses.size }
+
+  grants = List.filled_by(@losses.size, p => @without_overrun(p, waiver.grants[p]))
+  if grants == waiver.grants { none } else { Waiver { grants, bar: waiver.bar } }
+}
+
 // Someone who loses more hours than they offered is on the same terms as everyone else. If they
 // kept their grant, it would count against the plans that spare them. The same goes for a shift
 // that's removed, where only part of it was named. Other named time stays granted.
@@ -42,8 +54,17 @@ fn Search.minutes_lost_by_waived(self) -> Int {
   minutes
 }
 
-// Restores a shift and removes the rival that hurts least, if that's better. Random trials would
-// miss some of these in a large store.
+// Tries to remove another shift in place of each that's waived. Random trials would miss some of
+// these in a large store.
+fn Search.pass_on_removals(edit self) {
+  claim never panics
+
+  for slot in @open_slots(:offered) {
+    if @is_waived(slot) and @draft.left(slot) is none { @pass_on_removal(slot) }
+  }
+}
+
+// Restores a shift and removes the rival that hurts least, if that's better.
 fn Search.pass_on_removal(edit self, slot: Slot) {
   proved require is_in(@draft.roster.value, slot)
   claim never panics
