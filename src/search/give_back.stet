@@ -4,7 +4,7 @@ part of search
 // Gives time back to the people with one kind of loss, the largest share first, and says whether
 // there was any. A shave that reaches named time is the last to be given back, so someone who has
 // nothing else to get back is put off until the queue is empty.
-fn Search.give_back(edit self, kind: Consent) -> Bool {
+fn Search.give_back(edit self, kind: Consent, terms: Terms) -> Bool {
   claim never panics
 
   var queue = Heap<(Int, Size)>(), put_off = Heap<Size>(), has_given = false
@@ -20,7 +20,7 @@ fn Search.give_back(edit self, kind: Consent) -> Bool {
     if @consent(p) != kind { continue }
 
     may_put_off = queued is not none and @has_reached_middle(p)
-    change = @next_return(p, may_be_grantable: not may_put_off) else {
+    change = @next_return(p, terms, may_be_grantable: not may_put_off) else {
       if may_put_off { put_off.push(turn, (a, b) => a > b) }
       continue
     }
@@ -34,14 +34,17 @@ fn Search.give_back(edit self, kind: Consent) -> Bool {
 }
 
 // Returns a way to give this person some time back that still meets the target.
-fn Search.next_return(self, p: Size, may_be_grantable: Bool) -> Change? {
+fn Search.next_return(self, p: Size, terms: Terms, may_be_grantable: Bool) -> Change? {
   proved require p < @losses.size
   claim never panics
   claim if result is some(change) { @draft.gives_back(change) }
 
   for i in 0..@person(p).shifts.size {
     slot = Slot { person: p, shift: i }
-    if @ignores_middles_of(p) and @return_ignoring_middles(slot) is some(change) { return change }
+    if terms.ignores_middles_of(@person(p)) and @return_ignoring_middles(slot) is some(change) {
+      return change
+    }
+
     change = @return_to(slot) else continue
     if may_be_grantable or @keeps_grantable(change) { return change }
   }

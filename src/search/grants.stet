@@ -74,11 +74,12 @@ fn Search.keeps_grantable(self, change: Change) -> Bool {
 }
 
 // Counts the time off that volunteers had been granted, and no longer have.
-fn Search.minutes_taken_back(self) -> Int {
+fn Search.minutes_taken_back(self, terms: Terms) -> Int {
+  proved require @suits(terms)
   claim never panics
 
   missing = @minutes_missing(@grants)
-  if missing > 0 and @waiver is some(waiver) and @standing() <= waiver.bar {
+  if missing > 0 and terms.waiver is some(waiver) and @standing() <= waiver.bar {
     return @minutes_missing(waiver.grants)
   }
 

@@ -3,29 +3,31 @@
 // keeps the result unless it's worse.
 part of search
 
-fn Search.improve(edit self, allowed: Consent) {
+fn Search.improve(edit self, terms: Terms) {
+  proved require @suits(terms)
   claim never panics
 
   // If the target is still out of reach, `squeeze` has used half the time, and left little to gain.
-  slots = @open_slots(allowed)
-  rounds = if @is_short() { @rounds_for(slots) / 2 } else { @rounds_for(slots) }
-  @improve_around(slots, rounds, allowed)
+  slots = @open_slots(terms.allowed)
+  rounds = if @is_short() { terms.rounds_for(slots) / 2 } else { terms.rounds_for(slots) }
+  @improve_around(slots, rounds, terms)
 }
 
 // Each trial starts from one of the shifts in `focus`.
-fn Search.improve_around(edit self, focus: [Slot], rounds: Rounds, allowed: Consent) {
+fn Search.improve_around(edit self, focus: [Slot], rounds: Rounds, terms: Terms) {
   proved require @has_all(focus)
+  proved require @suits(terms)
   claim never panics
 
-  slots = @open_slots(allowed)
+  slots = @open_slots(terms.allowed)
   if focus.is_empty() { return }
-  var rng = random.new(0), best = @rank()
+  var rng = random.new(0), best = @rank(terms)
   for _ in 0..rounds {
     // A worse trial is undone, since copying the draft would copy its count of every minute.
     before = @snapshot(slots)
-    @shake(focus[rng.below(focus.size)], slots, allowed, edit rng)
-    @settle(allowed)
-    rank = @rank()
+    @shake(focus[rng.below(focus.size)], slots, terms.allowed, edit rng)
+    @settle(terms)
+    rank = @rank(terms)
     if rank <= best {
       best = rank
     } else {

@@ -11,16 +11,17 @@ const max_traders = 12
 data Outcome { share: Int, saving: Wages }
 
 // Tries to spare each person in turn, starting with the worst off.
-fn Search.level(edit self, allowed: Consent) {
+fn Search.level(edit self, terms: Terms) {
+  proved require @suits(terms)
   claim never panics
 
   worst = @worst_off_besides([]) else return
-  outcomes = @outcomes_within(@share(worst), allowed)
+  outcomes = @outcomes_within(@share(worst), terms)
   var rng = random.new(0), done = List<Size>(), failures = 0
   while failures < max_failures and @worst_off_besides(done) is some(p) {
     if @limits_that_spare(p, done.first_items(max_traders), outcomes) is some(limits) {
-      trial = @cut_within(limits, outcomes, allowed, edit rng)
-      (found, now) = (trial.rank(), @rank())
+      trial = @cut_within(limits, outcomes, terms, edit rng)
+      (found, now) = (trial.rank(terms), @rank(terms))
       if found < now and found.shares < now.shares {
         self = trial
         continue
@@ -70,51 +71,55 @@ fn Search.cut_within(
   self,
   limits: [Int],
   outcomes: [List<Outcome>],
-  allowed: Consent,
+  terms: Terms,
   edit rng: random.Rng,
 ) -> Search {
   proved require limits.size == @losses.size and outcomes.size == @losses.size
+  proved require @suits(terms)
   claim never panics
   claim result.has_same_job(self)
 
-  most_lost = List.filled_by(limits.size, p => @most_within(p, limits[p], allowed))
+  most_lost = List.filled_by(limits.size, p => @most_within(p, limits[p], terms.allowed))
   aim = Aim { saving: @saving_to_match(), most_lost }
-  slots = @open_slots(allowed)
+  slots = @open_slots(terms.allowed)
   var trial = copy self
   for slot in slots {
-    if @share(slot.person) > limits[slot.person] { trial.make_room(slot, allowed) }
+    if @share(slot.person) > limits[slot.person] { trial.make_room(slot, terms) }
   }
 
   // Those who are spared go last, so that the others can use the cover that they give up.
   for p in @turns.sorted_by(p => @share(p) > limits[p]) {
     if trial.saving < aim.saving and trial.losses[p].saving < most_saved(outcomes[p], limits[p]) {
-      trial.save_most(p, most_lost[p], allowed)
+      trial.save_most(p, most_lost[p], terms)
     }
   }
 
-  trial.squeeze(slots, allowed, aim, @rounds_for(slots) / level_speedup, edit rng)
-  trial.settle(allowed)
+  trial.squeeze(slots, terms, aim, terms.rounds_for(slots) / level_speedup, edit rng)
+  trial.settle(terms)
   trial
 }
 
 // Cuts one person's shifts again, in the way that saves most for at most this many minutes.
-fn Search.save_most(edit self, p: Size, most: Minutes, allowed: Consent) {
+fn Search.save_most(edit self, p: Size, most: Minutes, terms: Terms) {
   proved require p < @losses.size
+  proved require @suits(terms)
   claim never panics
 
-  for i in 0..@person(p).shifts.size { @make_room(Slot { person: p, shift: i }, allowed) }
-  ways = @ways_to_lose(p, most, allowed)
+  for i in 0..@person(p).shifts.size { @make_room(Slot { person: p, shift: i }, terms) }
+
+  ways = @ways_to_lose(p, most, terms.allowed)
   if best_saving(ways, 0, most + 1, @draft.roster.notice.late_pay) is some(way) { @follow(p, way) }
 }
 
 // Lists each person's outcomes up to this share, as if they had the spare cover to themselves.
-fn Search.outcomes_within(self, share: Int, allowed: Consent) -> List<List<Outcome>> {
+fn Search.outcomes_within(self, share: Int, terms: Terms) -> List<List<Outcome>> {
+  proved require @suits(terms)
   claim never panics
   claim result.size == @losses.size
 
-  uncut = @with_room(allowed)
+  uncut = @with_room(terms)
   List.filled_by(@losses.size, p => {
-    ways = uncut.ways_to_lose(p, @most_within(p, share, allowed), allowed)
+    ways = uncut.ways_to_lose(p, @most_within(p, share, terms.allowed), terms.allowed)
     var outcomes = List<Outcome>()
     for lost, found in ways {
       way = found else continue

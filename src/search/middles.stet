@@ -11,7 +11,7 @@ fn Search.approaches(self) -> List<Approach> {
   claim never panics
   claim every approach in result { @fits(approach) }
 
-  uncut = @with_room(:offered)
+  uncut = @with_room(offers_only)
   var found = List<Approach>()
   for slot in @open_slots(:offered) {
     shift = @draft.rostered(slot)
@@ -56,8 +56,9 @@ spec fn Search.fits(self, approach: Approach) -> Bool {
 }
 
 // Takes one at a time, since each leaves less for everyone to lose. Says whether it took any.
-fn Search.reach_all(edit self, approaches: [Approach]) -> Bool {
+fn Search.reach_all(edit self, approaches: [Approach], terms: Terms) -> Bool {
   proved require approaches.size > 0 and every approach in approaches { @fits(approach) }
+  proved require @suits(terms)
   claim never panics
 
   rounds = min(max_rounds_per_approach, rounds_for_all_approaches / approaches.size)
@@ -66,10 +67,10 @@ fn Search.reach_all(edit self, approaches: [Approach]) -> Bool {
     invariant every approach in waiting { @fits(approach) }
 
     nearest = waiting.remove(at)
-    var best = @reaching(nearest, rounds) else continue
+    var best = @reaching(nearest, rounds, terms) else continue
     if waiting.first_where(other => other.slot == nearest.slot and @is_due(other)) is some(other)
-        and @reaching(other, rounds) is some(trial)
-        and trial.order_of(other) < best.order_of(nearest) {
+        and @reaching(other, rounds, terms) is some(trial)
+        and trial.order_of(other, terms) < best.order_of(nearest, terms) {
       best = trial
     }
 
@@ -81,11 +82,12 @@ fn Search.reach_all(edit self, approaches: [Approach]) -> Bool {
 }
 
 // Where a cut could start at either end of a shift, the lower of these decides.
-fn Search.order_of(self, approach: Approach) -> (Int, Money, Minutes, List<Int>) {
+fn Search.order_of(self, approach: Approach, terms: Terms) -> (Int, Money, Minutes, List<Int>) {
   proved require @fits(approach)
+  proved require @suits(terms)
   claim never panics
 
-  rank = @rank()
+  rank = @rank(terms)
   (-@named_minutes_reached(approach.slot.person), rank.shortfall, approach.gap, rank.shares)
 }
 
@@ -118,13 +120,14 @@ fn Search.named_minutes_reached(self, p: Size) -> Int {
 }
 
 // Returns a plan that goes as far into the named time as the rules and the other grants allow.
-fn Search.reaching(self, approach: Approach, rounds: Rounds) -> Search? {
+fn Search.reaching(self, approach: Approach, rounds: Rounds, terms: Terms) -> Search? {
   proved require @fits(approach)
+  proved require @suits(terms)
   claim never panics
   claim if result is some(other) { other.has_same_job(self) }
 
   Approach { slot, portion, gap, deepest } = approach
-  (p, shift, room) = (slot.person, @draft.rostered(slot), @with_room(:imposed))
+  (p, shift, room) = (slot.person, @draft.rostered(slot), @with_room(terms))
   rest = try room.draft.left(slot)
   var depth = Int(deepest) + @draft.roster.step
   while depth - @draft.roster.step > gap {
@@ -134,18 +137,18 @@ fn Search.reaching(self, approach: Approach, rounds: Rounds) -> Search? {
     if change.kept == rest or not room.draft.allows(change) { continue }
 
     var trial = copy room
-    if not trial.cut_first(change, self) { continue }
+    if not trial.cut_first(change, self, terms) { continue }
     trial.grantable_times[p] = Times(@grantable_times[p].periods + [shaved])
     trial.grants[p].minutes = trial.minutes_grantable(p)
-    trial.cut_as(self)
-    trial.improve_around([slot], rounds, :imposed)
+    trial.cut_as(self, terms)
+    trial.improve_around([slot], rounds, terms)
 
     // The budget may need only some of it, or none once a whole shift is removed. Then it's no
     // reason to prefer a plan that misses the budget.
     trial.grants[p].minutes = trial.minutes_grantable(p)
     if trial.is_short() and not @is_short() and @draft.allows(change) { return none }
     is_reached = moves.contains(moves.without(shift, portion, gap + 1), trial.draft.left(slot))
-    return if is_reached and trial.minutes_taken_back() == 0 { trial } else { none }
+    return if is_reached and trial.minutes_taken_back(terms) == 0 { trial } else { none }
   }
 
   none
@@ -155,10 +158,4 @@ fn Search.has_reached_middle(self, p: Size) -> Bool {
   proved require p < @losses.size
 
   @grantable_times[p] != @person(p).offered_times
-}
-
-fn Search.ignores_middles_of(self, p: Size) -> Bool {
-  proved require p < @losses.size
-
-  @ignores_middles and @person(p).names_times()
 }

@@ -17,7 +17,8 @@ data Rank {
 
 Rank is Ordered
 
-fn Search.rank(self) -> Rank {
+fn Search.rank(self, terms: Terms) -> Rank {
+  proved require @suits(terms)
   claim never panics
 
   var changes = 0
@@ -32,7 +33,7 @@ fn Search.rank(self) -> Rank {
 
   prove @saving >= 0
   (minutes_taken_back, named_minutes_worked) = if @needs_every_offer() {
-    (@minutes_taken_back(), if @ignores_middles { 0 } else { @named_minutes_worked() })
+    (@minutes_taken_back(terms), if terms.ignores_middles { 0 } else { @named_minutes_worked() })
   } else {
     (0, 0)
   }
@@ -45,7 +46,7 @@ fn Search.rank(self) -> Rank {
     shortfall,
     shares,
     late_pay,
-    minutes_lost_by_waived: @minutes_lost_by_waived(),
+    minutes_lost_by_waived: @minutes_lost_by_waived(terms),
     named_minutes_worked,
     changes,
   }

@@ -4,7 +4,8 @@ part of search
 
 const max_reclaims = 30  // This bounds the time that a large roster takes.
 
-fn Search.reclaim(edit self) {
+fn Search.reclaim(edit self, terms: Terms) {
+  proved require @suits(terms)
   claim never panics
 
   step = @draft.roster.step
@@ -13,19 +14,19 @@ fn Search.reclaim(edit self) {
     // Some of an offer may be more even where all of it isn't, so this starts with one step.
     var minutes: Minutes = step
     while tries < max_reclaims {
-      var trial = @granting_more(slot, minutes) else break
+      var trial = @granting_more(slot, minutes, terms) else break
 
       // If taking it can save as much, it wasn't passed over for a larger saving.
       changed = trial.changed_since(self)
-      trial.squeeze(changed, :imposed, @aim_for(@saving_to_match()), rounds_per_shift, edit rng)
+      trial.squeeze(changed, terms, @aim_for(@saving_to_match()), rounds_per_shift, edit rng)
       if trial.saving >= @saving_to_match() { break }
 
-      trial.settle(:imposed)
-      trial.improve_around(changed, rounds_per_shift, :imposed)
+      trial.settle(terms)
+      trial.improve_around(changed, rounds_per_shift, terms)
       tries += 1
-      if trial.minutes_taken_back() == 0 and trial.standing() < @standing() {
+      if trial.minutes_taken_back(terms) == 0 and trial.standing() < @standing() {
         self = trial
-        @recut(:imposed)
+        @recut(terms)
         @grant()
         minutes = min(2 * minutes, horizon)
       } else {
@@ -37,8 +38,9 @@ fn Search.reclaim(edit self) {
 }
 
 // Returns a plan that grants about this many more minutes of an offer, starting with this shift.
-fn Search.granting_more(self, slot: Slot, minutes: Minutes) -> Search? {
+fn Search.granting_more(self, slot: Slot, minutes: Minutes, terms: Terms) -> Search? {
   proved require is_in(@draft.roster.value, slot)
+  proved require @suits(terms)
   claim never panics
   claim if result is some(other) { other.has_same_job(self) }
 
@@ -52,13 +54,13 @@ fn Search.granting_more(self, slot: Slot, minutes: Minutes) -> Search? {
     if @person(p).names_times() and not @person(p).offered_times.has_cut(left, kept) { continue }
 
     change = Change { slot, kept }
-    var trial = @with_room(:imposed)
-    if not (trial.is_within(:offered, change) and trial.cut_first(change, self)) { continue }
-    _ = trial.take_offer(p, @grants[p].minutes + minutes)
+    var trial = @with_room(terms)
+    if not (trial.is_within(:offered, change) and trial.cut_first(change, self, terms)) { continue }
+    _ = trial.take_offer(p, @grants[p].minutes + minutes, terms)
     trial.grants[p].minutes = min(trial.minutes_grantable(p), @grants[p].minutes + minutes)
     if trial.grants[p].minutes <= @grants[p].minutes { continue }
 
-    trial.cut_as(self)
+    trial.cut_as(self, terms)
     return trial
   }
 

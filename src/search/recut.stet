@@ -5,18 +5,19 @@ part of search
 
 // Afterward, nobody could lose the same time for less late pay, or less time for a saving that
 // serves as well.
-fn Search.recut(edit self, allowed: Consent) {
+fn Search.recut(edit self, terms: Terms) {
+  proved require @suits(terms)
   claim never panics
 
   turns = @turns
   loop {
     var has_changed = false
     for p in turns {
-      var trial = @with_less_waste(p) else continue
-      trial.settle(allowed)
+      var trial = @with_less_waste(p, terms) else continue
+      trial.settle(terms)
 
       // Settling may take again the named time that the trial gave back, and so go round forever.
-      if @person(p).names_times() and trial.rank() >= @rank() { continue }
+      if @person(p).names_times() and trial.rank(terms) >= @rank(terms) { continue }
       self = trial
       has_changed = true
     }
@@ -25,8 +26,9 @@ fn Search.recut(edit self, allowed: Consent) {
   }
 }
 
-fn Search.with_less_waste(self, p: Size) -> Search? {
+fn Search.with_less_waste(self, p: Size, terms: Terms) -> Search? {
   proved require p < @losses.size
+  proved require @suits(terms)
   claim never panics
   claim if result is some(better) { better.has_same_job(self) }
 
@@ -36,8 +38,10 @@ fn Search.with_less_waste(self, p: Size) -> Search? {
   // Someone who has lost only named time may lose other named time in its place. If they've lost
   // more, the named time stays cut, and only the rest is moved.
   allowed: Consent = if @person(p).names_times() { @consent(p) } else { :imposed }
+  own_terms = Terms { ..terms, allowed }
   var start = copy self
-  for i in 0..@person(p).shifts.size { start.make_room(Slot { person: p, shift: i }, allowed) }
+  for i in 0..@person(p).shifts.size { start.make_room(Slot { person: p, shift: i }, own_terms) }
+
   ways = start.ways_to_lose(p, minutes, allowed)
 
   if ways[minutes] is some(way) {

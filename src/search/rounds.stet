@@ -23,7 +23,3 @@ const min_rerun_rounds = 3000
 const level_speedup = 2 * max_failures
 
 type Rounds = Int where 0 <= it <= max_rounds
-
-fn Search.rounds_for(self, slots: [Slot]) -> Rounds {
-  min(slots.size * rounds_per_shift, @most_rounds)
-}

@@ -2,7 +2,7 @@
 // the stages in their order. The parts on the first line do their work, and those on the second
 // have what they share.
 part finish, give_back, improve, level, middles, reclaim, recut, settle, squeeze
-part grants, named, rank, rounds, slots, state, undo, waiver, ways
+part grants, named, rank, rounds, slots, state, terms, undo, waiver, ways
 
 import random
 import ../draft { Change, Draft, Slot, is_in }
@@ -40,12 +40,13 @@ pub fn find_cuts(roster: Roster, target: Money) -> Draft {
 fn Search.choose(edit self) {
   claim never panics
 
-  @run(:offered)
+  @run(offers_only)
   if not @is_short() { return }
 
   @grant()
-  if @reach_middles() { @most_rounds = max_rounds_with_middles }
-  @impose()
+  has_middles = @reach_middles()
+  most_rounds = if has_middles { max_rounds_with_middles } else { max_rounds }
+  @impose(Terms { allowed: :imposed, most_rounds })
 }
 
 // Shaves into named time in the middle of a shift, wherever its volunteer would lose that much
@@ -58,64 +59,64 @@ fn Search.reach_middles(edit self) -> Bool {
 
   // A cut that touches named time has to take it all, so the search would steer around it. What
   // she'd lose without naming it has to be found with that rule set aside.
+  terms = Terms { allowed: :imposed, ignores_middles: true, most_rounds: max_rounds_with_middles }
   var trial = copy self
-  (trial.ignores_middles, trial.most_rounds) = (true, max_rounds_with_middles)
-  trial.impose()
-  if not trial.reach_all(approaches) { return false }
+  trial.impose(terms)
+  if not trial.reach_all(approaches, terms) { return false }
 
   self = trial
-  @ignores_middles = false
   true
 }
 
 // Cuts people against their will. If a grant is waived on the way, it then takes again any offer
 // that was passed over just to save more.
-fn Search.impose(edit self) {
+fn Search.impose(edit self, terms: Terms) {
+  proved require @suits(terms)
   claim never panics
 
-  @run(:imposed)
-  if @waive() {
+  @run(terms)
+  if @waive(terms) {
     @grant()
-    @reclaim()
+    @reclaim(terms)
   }
 }
 
 // Runs again without the grants that cost their volunteers more than they offered, until there are
 // no more of those. Says whether there were any.
-fn Search.waive(edit self) -> Bool {
+fn Search.waive(edit self, terms: Terms) -> Bool {
+  proved require @suits(terms)
   claim never panics
 
-  most_rounds = @most_rounds
+  var most_rounds = terms.most_rounds
   var waiver = Waiver { grants: @grants, bar: @standing() }, has_waived = false
   while @widened(waiver) is some(wider) {
     (waiver, has_waived) = (wider, true)
     if waiver.has_shifts() {
-      @most_rounds = max(@most_rounds / rerun_speedup, min_rerun_rounds)
+      most_rounds = max(most_rounds / rerun_speedup, min_rerun_rounds)
     }
 
-    @waiver = waiver
-    @run(:imposed)
+    @run(Terms { ..terms, waiver: copy waiver, most_rounds })
   }
 
-  (@waiver, @most_rounds) = (none, most_rounds)
   has_waived
 }
 
 // Makes each pass once: it cuts evenly, looks for any saving that's still needed, makes the plan
 // more even in three ways, and last looks for wasted late pay.
-fn Search.run(edit self, allowed: Consent) {
+fn Search.run(edit self, terms: Terms) {
+  proved require @suits(terms)
   claim never panics
 
-  @settle(allowed)
+  @settle(terms)
   if @is_short() {
-    slots = @open_slots(allowed)
+    slots = @open_slots(terms.allowed)
     var rng = random.new(0)
-    @squeeze(slots, allowed, @aim_for(@target), @rounds_for(slots), edit rng)
-    @settle(allowed)
+    @squeeze(slots, terms, @aim_for(@target), terms.rounds_for(slots), edit rng)
+    @settle(terms)
   }
 
-  @improve(allowed)
-  @pass_on_removals()
-  @level(allowed)
-  @recut(allowed)
+  @improve(terms)
+  @pass_on_removals(terms)
+  @level(terms)
+  @recut(terms)
 }

@@ -3,6 +3,8 @@ import ../offer_model
 import ../waste_model
 import ../samples { late_week, ordinary_week, random_store }
 
+const imposing = Terms { allowed: :imposed }
+
 // Returns none if the roster is within its budget.
 fn start(roster: Roster) -> Search? {
   Search(roster, try Target.of(pay.cost(roster) - roster.budget))
@@ -18,7 +20,7 @@ test "the search leaves nothing for its last pass to do" (seed: Int) {
 test "the volunteers' run takes nothing that wasn't offered" (seed: Int) {
   roster = Roster { ..late_week(seed, 6), budget: 0 }
   var search = start(roster) else return
-  search.run(:offered)
+  search.run(offers_only)
   expect not offer_model.is_imposing(roster, search.draft.kept)
 }
 
@@ -52,8 +54,8 @@ test "recutting ends, and leaves no waste, whatever cuts it starts from" (seed: 
   var search = start(roster) else return
   for slot in search.open_slots(:imposed) { search.try_cut(slot, :imposed, edit rng) }
 
-  search.settle(:imposed)
-  search.recut(:imposed)
+  search.settle(imposing)
+  search.recut(imposing)
   expect search.overdue() is none
   expect waste_model.cut_wastefully(roster, search.draft.kept) == []
 }
@@ -73,8 +75,8 @@ test "with named times, each pass ends and passes over none, whatever cuts it st
   last.finish()
   expect not offer_model.passes_over_an_offer(roster, last.draft.kept)
 
-  search.settle(:imposed)
-  search.recut(:imposed)
+  search.settle(imposing)
+  search.recut(imposing)
   expect search.overdue() is none
   expect not offer_model.passes_over_an_offer(roster, search.draft.kept)
   expect waste_model.cut_wastefully(roster, search.draft.kept) == []

@@ -16,12 +16,13 @@ fn Search.aim_for(self, saving: Money) -> Aim {
 fn Search.squeeze(
   edit self,
   slots: [Slot],
-  allowed: Consent,
+  terms: Terms,
   aim: Aim,
   rounds: Rounds,
   edit rng: random.Rng,
 ) {
   proved require @has_all(slots) and aim.most_lost.size == @losses.size
+  proved require @suits(terms)
   claim never panics
 
   if slots.is_empty() { return }
@@ -33,8 +34,8 @@ fn Search.squeeze(
     tolerance = Money.units(rng.between(0, most_to_give_up(top_rate, round * 100 / rounds)))
     group = @related(slots, edit rng)
     (before, saving) = (@snapshot(group), @saving)
-    @cut_again(group, allowed, aim, edit rng)
-    if @saving < saving - tolerance or @minutes_taken_back() > 0 { @put_back(before) }
+    @cut_again(group, terms.allowed, aim, edit rng)
+    if @saving < saving - tolerance or @minutes_taken_back(terms) > 0 { @put_back(before) }
     if @saving > best.saving { best = copy self }
   }
 

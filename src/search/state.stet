@@ -10,14 +10,10 @@ type Search {
   turns: List<Size>,   // Positions in the staff, in the order that the search visits them.
   losses: List<Loss>,  // These two are kept up to date by `apply`.
   saving: Money = 0,
-  grants: List<Grant>,  // What volunteers got before others were cut, and have to keep.
-  waiver: Waiver? = none,
-  grantable_times: List<Times>,      // Named times, and the unwilling shaves chosen to reach them.
-  ignores_middles: Bool = false,     // Named time that those don't reach is cut like any other.
-  most_rounds: Rounds = max_rounds,  // For one run. It's less where there are more runs.
+  grants: List<Grant>,           // What volunteers got before others were cut, and have to keep.
+  grantable_times: List<Times>,  // Named times, and the unwilling shaves chosen to reach them.
 }
   claim @losses.size == @draft.roster.staff.size and @grants.size == @losses.size
-  claim if @waiver is some(waiver) { waiver.grants.size == @losses.size }
   claim @recent.size == @losses.size and @grantable_times.size == @losses.size
   claim every p in @turns { p < @losses.size }
   claim every p, person in @draft.roster.staff {

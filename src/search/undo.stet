@@ -30,29 +30,31 @@ fn Search.put_back(edit self, changes: [Change]) {
 
 // Gives a shift back, so that it can be cut another way. Its grantable time stays cut if other
 // time may be, unless the shift is waived.
-fn Search.make_room(edit self, slot: Slot, allowed: Consent) {
+fn Search.make_room(edit self, slot: Slot, terms: Terms) {
   proved require is_in(@draft.roster.value, slot)
+  proved require @suits(terms)
   claim never panics
 
-  if allowed == :offered or @is_waived(slot) {
+  if terms.allowed == :offered or terms.waives(slot) {
     @restore(slot)
   } else {
     _ = @apply(Change { slot, kept: @left_by_grantable_cut(slot) })
   }
 }
 
-fn Search.with_room(self, allowed: Consent) -> Search {
+fn Search.with_room(self, terms: Terms) -> Search {
+  proved require @suits(terms)
   claim never panics
   claim result.has_same_job(self)
 
   var other = copy self
-  for slot in @open_slots(allowed) { other.make_room(slot, allowed) }
+  for slot in @open_slots(terms.allowed) { other.make_room(slot, terms) }
   other
 }
 
 // Makes a change, and then gives the volunteers their grants again, as they had them in `before` if
 // it can. Says whether it could do both.
-fn Search.cut_first(edit self, change: Change, before: Search) -> Bool {
+fn Search.cut_first(edit self, change: Change, before: Search, terms: Terms) -> Bool {
   proved require is_in(@draft.roster.value, change.slot) and @has_same_job(before)
   claim never panics
 
@@ -65,7 +67,7 @@ fn Search.cut_first(edit self, change: Change, before: Search) -> Bool {
   }
 
   for p in copy @turns {
-    if not @take_offer(p, @grants[p].minutes) { return false }
+    if not @take_offer(p, @grants[p].minutes, terms) { return false }
   }
 
   true
@@ -73,24 +75,24 @@ fn Search.cut_first(edit self, change: Change, before: Search) -> Bool {
 
 // Cuts a volunteer within their offer until they have this much time off, and says whether it
 // could.
-fn Search.take_offer(edit self, p: Size, minutes: Int) -> Bool {
+fn Search.take_offer(edit self, p: Size, minutes: Int, terms: Terms) -> Bool {
   proved require p < @losses.size
   claim never panics
 
   while @minutes_grantable(p) < minutes {
-    _ = @apply(@gentlest_cut(p, :offered)?.0 else return false)
+    _ = @apply(@gentlest_cut(p, :offered, terms)?.0 else return false)
   }
 
   true
 }
 
 // Makes the rest of an earlier plan's cuts where they're still allowed, and settles.
-fn Search.cut_as(edit self, before: Search) {
+fn Search.cut_as(edit self, before: Search, terms: Terms) {
   proved require @has_same_job(before)
   claim never panics
 
   for earlier in before.snapshot(@open_slots(:imposed)) { @cut_further(earlier) }
-  @settle(:imposed)
+  @settle(terms)
 }
 
 fn Search.cut_further(edit self, change: Change) {

@@ -35,17 +35,12 @@ fn Search.without_overrun(self, p: Size, grant: Grant) -> Grant {
   Grant { minutes: min(grant.minutes, @minutes_grantable(p, waived)), waived }
 }
 
-fn Search.is_waived(self, slot: Slot) -> Bool {
-  proved require slot.person < @losses.size
-
-  @waiver is some(waiver) and waiver.grants[slot.person].waived.has(slot.shift)
-}
-
 // Counts all that's lost by those whose named time would have cost them a whole shift.
-fn Search.minutes_lost_by_waived(self) -> Int {
+fn Search.minutes_lost_by_waived(self, terms: Terms) -> Int {
+  proved require @suits(terms)
   claim never panics
 
-  waiver = @waiver else return 0
+  waiver = terms.waiver else return 0
   var minutes = 0
   for p, grant in waiver.grants {
     if not grant.waived.is_empty() { minutes += @losses[p].minutes }
@@ -56,17 +51,19 @@ fn Search.minutes_lost_by_waived(self) -> Int {
 
 // Tries to remove another shift in place of each that's waived. Random trials would miss some of
 // these in a large store.
-fn Search.pass_on_removals(edit self) {
+fn Search.pass_on_removals(edit self, terms: Terms) {
+  proved require @suits(terms)
   claim never panics
 
   for slot in @open_slots(:offered) {
-    if @is_waived(slot) and @draft.left(slot) is none { @pass_on_removal(slot) }
+    if terms.waives(slot) and @draft.left(slot) is none { @pass_on_removal(slot, terms) }
   }
 }
 
 // Restores a shift and removes the rival that hurts least, if that's better.
-fn Search.pass_on_removal(edit self, slot: Slot) {
+fn Search.pass_on_removal(edit self, slot: Slot, terms: Terms) {
   proved require is_in(@draft.roster.value, slot)
+  proved require @suits(terms)
   claim never panics
 
   var trial = copy self
@@ -77,8 +74,8 @@ fn Search.pass_on_removal(edit self, slot: Slot) {
 
   rival = rivals.min_by(other => @share_without(other)) else return
   _ = trial.apply(Change { slot: rival, kept: none })
-  trial.settle(:imposed)
-  if trial.rank() < @rank() { self = trial }
+  trial.settle(terms)
+  if trial.rank(terms) < @rank(terms) { self = trial }
 }
 
 fn Search.share_without(self, slot: Slot) -> Int {
