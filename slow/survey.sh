@@ -7,7 +7,7 @@ set -eu
 cd "$(dirname "$0")/.."
 copy=$(mktemp -d)
 trap 'rm -rf "$copy"' EXIT
-cp -R package.stet src examples "$copy"
+cp -R package.stet README.md src examples "$copy"
 cd "$copy"
 
 cat > src/survey.tests <<'STET'

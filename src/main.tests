@@ -1,6 +1,9 @@
 // These tests run the real main on a simulated machine.
 import server/scenarios { CommandResult, run_command }
 
+const readme: Str = embed "../README.md"
+const small_store: Str = embed "../examples/small-store.json"
+const small_store_report: Str = embed "../examples/small-store.txt"
 const corner_store: [u8] = embed "../examples/corner-store.json"
 const corner_store_report: Str = embed "../examples/corner-store.txt"
 const keyholders: Str = embed "../examples/keyholders.json"
@@ -23,6 +26,13 @@ const tight = """
 
 fn with_tool(scene: fn()) {
   scenarios.run(main, autostart: false, files: [("store.json", corner_store.utf8_lossy())], scene)
+}
+
+test "the example in README.md runs as shown" with scenarios {
+  expect readme.contains(small_store) and readme.contains(small_store_report)
+  with_tool(() => {
+    expect run_command("", input: small_store) == CommandResult { stdout: small_store_report }
+  })
 }
 
 test "the example gives the report that's kept beside it" with scenarios {
