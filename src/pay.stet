@@ -36,6 +36,7 @@ pub fn loss(person: Person, kept: Kept, notice: Notice) -> Loss {
 
   var minutes = 0, late_minutes = 0
   for i, shift in person.shifts {
+    // No more is removed late than is removed, and no more is removed than was rostered.
     invariant 0 <= late_minutes <= minutes <= person.shifts[..i].sum(done => done.end - done.start)
     invariant minutes <= if i == 0 { 0 } else { person.shifts[i - 1].end }
 
