@@ -111,9 +111,9 @@ plan might move a cut to another shift, or to the other end of the same one. The
 - **The loss is even.** Holders of a role take their share where cover can do without them, and the
   order of the staff doesn't change the plan.
 - **Offering time off does no harm.** An offer isn't held against a volunteer who loses more than
-  it, or passed over just to save more. Other cuts don't use up the cover or the hours that it needs.
-  A cut starts at the end that reaches named time. Naming part of a shift doesn't cost all of it,
-  apart from the exception under [Volunteers](#volunteers).
+  it, or passed over just to save more. Other cuts don't use up the cover or the hours that a named
+  time needs, and a cut starts at the end that reaches one. Naming part of a shift doesn't cost all
+  of it, apart from the exception under [Volunteers](#volunteers).
 - **A newcomer gets the right credit,** and it counts in evening out.
 - **Late pay isn't wasted.** Nobody's own shifts could be cut another way so that they lose the same
   time for less late pay, or lose less time and still meet the budget, apart from time off that a
@@ -226,21 +226,9 @@ exception. If removing the colleague's would save more but be no more even, Ann'
 her shift is removed, though with no offer it would have been the colleague's.
 
 ### Keyholders and other cover
-This asks for a cashier, a keyholder anywhere in the store, someone on the registers who can sell
-alcohol, and two people in the store after dark:
-
-```json
-"cover": [
-  {"time": "14:00-22:00", "people": 1},
-  {"time": "14:00-22:00", "people": 1, "role": "keys", "in_store": true},
-  {"time": "17:00-22:00", "people": 1, "role": "alcohol"},
-  {"time": "20:00-22:00", "people": 2, "in_store": true}
-]
-```
-
-[examples/keyholders.json](examples/keyholders.json) has that for one day, with staff such as
-`{"name": "Ann", "roles": ["keys", "alcohol"], …}`. It prints
-[examples/keyholders.txt](examples/keyholders.txt).
+[examples/keyholders.json](examples/keyholders.json) asks for a cashier, a keyholder anywhere in the
+store, someone on the registers who can sell alcohol, and two people in the store after dark. It
+prints [examples/keyholders.txt](examples/keyholders.txt).
 
 Entries with the same role, or none, and the same `in_store` are one kind of cover. Every kind but
 the first above is "other cover". Each kind is kept on its own, and outranks volunteers, the budget
@@ -280,6 +268,7 @@ shift if that's earlier.
 ## The library
 In your own project, run `stet add DIR store/share_cut`, where DIR is this folder. Then build a
 `Roster` (src/roster.stet), and pass it to `trim`. Times are minutes from the start of the week.
+[share_cut.stet](share_cut.stet) explains how to give it shifts in parts, offers and roles.
 
 ```stet
 import store/share_cut { Cover, Person, Roster, Shift }
@@ -296,37 +285,7 @@ test "two cashiers share a cut" {
 }
 ```
 
-A `Shift` is a whole stretch of work. A person's `off_register` lists the time within their shifts
-that's other work, so register 06:00-12:00 and then stocking 12:00-14:00 is one shift of
-06:00-14:00, with 12:00-14:00 in `off_register`. `person.parts(shift)` divides a shift, or what's
-left of it, into its parts. `recent_weeks` is a list of `PastWeek`, and the plan's `recent` has each
-person's total, with any credit. If the clocks change, set the roster's `week_end`, which is
-otherwise 168 hours in.
-
-A volunteer has either `offered` minutes or `offered_times: Times([Shift { start: 0, end: 540 }])`,
-whose periods may overlap and come in any order. `person.minutes_offered()` is the Offered column.
-
-For other cover, give a `Person` `roles: [Role("keys")]`, and a `Cover` `role: Role("keys")`,
-`in_store: true` or both. The plan's `shortages` has each kind of other cover that was already
-short, with its gaps, and its `held` has the shifts kept for other cover. `week.kind_name(kind)`
-writes one of the roster's kinds as the report does. The library doesn't refuse a role that nobody
-holds, and lists its cover as already short.
-
 A `Roster` is checked at run time, as it's built. Its numbers and the size of its staff have to be in
 range. One person's shifts can't overlap or touch, and nor can their `off_register` periods, which
 have to lie within those shifts. No role can be blank, and nobody can offer both hours and times.
 The command refuses such a file, and a caller of the library gets a panic.
-
-## Finding your way in the code
-The search only proposes changes, and src/search/search.stet has its stages in order. A draft
-(src/draft.stet) refuses any that would break the rules in src/rules.stet. The search's last pass
-makes any change that the rules in src/fairness.stet still call for.
-
-| For | Look in src/ at |
-|-|-|
-| Whole files and their reports, by subject | cases/ |
-| Hand-worked plans | plan.tests, named_times.tests |
-| Rules for any made-up store | any_store.tests, waste.tests, printed.tests |
-| Comparisons with the best plan | small.tests, offers.tests, short.tests, ordinary.tests |
-| Slow models | model.tests, offer_model.tests, waste_model.tests, cheapest.tests |
-| Makers of stores | samples.tests, small_stores.tests, files.tests |

@@ -1,4 +1,21 @@
 // Trims a store's weekly roster to its labor budget. Build a `Roster`, and pass it to `trim`.
+//
+// A `Shift` is a whole stretch of work. A person's `off_register` lists the time within their
+// shifts that's other work, so register 06:00-12:00 and then stocking 12:00-14:00 is one shift of
+// 06:00-14:00, with 12:00-14:00 in `off_register`. `person.parts(shift)` divides a shift, or what's
+// left of it, into its parts. `recent_weeks` is a list of `PastWeek`, and the plan's `recent` has
+// each person's total, with any credit. If the clocks change, set the roster's `week_end`, which is
+// otherwise 168 hours in.
+//
+// A volunteer has either `offered` minutes or
+// `offered_times: Times([Shift { start: 0, end: 540 }])`, whose periods may overlap and come in any
+// order. `person.minutes_offered()` is the Offered column.
+//
+// For other cover, give a `Person` `roles: [Role("keys")]`, and a `Cover` `role: Role("keys")`,
+// `in_store: true` or both. The plan's `shortages` has each kind of other cover that was already
+// short, with its gaps, and its `held` has the shifts kept for other cover. `week.kind_name(kind)`
+// writes one of the roster's kinds as the report does. The library doesn't refuse a role that
+// nobody holds, and lists its cover as already short.
 pub module
 
 import ./src/held
